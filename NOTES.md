@@ -1,0 +1,22 @@
+# Notes
+
+## Open questions
+1. **May two animals that are both in quarantine share air?** SPEC.md says that each serves its
+   quarantine "without sharing a kennel or air with another animal", but its list of rules only keeps
+   quarantined animals apart from the others. The package takes the safer reading, which meets both
+   sentences: an animal in quarantine has its whole airflow group to itself, apart from approved
+   littermates in its kennel. So a ward of six kennels on one air supply quarantines one animal or
+   one litter at a time.
+2. **What is species for?** SPEC.md loads it, and gives no rule. Here a dog and a cat never share a
+   kennel. They may share air, and any kennel takes either.
+
+## Rules that must always hold
+1. On no day of its quarantine does an animal share a kennel, unless it's with littermates that
+   arrived with it, and the marked call recorded who allowed that.
+2. An animal in quarantine never shares air with one that has finished quarantine or never needed
+   it, even a littermate.
+3. An animal in quarantine never shares air with another in quarantine, apart from those littermates.
+4. No kennel holds more animals than its capacity on any day.
+5. A quarantine of N days covers the arrival day and the N - 1 days after it. Its last day is inside.
+6. A dog and a cat never share a kennel.
+7. No animal is lost: until it leaves, each is in one kennel or on the waiting list.

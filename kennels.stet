@@ -1,0 +1,6 @@
+// Assigns shelter animals to kennels, so that each serves its quarantine without sharing a kennel
+// or air with another animal.
+
+pub module
+
+must be proved
