@@ -4,3 +4,9 @@
 pub module
 
 must be proved
+
+import ./animal
+
+pub type Animal = animal.Animal
+pub type Name = animal.Name
+pub type Species = animal.Species

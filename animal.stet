@@ -1,0 +1,63 @@
+// An animal, and the days on which it's in the shelter and in quarantine.
+
+import time { Date }
+
+pub type Species = dog | cat
+
+pub type Name = Text where not it.is_blank(), "can't be blank"
+
+// The day number of 9999-12-31, the last day that a Date can name.
+const end_of_calendar = 2_932_896
+
+pub data Animal {
+  // This identifies the animal, so a shelter with two Bellas would use a tag or a chip number.
+  name: Name,
+  species: Species,
+  arrival: Date,
+  // The arrival day is the first of these. An animal that needs no quarantine has 0.
+  quarantine_days: Size,
+  // Littermates have the same name here.
+  litter: Name? = none,
+  // Its last day in the shelter, if that's known. It has its kennel for the whole of that day.
+  leaves_on: Date? = none,
+} where arrival.day_number() + quarantine_days - 1 <= end_of_calendar
+
+// Returns none for an animal that needs no quarantine.
+pub fn Animal.last_quarantine_day(self) -> Date? {
+  claim (result is none) == (@quarantine_days == 0)
+  claim if result is some(last) {
+    time.days_between(@arrival, last) == @quarantine_days - 1 and @is_in_quarantine_on(last)
+  }
+
+  if @quarantine_days == 0 { return none }
+  Date.from_day_number(@arrival.day_number() + @quarantine_days - 1)
+}
+
+pub fn Animal.is_in_quarantine_on(self, date: Date) -> Bool {
+  claim result == (0 <= time.days_between(@arrival, date) < @quarantine_days)
+
+  @is_quarantined(date.day_number())
+}
+
+pub fn Animal.is_present_on(self, date: Date) -> Bool {
+  claim result
+    == (time.days_between(@arrival, date) >= 0
+      and (@leaves_on is not some(last) or time.days_between(date, last) >= 0))
+
+  @is_present(date.day_number())
+}
+
+// The rules count days as numbers, as `Date.day_number` gives them.
+
+internal fn Animal.first_day(self) -> time.DayNumber { @arrival.day_number() }
+
+// The first day after its quarantine.
+internal fn Animal.clear_day(self) -> Int { @first_day() + @quarantine_days }
+
+internal fn Animal.is_quarantined(self, day: Int) -> Bool { @first_day() <= day < @clear_day() }
+
+internal fn Animal.is_present(self, day: Int) -> Bool { @first_day() <= day and not @has_left(day) }
+
+internal fn Animal.has_left(self, day: Int) -> Bool {
+  @leaves_on is some(last) and last.day_number() < day
+}

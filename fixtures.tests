@@ -1,0 +1,14 @@
+// Helpers that the tests share.
+
+import time { Date }
+import ./animal { Animal }
+
+// Day 1 is March 1, 2027.
+pub fn march(day: Int) -> Date {
+  first = Date.of(2027, 3, 1) else panic("that's a date")
+  first.plus_days(day - 1) else panic("a test's days are inside the calendar")
+}
+
+pub fn dog(name: Str, arrives: Int, quarantine: Size) -> Animal {
+  Animal { name, species: :dog, arrival: march(arrives), quarantine_days: quarantine }
+}
