@@ -2,6 +2,7 @@
 
 import time { Date }
 import ./animal { Animal }
+import ./rules { Kennel }
 
 // Day 1 is March 1, 2027.
 pub fn march(day: Int) -> Date {
@@ -11,4 +12,14 @@ pub fn march(day: Int) -> Date {
 
 pub fn dog(name: Str, arrives: Int, quarantine: Size) -> Animal {
   Animal { name, species: :dog, arrival: march(arrives), quarantine_days: quarantine }
+}
+
+pub fn cat(name: Str, arrives: Int, quarantine: Size) -> Animal {
+  Animal { ..dog(name, arrives, quarantine), species: :cat }
+}
+
+pub fn leaving(animal: Animal, day: Int) -> Animal { Animal { ..animal, leaves_on: march(day) } }
+
+pub fn kennel(name: Str, capacity: Size, airflow_group: Str) -> Kennel {
+  Kennel { name, capacity, airflow_group }
 }

@@ -6,7 +6,11 @@ pub module
 must be proved
 
 import ./animal
+import ./rules
 
 pub type Animal = animal.Animal
 pub type Name = animal.Name
 pub type Species = animal.Species
+pub type Kennel = rules.Kennel
+pub type Stay = rules.Stay
+pub type Conflict = rules.Conflict

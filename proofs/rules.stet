@@ -1,0 +1,45 @@
+part of rules
+
+// The last day up to `day` on which one of the stays arrives in the kennel, or else `start`.
+spec fn latest_arrival(stays: [Stay], kennel: Kennel, start: Int, day: Int) -> Int {
+  claim result >= start and (result == start or result <= day)
+  claim result == start
+    or any stay in stays { stay.kennel == kennel and stay.animal.first_day() == result }
+  claim every stay in stays {
+    if stay.kennel == kennel and stay.animal.first_day() <= day {
+      stay.animal.first_day() <= result
+    }
+  }
+
+  last = stays.last() else return start
+  before = latest_arrival(stays[..stays.size - 1], kennel, start, day)
+  arrival = last.animal.first_day()
+  if last.kennel == kennel and before < arrival <= day { arrival } else { before }
+}
+
+// A kennel is no fuller on any day than it was on the day of its latest arrival.
+proof fn fullest_on_an_arrival(stays: [Stay], kennel: Kennel, start: DayNumber, day: Int) {
+  require start <= day <= Int.max_value()
+  claim occupancy(stays, kennel, day)
+    <= occupancy(stays, kennel, latest_arrival(stays, kennel, start, day))
+
+  no_fuller_without_arrivals(stays, kennel, latest_arrival(stays, kennel, start, day), day)
+}
+
+proof fn no_fuller_without_arrivals(stays: [Stay], kennel: Kennel, since: Int, day: Int) {
+  require Int.min_value() <= since <= day <= Int.max_value()
+  require every stay in stays {
+    if stay.kennel == kennel and stay.animal.first_day() <= day { stay.animal.first_day() <= since }
+  }
+
+  claim occupancy(stays, kennel, day) <= occupancy(stays, kennel, since)
+}
+
+proof fn adding_is_safe(stay: Stay, others: [Stay], today: DayNumber) {
+  require every other in others { always_apart(stay, other, today) }
+  require every day: Int {
+    if day >= today { not is_full_on(day, stay, others) }
+  }
+
+  claim if is_safe(others, today) { is_safe(others + [stay], today) }
+}

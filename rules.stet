@@ -1,0 +1,214 @@
+// The housing rules, and the check that says whether one more animal can be housed without breaking
+// them. Days are counted as numbers here, and only today and later days matter.
+
+import time { Date, DayNumber }
+import ./animal { Animal, Name }
+
+part proofs/rules
+
+pub data Kennel {
+  name: Name,
+  // A kennel that's out of use has 0.
+  capacity: Size,
+  // Kennels that have the same name here share their air.
+  airflow_group: Name,
+}
+
+// An animal has its kennel from today, or from its arrival if that's later, until it leaves.
+pub data Stay { animal: Animal, kennel: Kennel }
+
+// Why an animal can't have a kennel, with the other animal and a day on which the rule would break.
+pub type Conflict =
+  | full(Date)
+  // At least one of the two is in quarantine.
+  | shared_kennel(Name, Date)
+  // One is in quarantine, and the other has finished it or never needed it.
+  | mixed_air(Name, Date)
+  // Both are in quarantine.
+  | shared_air(Name, Date)
+  | mixed_species(Name, Date)
+
+Conflict is Shown {
+  fn text(self) -> Text {
+    match self {
+      :full(day) => "it's full on {day}"
+      :shared_kennel(other, day) => "it would be shared with {other} during a quarantine, on {day}"
+      :mixed_air(other, day) =>
+        "it shares air with {other} on {day}, when only one of the two is in quarantine"
+      :shared_air(other, day) => "it shares air with {other} on {day}, when both are in quarantine"
+      :mixed_species(other, day) => "it holds {other}, of another species, on {day}"
+    }
+  }
+}
+
+// Returns a reason why `stay` can't be added to `others`, or none if it can.
+pub fn find_conflict(stay: Stay, others: [Stay], today: DayNumber) -> Conflict? {
+  claim if result is none and is_safe(others, today) { is_safe(others + [stay], today) }
+  claim if result is some(conflict) { is_real(conflict, stay, others, today) }
+
+  if find_full_day(stay, others, today) is some(day) {
+    proof time.date_round_trip_from_day(day)
+    return :full(Date.from_day_number(day))
+  }
+
+  // An animal in the kennel itself is a plainer reason than one that only shares its air.
+  var air_conflict: Conflict? = none
+  for at, other in others {
+    invariant if air_conflict is some(found) { is_real(found, stay, others, today) }
+    invariant if air_conflict is none {
+      every seen in others[..at] { always_apart(stay, seen, today) }
+    }
+
+    conflict = conflict_between(stay, other, today) else continue
+    if other.kennel == stay.kennel { return conflict }
+    if air_conflict is none { air_conflict = conflict }
+  }
+
+  if air_conflict is none {
+    proof adding_is_safe(stay, others, today)
+  }
+
+  air_conflict
+}
+
+fn conflict_between(stay: Stay, other: Stay, today: DayNumber) -> Conflict? {
+  claim if result is none { always_apart(stay, other, today) }
+  claim if result is some(conflict) { is_real_between(conflict, stay, other, today) }
+
+  if stay.kennel.airflow_group != other.kennel.airflow_group { return none }
+
+  // A quarantine starts on arrival, so if two animals ever clash, they do on the day that they
+  // meet.
+  day = max(today, max(stay.animal.first_day(), other.animal.first_day()))
+  if stay.animal.has_left(day) or other.animal.has_left(day) { return none }
+
+  proof time.date_round_trip_from_day(day)
+  name = other.animal.name
+  is_quarantined = stay.animal.is_quarantined(day)
+  is_other_quarantined = other.animal.is_quarantined(day)
+  if stay.kennel == other.kennel {
+    if is_quarantined or is_other_quarantined {
+      return :shared_kennel(name, Date.from_day_number(day))
+    }
+
+    if stay.animal.species != other.animal.species {
+      return :mixed_species(name, Date.from_day_number(day))
+    }
+  }
+
+  if is_quarantined != is_other_quarantined { return :mixed_air(name, Date.from_day_number(day)) }
+  if is_quarantined { return :shared_air(name, Date.from_day_number(day)) }
+  none
+}
+
+// Returns a day of the stay on which its kennel has no place left. A kennel only gets fuller when
+// an animal arrives, so those days and the stay's first are the only ones to try.
+fn find_full_day(stay: Stay, others: [Stay], today: DayNumber) -> DayNumber? {
+  claim if result is some(day) { day >= today and is_full_on(day, stay, others) }
+  claim if result is none {
+    every day: Int {
+      if day >= today { not is_full_on(day, stay, others) }
+    }
+  }
+
+  start = max(today, stay.animal.first_day())
+  if has_no_place(stay, others, start) { return start }
+  for at, other in others {
+    invariant every seen in others[..at] {
+      if seen.kennel == stay.kennel and seen.animal.first_day() > start {
+        not is_full_on(seen.animal.first_day(), stay, others)
+      }
+    }
+
+    if other.kennel != stay.kennel { continue }
+    day = other.animal.first_day()
+    if day > start and has_no_place(stay, others, day) { return day }
+  }
+
+  prove every day: Int {
+    if day >= today { not is_full_on(day, stay, others) }
+  } by {
+    if day >= start { fullest_on_an_arrival(others, stay.kennel, start, day) }
+  }
+
+  none
+}
+
+fn has_no_place(stay: Stay, others: [Stay], day: Int) -> Bool {
+  claim result == is_full_on(day, stay, others)
+
+  stay.animal.is_present(day)
+    and others.count(other => other.kennel == stay.kennel and other.animal.is_present(day))
+      >= stay.kennel.capacity
+}
+
+// The claims are written in terms of these definitions, which are never compiled.
+
+// Every rule holds on every day from today on.
+pub spec fn is_safe(stays: [Stay], today: Int) -> Bool {
+  (every i in 0..stays.size {
+    every j in 0..i { always_apart(stays[i], stays[j], today) }
+  })
+    and every stay in stays {
+      every day: Int {
+        if day >= today { occupancy(stays, stay.kennel, day) <= stay.kennel.capacity }
+      }
+    }
+}
+
+pub spec fn occupancy(stays: [Stay], kennel: Kennel, day: Int) -> Int {
+  stays.count(stay => stay.kennel == kennel and stay.animal.is_present(day))
+}
+
+pub spec fn always_apart(a: Stay, b: Stay, today: Int) -> Bool {
+  every day: Int {
+    if day >= today { are_apart(a, b, day) }
+  }
+}
+
+// Whether two animals are kept as far apart as they have to be on one day.
+pub spec fn are_apart(a: Stay, b: Stay, day: Int) -> Bool {
+  if share_air(a, b, day) {
+    not a.animal.is_quarantined(day)
+      and not b.animal.is_quarantined(day)
+      and (a.kennel != b.kennel or a.animal.species == b.animal.species)
+  } else {
+    true
+  }
+}
+
+pub spec fn share_air(a: Stay, b: Stay, day: Int) -> Bool {
+  a.kennel.airflow_group == b.kennel.airflow_group
+    and a.animal.is_present(day)
+    and b.animal.is_present(day)
+}
+
+pub spec fn is_full_on(day: Int, stay: Stay, others: [Stay]) -> Bool {
+  stay.animal.is_present(day) and occupancy(others, stay.kennel, day) >= stay.kennel.capacity
+}
+
+// Whether what a conflict says is true, and is against the rules.
+pub spec fn is_real(conflict: Conflict, stay: Stay, others: [Stay], today: Int) -> Bool {
+  if conflict is :full(date) {
+    date.day_number() >= today and is_full_on(date.day_number(), stay, others)
+  } else {
+    any other in others { is_real_between(conflict, stay, other, today) }
+  }
+}
+
+pub spec fn is_real_between(conflict: Conflict, a: Stay, b: Stay, today: Int) -> Bool {
+  (name, date) = match conflict {
+    :full(_) => return false
+    :shared_kennel(n, d) | :mixed_air(n, d) | :shared_air(n, d) | :mixed_species(n, d) => (n, d)
+  }
+
+  day = date.day_number()
+  in_quarantine = Int(a.animal.is_quarantined(day)) + Int(b.animal.is_quarantined(day))
+  name == b.animal.name and day >= today and not are_apart(a, b, day) and match conflict {
+    :full(_) => false
+    :shared_kennel(_, _) => a.kennel == b.kennel and in_quarantine > 0
+    :mixed_air(_, _) => in_quarantine == 1
+    :shared_air(_, _) => in_quarantine == 2
+    :mixed_species(_, _) => a.kennel == b.kennel and a.animal.species != b.animal.species
+  }
+}
