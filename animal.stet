@@ -47,6 +47,11 @@ pub fn Animal.is_present_on(self, date: Date) -> Bool {
   @is_present(date.day_number())
 }
 
+// Whether it has no day in the shelter from `date` on.
+internal fn Animal.is_gone_by(self, date: Date) -> Bool {
+  @has_left(max(date.day_number(), @first_day()))
+}
+
 // The rules count days as numbers, as `Date.day_number` gives them.
 
 internal fn Animal.first_day(self) -> time.DayNumber { @arrival.day_number() }

@@ -142,6 +142,17 @@ fn has_no_place(stay: Stay, others: [Stay], day: Int) -> Bool {
       >= stay.kennel.capacity
 }
 
+// Taking an animal out never breaks a rule.
+pub fn without(stays: [Stay], name: Str) -> List<Stay> {
+  claim every today: DayNumber {
+    if is_safe(stays, today) { is_safe(result, today) }
+  } by {
+    removing_is_safe(stays, name, today)
+  }
+
+  stays.filter(stay => stay.animal.name != name)
+}
+
 // The claims are written in terms of these definitions, which are never compiled.
 
 // Every rule holds on every day from today on.
@@ -154,6 +165,12 @@ pub spec fn is_safe(stays: [Stay], today: Int) -> Bool {
         if day >= today { occupancy(stays, stay.kennel, day) <= stay.kennel.capacity }
       }
     }
+}
+
+pub spec fn are_all_apart(stays: [Stay], today: Int) -> Bool {
+  every i in 0..stays.size {
+    every j in 0..i { always_apart(stays[i], stays[j], today) }
+  }
 }
 
 pub spec fn occupancy(stays: [Stay], kennel: Kennel, day: Int) -> Int {

@@ -43,3 +43,19 @@ proof fn adding_is_safe(stay: Stay, others: [Stay], today: DayNumber) {
 
   claim if is_safe(others, today) { is_safe(others + [stay], today) }
 }
+
+proof fn removing_is_safe(stays: [Stay], name: Str, today: DayNumber) {
+  claim if is_safe(stays, today) {
+    is_safe(stays.filter(stay => stay.animal.name != name), today)
+  }
+
+  kept = stays.filter(stay => stay.animal.name != name)
+  prove every kennel: Kennel {
+    every day: Int {
+      occupancy(kept, kennel, day) <= occupancy(stays, kennel, day)
+    }
+  }
+
+  prove every stay in kept { stays.has(stay) }
+  prove if are_all_apart(stays, today) { are_all_apart(kept, today) }
+}

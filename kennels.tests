@@ -1,0 +1,76 @@
+import ./fixtures { cat, dog, kennel, leaving, march }
+
+// Two isolation rooms, and a main ward whose two runs share their air. Today is March 1.
+fn small_shelter() -> Shelter {
+  Shelter.new(march(1), [
+    kennel("Iso 1", 3, "iso 1"),
+    kennel("Iso 2", 1, "iso 2"),
+    kennel("Run 1", 2, "main"),
+    kennel("Run 2", 2, "main"),
+  ])
+}
+
+// What a call says when it's refused.
+fn refusal_of(call: fn() fails Refusal) -> Text? {
+  call() catch refusal { return "{refusal}" }
+  none
+}
+
+test "two kennels can't have one name" {
+  kennels = [kennel("A", 1, "east"), kennel("B", 1, "east"), kennel("A", 2, "west")]
+  expect Shelter.new(march(1), kennels) fails :duplicate_kennel("A")
+}
+
+test "a newcomer waits until it's housed" {
+  var shelter = small_shelter()
+  rex = dog("Rex", 2, 10)
+  shelter.add_newcomer(rex)
+  expect shelter.waiting == [rex] and shelter.kennel_of("Rex") is none
+  shelter.house("Rex", "Iso 1")
+  expect shelter.waiting.is_empty() and shelter.kennel_of("Rex") == "Iso 1"
+  expect shelter.animal("Rex") == rex
+}
+
+test "a resident that breaks a rule isn't loaded" {
+  var shelter = small_shelter()
+  shelter.add_resident(dog("Rex", -20, 0), "Run 1")
+  expect refusal_of(() => shelter.add_resident(cat("Tom", -2, 10), "Run 2"))
+    == "Tom can't have Run 2: it shares air with Rex on 2027-03-01, when only one of the two is in quarantine"
+  expect not shelter.has("Tom")
+}
+
+test "moving an animal frees its kennel, and it isn't in its own way" {
+  var shelter = small_shelter()
+  shelter.add_resident(dog("Rex", 1, 10), "Iso 2")
+  shelter.house("Rex", "Iso 2")
+  shelter.house("Rex", "Iso 1")
+  shelter.add_resident(dog("Bo", 1, 10), "Iso 2")
+  expect shelter.stays.size == 2
+}
+
+test "an animal whose move is refused keeps its kennel" {
+  var shelter = small_shelter()
+  shelter.add_resident(dog("Rex", 1, 10), "Iso 1")
+  shelter.add_resident(dog("Bo", 1, 10), "Iso 2")
+  expect refusal_of(() => shelter.house("Bo", "Iso 1"))
+    == "Bo can't have Iso 1: it would be shared with Rex during a quarantine, on 2027-03-01"
+  expect shelter.kennel_of("Bo") == "Iso 2"
+}
+
+test "names have to be known, or new" {
+  var shelter = small_shelter()
+  shelter.add_newcomer(dog("Rex", 1, 0))
+  shelter.add_resident(dog("Bo", 1, 0), "Run 1")
+  taken = each("Rex", "Bo")
+  expect shelter.add_newcomer(cat(taken, 1, 0)) fails :duplicate_animal(_)
+  expect shelter.add_resident(cat(taken, 1, 0), "Run 2") fails :duplicate_animal(_)
+  expect shelter.house("Max", "Run 1") fails :unknown_animal("Max")
+  expect shelter.house("Rex", "Run 9") fails :unknown_kennel("Run 9")
+}
+
+test "an animal with no day left in the shelter isn't added" {
+  var shelter = small_shelter()
+  expect shelter.add_newcomer(leaving(dog("Rex", -5, 0), 0)) fails :already_left("Rex")
+  expect shelter.add_newcomer(leaving(dog("Rex", 5, 0), 4)) fails :already_left("Rex")
+  shelter.add_newcomer(leaving(dog("Rex", -5, 0), 1))
+}
