@@ -20,3 +20,9 @@
 5. A quarantine of N days covers the arrival day and the N - 1 days after it. Its last day is inside.
 6. A dog and a cat never share a kennel.
 7. No animal is lost: until it leaves, each is in one kennel or on the waiting list.
+
+## Other rules
+- Littermates have the same `litter` and species. They can share only if neither would finish
+  quarantine while the other is still there and in it.
+- An approval covers the animals and the kennel that it names. Adding a littermate, or moving the
+  litter, takes a new one.

@@ -47,6 +47,10 @@ pub fn Animal.is_present_on(self, date: Date) -> Bool {
   @is_present(date.day_number())
 }
 
+pub fn Animal.is_littermate_of(self, other: Animal) -> Bool {
+  @litter is not none and @litter == other.litter and @species == other.species
+}
+
 // Whether it has no day in the shelter from `date` on.
 internal fn Animal.is_gone_by(self, date: Date) -> Bool {
   @has_left(max(date.day_number(), @first_day()))

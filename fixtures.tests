@@ -18,6 +18,11 @@ pub fn cat(name: Str, arrives: Int, quarantine: Size) -> Animal {
   Animal { ..dog(name, arrives, quarantine), species: :cat }
 }
 
+// A dog of the litter "spring".
+pub fn puppy(name: Str, arrives: Int, quarantine: Size) -> Animal {
+  Animal { ..dog(name, arrives, quarantine), litter: "spring" }
+}
+
 pub fn leaving(animal: Animal, day: Int) -> Animal { Animal { ..animal, leaves_on: march(day) } }
 
 pub fn kennel(name: Str, capacity: Size, airflow_group: Str) -> Kennel {

@@ -14,6 +14,7 @@ pub type Name = animal.Name
 pub type Species = animal.Species
 pub type Kennel = rules.Kennel
 pub type Stay = rules.Stay
+pub type Approval = rules.Approval
 pub type Conflict = rules.Conflict
 
 pub type Refusal =
@@ -24,6 +25,11 @@ pub type Refusal =
   // Its last day in the shelter is before today, or before it arrives.
   | already_left(Name)
   | conflict(Clash)
+  | no_approver
+  | too_few_littermates
+  | named_twice(Name)
+  | not_littermates(Name, Name)
+  | arrived_apart(Name, Name)
 
 pub data Clash { animal: Name, kennel: Name, conflict: Conflict }
 
@@ -36,6 +42,11 @@ Refusal is Shown {
       :unknown_animal(name) => "there's no animal named {name}"
       :already_left(name) => "{name} leaves before today, or before it arrives"
       :conflict(clash) => "{clash.animal} can't have {clash.kennel}: {clash.conflict}"
+      :no_approver => "the name of the person who allowed it is blank"
+      :too_few_littermates => "it takes at least two littermates to share a kennel"
+      :named_twice(name) => "{name} is named twice"
+      :not_littermates(a, b) => "{a} and {b} aren't littermates"
+      :arrived_apart(a, b) => "{a} and {b} didn't arrive on the same day"
     }
   }
 }
@@ -47,15 +58,24 @@ pub type Shelter {
   pub readonly stays: List<Stay> = [],
   // The animals that have no kennel.
   pub readonly waiting: List<Animal> = [],
+  // Every approval that was ever given, oldest first, including those for animals that have left.
+  pub readonly approvals: List<Approval> = [],
 }
   claim rules.is_safe(@stays, @today.day_number())
   claim every stay in @stays { @kennels.has(stay.kennel) }
   claim every i in 0..@kennels.size {
     every j in 0..i { @kennels[i].name != @kennels[j].name }
   }
+  // No animal has two kennels, or has one and is also waiting.
+  claim every name: Text { entries(@stays, @waiting, name) <= 1 }
+  // An animal's approval is on record, and only the marked call adds to the record.
+  claim every stay in @stays { is_on_record(stay, @approvals) }
+  claim every pub method except [house_littermates_together] { @approvals == old @approvals }
 
 pub fn Shelter.new(today: Date, kennels: [Kennel]) -> Shelter fails Refusal {
-  claim if succeeds { result.today == today and result.kennels == kennels }
+  claim if succeeds {
+    result.today == today and result.kennels == kennels and result.approvals.is_empty()
+  }
 
   for at, kennel in kennels {
     if kennels[..at].any(other => other.name == kennel.name) { fail :duplicate_kennel(kennel.name) }
@@ -97,11 +117,51 @@ pub fn Shelter.house(edit self, name: Str, kennel: Str) fails Refusal {
   claim if succeeds { @kennel_of(name) == kennel }
   claim every other: Text { @has(other) == (old self).has(other) }
 
-  stay = Stay { animal: @find_animal(name), kennel: @find_kennel(kennel) }
-  var stays = rules.without(@stays, name)
-  add_stay(edit stays, stay, @today)
-  @stays = stays
-  @waiting.retain(other => other.name != name)
+  @place(Stay { animal: @find_animal(name), kennel: @find_kennel(kennel) })
+}
+
+// Puts bonded littermates that arrived together in one kennel, even during quarantine, and records
+// who allowed it. No other call does that. Every other rule still applies, so they have to fit, and
+// finish quarantine on the same day.
+pub restricted fn Shelter.house_littermates_together(
+  edit self,
+  names: [Str],
+  kennel: Str,
+  allowed_by: Str,
+) fails Refusal {
+  weakens "The littermates share a kennel during quarantine, so they can infect each other."
+
+  claim if fails { self == old self }
+  claim if succeeds {
+    @approvals.size == old @approvals.size + 1
+      and @approvals[..@approvals.size - 1] == old @approvals
+      and @approvals.last() is some(approval)
+      and approval.allowed_by == allowed_by
+      and approval.date == @today
+  }
+
+  claim every other: Text { @has(other) == (old self).has(other) }
+
+  approver = Name.of(allowed_by) else fail :no_approver
+  litter = @find_litter(names)
+  shared_kennel = @find_kennel(kennel)
+  approval = Approval {
+    allowed_by: approver,
+    date: @today,
+    kennel: shared_kennel.name,
+    littermates: litter.map(mate => mate.name),
+  }
+
+  var next = copy self
+  next.approvals.push(approval)
+
+  // They all come out first, so that none is in the way of another.
+  for mate in litter { next.unhouse(mate.name) }
+  for mate in litter {
+    next.place(Stay { animal: mate, kennel: shared_kennel, approval: copy approval })
+  }
+
+  self = next
 }
 
 // Returns none if the animal is waiting, or isn't known.
@@ -134,6 +194,51 @@ fn Shelter.check_is_new(self, entrant: Animal) fails Refusal {
   if entrant.is_gone_by(@today) { fail :already_left(entrant.name) }
 }
 
+fn Shelter.find_litter(self, names: [Str]) -> List<Animal> fails Refusal {
+  claim if succeeds {
+    every mate in result { @has(mate.name) }
+  }
+
+  if names.size < 2 { fail :too_few_littermates }
+  var litter = List<Animal>()
+  for name in names {
+    mate = @find_animal(name)
+    if litter.has(mate) { fail :named_twice(mate.name) }
+    if litter.first() is some(first) {
+      if not first.is_littermate_of(mate) { fail :not_littermates(first.name, mate.name) }
+      if first.arrival != mate.arrival { fail :arrived_apart(first.name, mate.name) }
+    }
+
+    litter.push(mate)
+  }
+
+  litter
+}
+
+// Gives an animal this stay, in place of its old one or its place on the waiting list.
+fn Shelter.place(edit self, stay: Stay) fails Refusal {
+  proved require @has(stay.animal.name)
+    and @kennels.has(stay.kennel)
+    and is_on_record(stay, @approvals)
+  claim if fails { self == old self }
+  claim if succeeds { @kennel_of(stay.animal.name) == stay.kennel.name }
+  claim keeps_books(old self, self)
+
+  var stays = rules.without(@stays, stay.animal.name)
+  add_stay(edit stays, stay, @today)
+  @stays = stays
+  @waiting.retain(other => other.name != stay.animal.name)
+}
+
+// Moves an animal to the waiting list, if it has a kennel.
+fn Shelter.unhouse(edit self, name: Str) {
+  claim keeps_books(old self, self)
+
+  stay = @stays.first_where(each => each.animal.name == name) else return
+  @waiting.push(stay.animal)
+  @stays = rules.without(@stays, name)
+}
+
 // Every stay is added here.
 fn add_stay(edit stays: List<Stay>, stay: Stay, today: Date) fails Refusal {
   claim stays == if succeeds { old stays + [stay] } else { old stays }
@@ -149,4 +254,21 @@ fn add_stay(edit stays: List<Stay>, stay: Stay, today: Date) fails Refusal {
 // How many times a name is on the books.
 spec fn entries(stays: [Stay], waiting: [Animal], name: Str) -> Int {
   stays.count(stay => stay.animal.name == name) + waiting.count(other => other.name == name)
+}
+
+// Whether a change did nothing but move animals between the kennels and the waiting list.
+spec fn keeps_books(before: Shelter, after: Shelter) -> Bool {
+  after.today == before.today
+    and after.kennels == before.kennels
+    and after.approvals == before.approvals
+    and every name: Text {
+      entries(after.stays, after.waiting, name) == entries(before.stays, before.waiting, name)
+    }
+}
+
+spec fn is_on_record(stay: Stay, approvals: [Approval]) -> Bool {
+  stay.approval is not some(approval)
+    or approvals.has(approval)
+      and approval.kennel == stay.kennel.name
+      and approval.littermates.has(stay.animal.name)
 }

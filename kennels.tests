@@ -1,4 +1,4 @@
-import ./fixtures { cat, dog, kennel, leaving, march }
+import ./fixtures { cat, dog, kennel, leaving, march, puppy }
 
 // Two isolation rooms, and a main ward whose two runs share their air. Today is March 1.
 fn small_shelter() -> Shelter {
@@ -73,4 +73,83 @@ test "an animal with no day left in the shelter isn't added" {
   expect shelter.add_newcomer(leaving(dog("Rex", -5, 0), 0)) fails :already_left("Rex")
   expect shelter.add_newcomer(leaving(dog("Rex", 5, 0), 4)) fails :already_left("Rex")
   shelter.add_newcomer(leaving(dog("Rex", -5, 0), 1))
+}
+
+// Ant, Bee and Cub are littermates that arrive today for ten days of quarantine.
+fn shelter_with_litter() -> Shelter {
+  var shelter = small_shelter()
+  for name in ["Ant", "Bee", "Cub"] { shelter.add_newcomer(puppy(name, 1, 10)) }
+  shelter
+}
+
+test "littermates share a kennel by the marked call, which records who allowed it" {
+  var shelter = shelter_with_litter()
+  shelter.house("Ant", "Iso 1")
+  expect shelter.house("Bee", "Iso 1") fails :conflict(_)
+  shelter.house_littermates_together(["Ant", "Bee"], "Iso 1", allowed_by: "Dr. Osei")
+  expect shelter.kennel_of("Ant") == "Iso 1" and shelter.kennel_of("Bee") == "Iso 1"
+  expect shelter.approvals == [
+    Approval {
+      allowed_by: "Dr. Osei",
+      date: march(1),
+      kennel: "Iso 1",
+      littermates: ["Ant", "Bee"],
+    },
+  ]
+}
+
+test "an approval covers only the littermates and the kennel that it names" {
+  var shelter = shelter_with_litter()
+  shelter.house_littermates_together(["Ant", "Bee"], "Iso 1", "Dr. Osei")
+  expect shelter.house("Cub", "Iso 1") fails :conflict(_)
+  expect shelter.house_littermates_together(["Ant", "Cub"], "Iso 1", "Dr. Osei") fails :conflict(_)
+  shelter.house("Ant", "Run 1")
+  expect shelter.house("Bee", each("Run 1", "Run 2")) fails :conflict(_)
+  expect shelter.house("Ant", "Iso 1") fails :conflict(_)
+  shelter.house_littermates_together(["Ant", "Bee", "Cub"], "Iso 1", "Dr. Lund")
+  expect shelter.approvals.map(approval => approval.allowed_by) == ["Dr. Osei", "Dr. Lund"]
+}
+
+test "an approval doesn't stretch a kennel, or let the litter share air with others" {
+  var shelter = shelter_with_litter()
+  expect refusal_of(() => shelter.house_littermates_together(["Ant", "Bee", "Cub"], "Run 1", "Jo"))
+    == "Cub can't have Run 1: it's full on 2027-03-01"
+  shelter.house("Cub", "Run 2")
+  expect refusal_of(() => shelter.house_littermates_together(["Ant", "Bee"], "Run 1", "Jo"))
+    == "Ant can't have Run 1: it shares air with Cub on 2027-03-01, when both are in quarantine"
+  expect shelter.approvals.is_empty() and shelter.waiting.size == 2
+}
+
+test "littermates can't share if one would finish quarantine before the other" {
+  var shelter = shelter_with_litter()
+  shelter.add_newcomer(puppy("Doe", 1, 12))
+  expect shelter.house_littermates_together(["Ant", "Doe"], "Iso 1", "Jo") fails :conflict(Clash {
+    conflict: :mixed_air("Ant", Date { day: 11, .. }),
+    ..,
+  })
+}
+
+test "only littermates that arrived together can be approved, by someone with a name" {
+  var shelter = shelter_with_litter()
+  shelter.add_newcomer(puppy("Late", 2, 9))
+  shelter.add_newcomer(Animal { ..puppy("Other", 1, 10), litter: "winter" })
+  shelter.add_newcomer(Animal { ..puppy("Kitten", 1, 10), species: :cat })
+  for name in ["Rex", "Bo"] { shelter.add_newcomer(dog(name, 1, 10)) }
+
+  expect shelter.house_littermates_together(
+    ["Ant", each("Other", "Kitten", "Rex")],
+    "Iso 1",
+    "Jo",
+  ) fails :not_littermates("Ant", _)
+  expect shelter.house_littermates_together(["Rex", "Bo"], "Iso 1", "Jo") fails :not_littermates(
+    "Rex",
+    "Bo",
+  )
+  expect shelter.house_littermates_together(["Ant", "Late"], "Iso 1", "Jo") fails :arrived_apart(
+    "Ant",
+    "Late",
+  )
+  expect shelter.house_littermates_together(["Ant"], "Iso 1", "Jo") fails :too_few_littermates
+  expect shelter.house_littermates_together(["Ant", "Ant"], "Iso 1", "Jo") fails :named_twice("Ant")
+  expect shelter.house_littermates_together(["Ant", "Bee"], "Iso 1", " ") fails :no_approver
 }

@@ -14,8 +14,11 @@ pub data Kennel {
   airflow_group: Name,
 }
 
+// The record of who let littermates share a kennel during quarantine, and when.
+pub data Approval { allowed_by: Name, date: Date, kennel: Name, littermates: List<Name> }
+
 // An animal has its kennel from today, or from its arrival if that's later, until it leaves.
-pub data Stay { animal: Animal, kennel: Kennel }
+pub data Stay { animal: Animal, kennel: Kennel, approval: Approval? = none }
 
 // Why an animal can't have a kennel, with the other animal and a day on which the rule would break.
 pub type Conflict =
@@ -79,14 +82,21 @@ fn conflict_between(stay: Stay, other: Stay, today: DayNumber) -> Conflict? {
 
   // A quarantine starts on arrival, so if two animals ever clash, they do on the day that they
   // meet.
-  day = max(today, max(stay.animal.first_day(), other.animal.first_day()))
+  // Approved littermates are the exception: they can't clash until one of them finishes.
+  var day = max(today, max(stay.animal.first_day(), other.animal.first_day()))
+  is_approved = may_share(stay, other)
+  if is_approved {
+    if stay.animal.clear_day() == other.animal.clear_day() { return none }
+    day = max(day, min(stay.animal.clear_day(), other.animal.clear_day()))
+  }
+
   if stay.animal.has_left(day) or other.animal.has_left(day) { return none }
 
   proof time.date_round_trip_from_day(day)
   name = other.animal.name
   is_quarantined = stay.animal.is_quarantined(day)
   is_other_quarantined = other.animal.is_quarantined(day)
-  if stay.kennel == other.kennel {
+  if stay.kennel == other.kennel and not is_approved {
     if is_quarantined or is_other_quarantined {
       return :shared_kennel(name, Date.from_day_number(day))
     }
@@ -99,6 +109,15 @@ fn conflict_between(stay: Stay, other: Stay, today: DayNumber) -> Conflict? {
   if is_quarantined != is_other_quarantined { return :mixed_air(name, Date.from_day_number(day)) }
   if is_quarantined { return :shared_air(name, Date.from_day_number(day)) }
   none
+}
+
+// Whether two animals are littermates that arrived together, and one approval put both in a kennel.
+pub fn may_share(a: Stay, b: Stay) -> Bool {
+  a.approval is not none
+    and a.approval == b.approval
+    and a.kennel == b.kennel
+    and a.animal.is_littermate_of(b.animal)
+    and a.animal.arrival == b.animal.arrival
 }
 
 // Returns a day of the stay on which its kennel has no place left. A kennel only gets fuller when
@@ -185,13 +204,10 @@ pub spec fn always_apart(a: Stay, b: Stay, today: Int) -> Bool {
 
 // Whether two animals are kept as far apart as they have to be on one day.
 pub spec fn are_apart(a: Stay, b: Stay, day: Int) -> Bool {
-  if share_air(a, b, day) {
-    not a.animal.is_quarantined(day)
-      and not b.animal.is_quarantined(day)
-      and (a.kennel != b.kennel or a.animal.species == b.animal.species)
-  } else {
-    true
-  }
+  if not share_air(a, b, day) { return true }
+  a.animal.is_quarantined(day) == b.animal.is_quarantined(day)
+    and (not a.animal.is_quarantined(day) or may_share(a, b))
+    and (a.kennel != b.kennel or a.animal.species == b.animal.species)
 }
 
 pub spec fn share_air(a: Stay, b: Stay, day: Int) -> Bool {
