@@ -26,3 +26,8 @@
   quarantine while the other is still there and in it.
 - An approval covers the animals and the kennel that it names. Adding a littermate, or moving the
   litter, takes a new one.
+- An animal has its kennel for the whole of its last day in the shelter. It may leave during
+  quarantine. Once that day has passed it's forgotten, so a departure that's called off has to be
+  changed before then.
+- When a change makes stays clash, whoever needs the kennel first keeps it, and all who are already
+  here tie. In a tie, the animal that was changed gives way.

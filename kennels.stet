@@ -9,6 +9,8 @@ import time { Date }
 import ./animal
 import ./rules
 
+part proofs/kennels
+
 pub type Animal = animal.Animal
 pub type Name = animal.Name
 pub type Species = animal.Species
@@ -25,6 +27,7 @@ pub type Refusal =
   // Its last day in the shelter is before today, or before it arrives.
   | already_left(Name)
   | conflict(Clash)
+  | date_in_past(Date)
   | no_approver
   | too_few_littermates
   | named_twice(Name)
@@ -42,6 +45,7 @@ Refusal is Shown {
       :unknown_animal(name) => "there's no animal named {name}"
       :already_left(name) => "{name} leaves before today, or before it arrives"
       :conflict(clash) => "{clash.animal} can't have {clash.kennel}: {clash.conflict}"
+      :date_in_past(date) => "{date} is before today"
       :no_approver => "the name of the person who allowed it is blank"
       :too_few_littermates => "it takes at least two littermates to share a kennel"
       :named_twice(name) => "{name} is named twice"
@@ -164,6 +168,42 @@ pub restricted fn Shelter.house_littermates_together(
   self = next
 }
 
+// Records an animal's last day in the shelter, or with none, that it's no longer leaving. A day
+// before today or before its arrival removes it at once. If it stays longer than was planned,
+// whoever was to come after it may lose their kennel. Returns their names, and they wait for the
+// next plan.
+pub fn Shelter.set_departure(edit self, name: Str, last_day: Date?) -> List<Name> fails Refusal {
+  claim fails == not (old self).has(name)
+  claim if fails { self == old self }
+  claim every other: Text { other == name or @has(other) == (old self).has(other) }
+
+  revised = Animal { ..@find_animal(name), leaves_on: last_day }
+  if revised.is_gone_by(@today) {
+    @remove(name)
+    return []
+  }
+
+  @revise([revised], @neighbors_of(name))
+}
+
+// Moves today forward, and forgets the animals that have left by then.
+pub fn Shelter.advance_to(edit self, date: Date) fails Refusal {
+  claim fails == (time.days_between(old @today, date) < 0)
+  claim if succeeds { @today == date } else { self == old self }
+  claim every stay in old @stays { stay.animal.is_gone_by(date) or @stays.has(stay) }
+  claim every other in old @waiting { other.is_gone_by(date) or @waiting.has(other) }
+
+  if date.day_number() < @today.day_number() { fail :date_in_past(date) }
+  @stays = rules.without(@stays, other => other.is_gone_by(date))
+  @waiting.retain(other => not other.is_gone_by(date))
+  @today = date
+  prove every name: Text {
+    entries(@stays, @waiting, name) <= entries(old @stays, old @waiting, name)
+  } by {
+    dropping_adds_no_entry(old @stays, old @waiting, date, name)
+  }
+}
+
 // Returns none if the animal is waiting, or isn't known.
 pub fn Shelter.kennel_of(self, name: Str) -> Name? {
   @stays.first_where(stay => stay.animal.name == name)?.kennel.name
@@ -224,7 +264,7 @@ fn Shelter.place(edit self, stay: Stay) fails Refusal {
   claim if succeeds { @kennel_of(stay.animal.name) == stay.kennel.name }
   claim keeps_books(old self, self)
 
-  var stays = rules.without(@stays, stay.animal.name)
+  var stays = rules.without(@stays, other => other.name == stay.animal.name)
   add_stay(edit stays, stay, @today)
   @stays = stays
   @waiting.retain(other => other.name != stay.animal.name)
@@ -236,7 +276,74 @@ fn Shelter.unhouse(edit self, name: Str) {
 
   stay = @stays.first_where(each => each.animal.name == name) else return
   @waiting.push(stay.animal)
-  @stays = rules.without(@stays, name)
+  @stays = rules.without(@stays, other => other.name == name)
+}
+
+fn Shelter.remove(edit self, name: Str) {
+  claim @approvals == old @approvals
+  claim every other: Text { @has(other) == (other != name and (old self).has(other)) }
+
+  @stays = rules.without(@stays, other => other.name == name)
+  @waiting.retain(other => other.name != name)
+}
+
+// The stays in an animal's airflow group, including its own. An animal that's waiting has none.
+fn Shelter.neighbors_of(self, name: Str) -> List<Stay> {
+  claim every stay in result { @stays.has(stay) }
+
+  own = @stays.first_where(stay => stay.animal.name == name) else return []
+  @stays.filter(stay => stay.kennel.airflow_group == own.kennel.airflow_group)
+}
+
+// Replaces the details of some animals, whose stays are among `affected`. Each of those stays is
+// then checked again, and the names of the animals that lost theirs are returned.
+fn Shelter.revise(edit self, revised: [Animal], affected: [Stay]) -> List<Name> {
+  proved require every stay in affected { @stays.has(stay) }
+  claim keeps_books(old self, self)
+
+  for stay in affected {
+    invariant keeps_books(old self, self)
+
+    @unhouse(stay.animal.name)
+  }
+
+  prove every name: Text {
+    @waiting.map(other => latest(other, revised)).count(other => other.name == name)
+      == @waiting.count(other => other.name == name)
+  } by {
+    revising_keeps_entries(@waiting, revised, name)
+  }
+
+  @waiting = @waiting.map(other => latest(other, revised))
+
+  // Whoever needs the kennel first keeps it. In a tie, the animal whose details changed gives way.
+  in_turn = affected.sorted_by(
+    stay => (
+      max(stay.animal.first_day(), @today.day_number()),
+      revised.any(other => other.name == stay.animal.name),
+    )
+  )
+
+  var displaced = List<Name>()
+  for stay in in_turn {
+    invariant keeps_books(old self, self)
+
+    prove (old @stays).has(stay)
+    prove entries(old @stays, old @waiting, stay.animal.name) > 0
+
+    // A conflict is the only way that this fails.
+    @place(Stay { ..stay, animal: latest(stay.animal, revised) }) catch _ {
+      displaced.push(stay.animal.name)
+    }
+  }
+
+  displaced
+}
+
+fn latest(original: Animal, revised: [Animal]) -> Animal {
+  claim result.name == original.name
+
+  revised.first_where(other => other.name == original.name) else original
 }
 
 // Every stay is added here.

@@ -153,3 +153,52 @@ test "only littermates that arrived together can be approved, by someone with a 
   expect shelter.house_littermates_together(["Ant", "Ant"], "Iso 1", "Jo") fails :named_twice("Ant")
   expect shelter.house_littermates_together(["Ant", "Bee"], "Iso 1", " ") fails :no_approver
 }
+
+test "an animal's kennel is free on the day after it leaves" {
+  var shelter = small_shelter()
+  shelter.add_resident(dog("Rex", 1, 10), "Iso 2")
+  shelter.add_newcomer(cat("Tom", 5, 10))
+  expect shelter.set_departure("Rex", march(5)).is_empty()
+  expect shelter.house("Tom", "Iso 2") fails :conflict(_)
+  expect shelter.set_departure("Rex", march(4)).is_empty()
+  shelter.house("Tom", "Iso 2")
+}
+
+test "an animal that stays longer displaces the one that was to follow it" {
+  var shelter = small_shelter()
+  shelter.add_resident(cat("Tom", 5, 10), "Iso 2")
+  shelter.add_resident(leaving(dog("Rex", 1, 0), 4), "Iso 2")
+  expect shelter.set_departure("Rex", each(some(march(5)), none)) == ["Tom"]
+  expect shelter.kennel_of("Rex") == "Iso 2" and shelter.waiting == [cat("Tom", 5, 10)]
+}
+
+test "an animal that has left, or will never come, is removed at once" {
+  var shelter = small_shelter()
+  shelter.add_resident(dog("Rex", -3, 10), "Iso 2")
+  shelter.add_newcomer(cat("Tom", 5, 10))
+  _ = shelter.set_departure("Rex", march(0))
+  _ = shelter.set_departure("Tom", march(4))
+  expect shelter.stays.is_empty() and shelter.waiting.is_empty()
+  expect shelter.set_departure("Rex", none) fails :unknown_animal("Rex")
+}
+
+test "as days pass, those who have left are forgotten, but their approvals aren't" {
+  var shelter = shelter_with_litter()
+  shelter.house_littermates_together(["Ant", "Bee"], "Iso 1", "Dr. Osei")
+  for name in ["Ant", "Bee", "Cub"] { expect shelter.set_departure(name, march(12)).is_empty() }
+  shelter.advance_to(march(12))
+  expect shelter.stays.size == 2 and shelter.waiting.size == 1
+  shelter.advance_to(march(13))
+  expect shelter.stays.is_empty() and shelter.waiting.is_empty() and shelter.approvals.size == 1
+  expect shelter.advance_to(march(12)) fails :date_in_past(_)
+}
+
+test "an animal can join the others once its quarantine is over" {
+  var shelter = small_shelter()
+  shelter.add_resident(dog("Rex", 1, 10), "Iso 2")
+  shelter.add_resident(dog("Bo", 1, 0), "Run 1")
+  shelter.advance_to(march(10))
+  expect shelter.house("Rex", "Run 1") fails :conflict(_)
+  shelter.advance_to(march(11))
+  shelter.house("Rex", "Run 1")
+}

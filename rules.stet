@@ -161,15 +161,15 @@ fn has_no_place(stay: Stay, others: [Stay], day: Int) -> Bool {
       >= stay.kennel.capacity
 }
 
-// Taking an animal out never breaks a rule.
-pub fn without(stays: [Stay], name: Str) -> List<Stay> {
+// Taking animals out never breaks a rule.
+pub fn without(stays: [Stay], is_out: pure fn(Animal) -> Bool) -> List<Stay> {
   claim every today: DayNumber {
     if is_safe(stays, today) { is_safe(result, today) }
   } by {
-    removing_is_safe(stays, name, today)
+    removing_is_safe(stays, stay => not is_out(stay.animal), today)
   }
 
-  stays.filter(stay => stay.animal.name != name)
+  stays.filter(stay => not is_out(stay.animal))
 }
 
 // The claims are written in terms of these definitions, which are never compiled.

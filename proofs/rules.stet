@@ -44,12 +44,10 @@ proof fn adding_is_safe(stay: Stay, others: [Stay], today: DayNumber) {
   claim if is_safe(others, today) { is_safe(others + [stay], today) }
 }
 
-proof fn removing_is_safe(stays: [Stay], name: Str, today: DayNumber) {
-  claim if is_safe(stays, today) {
-    is_safe(stays.filter(stay => stay.animal.name != name), today)
-  }
+proof fn removing_is_safe(stays: [Stay], is_kept: fn(Stay) -> Bool, today: DayNumber) {
+  claim if is_safe(stays, today) { is_safe(stays.filter(is_kept), today) }
 
-  kept = stays.filter(stay => stay.animal.name != name)
+  kept = stays.filter(is_kept)
   prove every kennel: Kennel {
     every day: Int {
       occupancy(kept, kennel, day) <= occupancy(stays, kennel, day)
