@@ -31,3 +31,8 @@
   changed before then.
 - When a change makes stays clash, whoever needs the kennel first keeps it, and all who are already
   here tie. In a tie, the animal that was changed gives way.
+- Extending a quarantine doesn't move a departure that's already set.
+- A quarantine can't be shortened or reopened. To start a new one, or to correct an animal's details,
+  remove the animal and add it as a newcomer.
+- Littermates that lose their kennel lose their approval too, and are planned apart unless the marked
+  call is made again.

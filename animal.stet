@@ -51,6 +51,17 @@ pub fn Animal.is_littermate_of(self, other: Animal) -> Bool {
   @litter is not none and @litter == other.litter and @species == other.species
 }
 
+// Returns none if that wouldn't make its quarantine any longer.
+internal fn Animal.extended_through(self, last_day: Date) -> Animal? {
+  claim (result is none) == (time.days_between(@arrival, last_day) < @quarantine_days)
+  claim if result is some(longer) {
+    longer.is_in_quarantine_on(last_day) and longer.clear_day() == last_day.day_number() + 1
+  }
+
+  days = last_day.day_number() - @first_day() + 1
+  if days > @quarantine_days { Animal { ..self, quarantine_days: days } } else { none }
+}
+
 // Whether it has no day in the shelter from `date` on.
 internal fn Animal.is_gone_by(self, date: Date) -> Bool {
   @has_left(max(date.day_number(), @first_day()))

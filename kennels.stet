@@ -28,6 +28,8 @@ pub type Refusal =
   | already_left(Name)
   | conflict(Clash)
   | date_in_past(Date)
+  | not_in_quarantine(Name)
+  | would_shorten(Name)
   | no_approver
   | too_few_littermates
   | named_twice(Name)
@@ -35,6 +37,13 @@ pub type Refusal =
   | arrived_apart(Name, Name)
 
 pub data Clash { animal: Name, kennel: Name, conflict: Conflict }
+
+pub data Extension {
+  // The animals whose quarantines got longer.
+  extended: List<Name>,
+  // The animals that lost their kennels, and wait for the next plan.
+  displaced: List<Name>,
+}
 
 Refusal is Shown {
   fn text(self) -> Text {
@@ -46,6 +55,8 @@ Refusal is Shown {
       :already_left(name) => "{name} leaves before today, or before it arrives"
       :conflict(clash) => "{clash.animal} can't have {clash.kennel}: {clash.conflict}"
       :date_in_past(date) => "{date} is before today"
+      :not_in_quarantine(name) => "{name} has no quarantine left to extend"
+      :would_shorten(name) => "{name}'s quarantine already ends later than that"
       :no_approver => "the name of the person who allowed it is blank"
       :too_few_littermates => "it takes at least two littermates to share a kennel"
       :named_twice(name) => "{name} is named twice"
@@ -168,6 +179,25 @@ pub restricted fn Shelter.house_littermates_together(
   self = next
 }
 
+// Makes `last_day` the last day of an animal's quarantine. Littermates that share its kennel are
+// extended with it, since none may finish while another in the same air hasn't.
+//
+// It has to be called by the first day after the quarantine. Any later, and the window would take
+// in days on which the animal was free to mix.
+pub fn Shelter.extend_quarantine(edit self, name: Str, last_day: Date) -> Extension fails Refusal {
+  claim if fails { self == old self }
+  claim every other: Text { @has(other) == (old self).has(other) }
+
+  patient = @find_animal(name)
+  if patient.clear_day() < @today.day_number() { fail :not_in_quarantine(patient.name) }
+  if last_day.day_number() + 1 < patient.clear_day() { fail :would_shorten(patient.name) }
+
+  revised =
+    ([patient].list() + @kennel_mates_of(name)).filter_map(mate => mate.extended_through(last_day))
+  displaced = @revise(revised, @neighbors_of(name))
+  Extension { extended: revised.map(mate => mate.name), displaced }
+}
+
 // Records an animal's last day in the shelter, or with none, that it's no longer leaving. A day
 // before today or before its arrival removes it at once. If it stays longer than was planned,
 // whoever was to come after it may lose their kennel. Returns their names, and they wait for the
@@ -285,6 +315,14 @@ fn Shelter.remove(edit self, name: Str) {
 
   @stays = rules.without(@stays, other => other.name == name)
   @waiting.retain(other => other.name != name)
+}
+
+// The littermates that are approved to share an animal's kennel.
+fn Shelter.kennel_mates_of(self, name: Str) -> List<Animal> {
+  own = @stays.first_where(stay => stay.animal.name == name) else return []
+  @stays
+    .filter(stay => stay.animal.name != name and rules.may_share(own, stay))
+    .map(stay => stay.animal)
 }
 
 // The stays in an animal's airflow group, including its own. An animal that's waiting has none.

@@ -202,3 +202,50 @@ test "an animal can join the others once its quarantine is over" {
   shelter.advance_to(march(11))
   shelter.house("Rex", "Run 1")
 }
+
+test "an extension displaces whoever was to arrive in the added days, and nobody else" {
+  var shelter = small_shelter()
+  shelter.add_resident(dog("Bo", 12, 0), "Run 2")
+  shelter.add_resident(dog("Max", 13, 0), "Run 2")
+  shelter.add_resident(dog("Rex", 1, 10), "Run 1")
+  expect shelter.extend_quarantine("Rex", march(11))
+    == Extension { extended: ["Rex"], displaced: [] }
+  expect shelter.extend_quarantine("Rex", march(12)).displaced == ["Bo"]
+  expect shelter.animal("Rex") == dog("Rex", 1, 12) and shelter.waiting == [dog("Bo", 12, 0)]
+  expect shelter.kennel_of("Rex") == "Run 1" and shelter.kennel_of("Max") == "Run 2"
+}
+
+test "an animal that joined the others today gives way when it's extended" {
+  var shelter = small_shelter()
+  shelter.add_resident(dog("Rex", -9, 10), "Run 1")
+  shelter.add_resident(dog("Bo", 0, 0), "Run 2")
+  expect shelter.extend_quarantine("Rex", march(5)).displaced == ["Rex"]
+  expect shelter.waiting == [dog("Rex", -9, 15)] and shelter.kennel_of("Bo") == "Run 2"
+}
+
+test "littermates that share a kennel are extended together" {
+  var shelter = shelter_with_litter()
+  shelter.house_littermates_together(["Ant", "Bee"], "Iso 1", "Dr. Osei")
+  expect shelter.extend_quarantine("Bee", march(14))
+    == Extension { extended: ["Bee", "Ant"], displaced: [] }
+  expect shelter.stays.map(stay => stay.animal.quarantine_days) == [14, 14]
+  expect shelter.animal("Cub") == puppy("Cub", 1, 10)
+
+  // So a caller that extends each in turn does no harm.
+  expect shelter.extend_quarantine("Ant", march(14)) == Extension { extended: [], displaced: [] }
+}
+
+test "an animal that's waiting can be extended, even if it needed no quarantine" {
+  var shelter = small_shelter()
+  shelter.add_newcomer(cat("Tom", 3, 0))
+  expect shelter.extend_quarantine("Tom", march(3)).extended == ["Tom"]
+  expect shelter.waiting == [cat("Tom", 3, 1)]
+}
+
+test "a quarantine can't be shortened, or reopened after a day of mixing" {
+  var shelter = small_shelter()
+  shelter.add_resident(dog("Rex", 1, 10), "Iso 1")
+  expect shelter.extend_quarantine("Rex", march(9)) fails :would_shorten("Rex")
+  shelter.advance_to(march(12))
+  expect shelter.extend_quarantine("Rex", march(20)) fails :not_in_quarantine("Rex")
+}
