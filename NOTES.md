@@ -36,3 +36,7 @@
   remove the animal and add it as a newcomer.
 - Littermates that lose their kennel lose their approval too, and are planned apart unless the marked
   call is made again.
+- Waiting animals take their turns by arrival day, with all who are already here tied. In a tie,
+  those that need quarantine go first, and then the waiting list's order decides.
+- A quarantine gets the airflow group with the fewest places. Any other animal goes to a group that
+  already has one out of quarantine, or else to the largest. In a tie, the kennel listed first wins.

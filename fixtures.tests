@@ -2,6 +2,7 @@
 
 import time { Date }
 import ./animal { Animal }
+import ./kennels { Shelter }
 import ./rules { Kennel }
 
 // Day 1 is March 1, 2027.
@@ -27,4 +28,14 @@ pub fn leaving(animal: Animal, day: Int) -> Animal { Animal { ..animal, leaves_o
 
 pub fn kennel(name: Str, capacity: Size, airflow_group: Str) -> Kennel {
   Kennel { name, capacity, airflow_group }
+}
+
+// Two isolation rooms, and a main ward whose two runs share their air. Today is March 1.
+pub fn small_shelter() -> Shelter {
+  Shelter.new(march(1), [
+    kennel("Iso 1", 3, "iso 1"),
+    kennel("Iso 2", 1, "iso 2"),
+    kennel("Run 1", 2, "main"),
+    kennel("Run 2", 2, "main"),
+  ])
 }

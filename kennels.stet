@@ -7,6 +7,8 @@ must be proved
 
 import time { Date }
 import ./animal
+import ./plan
+import ./planner
 import ./rules
 
 part proofs/kennels
@@ -18,6 +20,11 @@ pub type Kennel = rules.Kennel
 pub type Stay = rules.Stay
 pub type Approval = rules.Approval
 pub type Conflict = rules.Conflict
+pub type Plan = plan.Plan
+pub type Proposal = plan.Proposal
+pub type Outcome = plan.Outcome
+pub type Rejection = plan.Rejection
+pub type Reason = plan.Reason
 
 pub type Refusal =
   | duplicate_kennel(Name)
@@ -30,6 +37,7 @@ pub type Refusal =
   | date_in_past(Date)
   | not_in_quarantine(Name)
   | would_shorten(Name)
+  | not_waiting(Name)
   | no_approver
   | too_few_littermates
   | named_twice(Name)
@@ -57,6 +65,7 @@ Refusal is Shown {
       :date_in_past(date) => "{date} is before today"
       :not_in_quarantine(name) => "{name} has no quarantine left to extend"
       :would_shorten(name) => "{name}'s quarantine already ends later than that"
+      :not_waiting(name) => "{name} isn't waiting for a kennel, so the plan is out of date"
       :no_approver => "the name of the person who allowed it is blank"
       :too_few_littermates => "it takes at least two littermates to share a kennel"
       :named_twice(name) => "{name} is named twice"
@@ -124,6 +133,31 @@ pub fn Shelter.add_resident(edit self, resident: Animal, kennel: Str) fails Refu
   @check_is_new(resident)
   stay = Stay { animal: resident, kennel: @find_kennel(kennel) }
   add_stay(edit @stays, stay, @today)
+}
+
+// Proposes a kennel for each waiting animal, and says why it rejected each of the others. It never
+// moves an animal that has a kennel, and changes nothing until the plan is accepted.
+pub fn Shelter.plan(self) -> Plan {
+  planner.propose(@today.day_number(), @kennels, @stays, @waiting)
+}
+
+// Houses every animal that the plan has a kennel for, and the rest go on waiting. The rules are
+// checked again, so a plan that's out of date, or was edited, is either safe or refused as a whole.
+pub fn Shelter.accept(edit self, proposed: Plan) fails Refusal {
+  claim if fails { self == old self }
+  claim every other: Text { @has(other) == (old self).has(other) }
+
+  var next = copy self
+  for proposal in proposed.proposals {
+    :kennel(kennel) = proposal.outcome else continue
+    if not next.waiting.any(other => other.name == proposal.animal) {
+      fail :not_waiting(proposal.animal)
+    }
+
+    next.house(proposal.animal, kennel)
+  }
+
+  self = next
 }
 
 // Gives a kennel to an animal that's waiting, or moves one that has a kennel, as of today.

@@ -1,14 +1,4 @@
-import ./fixtures { cat, dog, kennel, leaving, march, puppy }
-
-// Two isolation rooms, and a main ward whose two runs share their air. Today is March 1.
-fn small_shelter() -> Shelter {
-  Shelter.new(march(1), [
-    kennel("Iso 1", 3, "iso 1"),
-    kennel("Iso 2", 1, "iso 2"),
-    kennel("Run 1", 2, "main"),
-    kennel("Run 2", 2, "main"),
-  ])
-}
+import ./fixtures { cat, dog, kennel, leaving, march, puppy, small_shelter }
 
 // What a call says when it's refused.
 fn refusal_of(call: fn() fails Refusal) -> Text? {

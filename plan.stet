@@ -1,0 +1,55 @@
+// What the planner proposes, and how that reads.
+
+import ./animal { Name }
+import ./rules { Conflict }
+
+// One proposal for each waiting animal, in the order that they were given their turns.
+pub data Plan { proposals: List<Proposal> }
+
+// `rejected` has every kennel but the chosen one. Its reasons suppose that the rest of the plan is
+// followed.
+pub data Proposal { animal: Name, outcome: Outcome, rejected: List<Rejection> }
+
+pub type Outcome = kennel(Name) | no_room
+
+pub data Rejection { kennel: Name, reason: Reason }
+
+// A kennel that's rejected for any reason but a conflict would be safe to use.
+pub type Reason = conflict(Conflict) | closes_larger_group | better_for_quarantine | listed_later
+
+// The animals that the plan has no kennel for.
+pub fn Plan.unplaced(self) -> List<Name> {
+  @proposals.filter(proposal => proposal.outcome is not :kennel(_)).map(proposal => proposal.animal)
+}
+
+Plan is Shown {
+  fn text(self) -> Text { @proposals.map(proposal => "{proposal}").join("\n") }
+}
+
+Proposal is Shown {
+  fn text(self) -> Text {
+    var lines = "{@animal}: {@outcome}"
+    for rejection in @rejected { lines.add("\n  not {rejection.kennel}: {rejection.reason}") }
+    lines
+  }
+}
+
+Outcome is Shown {
+  fn text(self) -> Text {
+    match self {
+      :kennel(name) => name
+      :no_room => "NO KENNEL, as there's no safe room"
+    }
+  }
+}
+
+Reason is Shown {
+  fn text(self) -> Text {
+    match self {
+      :conflict(conflict) => "{conflict}"
+      :closes_larger_group => "it's safe, but a quarantine there would close a larger airflow group"
+      :better_for_quarantine => "it's safe, but is better kept for a quarantine"
+      :listed_later => "it's just as good, but is listed later"
+    }
+  }
+}

@@ -1,0 +1,133 @@
+// Chooses kennels for the animals that are waiting. It only proposes: the shelter checks each stay
+// again before it takes it.
+
+import time { DayNumber }
+import ./animal { Animal }
+import ./plan { Outcome, Plan, Proposal, Reason, Rejection }
+import ./rules { Conflict, Kennel, Stay }
+
+// No rule reaches from one airflow group to another, so each is checked by itself.
+type Group {
+  stays: List<Stay> = [],
+  // The total capacity of its kennels.
+  places: i128 = 0,
+  // Whether it had an animal that needs no isolation before the planning began.
+  is_open: Bool = false,
+}
+
+// The shelter as it would be with the choices so far. A kennel is known by its index.
+type Board { today: DayNumber, kennels: List<Kennel>, group_of: List<Int>, groups: List<Group> }
+
+type Newcomer {
+  animal: Animal,
+  // The kennels that it could have if it were the only newcomer, best first.
+  options: List<Int>,
+  kennel: Int? = none,
+}
+
+pub fn propose(today: DayNumber, kennels: [Kennel], stays: [Stay], waiting: [Animal]) -> Plan {
+  var board = Board.new(today, kennels, stays)
+  in_turn = waiting.sorted_by(
+    animal => (max(animal.first_day(), today), not needs_isolation(animal, today))
+  )
+  var newcomers = in_turn.map(animal => Newcomer { animal, options: board.options_for(animal) })
+  for edit newcomer in newcomers { _ = board.place(edit newcomer) }
+
+  var proposals = List<Proposal>()
+  for newcomer in newcomers { proposals.push(board.explain(newcomer)) }
+  Plan { proposals }
+}
+
+fn needs_isolation(animal: Animal, today: DayNumber) -> Bool {
+  animal.is_quarantined(max(animal.first_day(), today))
+}
+
+fn Board.new(today: DayNumber, kennels: [Kennel], stays: [Stay]) -> Board {
+  var indexes = Map<Text, Int>(), group_of = List<Int>(), groups = List<Group>()
+  for kennel in kennels {
+    index = indexes.get_or_insert(kennel.airflow_group, groups.size)
+    if index == groups.size { groups.push(Group {}) }
+    groups[index].places += kennel.capacity
+    group_of.push(index)
+  }
+
+  for stay in stays {
+    index = indexes.get(stay.kennel.airflow_group) else panic("a stay is in one of the kennels")
+    groups[index].stays.push(stay)
+    if not needs_isolation(stay.animal, today) { groups[index].is_open = true }
+  }
+
+  Board { today, kennels, group_of, groups }
+}
+
+// Lower is better. A quarantine closes a whole airflow group, so it takes the smallest. Other
+// animals keep out of its way, in a group that's open already, or else in the largest.
+fn Board.cost(self, animal: Animal, kennel: Int) -> i128 {
+  group = @groups[@group_of[kennel]]
+  if needs_isolation(animal, @today) { return group.places }
+  if group.is_open { i128.min_value() } else { -group.places }
+}
+
+fn Board.options_for(self, animal: Animal) -> List<Int> {
+  var options = List<Int>()
+  for kennel in 0..@kennels.size {
+    if @conflict(animal, kennel) is none { options.push(kennel) }
+  }
+
+  options.sorted_by(kennel => @cost(animal, kennel))
+}
+
+fn Board.conflict(self, animal: Animal, kennel: Int) -> Conflict? {
+  rules.find_conflict(
+    Stay { animal, kennel: @kennels[kennel] },
+    @groups[@group_of[kennel]].stays,
+    @today,
+  )
+}
+
+fn Board.add(edit self, animal: Animal, kennel: Int) {
+  @groups[@group_of[kennel]].stays.push(Stay { animal, kennel: @kennels[kennel] })
+}
+
+fn Board.remove(edit self, animal: Animal, kennel: Int) {
+  @groups[@group_of[kennel]].stays.retain(stay => stay.animal.name != animal.name)
+}
+
+// Gives a newcomer the best kennel that's left, or returns false if there's none.
+fn Board.place(edit self, edit newcomer: Newcomer) -> Bool {
+  kennel = newcomer.options.first_where(option => @conflict(newcomer.animal, option) is none)
+    else return false
+  @add(newcomer.animal, kennel)
+  newcomer.kennel = kennel
+  true
+}
+
+fn Board.explain(edit self, newcomer: Newcomer) -> Proposal {
+  animal = newcomer.animal
+
+  // It's lifted off the board meanwhile, so that it isn't found to be in its own way.
+  if newcomer.kennel is some(chosen) { @remove(animal, chosen) }
+  var rejected = List<Rejection>()
+  for index, kennel in @kennels {
+    if newcomer.kennel == index { continue }
+    rejected.push(Rejection { kennel: kennel.name, reason: @reason_against(index, newcomer) })
+  }
+
+  if newcomer.kennel is some(chosen) { @add(animal, chosen) }
+  outcome: Outcome = if newcomer.kennel is some(chosen) {
+    :kennel(@kennels[chosen].name)
+  } else {
+    :no_room
+  }
+
+  Proposal { animal: animal.name, outcome, rejected }
+}
+
+fn Board.reason_against(self, kennel: Int, newcomer: Newcomer) -> Reason {
+  animal = newcomer.animal
+  if @conflict(animal, kennel) is some(conflict) { return :conflict(conflict) }
+
+  chosen = newcomer.kennel else panic("an animal is only left out if no kennel is safe for it")
+  if @cost(animal, kennel) == @cost(animal, chosen) { return :listed_later }
+  if needs_isolation(animal, @today) { :closes_larger_group } else { :better_for_quarantine }
+}

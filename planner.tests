@@ -1,0 +1,84 @@
+import ./fixtures { cat, dog, kennel, march, puppy, small_shelter }
+import ./kennels { Shelter }
+
+// The plan's choices, as in "Rex: Iso 1, Bo: Run 1".
+fn choices(proposed: Plan) -> Text {
+  proposed.proposals.map(proposal => "{proposal.animal}: {proposal.outcome}").join(", ")
+}
+
+test "a plan places each newcomer, and explains every other kennel" {
+  var shelter = small_shelter()
+  shelter.add_newcomer(dog("Bo", 3, 0))
+  shelter.add_newcomer(cat("Tom", 2, 10))
+  expect "{shelter.plan()}" == """
+    Tom: Iso 2
+      not Iso 1: it's safe, but a quarantine there would close a larger airflow group
+      not Run 1: it would be shared with Bo during a quarantine, on 2027-03-03
+      not Run 2: it shares air with Bo on 2027-03-03, when only one of the two is in quarantine
+    Bo: Run 1
+      not Iso 1: it's safe, but is better kept for a quarantine
+      not Iso 2: it's full on 2027-03-03
+      not Run 2: it's just as good, but is listed later
+    """
+}
+
+test "an animal that needs no quarantine joins an open group before it opens a larger one" {
+  var shelter = small_shelter()
+  shelter.add_resident(dog("Rex", -20, 10), "Iso 1")
+  shelter.add_newcomer(dog("Bo", 1, 0))
+  expect choices(shelter.plan()) == "Bo: Iso 1"
+}
+
+test "a plan never puts littermates together" {
+  var shelter = small_shelter()
+  for name in ["Ant", "Bee", "Cub", "Doe"] { shelter.add_newcomer(puppy(name, 1, 10)) }
+  proposed = shelter.plan()
+  expect choices(proposed)
+    == "Ant: Iso 2, Bee: Iso 1, Cub: Run 1, Doe: NO KENNEL, as there's no safe room"
+  expect proposed.unplaced() == ["Doe"] and proposed.proposals[3].rejected.size == 4
+  shelter.accept(proposed)
+  expect shelter.stays.size == 3 and shelter.waiting == [puppy("Doe", 1, 10)]
+}
+
+test "the earlier arrival gets the last room, and quarantine breaks a tie" {
+  var shelter = Shelter.new(march(1), [kennel("Only", 1, "air")])
+  shelter.add_newcomer(dog("Late", 3, 10))
+  shelter.add_newcomer(dog("Well", 2, 0))
+  shelter.add_newcomer(dog("Sick", 2, 10))
+  expect shelter.plan().unplaced() == ["Well", "Late"]
+}
+
+test "a shelter with no kennels, or nobody waiting, still has a plan" {
+  var shelter = Shelter.new(march(1), [])
+  expect shelter.plan().proposals.is_empty()
+  shelter.add_newcomer(dog("Rex", 1, 0))
+  expect shelter.plan().unplaced() == ["Rex"]
+}
+
+test "planning again after an extension rehouses the displaced, and a departure makes room" {
+  var shelter = Shelter.new(march(1), [kennel("A", 2, "east"), kennel("B", 1, "west")])
+  shelter.add_resident(dog("Rex", 1, 10), "A")
+  shelter.add_resident(cat("Tom", 1, 0), "B")
+  shelter.add_newcomer(dog("Bo", 11, 0))
+  shelter.accept(shelter.plan())
+  expect shelter.kennel_of("Bo") == "A"
+  expect shelter.extend_quarantine("Rex", march(14)).displaced == ["Bo"]
+  expect shelter.plan().unplaced() == ["Bo"]
+  expect shelter.set_departure("Tom", march(10)).is_empty()
+  expect choices(shelter.plan()) == "Bo: B"
+}
+
+test "a plan that's out of date is refused as a whole" {
+  var shelter = small_shelter()
+  shelter.add_newcomer(dog("Bo", 1, 0))
+  shelter.add_newcomer(cat("Tom", 2, 10))
+  proposed = shelter.plan()
+
+  var moved = copy shelter
+  moved.house("Tom", "Iso 1")
+  expect moved.accept(proposed) fails :not_waiting("Tom")
+
+  shelter.add_resident(dog("Rex", 1, 10), "Iso 2")
+  expect shelter.accept(proposed) fails :conflict(_)
+  expect shelter.waiting.size == 2
+}
