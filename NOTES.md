@@ -40,3 +40,5 @@
   those that need quarantine go first, and then the waiting list's order decides.
 - A quarantine gets the airflow group with the fewest places. Any other animal goes to a group that
   already has one out of quarantine, or else to the largest. In a tie, the kennel listed first wins.
+- Those preferences yield when other choices would fit one more animal in. No animal is left out for
+  the sake of one whose turn is later.

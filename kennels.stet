@@ -137,8 +137,11 @@ pub fn Shelter.add_resident(edit self, resident: Animal, kennel: Str) fails Refu
 
 // Proposes a kennel for each waiting animal, and says why it rejected each of the others. It never
 // moves an animal that has a kennel, and changes nothing until the plan is accepted.
-pub fn Shelter.plan(self) -> Plan {
-  planner.propose(@today.day_number(), @kennels, @stays, @waiting)
+//
+// If an animal doesn't fit, the planner searches for other choices that would let it. `max_tries`
+// is how many kennels it may try in that search, for each such animal.
+pub fn Shelter.plan(self, max_tries: Size = 100_000) -> Plan {
+  planner.propose(@today.day_number(), @kennels, @stays, @waiting, max_tries)
 }
 
 // Houses every animal that the plan has a kennel for, and the rest go on waiting. The rules are

@@ -10,7 +10,12 @@ pub data Plan { proposals: List<Proposal> }
 // followed.
 pub data Proposal { animal: Name, outcome: Outcome, rejected: List<Rejection> }
 
-pub type Outcome = kennel(Name) | no_room
+pub type Outcome =
+  | kennel(Name)
+  // No choice of kennels houses this animal along with those that were placed ahead of it.
+  | no_room
+  // Some such choice may exist, but the search reached `max_tries`.
+  | none_found
 
 pub data Rejection { kennel: Name, reason: Reason }
 
@@ -39,6 +44,7 @@ Outcome is Shown {
     match self {
       :kennel(name) => name
       :no_room => "NO KENNEL, as there's no safe room"
+      :none_found => "NO KENNEL, as none was found within max_tries"
     }
   }
 }

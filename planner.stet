@@ -23,15 +23,31 @@ type Newcomer {
   // The kennels that it could have if it were the only newcomer, best first.
   options: List<Int>,
   kennel: Int? = none,
+  was_cut_short: Bool = false,
 }
 
-pub fn propose(today: DayNumber, kennels: [Kennel], stays: [Stay], waiting: [Animal]) -> Plan {
+type Search = found(List<Int>) | impossible | cut_short
+
+pub fn propose(
+  today: DayNumber,
+  kennels: [Kennel],
+  stays: [Stay],
+  waiting: [Animal],
+  max_tries: Size,
+) -> Plan {
   var board = Board.new(today, kennels, stays)
   in_turn = waiting.sorted_by(
     animal => (max(animal.first_day(), today), not needs_isolation(animal, today))
   )
   var newcomers = in_turn.map(animal => Newcomer { animal, options: board.options_for(animal) })
-  for edit newcomer in newcomers { _ = board.place(edit newcomer) }
+  for at in 0..newcomers.size {
+    if not board.place(edit newcomers[at]) { board.make_room(edit newcomers, at, max_tries) }
+  }
+
+  // A later rearrangement may have left room for an animal whose own search was cut short.
+  for edit newcomer in newcomers {
+    if newcomer.was_cut_short { _ = board.place(edit newcomer) }
+  }
 
   var proposals = List<Proposal>()
   for newcomer in newcomers { proposals.push(board.explain(newcomer)) }
@@ -102,6 +118,82 @@ fn Board.place(edit self, edit newcomer: Newcomer) -> Bool {
   true
 }
 
+// Tries to fit in the newcomer at `at` by choosing again for all that were placed before it. None
+// of those ends up without a kennel.
+fn Board.make_room(edit self, edit newcomers: List<Newcomer>, at: Int, max_tries: Size) {
+  if newcomers[at].options.is_empty() { return }
+  var order = List<Int>()
+  for index in 0..=at {
+    if index == at or newcomers[index].kennel is not none { order.push(index) }
+  }
+
+  // Quarantines are the hardest to fit, so a search that starts with them fails soonest.
+  order.sort_by(index => not needs_isolation(newcomers[index].animal, @today))
+  if @is_short_of_air(newcomers, order) { return }
+
+  var trial = copy self
+  for newcomer in newcomers {
+    if newcomer.kennel is some(kennel) { trial.remove(newcomer.animal, kennel) }
+  }
+
+  match trial.search(newcomers, order, max_tries) {
+    :found(kennels) => {
+      for position, index in order { newcomers[index].kennel = kennels[position] }
+      self = trial
+    }
+    :impossible => {}
+    :cut_short => newcomers[at].was_cut_short = true
+  }
+}
+
+// Two quarantined animals with no day to leave can never have the same airflow group. Running out
+// of groups is the usual way to be full, and a search would try every order of them to find that
+// out.
+fn Board.is_short_of_air(self, newcomers: [Newcomer], order: [Int]) -> Bool {
+  var needed = 0, available = Set<Int>()
+  for index in order {
+    newcomer = newcomers[index]
+    if needs_isolation(newcomer.animal, @today) and newcomer.animal.leaves_on is none {
+      needed += 1
+      for kennel in newcomer.options { available.add(@group_of[kennel]) }
+    }
+  }
+
+  needed > available.size
+}
+
+// Places the newcomers in `order`, each in its best option, and backtracks at a dead end. A try is
+// one check of an animal against a kennel.
+fn Board.search(edit self, newcomers: [Newcomer], order: [Int], max_tries: Size) -> Search {
+  // For each animal that's placed, its kennel and the first of its options that it hasn't tried.
+  var kennels = List<Int>(), untried = List<Int>()
+  var next_option = 0, tries_left = max_tries
+  while kennels.size < order.size {
+    decreases 2 * tries_left + kennels.size
+
+    newcomer = newcomers[order[kennels.size]]
+    if next_option == newcomer.options.size {
+      undone = kennels.pop() else return :impossible
+      @remove(newcomers[order[kennels.size]].animal, undone)
+      next_option = untried.pop() else panic("the two lists are the same size")
+      continue
+    }
+
+    if tries_left == 0 { return :cut_short }
+    tries_left -= 1
+    kennel = newcomer.options[next_option]
+    next_option += 1
+    if @conflict(newcomer.animal, kennel) is none {
+      @add(newcomer.animal, kennel)
+      kennels.push(kennel)
+      untried.push(next_option)
+      next_option = 0
+    }
+  }
+
+  :found(kennels)
+}
+
 fn Board.explain(edit self, newcomer: Newcomer) -> Proposal {
   animal = newcomer.animal
 
@@ -114,10 +206,9 @@ fn Board.explain(edit self, newcomer: Newcomer) -> Proposal {
   }
 
   if newcomer.kennel is some(chosen) { @add(animal, chosen) }
-  outcome: Outcome = if newcomer.kennel is some(chosen) {
-    :kennel(@kennels[chosen].name)
-  } else {
-    :no_room
+  outcome: Outcome = match newcomer.kennel {
+    some(chosen) => :kennel(@kennels[chosen].name)
+    none => if newcomer.was_cut_short { :none_found } else { :no_room }
   }
 
   Proposal { animal: animal.name, outcome, rejected }

@@ -82,3 +82,29 @@ test "a plan that's out of date is refused as a whole" {
   expect shelter.accept(proposed) fails :conflict(_)
   expect shelter.waiting.size == 2
 }
+
+// The cat's first choice is the only kennel that can hold both dogs.
+fn shelter_that_needs_a_search() -> Shelter {
+  var shelter = Shelter.new(march(1), [kennel("Double", 2, "main"), kennel("Single", 1, "main")])
+  shelter.add_newcomer(cat("Tom", 1, 0))
+  for name in ["Rex", "Bo"] { shelter.add_newcomer(dog(name, 2, 0)) }
+  shelter
+}
+
+test "earlier choices are changed to make room for a later animal" {
+  expect choices(shelter_that_needs_a_search().plan()) == "Tom: Single, Rex: Double, Bo: Double"
+}
+
+test "a search that's cut short doesn't say that there's no room" {
+  proposed = shelter_that_needs_a_search().plan(max_tries: 2)
+  expect choices(proposed)
+    == "Tom: Double, Rex: Single, Bo: NO KENNEL, as none was found within max_tries"
+  expect proposed.unplaced() == ["Bo"]
+}
+
+test "running out of isolation rooms is found with no search" {
+  var shelter = Shelter.new(march(1), List.filled_by(30, n => kennel("Iso {n}", 1, "air {n}")))
+  for n in 0..31 { shelter.add_newcomer(dog("Dog {n}", 1, 10)) }
+  proposed = shelter.plan(max_tries: 0)
+  expect proposed.unplaced() == ["Dog 30"] and proposed.proposals[30].outcome == :no_room
+}
