@@ -1,0 +1,300 @@
+// Compares the package with a slow model that looks at each day in turn. The model is written from
+// SPEC.md and NOTES.md, and calls none of the package's rules.
+
+import kennels { Animal, Kennel, Shelter, Species }
+import ../fixtures { march }
+
+// Few values of each, so that animals often meet.
+type Day = Int where 1 <= it <= 6
+type Few = Int where 0 <= it <= 3
+type Pick = Int where 0 <= it <= 11
+
+// No stay or quarantine changes after this day.
+const horizon = 14
+
+data Room { capacity: Few, air: Few }
+data Intake { species: Species, arrival: Day, quarantine: Few, stays_for: Few? }
+
+type Pet {
+  name: Text,
+  species: Species,
+  arrival: Int,
+  // Its last day of quarantine, which is before its arrival if it needs none.
+  through: Int,
+  leaves: Int?,
+  room: Int? = none,
+  // The number of the marked call that housed it.
+  permit: Int? = none,
+}
+
+type Model {
+  today: Int = 1,
+  rooms: List<Room>,
+  pets: List<Pet> = [],
+  permits: Int = 0,
+  intakes: Int = 0,
+}
+
+fn Pet.is_here(self, day: Int) -> Bool { @arrival <= day <= (@leaves else horizon) }
+
+// Every pet has the same litter's name, so those of a species are littermates.
+fn Pet.as_animal(self) -> Animal {
+  Animal {
+    name: @name,
+    species: @species,
+    arrival: march(@arrival),
+    quarantine_days: @through - @arrival + 1,
+    litter: "stray",
+    leaves_on: @leaves.map(day => march(day)),
+  }
+}
+
+fn Model.is_valid(self) -> Bool {
+  for day in @today..=horizon {
+    here = @pets.filter(pet => pet.room is not none and pet.is_here(day))
+    for a in here {
+      room = @rooms[a.room else panic("it's housed")]
+      if here.count(b => b.room == a.room) > room.capacity { return false }
+      for b in here {
+        if a.name == b.name or @rooms[b.room else panic("it's housed")].air != room.air { continue }
+        if a.room == b.room and a.species != b.species { return false }
+        if day > a.through { continue }
+        if day > b.through or a.permit is none or a.permit != b.permit { return false }
+      }
+    }
+  }
+
+  true
+}
+
+fn Model.with_pet_in(self, at: Int, room: Int?) -> Model {
+  var next = copy self
+  next.pets[at].room = room
+  next.pets[at].permit = none
+  next
+}
+
+fn Model.position(self, name: Str) -> Int {
+  @pets.find_where(pet => pet.name == name) else panic("the package made up {name}")
+}
+
+// Whether the pets at these positions can all be housed, by trying every way.
+fn Model.can_house(self, positions: [Int]) -> Bool {
+  at = positions.first() else return true
+  for room in 0..@rooms.size {
+    next = @with_pet_in(at, room)
+    if next.is_valid() and next.can_house(positions[1..]) { return true }
+  }
+
+  false
+}
+
+fn Model.admit(edit self, edit shelter: Shelter, intake: Intake) {
+  pet = Pet {
+    name: "pet {@intakes}",
+    species: intake.species,
+    arrival: intake.arrival,
+    through: intake.arrival + intake.quarantine - 1,
+    leaves: intake.stays_for.map(days => intake.arrival + days),
+  }
+
+  @intakes += 1
+  if pet.leaves is some(last) and last < @today {
+    expect shelter.add_newcomer(pet.as_animal()) fails :already_left(_)
+  } else {
+    shelter.add_newcomer(pet.as_animal())
+    @pets.push(pet)
+  }
+}
+
+// A call has to succeed exactly if the state that it asks for is valid.
+fn Model.try_change(edit self, next: Model, call: fn() fails kennels.Refusal) {
+  if next.is_valid() {
+    call()
+    self = next
+  } else {
+    expect call() fails :conflict(_)
+  }
+}
+
+// Whoever the package displaced has to have had a kennel, and to be unable to go back to it.
+fn Model.displace(edit self, names: [Text]) {
+  before = copy self
+  for name in names { self = @with_pet_in(@position(name), none) }
+  for name in names {
+    var restored = copy self
+    at = @position(name)
+    restored.pets[at] = before.pets[at]
+    expect not restored.is_valid()
+  }
+}
+
+fn Model.check_and_accept_plan(edit self, edit shelter: Shelter) {
+  proposed = shelter.plan()
+  expect proposed.proposals.size == @pets.count(pet => pet.room is none)
+
+  before = copy self
+  var placed = List<Int>(), last_turn = @today
+  for proposal in proposed.proposals {
+    at = @position(proposal.animal)
+    turn = max(@pets[at].arrival, @today)
+    expect turn >= last_turn
+    last_turn = turn
+    if proposal.outcome is :kennel(name) {
+      self = @with_pet_in(at, room_number(name))
+      placed.push(at)
+    } else {
+      expect proposal.outcome == :no_room and not before.can_house(placed + [at])
+    }
+  }
+
+  for proposal in proposed.proposals {
+    at = @position(proposal.animal)
+    others = List.filled_by(@rooms.size, room => room).filter(room => @pets[at].room != room)
+    expect proposal.rejected.map(rejection => room_number(rejection.kennel)) == others
+    for rejection in proposal.rejected {
+      room = room_number(rejection.kennel)
+      expect @with_pet_in(at, room).is_valid() == (rejection.reason is not :conflict(_))
+      chosen = @pets[at].room else continue
+      if rejection.reason is :listed_later { expect room > chosen }
+      if rejection.reason is :closes_larger_group { expect @places(room) > @places(chosen) }
+    }
+  }
+
+  shelter.accept(proposed)
+}
+
+// The capacity of a room's whole airflow group.
+fn Model.places(self, room: Int) -> Int {
+  @rooms.filter(other => other.air == @rooms[room].air).sum(other => other.capacity)
+}
+
+fn Model.expect_same(self, shelter: Shelter) {
+  expect @is_valid()
+  expect shelter.stays.size + shelter.waiting.size == @pets.size
+  expect shelter.approvals.size == @permits
+  for pet in @pets {
+    expect shelter.animal(pet.name) == pet.as_animal()
+    expect shelter.kennel_of(pet.name).map(name => room_number(name)) == pet.room
+  }
+}
+
+fn room_number(name: Str) -> Int { name.to_int() else panic("rooms are named by their numbers") }
+
+fn shelter_of(rooms: [Room]) -> Shelter {
+  Shelter.new(
+    march(1),
+    List.filled_by(rooms.size, at => Kennel {
+      name: "{at}",
+      capacity: rooms[at].capacity,
+      airflow_group: "air {rooms[at].air}",
+    }),
+  )
+}
+
+type Step =
+  | arrive(Intake)
+  | arrive_as_pair(Intake, Few, Pick)
+  | house(Pick, Pick)
+  | extend(Pick, Few)
+  | leave(Pick, Day?)
+  | next_day
+  | plan
+
+fn Model.take_step(edit self, edit shelter: Shelter, step: Step) {
+  match step {
+    :arrive(intake) => if @pets.size < 7 { @admit(edit shelter, intake) }
+    :arrive_as_pair(intake, second_quarantine, pick) => {
+      first = @pets.size
+      if first >= 6 { return }
+      @admit(edit shelter, intake)
+
+      // Most pairs have the same quarantine, as they need to if they're to share.
+      @admit(
+        edit shelter,
+        if pick < 8 { intake } else { Intake { ..intake, quarantine: second_quarantine } },
+      )
+      if @pets.size == first { return }
+      room = pick % @rooms.size
+      var next = @with_pet_in(first, room).with_pet_in(first + 1, room)
+      next.permits += 1
+      for at in first..first + 2 { next.pets[at].permit = next.permits }
+      names = [next.pets[first].name[..], next.pets[first + 1].name[..]]
+      @try_change(next, () => shelter.house_littermates_together(names, "{room}", "Jo"))
+    }
+    :house(pick, room_pick) => {
+      if @pets.is_empty() { return }
+      at = pick % @pets.size
+      room = room_pick % @rooms.size
+      name = copy @pets[at].name
+      @try_change(@with_pet_in(at, room), () => shelter.house(name, "{room}"))
+    }
+    :extend(pick, days) => {
+      if @pets.is_empty() { return }
+      patient = copy @pets[pick % @pets.size]
+      through = min(patient.through + days, horizon - 1)
+      if patient.through < @today - 1 {
+        expect shelter.extend_quarantine(patient.name, march(through)) fails :not_in_quarantine(_)
+        return
+      }
+
+      for edit pet in @pets {
+        is_mate = patient.permit is not none and pet.permit == patient.permit
+        if pet.name == patient.name or is_mate { pet.through = max(pet.through, through) }
+      }
+
+      @displace(shelter.extend_quarantine(patient.name, march(through)).displaced)
+    }
+    :leave(pick, last) => {
+      if @pets.is_empty() { return }
+      at = pick % @pets.size
+      displaced = shelter.set_departure(@pets[at].name, last.map(day => march(day)))
+      @pets[at].leaves = last
+      if last is some(day) and day < max(@today, @pets[at].arrival) { _ = @pets.remove(at) }
+      @displace(displaced)
+    }
+    :next_day => if @today < horizon {
+      @today += 1
+      shelter.advance_to(march(@today))
+      today = @today
+      @pets.retain(pet => (pet.leaves else horizon) >= today)
+    }
+    :plan => @check_and_accept_plan(edit shelter)
+  }
+}
+
+test "any run of calls agrees with the model" (rooms: [Room; 4], steps: List<Step>) {
+  var shelter = shelter_of(rooms), model = Model { rooms: rooms.list() }
+  for step in steps {
+    model.take_step(edit shelter, step)
+    model.expect_same(shelter)
+  }
+}
+
+test "a plan leaves an animal out only if it can't be housed" (
+  rooms: [Room; 4],
+  intakes: [Intake; 6],
+) {
+  var shelter = shelter_of(rooms), model = Model { rooms: rooms.list() }
+  for intake in intakes { model.admit(edit shelter, intake) }
+  model.check_and_accept_plan(edit shelter)
+  model.expect_same(shelter)
+}
+
+test "a plan is safe and explained wherever its search is cut short" (
+  rooms: [Room; 4],
+  intakes: [Intake; 8],
+  max_tries: Pick,
+) {
+  var shelter = shelter_of(rooms), model = Model { rooms: rooms.list() }
+  for intake in intakes { model.admit(edit shelter, intake) }
+  proposed = shelter.plan(max_tries)
+  for proposal in proposed.proposals {
+    if proposal.outcome is :kennel(name) {
+      model = model.with_pet_in(model.position(proposal.animal), room_number(name))
+    }
+  }
+
+  shelter.accept(proposed)
+  model.expect_same(shelter)
+}
