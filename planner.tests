@@ -108,3 +108,16 @@ test "running out of isolation rooms is found with no search" {
   proposed = shelter.plan(max_tries: 0)
   expect proposed.unplaced() == ["Dog 30"] and proposed.proposals[30].outcome == :no_room
 }
+
+// Bo's search runs out of tries. Kit's then moves Tom and Rex, and that leaves room for Bo too.
+test "an animal whose search was cut short gets a kennel that a later search frees" {
+  var shelter =
+    Shelter.new(march(1), [kennel("A", 2, "east"), kennel("B", 1, "east"), kennel("C", 1, "west")])
+  for animal in [cat("Tom", 1, 1), dog("Rex", 2, 2), dog("Bo", 2, 0), cat("Kit", 3, 0)] {
+    shelter.add_newcomer(animal)
+  }
+
+  proposed = shelter.plan(max_tries: 13)
+  expect proposed.unplaced().is_empty()
+  shelter.accept(proposed)
+}
