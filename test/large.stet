@@ -1,0 +1,61 @@
+// Plans for a very large shelter, first with room for everyone and then with far too many animals.
+
+import kennels { Animal, Kennel, Shelter }
+import time { Date }
+
+const isolation_rooms = 200
+const wards = 10
+const runs_in_ward = 30
+const places_in_run = 2
+
+fn new_shelter() -> Shelter {
+  var all = List.filled_by(isolation_rooms, n => Kennel {
+    name: "Iso {n}",
+    capacity: 1,
+    airflow_group: "iso {n}",
+  })
+
+  for n in 0..wards * runs_in_ward {
+    all.push(Kennel {
+      name: "Run {n}",
+      capacity: places_in_run,
+      airflow_group: "ward {n / runs_in_ward}",
+    })
+  }
+
+  Shelter.new(day(0), all)
+}
+
+fn day(n: Int) -> Date { Date.from_day_number(21_000 + n) }
+
+fn add_newcomers(edit shelter: Shelter, label: Str, count: Int, quarantine_days: Size) {
+  for n in 0..count {
+    species: kennels.Species = if n % 2 == 0 { :dog } else { :cat }
+    shelter.add_newcomer(Animal {
+      name: "{label} {n}",
+      species,
+      arrival: day(n % 7),
+      quarantine_days,
+    })
+  }
+}
+
+fn expect_housed(edit shelter: Shelter, expected: Int) {
+  started = Clock.monotonic()
+  shelter.accept(shelter.plan())
+  Console.print(
+    "{shelter.stays.size} housed and {shelter.waiting.size} waiting, in {Clock.monotonic() - started}"
+  )
+  if shelter.stays.size != expected { panic("{expected} should be housed") }
+}
+
+fn main() {
+  var shelter = new_shelter()
+  add_newcomers(edit shelter, "Sick", 150, quarantine_days: 14)
+  add_newcomers(edit shelter, "Well", 400, quarantine_days: 0)
+  expect_housed(edit shelter, 550)
+
+  // These are 100 more than the 250 places that are left.
+  add_newcomers(edit shelter, "Extra", 350, quarantine_days: 0)
+  expect_housed(edit shelter, 800)
+}
