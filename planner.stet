@@ -136,6 +136,7 @@ fn Board.make_room(edit self, edit newcomers: List<Newcomer>, at: Int, max_tries
     if newcomer.kennel is some(kennel) { trial.remove(newcomer.animal, kennel) }
   }
 
+  if trial.is_short_of_places(newcomers, order) { return }
   match trial.search(newcomers, order, max_tries) {
     :found(kennels) => {
       for position, index in order { newcomers[index].kennel = kennels[position] }
@@ -160,6 +161,28 @@ fn Board.is_short_of_air(self, newcomers: [Newcomer], order: [Int]) -> Bool {
   }
 
   needed > available.size
+}
+
+// The same shortcut for a shelter that's simply full. Animals with no day to leave all end up in it
+// at once, so each needs a place of its own. None of the newcomers may be on the board.
+fn Board.is_short_of_places(self, newcomers: [Newcomer], order: [Int]) -> Bool {
+  var needed = 0, available = Set<Int>()
+  for index in order {
+    if newcomers[index].animal.leaves_on is none {
+      needed += 1
+      available.extend(newcomers[index].options)
+    }
+  }
+
+  var free: i128 = 0
+  for index in available {
+    kennel = @kennels[index]
+    stays = @groups[@group_of[index]].stays
+    free += kennel.capacity
+      - stays.count(stay => stay.kennel == kennel and stay.animal.leaves_on is none)
+  }
+
+  needed > free
 }
 
 // Places the newcomers in `order`, each in its best option, and backtracks at a dead end. A try is

@@ -102,8 +102,16 @@ test "a search that's cut short doesn't say that there's no room" {
   expect proposed.unplaced() == ["Bo"]
 }
 
+test "running out of places is found with no search" {
+  var shelter = Shelter.new(march(1), List.filled_by(30, n => kennel("Run {n}", 2, "main")))
+  shelter.add_resident(dog("Rex", 1, 0), "Run 0")
+  for n in 0..60 { shelter.add_newcomer(dog("Dog {n}", 1, 0)) }
+  proposed = shelter.plan(max_tries: 0)
+  expect proposed.unplaced() == ["Dog 59"] and proposed.proposals[59].outcome == :no_room
+}
+
 test "running out of isolation rooms is found with no search" {
-  var shelter = Shelter.new(march(1), List.filled_by(30, n => kennel("Iso {n}", 1, "air {n}")))
+  var shelter = Shelter.new(march(1), List.filled_by(30, n => kennel("Iso {n}", 2, "air {n}")))
   for n in 0..31 { shelter.add_newcomer(dog("Dog {n}", 1, 10)) }
   proposed = shelter.plan(max_tries: 0)
   expect proposed.unplaced() == ["Dog 30"] and proposed.proposals[30].outcome == :no_room
