@@ -376,11 +376,7 @@ fn Shelter.revise(edit self, revised: [Animal], affected: [Stay]) -> List<Name> 
   proved require every stay in affected { @stays.has(stay) }
   claim keeps_books(old self, self)
 
-  for stay in affected {
-    invariant keeps_books(old self, self)
-
-    @unhouse(stay.animal.name)
-  }
+  for stay in affected { @unhouse(stay.animal.name) }
 
   prove every name: Text {
     @waiting.map(other => latest(other, revised)).count(other => other.name == name)

@@ -57,11 +57,7 @@ pub proof fn no_kennel_is_overfull(shelter: Shelter, kennel: Kennel, date: Date)
     stay => stay.kennel == kennel and stay.animal.is_present(date.day_number()),
   )
   day = date.day_number()
-  count_range(shelter.stays, stay => stay.kennel == kennel and stay.animal.is_present(day))
-  prove day >= shelter.today.day_number()
   if shelter.stays.first_where(stay => stay.kennel == kennel) is some(stay) {
     prove rules.occupancy(shelter.stays, stay.kennel, day) <= kennel.capacity
-  } else {
-    prove rules.occupancy(shelter.stays, kennel, day) == 0
   }
 }

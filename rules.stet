@@ -49,15 +49,11 @@ pub fn find_conflict(stay: Stay, others: [Stay], today: DayNumber) -> Conflict? 
   claim if result is none and is_safe(others, today) { is_safe(others + [stay], today) }
   claim if result is some(conflict) { is_real(conflict, stay, others, today) }
 
-  if find_full_day(stay, others, today) is some(day) {
-    proof time.date_round_trip_from_day(day)
-    return :full(Date.from_day_number(day))
-  }
+  if find_full_day(stay, others, today) is some(day) { return :full(Date.from_day_number(day)) }
 
   // An animal in the kennel itself is a plainer reason than one that only shares its air.
   var air_conflict: Conflict? = none
   for at, other in others {
-    invariant if air_conflict is some(found) { is_real(found, stay, others, today) }
     invariant if air_conflict is none {
       every seen in others[..at] { always_apart(stay, seen, today) }
     }
@@ -92,7 +88,6 @@ fn conflict_between(stay: Stay, other: Stay, today: DayNumber) -> Conflict? {
 
   if stay.animal.has_left(day) or other.animal.has_left(day) { return none }
 
-  proof time.date_round_trip_from_day(day)
   name = other.animal.name
   is_quarantined = stay.animal.is_quarantined(day)
   is_other_quarantined = other.animal.is_quarantined(day)

@@ -54,6 +54,5 @@ proof fn removing_is_safe(stays: [Stay], is_kept: fn(Stay) -> Bool, today: DayNu
     }
   }
 
-  prove every stay in kept { stays.has(stay) }
   prove if are_all_apart(stays, today) { are_all_apart(kept, today) }
 }
