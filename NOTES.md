@@ -42,3 +42,5 @@
   already has one out of quarantine, or else to the largest. In a tie, the kennel listed first wins.
 - Those preferences yield when other choices would fit one more animal in. No animal is left out for
   the sake of one whose turn is later.
+- Names of animals, kennels, airflow groups and litters match only if they're spelled exactly alike, so
+  "Main" and "main" are two airflow groups. An animal's name can be used again once it has left.

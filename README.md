@@ -1,4 +1,112 @@
 # kennels
 
 A Stet package that assigns shelter animals to kennels, so that each serves its quarantine without
-sharing a kennel or air with another animal.
+sharing a kennel or air with another animal. It proposes a kennel for each newcomer, says why it
+rejected every other, and plans again when a quarantine is extended or an animal leaves.
+
+Add it to your project with `stet add PATH/TO/THIS/FOLDER shelter/kennels`. It needs no grants.
+
+```stet
+import time { Date }
+import shelter/kennels { Animal, Kennel, Shelter }
+
+fn main() {
+  today = Date.of(2027, 3, 1) else panic("that's a date")
+  var shelter = Shelter.new(today, [
+    Kennel { name: "Iso", capacity: 1, airflow_group: "isolation" },
+    Kennel { name: "Run 1", capacity: 1, airflow_group: "main" },
+    Kennel { name: "Run 2", capacity: 2, airflow_group: "main" },
+  ])
+
+  rex = Animal { name: "Rex", species: :dog, arrival: today, quarantine_days: 0 }
+  shelter.add_resident(rex, "Run 1")
+  shelter.add_newcomer(Animal { name: "Tom", species: :cat, arrival: today, quarantine_days: 10 })
+
+  plan = shelter.plan()
+  Console.print("{plan}")
+  shelter.accept(plan)
+  for animal in shelter.waiting { Console.print("{animal.name} still needs a kennel") }
+}
+```
+```
+Tom: Iso
+  not Run 1: it's full on 2027-03-01
+  not Run 2: it shares air with Rex on 2027-03-01, when only one of the two is in quarantine
+```
+demo/main.stet goes on to littermates, an extension and an adoption. Build it with
+`stet build demo/main.stet -o tmp/demo`.
+
+## Calls
+| Call on a `Shelter` | What it does |
+|-|-|
+| `add_resident(animal, kennel)` | Loads an animal that already has a kennel, unless that breaks a rule. |
+| `add_newcomer(animal)` | Puts an animal on the waiting list. |
+| `plan()` | Proposes a kennel for each waiting animal, with a reason against every other kennel. |
+| `accept(plan)` | Checks the plan again, and houses the animals that it has kennels for. |
+| `house(name, kennel)` | Houses or moves one animal, as of today. |
+| `house_littermates_together(names, kennel, allowed_by)` | The marked call, described below. |
+| `extend_quarantine(name, last_day)` | Extends an animal, and the littermates in its kennel. Returns who was extended and displaced. |
+| `set_departure(name, last_day)` | Records when an animal leaves, or with `none`, that it stays. Returns who was displaced. |
+| `advance_to(date)` | Moves today forward, and forgets the animals that have left. |
+| `kennel_of(name)`, `animal(name)`, `has(name)` | Look an animal up. You can also read `today`, `kennels`, `stays`, `waiting` and `approvals`. |
+
+A call that's refused fails with a `Refusal`, which prints as a sentence. After an extension or a
+departure, call `plan()` again, since displaced animals go back on the waiting list.
+
+- **A waiting animal is taken to be in no kennel.** So if one is displaced, or its kennel was refused
+  when you loaded it, staff have to move it out.
+- **A plan never moves an animal that has a kennel.** When one finishes quarantine, move it with
+  `house` to free its isolation room.
+- **A plan may leave animals out,** and `plan.unplaced()` names them. The outcome `:no_room` means that
+  no choice of kennels would do. `:none_found` means that the search gave up, and
+  `plan(max_tries: 10_000_000)` searches longer. A plan for 500 kennels and 550 newcomers takes about
+  0.1 s.
+- **An `Animal` or a `Kennel` can't be built** with a blank name, a negative number or a quarantine that
+  runs past the year 9999, and trying to panics. Check outside input first, as with `Name.of(text)` and
+  `Size.of(number)`.
+
+NOTES.md has the finer rules, and two open questions about the spec.
+
+## Littermates
+Bonded littermates that arrived on the same day can share a kennel during quarantine. Give them the
+same `litter`, add them as newcomers, and call:
+
+```stet
+shelter.house_littermates_together(["Ant", "Bee"], "Iso 1", allowed_by: "Dr. Osei")
+```
+That records the person, the date, the kennel and the animals in `shelter.approvals`. The package takes
+the caller's word for who allowed it. To ban the call in your program, add this to its package.stet:
+
+```
+limits src/main.stet
+  nobody may use shelter/kennels.Shelter.house_littermates_together
+```
+
+## What's proved
+These hold for every `Shelter`, whatever calls made it, on every day from its `today` on. It keeps no
+record of earlier days.
+- An animal in quarantine shares its kennel and its air with nobody, except littermates in the same
+  kennel that arrived with it and are named with it in a recorded approval.
+- Only the marked call records an approval, which has the name that it was given. No call removes one.
+- No airflow group holds an animal in quarantine along with one that isn't.
+- No kennel holds more animals than its capacity, or holds both a dog and a cat.
+- No animal has two kennels, or has one and is also waiting.
+
+It's also proved that:
+- A quarantine of N days covers exactly the N days that start with the arrival, so its last day is
+  inside it.
+- When the check that the shelter and the planner share finds a conflict, that conflict is true of the
+  stays that it was given, on the day that it names.
+- A call that's refused changes nothing.
+- Moving animals, accepting a plan and extending a quarantine drop no animal from the books. A
+  departure drops no other animal, and passing days drop only those that have left.
+
+## What's only tested
+Random runs of calls are compared with a model that looks at each day in turn, and plans with a search
+of every possibility. That and the example tests cover:
+- The planner: its choices, its reasons, and that `:no_room` is true. A wrong plan couldn't break a rule
+  above, since `accept` would refuse it.
+- That a safe request is granted, and that `accept` and the marked call house the animals as asked.
+- That an extension or a departure is stored as it was given, that no other call alters an animal's
+  dates, and who is displaced.
+- That an importer can ban the marked call, and the wording of messages.
