@@ -62,8 +62,8 @@ departure, call `plan()` again, since displaced animals go back on the waiting l
   `plan(max_tries: 10_000_000)` searches longer. A plan for 500 kennels and 550 newcomers takes about
   0.1 s.
 - **An `Animal` or a `Kennel` can't be built** with a blank name, a negative number or a quarantine that
-  runs past the year 9999, and trying to panics. Check outside input first, as with `Name.of(text)` and
-  `Size.of(number)`.
+  runs past the year 9999, and trying to panics. Check outside input first, as with
+  `kennels.Name.of(text)` and `Size.of(number)`.
 
 NOTES.md has the finer rules, and two open questions about the spec.
 
@@ -75,7 +75,8 @@ same `litter`, add them as newcomers, and call:
 shelter.house_littermates_together(["Ant", "Bee"], "Iso 1", allowed_by: "Dr. Osei")
 ```
 That records the person, the date, the kennel and the animals in `shelter.approvals`. The package takes
-the caller's word for who allowed it. To ban the call in your program, add this to its package.stet:
+the caller's word for who allowed it. To ban the call in your program, add this `nobody` line to the
+`limits` block in its package.stet:
 
 ```
 limits src/main.stet
@@ -107,6 +108,6 @@ of every possibility. That and the example tests cover:
 - The planner: its choices, its reasons, and that `:no_room` is true. A wrong plan couldn't break a rule
   above, since `accept` would refuse it.
 - That a safe request is granted, and that `accept` and the marked call house the animals as asked.
-- That an extension or a departure is stored as it was given, that no other call alters an animal's
-  dates, and who is displaced.
+- That an animal, an extension or a departure is stored as it was given, that no other call alters an
+  animal's dates, and who is displaced.
 - That an importer can ban the marked call, and the wording of messages.
