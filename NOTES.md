@@ -37,9 +37,11 @@
 - Littermates that lose their kennel lose their approval too, and are planned apart unless the marked
   call is made again.
 - Waiting animals take their turns by arrival day, with all who are already here tied. In a tie,
-  those that need quarantine go first, and then the waiting list's order decides.
+  those that need quarantine go first, and then the waiting list's order decides. A newcomer or a
+  displaced animal joins the end of that list.
 - A quarantine gets the airflow group with the fewest places. Any other animal goes to a group that
-  already has one out of quarantine, or else to the largest. In a tie, the kennel listed first wins.
+  had one out of quarantine before the plan, or else to the largest. In a tie, the kennel listed
+  first wins.
 - Those preferences yield when other choices would fit one more animal in. No animal is left out for
   the sake of one whose turn is later.
 - Names of animals, kennels, airflow groups and litters match only if they're spelled exactly alike, so

@@ -48,6 +48,18 @@ test "the earlier arrival gets the last room, and quarantine breaks a tie" {
   expect shelter.plan().unplaced() == ["Well", "Late"]
 }
 
+test "all who are already here tie, however long ago they arrived" {
+  var shelter = Shelter.new(march(5), [kennel("Only", 1, "air")])
+  shelter.add_newcomer(dog("Tomorrow", 6, 10))
+  shelter.add_newcomer(dog("Well today", 5, 0))
+  shelter.add_newcomer(dog("Recovered", 1, 4))
+  shelter.add_newcomer(dog("Sick today", 5, 10))
+  shelter.add_newcomer(dog("Sick earlier", 2, 10))
+  proposed = shelter.plan()
+  expect proposed.proposals[0].animal == "Sick today"
+  expect proposed.unplaced() == ["Sick earlier", "Well today", "Recovered", "Tomorrow"]
+}
+
 test "a shelter with no kennels, or nobody waiting, still has a plan" {
   var shelter = Shelter.new(march(1), [])
   expect shelter.plan().proposals.is_empty()

@@ -4,8 +4,8 @@
 import kennels { Animal, Kennel, Shelter, Species }
 import ../fixtures { march }
 
-// Few values of each, so that animals often meet.
-type Day = Int where 1 <= it <= 6
+// Few values of each, so that animals often meet. A run starts on day 1, after some have arrived.
+type Day = Int where -1 <= it <= 6
 type Few = Int where 0 <= it <= 3
 type Pick = Int where 0 <= it <= 11
 
@@ -30,6 +30,7 @@ type Pet {
 type Model {
   today: Int = 1,
   rooms: List<Room>,
+  // Those that have no room are in the order of the waiting list.
   pets: List<Pet> = [],
   permits: Int = 0,
   intakes: Int = 0,
@@ -118,7 +119,7 @@ fn Model.try_change(edit self, next: Model, call: fn() fails kennels.Refusal) {
 }
 
 // Whoever the package displaced has to have had a kennel, and to be unable to go back to it.
-fn Model.displace(edit self, names: [Text]) {
+fn Model.displace(edit self, names: [Text], shelter: Shelter) {
   before = copy self
   for name in names { self = @with_pet_in(@position(name), none) }
   for name in names {
@@ -127,42 +128,113 @@ fn Model.displace(edit self, names: [Text]) {
     restored.pets[at] = before.pets[at]
     expect not restored.is_valid()
   }
+
+  // They go to the end of the waiting list. No rule orders them among themselves.
+  for animal in shelter.waiting {
+    if names.has(animal.name) {
+      pet = @pets.remove(@position(animal.name))
+      @pets.push(pet)
+    }
+  }
 }
 
-fn Model.check_and_accept_plan(edit self, edit shelter: Shelter) {
-  proposed = shelter.plan()
-  expect proposed.proposals.size == @pets.count(pet => pet.room is none)
+// The positions of the waiting pets, in the order that they take their turns.
+fn Model.turns(self) -> List<Int> {
+  var turns = List<Int>()
+  for day in @today..=horizon {
+    for needs_quarantine in [true, false] {
+      for at, pet in @pets {
+        is_due = if day == @today { pet.arrival <= day } else { pet.arrival == day }
+        if pet.room is none and is_due and @needs_quarantine(pet) == needs_quarantine {
+          turns.push(at)
+        }
+      }
+    }
+  }
+
+  turns
+}
+
+fn Model.needs_quarantine(self, pet: Pet) -> Bool {
+  pet.through >= @today and pet.through >= pet.arrival
+}
+
+// How well a room suits a pet, where lower is better.
+fn Model.rank(self, at: Int, room: Int) -> (Bool, Int) {
+  if @needs_quarantine(@pets[at]) { return (true, @places(room)) }
+  is_open = @pets.any(
+    pet => pet.room is some(its)
+      and @rooms[its].air == @rooms[room].air
+      and not @needs_quarantine(pet)
+  )
+  if is_open { (false, 0) } else { (true, -@places(room)) }
+}
+
+// What comes of giving each pet in turn the best room that's left, and never choosing again.
+fn Model.with_first_choices(self) -> Model {
+  var next = copy self
+  for at in @turns() {
+    safe = @room_numbers().filter(room => next.with_pet_in(at, room).is_valid())
+    next = next.with_pet_in(at, safe.sorted_by(room => @rank(at, room)).first())
+  }
+
+  next
+}
+
+// With `max_tries`, the search may give up on a pet.
+fn Model.check_and_accept_plan(edit self, edit shelter: Shelter, max_tries: Size? = none) {
+  proposed = if max_tries is some(tries) { shelter.plan(tries) } else { shelter.plan() }
+  expect proposed.proposals.map(proposal => @position(proposal.animal)) == @turns()
 
   before = copy self
-  var placed = List<Int>(), last_turn = @today
+  var placed = List<Int>()
   for proposal in proposed.proposals {
     at = @position(proposal.animal)
-    turn = max(@pets[at].arrival, @today)
-    expect turn >= last_turn
-    last_turn = turn
-    if proposal.outcome is :kennel(name) {
-      self = @with_pet_in(at, room_number(name))
-      placed.push(at)
-    } else {
-      expect proposal.outcome == :no_room and not before.can_house(placed + [at])
+    match proposal.outcome {
+      :kennel(name) => {
+        self = @with_pet_in(at, room_number(name))
+        placed.push(at)
+      }
+      :no_room => { expect not before.can_house(placed + [at]) }
+      :none_found => { expect max_tries is not none }
     }
   }
 
-  for proposal in proposed.proposals {
-    at = @position(proposal.animal)
-    others = List.filled_by(@rooms.size, room => room).filter(room => @pets[at].room != room)
-    expect proposal.rejected.map(rejection => room_number(rejection.kennel)) == others
-    for rejection in proposal.rejected {
-      room = room_number(rejection.kennel)
-      expect @with_pet_in(at, room).is_valid() == (rejection.reason is not :conflict(_))
-      chosen = @pets[at].room else continue
-      if rejection.reason is :listed_later { expect room > chosen }
-      if rejection.reason is :closes_larger_group { expect @places(room) > @places(chosen) }
-    }
+  // The preferences only yield to fit another pet in.
+  preferred = before.with_first_choices().pets.map(pet => pet.room)
+  chosen = @pets.map(pet => pet.room)
+  if preferred.map(room => room is none) == chosen.map(room => room is none) {
+    expect chosen == preferred
   }
 
+  for proposal in proposed.proposals { @check_reasons(proposal, before) }
   shelter.accept(proposed)
 }
+
+// This model has followed the whole plan, and `before` has followed none of it.
+fn Model.check_reasons(self, proposal: kennels.Proposal, before: Model) {
+  at = @position(proposal.animal)
+  others = @room_numbers().filter(room => @pets[at].room != room)
+  expect proposal.rejected.map(rejection => room_number(rejection.kennel)) == others
+  for rejection in proposal.rejected {
+    room = room_number(rejection.kennel)
+    expect @with_pet_in(at, room).is_valid() == (rejection.reason is not :conflict(_))
+    if rejection.reason is :conflict(_) { continue }
+
+    chosen = @pets[at].room else panic("{proposal.animal} was left out, though {room} is safe")
+    is_worse = before.rank(at, room) > before.rank(at, chosen)
+    match rejection.reason {
+      :conflict(_) => {}
+      :listed_later => {
+        expect before.rank(at, room) == before.rank(at, chosen) and room > chosen
+      }
+      :closes_larger_group => { expect is_worse and @needs_quarantine(@pets[at]) }
+      :better_for_quarantine => { expect is_worse and not @needs_quarantine(@pets[at]) }
+    }
+  }
+}
+
+fn Model.room_numbers(self) -> List<Int> { List.filled_by(@rooms.size, room => room) }
 
 // The capacity of a room's whole airflow group.
 fn Model.places(self, room: Int) -> Int {
@@ -172,6 +244,7 @@ fn Model.places(self, room: Int) -> Int {
 fn Model.expect_same(self, shelter: Shelter) {
   expect @is_valid()
   expect shelter.stays.size + shelter.waiting.size == @pets.size
+  expect shelter.waiting == @pets.filter(pet => pet.room is none).map(pet => pet.as_animal())
   expect shelter.approvals.size == @permits
   for pet in @pets {
     expect shelter.animal(pet.name) == pet.as_animal()
@@ -243,7 +316,8 @@ fn Model.take_step(edit self, edit shelter: Shelter, step: Step) {
         if pet.name == patient.name or is_mate { pet.through = max(pet.through, through) }
       }
 
-      @displace(shelter.extend_quarantine(patient.name, march(through)).displaced)
+      extension = shelter.extend_quarantine(patient.name, march(through))
+      @displace(extension.displaced, shelter)
     }
     :leave(pick, last) => {
       if @pets.is_empty() { return }
@@ -251,7 +325,7 @@ fn Model.take_step(edit self, edit shelter: Shelter, step: Step) {
       displaced = shelter.set_departure(@pets[at].name, last.map(day => march(day)))
       @pets[at].leaves = last
       if last is some(day) and day < max(@today, @pets[at].arrival) { _ = @pets.remove(at) }
-      @displace(displaced)
+      @displace(displaced, shelter)
     }
     :next_day => if @today < horizon {
       @today += 1
@@ -288,13 +362,6 @@ test "a plan is safe and explained wherever its search is cut short" (
 ) {
   var shelter = shelter_of(rooms), model = Model { rooms: rooms.list() }
   for intake in intakes { model.admit(edit shelter, intake) }
-  proposed = shelter.plan(max_tries)
-  for proposal in proposed.proposals {
-    if proposal.outcome is :kennel(name) {
-      model = model.with_pet_in(model.position(proposal.animal), room_number(name))
-    }
-  }
-
-  shelter.accept(proposed)
+  model.check_and_accept_plan(edit shelter, max_tries)
   model.expect_same(shelter)
 }
