@@ -213,6 +213,14 @@ test "an animal that joined the others today gives way when it's extended" {
   expect shelter.waiting == [dog("Rex", -9, 15)] and shelter.kennel_of("Bo") == "Run 2"
 }
 
+test "of two animals that arrive on one day, the one that's changed gives way" {
+  var shelter = small_shelter()
+  shelter.add_resident(dog("Rex", 5, 0), "Run 1")
+  shelter.add_resident(dog("Bo", 5, 0), "Run 2")
+  changed = each("Rex", "Bo")
+  expect shelter.extend_quarantine(changed, march(5)).displaced == [changed]
+}
+
 test "littermates that share a kennel are extended together" {
   var shelter = shelter_with_litter()
   shelter.house_littermates_together(["Ant", "Bee"], "Iso 1", "Dr. Osei")

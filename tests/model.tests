@@ -8,6 +8,7 @@ import ../fixtures { march }
 type Day = Int where -1 <= it <= 6
 type Few = Int where 0 <= it <= 3
 type Pick = Int where 0 <= it <= 11
+type AddedDays = Int where -1 <= it <= 4
 
 // No stay or quarantine changes after this day.
 const horizon = 14
@@ -118,15 +119,22 @@ fn Model.try_change(edit self, next: Model, call: fn() fails kennels.Refusal) {
   }
 }
 
-// Whoever the package displaced has to have had a kennel, and to be unable to go back to it.
-fn Model.displace(edit self, names: [Text], shelter: Shelter) {
+// When pets clash, the one with the lowest of these keeps its room.
+fn Model.priority(self, pet: Pet, changed: [Text]) -> (Int, Bool) {
+  (max(pet.arrival, @today), changed.has(pet.name))
+}
+
+// Checks who the package displaced, once the model has the changed pets' new dates. Each has to
+// clash with pets that kept their rooms and don't have to yield to it. `expect_same` then finds any
+// clash that's left, so the package's only choice is between pets that tie in every way.
+fn Model.displace(edit self, names: [Text], changed: [Text], shelter: Shelter) {
+  expect Set.of(names).size == names.size
   before = copy self
   for name in names { self = @with_pet_in(@position(name), none) }
   for name in names {
-    var restored = copy self
-    at = @position(name)
-    restored.pets[at] = before.pets[at]
-    expect not restored.is_valid()
+    loser = before.pets[@position(name)]
+    ahead = @pets.filter(pet => @priority(pet, changed) <= @priority(loser, changed))
+    expect not Model { ..self, pets: ahead + [loser] }.is_valid()
   }
 
   // They go to the end of the waiting list. No rule orders them among themselves.
@@ -265,11 +273,46 @@ fn shelter_of(rooms: [Room]) -> Shelter {
   )
 }
 
+fn Model.extend(edit self, edit shelter: Shelter, at: Int, days: Int) {
+  patient = copy @pets[at]
+  through = min(patient.through + days, horizon - 1)
+  if patient.through < @today - 1 {
+    expect shelter.extend_quarantine(patient.name, march(through)) fails :not_in_quarantine(_)
+    return
+  }
+
+  if days < 0 {
+    expect shelter.extend_quarantine(patient.name, march(through)) fails :would_shorten(_)
+    return
+  }
+
+  var extended = List<Text>()
+  for edit pet in @pets {
+    is_mate = patient.permit is not none and pet.permit == patient.permit
+    if (pet.name == patient.name or is_mate) and pet.through < through {
+      pet.through = through
+      extended.push(pet.name)
+    }
+  }
+
+  extension = shelter.extend_quarantine(patient.name, march(through))
+  expect extension.extended.map(name => "{name}").sorted() == extended.sorted()
+  @displace(extension.displaced, extended, shelter)
+}
+
+fn Model.leave(edit self, edit shelter: Shelter, at: Int, last: Int?) {
+  name = copy @pets[at].name
+  displaced = shelter.set_departure(name, last.map(day => march(day)))
+  @pets[at].leaves = last
+  if last is some(day) and day < max(@today, @pets[at].arrival) { _ = @pets.remove(at) }
+  @displace(displaced, [name], shelter)
+}
+
 type Step =
   | arrive(Intake)
   | arrive_as_pair(Intake, Few, Pick)
   | house(Pick, Pick)
-  | extend(Pick, Few)
+  | extend(Pick, AddedDays)
   | leave(Pick, Day?)
   | next_day
   | plan
@@ -302,31 +345,10 @@ fn Model.take_step(edit self, edit shelter: Shelter, step: Step) {
       name = copy @pets[at].name
       @try_change(@with_pet_in(at, room), () => shelter.house(name, "{room}"))
     }
-    :extend(pick, days) => {
-      if @pets.is_empty() { return }
-      patient = copy @pets[pick % @pets.size]
-      through = min(patient.through + days, horizon - 1)
-      if patient.through < @today - 1 {
-        expect shelter.extend_quarantine(patient.name, march(through)) fails :not_in_quarantine(_)
-        return
-      }
-
-      for edit pet in @pets {
-        is_mate = patient.permit is not none and pet.permit == patient.permit
-        if pet.name == patient.name or is_mate { pet.through = max(pet.through, through) }
-      }
-
-      extension = shelter.extend_quarantine(patient.name, march(through))
-      @displace(extension.displaced, shelter)
+    :extend(pick, days) => if not @pets.is_empty() {
+      @extend(edit shelter, pick % @pets.size, days)
     }
-    :leave(pick, last) => {
-      if @pets.is_empty() { return }
-      at = pick % @pets.size
-      displaced = shelter.set_departure(@pets[at].name, last.map(day => march(day)))
-      @pets[at].leaves = last
-      if last is some(day) and day < max(@today, @pets[at].arrival) { _ = @pets.remove(at) }
-      @displace(displaced, shelter)
-    }
+    :leave(pick, last) => if not @pets.is_empty() { @leave(edit shelter, pick % @pets.size, last) }
     :next_day => if @today < horizon {
       @today += 1
       shelter.advance_to(march(@today))
@@ -364,4 +386,27 @@ test "a plan is safe and explained wherever its search is cut short" (
   for intake in intakes { model.admit(edit shelter, intake) }
   model.check_and_accept_plan(edit shelter, max_tries)
   model.expect_same(shelter)
+}
+
+// The runs above seldom fill an airflow group, so here every pet is put in the same one.
+test "when a change makes stays clash, the right pets give way" (
+  intakes: [Intake; 6],
+  rooms: [Pick; 6],
+  days_passed: Few,
+) {
+  ward = [Room { capacity: 2, air: 0 }, Room { capacity: 1, air: 0 }]
+  var shelter = shelter_of(ward), model = Model { rooms: ward.list() }
+  for at, intake in intakes {
+    model.admit(edit shelter, intake)
+    model.take_step(edit shelter, :house(max(model.pets.size - 1, 0), rooms[at]))
+  }
+
+  for _ in 0..days_passed { model.take_step(edit shelter, :next_day) }
+  for at in 0..model.pets.size {
+    for change in [Step.extend(at, 1), :extend(at, 4), :leave(at, 6), :leave(at, none)] {
+      var changed_shelter = copy shelter, changed_model = copy model
+      changed_model.take_step(edit changed_shelter, change)
+      changed_model.expect_same(changed_shelter)
+    }
+  }
 }
