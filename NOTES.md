@@ -34,6 +34,8 @@
 - Extending a quarantine doesn't move a departure that's already set.
 - A quarantine can't be shortened or reopened. To start a new one, or to correct an animal's details,
   remove the animal and add it as a newcomer.
+- A quarantine can be extended until the first day after it. A littermate in the kennel that's past
+  that day isn't extended along with the animal, so the two clash.
 - Littermates that lose their kennel lose their approval too, and are planned apart unless the marked
   call is made again.
 - Waiting animals take their turns by arrival day, with all who are already here tied. In a tie,

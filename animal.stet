@@ -51,6 +51,13 @@ pub fn Animal.is_littermate_of(self, other: Animal) -> Bool {
   @litter is not none and @litter == other.litter and @species == other.species
 }
 
+// Whether it has had no whole day out of quarantine before `today`.
+internal fn Animal.can_be_extended_on(self, today: Date) -> Bool {
+  claim result == (time.days_between(@arrival, today) <= @quarantine_days)
+
+  today.day_number() <= @clear_day()
+}
+
 // Returns none if that wouldn't make its quarantine any longer.
 internal fn Animal.extended_through(self, last_day: Date) -> Animal? {
   claim (result is none) == (time.days_between(@arrival, last_day) < @quarantine_days)

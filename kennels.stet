@@ -220,17 +220,19 @@ pub restricted fn Shelter.house_littermates_together(
 // extended with it, since none may finish while another in the same air hasn't.
 //
 // It has to be called by the first day after the quarantine. Any later, and the window would take
-// in days on which the animal was free to mix.
+// in days on which the animal was free to mix. For that reason, a littermate that finished any
+// earlier isn't extended, and the two can't go on sharing.
 pub fn Shelter.extend_quarantine(edit self, name: Str, last_day: Date) -> Extension fails Refusal {
   claim if fails { self == old self }
   claim every other: Text { @has(other) == (old self).has(other) }
 
   patient = @find_animal(name)
-  if patient.clear_day() < @today.day_number() { fail :not_in_quarantine(patient.name) }
+  if not patient.can_be_extended_on(@today) { fail :not_in_quarantine(patient.name) }
   if last_day.day_number() + 1 < patient.clear_day() { fail :would_shorten(patient.name) }
 
-  revised =
-    ([patient].list() + @kennel_mates_of(name)).filter_map(mate => mate.extended_through(last_day))
+  revised = ([patient].list() + @extendable_mates_of(name)).filter_map(
+    mate => mate.extended_through(last_day)
+  )
   displaced = @revise(revised, @neighbors_of(name))
   Extension { extended: revised.map(mate => mate.name), displaced }
 }
@@ -354,11 +356,15 @@ fn Shelter.remove(edit self, name: Str) {
   @waiting.retain(other => other.name != name)
 }
 
-// The littermates that are approved to share an animal's kennel.
-fn Shelter.kennel_mates_of(self, name: Str) -> List<Animal> {
+// The littermates that are approved to share an animal's kennel, and can be extended with it.
+fn Shelter.extendable_mates_of(self, name: Str) -> List<Animal> {
   own = @stays.first_where(stay => stay.animal.name == name) else return []
   @stays
-    .filter(stay => stay.animal.name != name and rules.may_share(own, stay))
+    .filter(
+      stay => stay.animal.name != name
+        and rules.may_share(own, stay)
+        and stay.animal.can_be_extended_on(@today)
+    )
     .map(stay => stay.animal)
 }
 

@@ -247,3 +247,15 @@ test "a quarantine can't be shortened, or reopened after a day of mixing" {
   shelter.advance_to(march(12))
   expect shelter.extend_quarantine("Rex", march(20)) fails :not_in_quarantine("Rex")
 }
+
+test "extending an animal doesn't reopen the quarantine of a littermate in its kennel" {
+  var shelter = small_shelter()
+  ant = puppy("Ant", 1, each(0, 4))
+  shelter.add_resident(ant, "Run 1")
+  shelter.add_resident(puppy("Bee", 1, 5), "Iso 2")
+  shelter.advance_to(march(6))
+  shelter.house_littermates_together(["Ant", "Bee"], "Iso 1", "Dr. Osei")
+  expect shelter.extend_quarantine("Bee", march(9))
+    == Extension { extended: ["Bee"], displaced: ["Bee"] }
+  expect shelter.animal("Ant") == ant and shelter.kennel_of("Ant") == "Iso 1"
+}

@@ -288,7 +288,8 @@ fn Model.extend(edit self, edit shelter: Shelter, at: Int, days: Int) {
 
   var extended = List<Text>()
   for edit pet in @pets {
-    is_mate = patient.permit is not none and pet.permit == patient.permit
+    is_mate =
+      patient.permit is not none and pet.permit == patient.permit and pet.through >= @today - 1
     if (pet.name == patient.name or is_mate) and pet.through < through {
       pet.through = through
       extended.push(pet.name)
