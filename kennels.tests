@@ -100,6 +100,22 @@ test "an approval covers only the littermates and the kennel that it names" {
   expect shelter.approvals.map(approval => approval.allowed_by) == ["Dr. Osei", "Dr. Lund"]
 }
 
+test "an approval doesn't list a housed littermate that wasn't named" {
+  var shelter = shelter_with_litter()
+  shelter.house("Cub", "Iso 2")
+  shelter.house_littermates_together(["Bee", "Ant"], "Iso 1", "Dr. Osei")
+  expect shelter.approvals[0].littermates == ["Bee", "Ant"] and shelter.kennel_of("Cub") == "Iso 2"
+}
+
+test "moving a litter takes a new approval, and frees its old kennel" {
+  var shelter = shelter_with_litter()
+  shelter.house_littermates_together(["Ant", "Bee"], "Iso 1", "Dr. Osei")
+  shelter.house_littermates_together(["Ant", "Bee"], "Run 1", "Dr. Lund")
+  expect shelter.approvals.map(approval => approval.kennel) == ["Iso 1", "Run 1"]
+  expect shelter.stays.all(stay => stay.approval == shelter.approvals[1])
+  shelter.house("Cub", "Iso 1")
+}
+
 test "an approval doesn't stretch a kennel, or let the litter share air with others" {
   var shelter = shelter_with_litter()
   expect refusal_of(() => shelter.house_littermates_together(["Ant", "Bee", "Cub"], "Run 1", "Jo"))

@@ -1,7 +1,7 @@
 // Compares the package with a slow model that looks at each day in turn. The model is written from
 // SPEC.md and NOTES.md, and calls none of the package's rules.
 
-import kennels { Animal, Kennel, Shelter, Species }
+import kennels { Animal, Approval, Kennel, Shelter, Species }
 import ../fixtures { march }
 
 // Few values of each, so that animals often meet. A run starts on day 1, after some have arrived.
@@ -14,11 +14,17 @@ type AddedDays = Int where -1 <= it <= 4
 const horizon = 14
 
 data Room { capacity: Few, air: Few }
-data Intake { species: Species, arrival: Day, quarantine: Few, stays_for: Few? }
+type Litter = barn | porch
+data Intake { species: Species, litter: Litter?, arrival: Day, quarantine: Few, stays_for: Few? }
+
+// A littermate of an intake. Only one kind has dates of its own, since few such can share.
+data Sibling { kind: Few, quarantine: Few, stays_for: Few? }
+const own_dates = 3
 
 type Pet {
   name: Text,
   species: Species,
+  litter: Litter?,
   arrival: Int,
   // Its last day of quarantine, which is before its arrival if it needs none.
   through: Int,
@@ -33,20 +39,23 @@ type Model {
   rooms: List<Room>,
   // Those that have no room are in the order of the waiting list.
   pets: List<Pet> = [],
-  permits: Int = 0,
+  approvals: List<Approval> = [],
   intakes: Int = 0,
 }
 
 fn Pet.is_here(self, day: Int) -> Bool { @arrival <= day <= (@leaves else horizon) }
 
-// Every pet has the same litter's name, so those of a species are littermates.
+fn Pet.is_sibling_of(self, other: Pet) -> Bool {
+  @litter is not none and @litter == other.litter and @species == other.species
+}
+
 fn Pet.as_animal(self) -> Animal {
   Animal {
     name: @name,
     species: @species,
     arrival: march(@arrival),
     quarantine_days: @through - @arrival + 1,
-    litter: "stray",
+    litter: @litter.map(litter => "{litter.name}"),
     leaves_on: @leaves.map(day => march(day)),
   }
 }
@@ -91,22 +100,102 @@ fn Model.can_house(self, positions: [Int]) -> Bool {
   false
 }
 
-fn Model.admit(edit self, edit shelter: Shelter, intake: Intake) {
+// Adds a newcomer, or with a room, loads a resident.
+fn Model.admit(edit self, edit shelter: Shelter, intake: Intake, room: Int? = none) {
   pet = Pet {
     name: "pet {@intakes}",
     species: intake.species,
+    litter: intake.litter,
     arrival: intake.arrival,
     through: intake.arrival + intake.quarantine - 1,
     leaves: intake.stays_for.map(days => intake.arrival + days),
+    room,
   }
 
   @intakes += 1
   if pet.leaves is some(last) and last < @today {
-    expect shelter.add_newcomer(pet.as_animal()) fails :already_left(_)
+    expect add(edit shelter, pet) fails :already_left(_)
   } else {
-    shelter.add_newcomer(pet.as_animal())
-    @pets.push(pet)
+    @try_change(Model { ..self, pets: @pets + [pet] }, () => add(edit shelter, pet))
   }
+}
+
+fn add(edit shelter: Shelter, pet: Pet) fails kennels.Refusal {
+  match pet.room {
+    some(room) => shelter.add_resident(pet.as_animal(), "{room}")
+    none => shelter.add_newcomer(pet.as_animal())
+  }
+}
+
+// Adds an intake and its siblings as newcomers, and returns their positions.
+fn Model.admit_litter(
+  edit self,
+  edit shelter: Shelter,
+  intake: Intake,
+  siblings: [Sibling],
+) -> List<Int> {
+  start = @pets.size
+  eldest = Intake { ..intake, litter: intake.litter else Litter.barn }
+  @admit(edit shelter, eldest)
+  for sibling in siblings {
+    unlike = Intake { ..eldest, quarantine: sibling.quarantine, stays_for: sibling.stays_for }
+    @admit(edit shelter, if sibling.kind == own_dates { unlike } else { eldest })
+  }
+
+  List.filled_by(@pets.size - start, n => start + n)
+}
+
+// Makes the marked call for the pets at these positions, whoever and wherever they are.
+fn Model.approve(edit self, edit shelter: Shelter, positions: [Int], room: Int) {
+  named = positions.map(at => @pets[at])
+  names = named.map(pet => pet.name[..])
+  allowed_by = "Vet {@approvals.size % 2}"
+  if refusal_of_litter(named) is some(expected) {
+    expect shelter.house_littermates_together(names, "{room}", allowed_by) fails refusal
+      and refusal == expected
+    return
+  }
+
+  var next = copy self
+  next.approvals.push(Approval {
+    allowed_by,
+    date: march(@today),
+    kennel: "{room}",
+    littermates: named.map(pet => pet.as_animal().name),
+  })
+
+  for at in positions {
+    next.pets[at].room = room
+    next.pets[at].permit = next.approvals.size
+  }
+
+  @try_change(next, () => shelter.house_littermates_together(names, "{room}", allowed_by))
+}
+
+// Why these pets can't be approved in any room, going by the first that's at fault.
+fn refusal_of_litter(named: [Pet]) -> kennels.Refusal? {
+  if named.size < 2 { return :too_few_littermates }
+  for at, pet in named {
+    for other in named[..at] {
+      if other.name == pet.name { return :named_twice(pet.name) }
+      if not other.is_sibling_of(pet) { return :not_littermates(other.name, pet.name) }
+      if other.arrival != pet.arrival { return :arrived_apart(other.name, pet.name) }
+    }
+  }
+
+  none
+}
+
+// The positions of a pet and of the siblings that arrived with it.
+fn Model.litter_of(self, at: Int) -> List<Int> {
+  var litter: List<Int> = [at]
+  for other, pet in @pets {
+    if other != at and pet.is_sibling_of(@pets[at]) and pet.arrival == @pets[at].arrival {
+      litter.push(other)
+    }
+  }
+
+  litter
 }
 
 // A call has to succeed exactly if the state that it asks for is valid.
@@ -253,10 +342,12 @@ fn Model.expect_same(self, shelter: Shelter) {
   expect @is_valid()
   expect shelter.stays.size + shelter.waiting.size == @pets.size
   expect shelter.waiting == @pets.filter(pet => pet.room is none).map(pet => pet.as_animal())
-  expect shelter.approvals.size == @permits
+  expect shelter.approvals == @approvals and shelter.today == march(@today)
   for pet in @pets {
     expect shelter.animal(pet.name) == pet.as_animal()
     expect shelter.kennel_of(pet.name).map(name => room_number(name)) == pet.room
+    stay = shelter.stays.first_where(each => each.animal.name == pet.name) else continue
+    expect stay.approval == pet.permit.map(number => @approvals[number - 1])
   }
 }
 
@@ -311,7 +402,11 @@ fn Model.leave(edit self, edit shelter: Shelter, at: Int, last: Int?) {
 
 type Step =
   | arrive(Intake)
-  | arrive_as_pair(Intake, Few, Pick)
+  | load_resident(Intake, Pick)
+  | arrive_as_litter(Intake, Sibling, Sibling?, Pick)
+  // Approves a pet, and up to this many of its littermates.
+  | approve_litter(Pick, Few, Pick)
+  | approve_any(Pick, Pick, Pick?, Pick)
   | house(Pick, Pick)
   | extend(Pick, AddedDays)
   | leave(Pick, Day?)
@@ -321,23 +416,24 @@ type Step =
 fn Model.take_step(edit self, edit shelter: Shelter, step: Step) {
   match step {
     :arrive(intake) => if @pets.size < 7 { @admit(edit shelter, intake) }
-    :arrive_as_pair(intake, second_quarantine, pick) => {
-      first = @pets.size
-      if first >= 6 { return }
-      @admit(edit shelter, intake)
-
-      // Most pairs have the same quarantine, as they need to if they're to share.
-      @admit(
-        edit shelter,
-        if pick < 8 { intake } else { Intake { ..intake, quarantine: second_quarantine } },
-      )
-      if @pets.size == first { return }
-      room = pick % @rooms.size
-      var next = @with_pet_in(first, room).with_pet_in(first + 1, room)
-      next.permits += 1
-      for at in first..first + 2 { next.pets[at].permit = next.permits }
-      names = [next.pets[first].name[..], next.pets[first + 1].name[..]]
-      @try_change(next, () => shelter.house_littermates_together(names, "{room}", "Jo"))
+    :load_resident(intake, room_pick) => if @pets.size < 7 {
+      @admit(edit shelter, intake, room_pick % @rooms.size)
+    }
+    :arrive_as_litter(intake, second, third, room_pick) => {
+      if @pets.size >= 6 { return }
+      siblings: List<Sibling> = if third is some(sibling) { [second, sibling] } else { [second] }
+      litter = @admit_litter(edit shelter, intake, siblings)
+      @approve(edit shelter, litter, room_pick % @rooms.size)
+    }
+    :approve_litter(pick, mates, room_pick) => {
+      if @pets.is_empty() { return }
+      litter = @litter_of(pick % @pets.size)
+      @approve(edit shelter, litter.first_items(1 + mates), room_pick % @rooms.size)
+    }
+    :approve_any(first, second, third, room_pick) => {
+      if @pets.is_empty() { return }
+      picks: List<Int> = if third is some(pick) { [first, second, pick] } else { [first, second] }
+      @approve(edit shelter, picks.map(pick => pick % @pets.size), room_pick % @rooms.size)
     }
     :house(pick, room_pick) => {
       if @pets.is_empty() { return }
@@ -366,6 +462,43 @@ test "any run of calls agrees with the model" (rooms: [Room; 4], steps: List<Ste
     model.take_step(edit shelter, step)
     model.expect_same(shelter)
   }
+}
+
+// Few of those runs have a litter and the room for it, so these start with both.
+test "any run of calls on a litter agrees with the model" (
+  intake: Intake,
+  siblings: [Sibling; 3],
+  steps: List<Step>,
+) {
+  rooms = [Room { capacity: 3, air: 0 }, Room { capacity: 3, air: 1 }, Room { capacity: 2, air: 1 }]
+  var shelter = shelter_of(rooms), model = Model { rooms: rooms.list() }
+  litter = model.admit_litter(edit shelter, intake, siblings)
+  model.approve(edit shelter, litter.first_items(2), 0)
+  for step in steps {
+    model.take_step(edit shelter, step)
+    model.expect_same(shelter)
+  }
+}
+
+// What an extension does depends on who has finished by then, which random runs seldom line up.
+test "a pair that's approved on any day, and extended on any later one, agrees with the model" {
+  rooms = [Room { capacity: 2, air: 0 }]
+  var shelter = shelter_of(rooms), model = Model { rooms: rooms.list() }
+  intake = Intake {
+    species: :dog,
+    litter: :barn,
+    arrival: 1,
+    quarantine: each(0..=3),
+    stays_for: none,
+  }
+
+  sibling = Sibling { kind: own_dates, quarantine: each(0..=3), stays_for: each(none, some(1)) }
+  pair = model.admit_litter(edit shelter, intake, [sibling])
+  for _ in 0..each(0..=3) { model.take_step(edit shelter, :next_day) }
+  model.take_step(edit shelter, :approve_litter(pair[0], 1, 0))
+  for _ in 0..each(0..=2) { model.take_step(edit shelter, :next_day) }
+  model.take_step(edit shelter, :extend(each(0, 1), each(0, 2)))
+  model.expect_same(shelter)
 }
 
 test "a plan leaves an animal out only if it can't be housed" (
