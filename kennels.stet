@@ -95,10 +95,25 @@ pub type Shelter {
   // An animal's approval is on record, and only the marked call adds to the record.
   claim every stay in @stays { is_on_record(stay, @approvals) }
   claim every pub method except [house_littermates_together] { @approvals == old @approvals }
+  // No call gets around a rule by changing a kennel or by skipping days.
+  claim every pub method { @kennels == old @kennels }
+  claim every pub method except [advance_to] { @today == old @today }
+  // Housing an animal, in any way, leaves every animal's details as they were.
+  claim every pub method except [
+    add_newcomer,
+    add_resident,
+    extend_quarantine,
+    set_departure,
+    advance_to,
+  ] { keeps_animals(old self, self) }
 
 pub fn Shelter.new(today: Date, kennels: [Kennel]) -> Shelter fails Refusal {
   claim if succeeds {
-    result.today == today and result.kennels == kennels and result.approvals.is_empty()
+    result.today == today
+      and result.kennels == kennels
+      and result.approvals.is_empty()
+      and result.stays.is_empty()
+      and result.waiting.is_empty()
   }
 
   for at, kennel in kennels {
@@ -116,6 +131,11 @@ pub fn Shelter.add_newcomer(edit self, newcomer: Animal) fails Refusal {
     self == old self
   }
 
+  claim if succeeds { @animal(newcomer.name) == newcomer }
+  claim every other: Text {
+    other == newcomer.name or @animal(other) == (old self).animal(other)
+  }
+
   @check_is_new(newcomer)
   @waiting.push(newcomer)
 }
@@ -126,6 +146,11 @@ pub fn Shelter.add_resident(edit self, resident: Animal, kennel: Str) fails Refu
   claim if fails { self == old self }
   claim if succeeds {
     @kennel_of(resident.name) == kennel and @waiting == old @waiting
+  }
+
+  claim if succeeds { @animal(resident.name) == resident }
+  claim every other: Text {
+    other == resident.name or @animal(other) == (old self).animal(other)
   }
 
   claim every stay in old @stays { @stays.has(stay) }
@@ -152,6 +177,8 @@ pub fn Shelter.accept(edit self, proposed: Plan) fails Refusal {
 
   var next = copy self
   for proposal in proposed.proposals {
+    invariant keeps_animals(self, next)
+
     :kennel(kennel) = proposal.outcome else continue
     if not next.waiting.any(other => other.name == proposal.animal) {
       fail :not_waiting(proposal.animal)
@@ -208,8 +235,15 @@ pub restricted fn Shelter.house_littermates_together(
   next.approvals.push(approval)
 
   // They all come out first, so that none is in the way of another.
-  for mate in litter { next.unhouse(mate.name) }
   for mate in litter {
+    invariant keeps_animals(self, next)
+
+    next.unhouse(mate.name)
+  }
+
+  for mate in litter {
+    invariant keeps_animals(self, next)
+
     next.place(Stay { animal: mate, kennel: shared_kennel, approval: copy approval })
   }
 
@@ -280,6 +314,11 @@ pub fn Shelter.kennel_of(self, name: Str) -> Name? {
 
 // Finds an animal, whether it has a kennel or is waiting.
 pub fn Shelter.animal(self, name: Str) -> Animal? {
+  claim (result is not none) == @has(name)
+  claim if result is some(found) { found.name == name }
+  claim every stay in @stays { stay.animal.name != name or result == stay.animal }
+  claim every other in @waiting { other.name != name or result == other }
+
   if @stays.first_where(stay => stay.animal.name == name) is some(stay) { return stay.animal }
   try @waiting.first_where(other => other.name == name)
 }
@@ -305,7 +344,7 @@ fn Shelter.check_is_new(self, entrant: Animal) fails Refusal {
 
 fn Shelter.find_litter(self, names: [Str]) -> List<Animal> fails Refusal {
   claim if succeeds {
-    every mate in result { @has(mate.name) }
+    every mate in result { @has(mate.name) and @animal(mate.name) == mate }
   }
 
   if names.size < 2 { fail :too_few_littermates }
@@ -331,6 +370,11 @@ fn Shelter.place(edit self, stay: Stay) fails Refusal {
     and is_on_record(stay, @approvals)
   claim if fails { self == old self }
   claim if succeeds { @kennel_of(stay.animal.name) == stay.kennel.name }
+  claim if succeeds { @animal(stay.animal.name) == stay.animal }
+  claim every other: Text {
+    other == stay.animal.name or @animal(other) == (old self).animal(other)
+  }
+
   claim keeps_books(old self, self)
 
   var stays = rules.without(@stays, other => other.name == stay.animal.name)
@@ -341,6 +385,7 @@ fn Shelter.place(edit self, stay: Stay) fails Refusal {
 
 // Moves an animal to the waiting list, if it has a kennel.
 fn Shelter.unhouse(edit self, name: Str) {
+  claim keeps_animals(old self, self)
   claim keeps_books(old self, self)
 
   stay = @stays.first_where(each => each.animal.name == name) else return
@@ -448,6 +493,11 @@ spec fn keeps_books(before: Shelter, after: Shelter) -> Bool {
     and every name: Text {
       entries(after.stays, after.waiting, name) == entries(before.stays, before.waiting, name)
     }
+}
+
+// Whether the same animals are on the books, with the same details.
+spec fn keeps_animals(before: Shelter, after: Shelter) -> Bool {
+  every name: Text { after.animal(name) == before.animal(name) }
 }
 
 spec fn is_on_record(stay: Stay, approvals: [Approval]) -> Bool {
