@@ -71,6 +71,10 @@ internal fn Animal.extended_through(self, last_day: Date) -> Animal? {
 
 // Whether it has no day in the shelter from `date` on.
 internal fn Animal.is_gone_by(self, date: Date) -> Bool {
+  claim result
+    == (@leaves_on is some(last)
+      and (time.days_between(date, last) < 0 or time.days_between(@arrival, last) < 0))
+
   @has_left(max(date.day_number(), @first_day()))
 }
 

@@ -106,6 +106,8 @@ pub type Shelter {
     set_departure,
     advance_to,
   ] { keeps_animals(old self, self) }
+  // No call shortens a quarantine, or reopens one.
+  claim every pub method { keeps_quarantines(old self, self) }
 
 pub fn Shelter.new(today: Date, kennels: [Kennel]) -> Shelter fails Refusal {
   claim if succeeds {
@@ -260,6 +262,27 @@ pub fn Shelter.extend_quarantine(edit self, name: Str, last_day: Date) -> Extens
   claim if fails { self == old self }
   claim every other: Text { @has(other) == (old self).has(other) }
 
+  // It's granted unless it comes too late, or would make the quarantine shorter.
+  claim succeeds
+    == ((old self).animal(name) is some(before)
+      and time.days_between(before.arrival, old @today) <= before.quarantine_days
+      and time.days_between(before.arrival, last_day) + 1 >= before.quarantine_days)
+
+  // Those that it covers are in quarantine through `last_day`, and nothing else about anyone
+  // changes.
+  claim if succeeds {
+    every other: Text {
+      if (old self).animal(other) is some(before) {
+        @animal(other)
+          == if (old self).is_extended_with(name, other) {
+            lengthened(before, last_day)
+          } else {
+            before
+          }
+      }
+    }
+  }
+
   patient = @find_animal(name)
   if not patient.can_be_extended_on(@today) { fail :not_in_quarantine(patient.name) }
   if last_day.day_number() + 1 < patient.clear_day() { fail :would_shorten(patient.name) }
@@ -267,6 +290,25 @@ pub fn Shelter.extend_quarantine(edit self, name: Str, last_day: Date) -> Extens
   revised = ([patient].list() + @extendable_mates_of(name)).filter_map(
     mate => mate.extended_through(last_day)
   )
+  prove every mate in revised {
+    @is_extended_with(name, mate.name)
+      and @animal(mate.name) is some(before)
+      and mate == lengthened(before, last_day)
+  }
+
+  prove every other: Text {
+    if @animal(other) is some(before) and @is_extended_with(name, other) {
+      before.extended_through(last_day) is not some(longer) or revised.has(longer)
+    }
+  }
+
+  prove every other: Text {
+    if @animal(other) is some(before) {
+      latest(before, revised)
+        == if @is_extended_with(name, other) { lengthened(before, last_day) } else { before }
+    }
+  }
+
   displaced = @revise(revised, @neighbors_of(name))
   Extension { extended: revised.map(mate => mate.name), displaced }
 }
@@ -278,7 +320,17 @@ pub fn Shelter.extend_quarantine(edit self, name: Str, last_day: Date) -> Extens
 pub fn Shelter.set_departure(edit self, name: Str, last_day: Date?) -> List<Name> fails Refusal {
   claim fails == not (old self).has(name)
   claim if fails { self == old self }
-  claim every other: Text { other == name or @has(other) == (old self).has(other) }
+  claim every other: Text { other == name or @animal(other) == (old self).animal(other) }
+
+  // Only its last day changes, and it's only dropped if that day is before today or its arrival.
+  claim if (old self).animal(name) is some(before) {
+    if last_day is some(last)
+        and (time.days_between(@today, last) < 0 or time.days_between(before.arrival, last) < 0) {
+      not @has(name)
+    } else {
+      @animal(name) == Animal { ..before, leaves_on: last_day }
+    }
+  }
 
   revised = Animal { ..@find_animal(name), leaves_on: last_day }
   if revised.is_gone_by(@today) {
@@ -295,6 +347,16 @@ pub fn Shelter.advance_to(edit self, date: Date) fails Refusal {
   claim if succeeds { @today == date } else { self == old self }
   claim every stay in old @stays { stay.animal.is_gone_by(date) or @stays.has(stay) }
   claim every other in old @waiting { other.is_gone_by(date) or @waiting.has(other) }
+  claim if succeeds {
+    every name: Text {
+      @animal(name)
+        == if (old self).animal(name) is some(before) and not before.is_gone_by(date) {
+          before
+        } else {
+          none
+        }
+    }
+  }
 
   if date.day_number() < @today.day_number() { fail :date_in_past(date) }
   @stays = rules.without(@stays, other => other.is_gone_by(date))
@@ -385,6 +447,10 @@ fn Shelter.place(edit self, stay: Stay) fails Refusal {
 
 // Moves an animal to the waiting list, if it has a kennel.
 fn Shelter.unhouse(edit self, name: Str) {
+  claim every other: Text {
+    @stay_of(other) == if other == name { none } else { (old self).stay_of(other) }
+  }
+
   claim keeps_animals(old self, self)
   claim keeps_books(old self, self)
 
@@ -395,7 +461,9 @@ fn Shelter.unhouse(edit self, name: Str) {
 
 fn Shelter.remove(edit self, name: Str) {
   claim @approvals == old @approvals
-  claim every other: Text { @has(other) == (other != name and (old self).has(other)) }
+  claim every other: Text {
+    @animal(other) == if other == name { none } else { (old self).animal(other) }
+  }
 
   @stays = rules.without(@stays, other => other.name == name)
   @waiting.retain(other => other.name != name)
@@ -403,6 +471,14 @@ fn Shelter.remove(edit self, name: Str) {
 
 // The littermates that are approved to share an animal's kennel, and can be extended with it.
 fn Shelter.extendable_mates_of(self, name: Str) -> List<Animal> {
+  claim every mate in result {
+    @is_extended_with(name, mate.name) and @animal(mate.name) == mate and mate.name != name
+  }
+
+  claim every other: Text {
+    other == name or not @is_extended_with(name, other) or any mate in result { mate.name == other }
+  }
+
   own = @stays.first_where(stay => stay.animal.name == name) else return []
   @stays
     .filter(
@@ -416,6 +492,11 @@ fn Shelter.extendable_mates_of(self, name: Str) -> List<Animal> {
 // The stays in an animal's airflow group, including its own. An animal that's waiting has none.
 fn Shelter.neighbors_of(self, name: Str) -> List<Stay> {
   claim every stay in result { @stays.has(stay) }
+  claim if @stay_of(name) is some(own) {
+    every stay in @stays {
+      stay.kennel.airflow_group != own.kennel.airflow_group or result.has(stay)
+    }
+  }
 
   own = @stays.first_where(stay => stay.animal.name == name) else return []
   @stays.filter(stay => stay.kennel.airflow_group == own.kennel.airflow_group)
@@ -425,9 +506,23 @@ fn Shelter.neighbors_of(self, name: Str) -> List<Stay> {
 // then checked again, and the names of the animals that lost theirs are returned.
 fn Shelter.revise(edit self, revised: [Animal], affected: [Stay]) -> List<Name> {
   proved require every stay in affected { @stays.has(stay) }
-  claim keeps_books(old self, self)
+  proved require every other in revised {
+    @stay_of(other.name) is not some(stay) or affected.has(stay)
+  }
 
-  for stay in affected { @unhouse(stay.animal.name) }
+  claim keeps_books(old self, self)
+  claim is_revised(old self, self, revised)
+
+  for at, stay in affected {
+    invariant keeps_animals(old self, self)
+    invariant every name: Text {
+      @stay_of(name) is none or @stay_of(name) == (old self).stay_of(name)
+    }
+
+    invariant every seen in affected[..at] { @stay_of(seen.animal.name) is none }
+
+    @unhouse(stay.animal.name)
+  }
 
   prove every name: Text {
     @waiting.map(other => latest(other, revised)).count(other => other.name == name)
@@ -436,7 +531,10 @@ fn Shelter.revise(edit self, revised: [Animal], affected: [Stay]) -> List<Name> 
     revising_keeps_entries(@waiting, revised, name)
   }
 
+  prove every other in revised { @stay_of(other.name) is none }
+  spec unhoused = self
   @waiting = @waiting.map(other => latest(other, revised))
+  prove is_revised(unhoused, self, revised) by { revising_the_waiting(unhoused, self, revised) }
 
   // Whoever needs the kennel first keeps it. In a tie, the animal whose details changed gives way.
   in_turn = affected.sorted_by(
@@ -449,6 +547,7 @@ fn Shelter.revise(edit self, revised: [Animal], affected: [Stay]) -> List<Name> 
   var displaced = List<Name>()
   for stay in in_turn {
     invariant keeps_books(old self, self)
+    invariant is_revised(old self, self, revised)
 
     prove (old @stays).has(stay)
     prove entries(old @stays, old @waiting, stay.animal.name) > 0
@@ -480,6 +579,41 @@ fn add_stay(edit stays: List<Stay>, stay: Stay, today: Date) fails Refusal {
   stays.push(stay)
 }
 
+// An animal's stay, or none if it's waiting or isn't known.
+spec fn Shelter.stay_of(self, name: Str) -> Stay? {
+  claim if result is some(stay) { @stays.has(stay) and stay.animal.name == name }
+  claim every stay in @stays { stay.animal.name != name or result == stay } by {
+    has_one_stay(@stays, name)
+  }
+
+  @stays.first_where(stay => stay.animal.name == name)
+}
+
+// Whether an extension for `patient` covers `other`. It covers the animal itself, and each
+// littermate that one approval put in its kennel, unless that one has had a whole day out of
+// quarantine.
+spec fn Shelter.is_extended_with(self, patient: Str, other: Str) -> Bool {
+  if other == patient { return true }
+  own = @stay_of(patient) else return false
+  mate = @stay_of(other) else return false
+  own.approval is not none
+    and mate.approval == own.approval
+    and mate.kennel == own.kennel
+    and own.animal.litter is not none
+    and mate.animal.litter == own.animal.litter
+    and mate.animal.species == own.animal.species
+    and mate.animal.arrival == own.animal.arrival
+    and time.days_between(mate.animal.arrival, @today) <= mate.animal.quarantine_days
+}
+
+// The same animal, with a quarantine that lasts at least through `last_day`.
+spec fn lengthened(animal: Animal, last_day: Date) -> Animal {
+  Animal {
+    ..animal,
+    quarantine_days: max(animal.quarantine_days, time.days_between(animal.arrival, last_day) + 1),
+  }
+}
+
 // How many times a name is on the books.
 spec fn entries(stays: [Stay], waiting: [Animal], name: Str) -> Int {
   stays.count(stay => stay.animal.name == name) + waiting.count(other => other.name == name)
@@ -498,6 +632,27 @@ spec fn keeps_books(before: Shelter, after: Shelter) -> Bool {
 // Whether the same animals are on the books, with the same details.
 spec fn keeps_animals(before: Shelter, after: Shelter) -> Bool {
   every name: Text { after.animal(name) == before.animal(name) }
+}
+
+// Whether every day of quarantine is still one, and no day that had passed has become one.
+spec fn keeps_quarantines(before: Shelter, after: Shelter) -> Bool {
+  every name: Text {
+    if before.animal(name) is some(was) and after.animal(name) is some(now) {
+      every date: Date {
+        if was.is_in_quarantine_on(date) or time.days_between(before.today, date) < 0 {
+          now.is_in_quarantine_on(date) == was.is_in_quarantine_on(date)
+        }
+      }
+    }
+  }
+}
+
+// Whether the same animals are on the books, with those in `revised` replaced.
+spec fn is_revised(before: Shelter, after: Shelter, revised: [Animal]) -> Bool {
+  every name: Text {
+    after.animal(name)
+      == if before.animal(name) is some(original) { latest(original, revised) } else { none }
+  }
 }
 
 spec fn is_on_record(stay: Stay, approvals: [Approval]) -> Bool {

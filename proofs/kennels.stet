@@ -13,3 +13,17 @@ proof fn revising_keeps_entries(waiting: [Animal], revised: [Animal], name: Str)
   claim waiting.map(other => latest(other, revised)).count(other => other.name == name)
     == waiting.count(other => other.name == name)
 }
+
+proof fn has_one_stay(stays: [Stay], name: Str) {
+  require stays.count(stay => stay.animal.name == name) <= 1
+  claim every stay in stays {
+    stay.animal.name != name or stays.first_where(each => each.animal.name == name) == stay
+  }
+}
+
+proof fn revising_the_waiting(before: Shelter, after: Shelter, revised: [Animal]) {
+  require every other in revised { before.stay_of(other.name) is none }
+  require after.stays == before.stays
+  require after.waiting == before.waiting.map(other => latest(other, revised))
+  claim is_revised(before, after, revised)
+}
