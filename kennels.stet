@@ -177,9 +177,15 @@ pub fn Shelter.accept(edit self, proposed: Plan) fails Refusal {
   claim if fails { self == old self }
   claim every other: Text { @has(other) == (old self).has(other) }
 
+  // Each animal gets the kennel that was proposed. Nobody else gets one, and nobody is moved.
+  claim if succeeds { has_followed(self, proposed.proposals) }
+  claim only_houses(old self, self, proposed.proposals)
+
   var next = copy self
-  for proposal in proposed.proposals {
+  for at, proposal in proposed.proposals {
     invariant keeps_animals(self, next)
+    invariant has_followed(next, proposed.proposals[..at])
+    invariant only_houses(self, next, proposed.proposals)
 
     :kennel(kennel) = proposal.outcome else continue
     if not next.waiting.any(other => other.name == proposal.animal) {
@@ -196,6 +202,11 @@ pub fn Shelter.accept(edit self, proposed: Plan) fails Refusal {
 pub fn Shelter.house(edit self, name: Str, kennel: Str) fails Refusal {
   claim if fails { self == old self }
   claim if succeeds { @kennel_of(name) == kennel }
+  claim if succeeds { @stay_of(name) is some(stay) and stay.approval is none }
+  claim every other: Text {
+    other == name or @stay_of(other) == (old self).stay_of(other)
+  }
+
   claim every other: Text { @has(other) == (old self).has(other) }
 
   @place(Stay { animal: @find_animal(name), kennel: @find_kennel(kennel) })
@@ -219,6 +230,22 @@ pub restricted fn Shelter.house_littermates_together(
       and @approvals.last() is some(approval)
       and approval.allowed_by == allowed_by
       and approval.date == @today
+      and approval.kennel == kennel
+      and approval.littermates.size == names.size
+      and every at, name in names { approval.littermates[at] == name }
+  }
+
+  // Those that are named have that kennel under the new approval, and nobody else is moved.
+  claim if succeeds {
+    every name in names {
+      @stay_of(name) is some(stay)
+        and stay.kennel.name == kennel
+        and stay.approval == @approvals.last()
+    }
+  }
+
+  claim every other: Text {
+    names.has(other) or @stay_of(other) == (old self).stay_of(other)
   }
 
   claim every other: Text { @has(other) == (old self).has(other) }
@@ -239,12 +266,19 @@ pub restricted fn Shelter.house_littermates_together(
   // They all come out first, so that none is in the way of another.
   for mate in litter {
     invariant keeps_animals(self, next)
+    invariant every other: Text { names.has(other) or next.stay_of(other) == @stay_of(other) }
 
     next.unhouse(mate.name)
   }
 
-  for mate in litter {
+  for at, mate in litter {
     invariant keeps_animals(self, next)
+    invariant every other: Text { names.has(other) or next.stay_of(other) == @stay_of(other) }
+    invariant every seen in litter[..at] {
+      next.stay_of(seen.name) is some(stay)
+        and stay.kennel == shared_kennel
+        and stay.approval == approval
+    }
 
     next.place(Stay { animal: mate, kennel: shared_kennel, approval: copy approval })
   }
@@ -371,6 +405,8 @@ pub fn Shelter.advance_to(edit self, date: Date) fails Refusal {
 
 // Returns none if the animal is waiting, or isn't known.
 pub fn Shelter.kennel_of(self, name: Str) -> Name? {
+  claim result == @stay_of(name)?.kennel.name
+
   @stays.first_where(stay => stay.animal.name == name)?.kennel.name
 }
 
@@ -409,9 +445,15 @@ fn Shelter.find_litter(self, names: [Str]) -> List<Animal> fails Refusal {
     every mate in result { @has(mate.name) and @animal(mate.name) == mate }
   }
 
+  claim if succeeds {
+    result.size == names.size and every at, mate in result { mate.name == names[at] }
+  }
+
   if names.size < 2 { fail :too_few_littermates }
   var litter = List<Animal>()
-  for name in names {
+  for at, name in names {
+    invariant litter.size == at and every i, seen in litter { seen.name == names[i] }
+
     mate = @find_animal(name)
     if litter.has(mate) { fail :named_twice(mate.name) }
     if litter.first() is some(first) {
@@ -431,7 +473,11 @@ fn Shelter.place(edit self, stay: Stay) fails Refusal {
     and @kennels.has(stay.kennel)
     and is_on_record(stay, @approvals)
   claim if fails { self == old self }
-  claim if succeeds { @kennel_of(stay.animal.name) == stay.kennel.name }
+  claim if succeeds { @stay_of(stay.animal.name) == stay }
+  claim every other: Text {
+    other == stay.animal.name or @stay_of(other) == (old self).stay_of(other)
+  }
+
   claim if succeeds { @animal(stay.animal.name) == stay.animal }
   claim every other: Text {
     other == stay.animal.name or @animal(other) == (old self).animal(other)
@@ -652,6 +698,25 @@ spec fn is_revised(before: Shelter, after: Shelter, revised: [Animal]) -> Bool {
   every name: Text {
     after.animal(name)
       == if before.animal(name) is some(original) { latest(original, revised) } else { none }
+  }
+}
+
+// Whether every animal that's proposed a kennel has it.
+spec fn has_followed(shelter: Shelter, proposals: [Proposal]) -> Bool {
+  every proposal in proposals {
+    proposal.outcome is not :kennel(kennel) or shelter.kennel_of(proposal.animal) == kennel
+  }
+}
+
+// Whether the only stays that differ are new ones, with no approval, for animals that were proposed
+// a kennel.
+spec fn only_houses(before: Shelter, after: Shelter, proposals: [Proposal]) -> Bool {
+  every name: Text {
+    after.stay_of(name) == before.stay_of(name)
+      or before.stay_of(name) is none
+        and after.stay_of(name) is some(stay)
+        and stay.approval is none
+        and any proposal in proposals { proposal.animal == name and proposal.outcome is :kennel(_) }
   }
 }
 
