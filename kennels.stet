@@ -317,6 +317,13 @@ pub fn Shelter.extend_quarantine(edit self, name: Str, last_day: Date) -> Extens
     }
   }
 
+  claim if succeeds { only_displaces(old self, self, result.displaced) }
+  claim if succeeds {
+    every other: Text {
+      result.extended.any(each => each == other) == (@animal(other) != (old self).animal(other))
+    }
+  }
+
   patient = @find_animal(name)
   if not patient.can_be_extended_on(@today) { fail :not_in_quarantine(patient.name) }
   if last_day.day_number() + 1 < patient.clear_day() { fail :would_shorten(patient.name) }
@@ -363,6 +370,16 @@ pub fn Shelter.set_departure(edit self, name: Str, last_day: Date?) -> List<Name
       not @has(name)
     } else {
       @animal(name) == Animal { ..before, leaves_on: last_day }
+    }
+  }
+
+  claim if succeeds {
+    if @has(name) {
+      only_displaces(old self, self, result)
+    } else {
+      result.is_empty() and every other: Text {
+        other == name or @stay_of(other) == (old self).stay_of(other)
+      }
     }
   }
 
@@ -508,6 +525,10 @@ fn Shelter.unhouse(edit self, name: Str) {
 fn Shelter.remove(edit self, name: Str) {
   claim @approvals == old @approvals
   claim every other: Text {
+    @stay_of(other) == if other == name { none } else { (old self).stay_of(other) }
+  }
+
+  claim every other: Text {
     @animal(other) == if other == name { none } else { (old self).animal(other) }
   }
 
@@ -538,6 +559,7 @@ fn Shelter.extendable_mates_of(self, name: Str) -> List<Animal> {
 // The stays in an animal's airflow group, including its own. An animal that's waiting has none.
 fn Shelter.neighbors_of(self, name: Str) -> List<Stay> {
   claim every stay in result { @stays.has(stay) }
+  claim every other: Text { result.count(stay => stay.animal.name == other) <= 1 }
   claim if @stay_of(name) is some(own) {
     every stay in @stays {
       stay.kennel.airflow_group != own.kennel.airflow_group or result.has(stay)
@@ -552,20 +574,25 @@ fn Shelter.neighbors_of(self, name: Str) -> List<Stay> {
 // then checked again, and the names of the animals that lost theirs are returned.
 fn Shelter.revise(edit self, revised: [Animal], affected: [Stay]) -> List<Name> {
   proved require every stay in affected { @stays.has(stay) }
+  proved require every name: Text { affected.count(stay => stay.animal.name == name) <= 1 }
   proved require every other in revised {
     @stay_of(other.name) is not some(stay) or affected.has(stay)
   }
 
   claim keeps_books(old self, self)
   claim is_revised(old self, self, revised)
+  claim only_displaces(old self, self, result)
 
   for at, stay in affected {
     invariant keeps_animals(old self, self)
     invariant every name: Text {
-      @stay_of(name) is none or @stay_of(name) == (old self).stay_of(name)
+      @stay_of(name)
+        == if affected[..at].any(seen => seen.animal.name == name) {
+          none
+        } else {
+          (old self).stay_of(name)
+        }
     }
-
-    invariant every seen in affected[..at] { @stay_of(seen.animal.name) is none }
 
     @unhouse(stay.animal.name)
   }
@@ -590,10 +617,23 @@ fn Shelter.revise(edit self, revised: [Animal], affected: [Stay]) -> List<Name> 
     )
   )
 
+  proof has_no_name_twice(in_turn)
   var displaced = List<Name>()
-  for stay in in_turn {
+  for at, stay in in_turn {
     invariant keeps_books(old self, self)
     invariant is_revised(old self, self, revised)
+    invariant every name in displaced {
+      in_turn[..at].any(seen => seen.animal.name == name)
+        and @stay_of(name) is none
+        and (old self).stay_of(name) is not none
+    }
+
+    invariant every i in at..in_turn.size { @stay_of(in_turn[i].animal.name) is none }
+    invariant every name: Text {
+      displaced.any(other => other == name)
+        or (any i in at..in_turn.size { in_turn[i].animal.name == name })
+        or is_same_place((old self).stay_of(name), @stay_of(name))
+    }
 
     prove (old @stays).has(stay)
     prove entries(old @stays, old @waiting, stay.animal.name) > 0
@@ -717,6 +757,27 @@ spec fn only_houses(before: Shelter, after: Shelter, proposals: [Proposal]) -> B
         and after.stay_of(name) is some(stay)
         and stay.approval is none
         and any proposal in proposals { proposal.animal == name and proposal.outcome is :kennel(_) }
+  }
+}
+
+// Whether `displaced` has just the animals that lost their kennels, and the rest are where they
+// were.
+spec fn only_displaces(before: Shelter, after: Shelter, displaced: [Name]) -> Bool {
+  every name: Text {
+    if displaced.any(other => other == name) {
+      before.stay_of(name) is not none and after.stay_of(name) is none
+    } else {
+      is_same_place(before.stay_of(name), after.stay_of(name))
+    }
+  }
+}
+
+// Whether they're in the same kennel with the same approval, or neither is in one.
+spec fn is_same_place(a: Stay?, b: Stay?) -> Bool {
+  if a is some(one) and b is some(other) {
+    one.kennel == other.kennel and one.approval == other.approval
+  } else {
+    a is none and b is none
   }
 }
 

@@ -27,3 +27,23 @@ proof fn revising_the_waiting(before: Shelter, after: Shelter, revised: [Animal]
   require after.waiting == before.waiting.map(other => latest(other, revised))
   claim is_revised(before, after, revised)
 }
+
+proof fn has_no_name_twice(stays: [Stay]) {
+  require every name: Text { stays.count(stay => stay.animal.name == name) <= 1 }
+  claim every i in 0..stays.size {
+    every j in 0..i { stays[i].animal.name != stays[j].animal.name }
+  } by {
+    counts_both(stays, j, i, stays[i].animal.name)
+  }
+}
+
+proof fn counts_both(stays: [Stay], first: Int, second: Int, name: Str) {
+  require 0 <= first < second < stays.size
+  claim if stays[first].animal.name == name and stays[second].animal.name == name {
+    stays.count(stay => stay.animal.name == name) >= 2
+  }
+
+  count_join(stays[..second], stays[second..], stay => stay.animal.name == name)
+  prove stays[..second] + stays[second..] == stays
+  prove stays[..second][first] == stays[first] and stays[second..][0] == stays[second]
+}
