@@ -95,6 +95,8 @@ pub type Shelter {
   // An animal's approval is on record, and only the marked call adds to the record.
   claim every stay in @stays { is_on_record(stay, @approvals) }
   claim every pub method except [house_littermates_together] { @approvals == old @approvals }
+  // Nor does any other call give an animal an earlier approval, or carry one to another kennel.
+  claim every pub method except [house_littermates_together] { gives_no_approval(old self, self) }
   // No call gets around a rule by changing a kennel or by skipping days.
   claim every pub method { @kennels == old @kennels }
   claim every pub method except [advance_to] { @today == old @today }
@@ -778,6 +780,15 @@ spec fn is_same_place(a: Stay?, b: Stay?) -> Bool {
     one.kennel == other.kennel and one.approval == other.approval
   } else {
     a is none and b is none
+  }
+}
+
+// Whether each animal that has an approval already had that one, in the same kennel.
+spec fn gives_no_approval(before: Shelter, after: Shelter) -> Bool {
+  every name: Text {
+    if after.stay_of(name) is some(stay) and stay.approval is not none {
+      is_same_place(before.stay_of(name), stay)
+    }
   }
 }
 
