@@ -135,6 +135,7 @@ pub fn Shelter.add_newcomer(edit self, newcomer: Animal) fails Refusal {
     self == old self
   }
 
+  claim fails == ((old self).has(newcomer.name) or newcomer.is_gone_by(old @today))
   claim if succeeds { @animal(newcomer.name) == newcomer }
   claim every other: Text {
     other == newcomer.name or @animal(other) == (old self).animal(other)
@@ -152,6 +153,10 @@ pub fn Shelter.add_resident(edit self, resident: Animal, kennel: Str) fails Refu
     @kennel_of(resident.name) == kennel and @waiting == old @waiting
   }
 
+  claim succeeds
+    == (not (old self).has(resident.name)
+      and not resident.is_gone_by(old @today)
+      and (old self).is_safe_for(resident, kennel))
   claim if succeeds { @animal(resident.name) == resident }
   claim every other: Text {
     other == resident.name or @animal(other) == (old self).animal(other)
@@ -160,6 +165,7 @@ pub fn Shelter.add_resident(edit self, resident: Animal, kennel: Str) fails Refu
   claim every stay in old @stays { @stays.has(stay) }
 
   @check_is_new(resident)
+  prove @stays.filter(other => other.animal.name != resident.name) == @stays
   stay = Stay { animal: resident, kennel: @find_kennel(kennel) }
   add_stay(edit @stays, stay, @today)
 }
@@ -203,6 +209,8 @@ pub fn Shelter.accept(edit self, proposed: Plan) fails Refusal {
 // Gives a kennel to an animal that's waiting, or moves one that has a kennel, as of today.
 pub fn Shelter.house(edit self, name: Str, kennel: Str) fails Refusal {
   claim if fails { self == old self }
+  claim succeeds
+    == ((old self).animal(name) is some(found) and (old self).is_safe_for(found, kennel))
   claim if succeeds { @kennel_of(name) == kennel }
   claim if succeeds { @stay_of(name) is some(stay) and stay.approval is none }
   claim every other: Text {
@@ -492,6 +500,7 @@ fn Shelter.place(edit self, stay: Stay) fails Refusal {
     and @kennels.has(stay.kennel)
     and is_on_record(stay, @approvals)
   claim if fails { self == old self }
+  claim succeeds == (old self).can_take(stay)
   claim if succeeds { @stay_of(stay.animal.name) == stay }
   claim every other: Text {
     other == stay.animal.name or @stay_of(other) == (old self).stay_of(other)
@@ -659,8 +668,10 @@ fn latest(original: Animal, revised: [Animal]) -> Animal {
 fn add_stay(edit stays: List<Stay>, stay: Stay, today: Date) fails Refusal {
   claim stays == if succeeds { old stays + [stay] } else { old stays }
   claim if rules.is_safe(old stays, today.day_number()) { rules.is_safe(stays, today.day_number()) }
+  claim if fails { not rules.is_safe(old stays + [stay], today.day_number()) }
 
   if rules.find_conflict(stay, stays, today.day_number()) is some(conflict) {
+    proof rules.a_real_conflict_is_unsafe(conflict, stay, stays, today.day_number())
     fail :conflict(Clash { animal: stay.animal.name, kennel: stay.kennel.name, conflict })
   }
 
@@ -675,6 +686,18 @@ spec fn Shelter.stay_of(self, name: Str) -> Stay? {
   }
 
   @stays.first_where(stay => stay.animal.name == name)
+}
+
+// Whether there's such a kennel, and every rule would hold with the animal in it.
+spec fn Shelter.is_safe_for(self, entrant: Animal, name: Str) -> Bool {
+  @kennels.first_where(each => each.name == name) is some(kennel)
+    and @can_take(Stay { animal: entrant, kennel })
+}
+
+// Whether every rule would hold with this stay in place of any that its animal has.
+spec fn Shelter.can_take(self, stay: Stay) -> Bool {
+  others = @stays.filter(other => other.animal.name != stay.animal.name)
+  rules.is_safe(others + [stay], @today.day_number())
 }
 
 // Whether an extension for `patient` covers `other`. It covers the animal itself, and each
