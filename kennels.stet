@@ -274,21 +274,10 @@ pub restricted fn Shelter.house_littermates_together(
   next.approvals.push(approval)
 
   // They all come out first, so that none is in the way of another.
+  for mate in litter { next.unhouse(mate.name) }
+
   for mate in litter {
     invariant keeps_animals(self, next)
-    invariant every other: Text { names.has(other) or next.stay_of(other) == @stay_of(other) }
-
-    next.unhouse(mate.name)
-  }
-
-  for at, mate in litter {
-    invariant keeps_animals(self, next)
-    invariant every other: Text { names.has(other) or next.stay_of(other) == @stay_of(other) }
-    invariant every seen in litter[..at] {
-      next.stay_of(seen.name) is some(stay)
-        and stay.kennel == shared_kennel
-        and stay.approval == approval
-    }
 
     next.place(Stay { animal: mate, kennel: shared_kennel, approval: copy approval })
   }

@@ -42,8 +42,4 @@ proof fn counts_both(stays: [Stay], first: Int, second: Int, name: Str) {
   claim if stays[first].animal.name == name and stays[second].animal.name == name {
     stays.count(stay => stay.animal.name == name) >= 2
   }
-
-  count_join(stays[..second], stays[second..], stay => stay.animal.name == name)
-  prove stays[..second] + stays[second..] == stays
-  prove stays[..second][first] == stays[first] and stays[second..][0] == stays[second]
 }

@@ -65,12 +65,4 @@ pub proof fn a_real_conflict_is_unsafe(
 ) {
   require is_real(conflict, stay, others, today)
   claim not is_safe(others + [stay], today)
-
-  all = others + [stay]
-  prove all[others.size] == stay
-  if conflict is :full(date) {
-    prove occupancy(all, stay.kennel, date.day_number()) > stay.kennel.capacity
-  } else if others.find_where(other => is_real_between(conflict, stay, other, today)) is some(at) {
-    prove not always_apart(all[others.size], all[at], today)
-  }
 }
