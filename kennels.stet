@@ -330,25 +330,7 @@ pub fn Shelter.extend_quarantine(edit self, name: Str, last_day: Date) -> Extens
   revised = ([patient].list() + @extendable_mates_of(name)).filter_map(
     mate => mate.extended_through(last_day)
   )
-  prove every mate in revised {
-    @is_extended_with(name, mate.name)
-      and @animal(mate.name) is some(before)
-      and mate == lengthened(before, last_day)
-  }
-
-  prove every other: Text {
-    if @animal(other) is some(before) and @is_extended_with(name, other) {
-      before.extended_through(last_day) is not some(longer) or revised.has(longer)
-    }
-  }
-
-  prove every other: Text {
-    if @animal(other) is some(before) {
-      latest(before, revised)
-        == if @is_extended_with(name, other) { lengthened(before, last_day) } else { before }
-    }
-  }
-
+  proof extends_those_covered(self, name, last_day, revised)
   displaced = @revise(revised, @neighbors_of(name))
   Extension { extended: revised.map(mate => mate.name), displaced }
 }

@@ -43,3 +43,30 @@ proof fn counts_both(stays: [Stay], first: Int, second: Int, name: Str) {
     stays.count(stay => stay.animal.name == name) >= 2
   }
 }
+
+// If `revised` has just the covered animals that an extension lengthens, `latest` does the right
+// thing for every animal.
+proof fn extends_those_covered(shelter: Shelter, name: Str, last_day: Date, revised: [Animal]) {
+  require every mate in revised {
+    shelter.is_extended_with(name, mate.name)
+      and shelter.animal(mate.name) is some(before)
+      and before.extended_through(last_day) == mate
+  }
+
+  require every other: Text {
+    if shelter.animal(other) is some(before) and shelter.is_extended_with(name, other) {
+      before.extended_through(last_day) is not some(longer) or revised.has(longer)
+    }
+  }
+
+  claim every other: Text {
+    if shelter.animal(other) is some(before) {
+      latest(before, revised)
+        == if shelter.is_extended_with(name, other) { lengthened(before, last_day) } else { before }
+    }
+  }
+
+  claim every mate in revised {
+    shelter.animal(mate.name) is some(before) and latest(before, revised) != before
+  }
+}
