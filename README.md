@@ -45,7 +45,7 @@ demo/main.stet goes on to littermates, an extension and an adoption. Build it wi
 | `accept(plan)` | Checks the plan again, and houses the animals that it has kennels for. |
 | `house(name, kennel)` | Houses or moves one animal, as of today. |
 | `house_littermates_together(names, kennel, allowed_by)` | The marked call, described below. |
-| `extend_quarantine(name, last_day)` | Extends an animal, and the littermates in its kennel. Returns who was extended and displaced. |
+| `extend_quarantine(name, last_day)` | Extends an animal, and the littermates approved to share its kennel. Returns who was extended and displaced. |
 | `set_departure(name, last_day)` | Records when an animal leaves, or with `none`, that it stays. Returns who was displaced. |
 | `advance_to(date)` | Moves today forward, and forgets the animals that have left. |
 | `kennel_of(name)`, `animal(name)`, `has(name)` | Look an animal up. You can also read `today`, `kennels`, `stays`, `waiting` and `approvals`. |
@@ -88,26 +88,53 @@ These hold for every `Shelter`, whatever calls made it, on every day from its `t
 record of earlier days.
 - An animal in quarantine shares its kennel and its air with nobody, except littermates in the same
   kennel that arrived with it and are named with it in a recorded approval.
-- Only the marked call records an approval, which has the name that it was given. No call removes one.
 - No airflow group holds an animal in quarantine along with one that isn't.
 - No kennel holds more animals than its capacity, or holds both a dog and a cat.
 - No animal has two kennels, or has one and is also waiting.
 
-It's also proved that:
+The dates in those rules are the ones that you gave:
 - A quarantine of N days covers exactly the N days that start with the arrival, so its last day is
   inside it.
+- A newcomer or a resident is stored just as it was given. Adding, moving or housing an animal, by any
+  call, changes no animal's details and drops none.
+- An extension lengthens the quarantines of the animal and its approved littermates to the day that
+  was given, and changes no other detail. It leaves out a littermate that has already had a whole day
+  out of quarantine, or whose quarantine is that long already.
+- A departure changes only that animal's last day in the shelter. An animal is dropped only when that
+  day is before today or before its arrival.
+- While an animal is on the books, no call shortens its quarantine, or adds a day that has passed.
+- No call changes the kennels, and only `advance_to` changes today.
+
+Each call does what it was asked, and no more:
+- Only the marked call records an approval, or puts an animal under one. The record has today's date,
+  and just the person, the kennel and the animals that the call was given. No call alters or removes one.
+- `add_resident`, `house`, `accept` and the marked call give the kennels that were asked for, and move
+  nobody else.
+- After an extension or a departure, the animals that are returned as displaced are exactly those that
+  went from a kennel to the waiting list. The rest keep their kennels and approvals. Those returned as
+  extended are exactly those whose quarantines got longer.
+- `add_resident` and `house` refuse a kennel only if it's unknown or would break a rule. An extension
+  is refused only if the animal is unknown, or it comes too late or would shorten the quarantine.
 - When the check that the shelter and the planner share finds a conflict, that conflict is true of the
   stays that it was given, on the day that it names.
 - A call that's refused changes nothing.
-- Moving animals, accepting a plan and extending a quarantine drop no animal from the books. A
-  departure drops no other animal, and passing days drop only those that have left.
+
+The proofs stop at the books. They can't tell that a displaced animal was really moved out, or that an
+animal that was removed and added again is the same one. They cover calls that return, and not ones
+that panic, and they rely on Stet's `time` package to count days.
+
+## What's checked at run time
+- The planner isn't proved. `accept` checks each of its choices again, so a wrong plan is refused and
+  can't break a rule above.
+- An `Animal` or a `Kennel` is checked as it's built, as described under Calls.
 
 ## What's only tested
 Random runs of calls are compared with a model that looks at each day in turn, and plans with a search
-of every possibility. That and the example tests cover:
-- The planner: its choices, its reasons, and that `:no_room` is true. A wrong plan couldn't break a rule
-  above, since `accept` would refuse it.
-- That a safe request is granted, and that `accept` and the marked call house the animals as asked.
-- That an animal, an extension or a departure is stored as it was given, that no other call alters an
-  animal's dates, and who is displaced.
-- That an importer can ban the marked call, and the wording of messages.
+of every possibility. The runs load residents, and make the marked call on waiting and housed animals.
+That and the example tests cover:
+- The planner: the order of turns, its preferences, its reasons, and that `:no_room` is true.
+- That an animal is displaced only by a real clash, and that the right one of the two gives way.
+- That a safe plan or a safe marked call is granted, and that the marked call refuses animals that
+  aren't littermates that arrived together.
+- The order of the waiting list, which `Refusal` a call gives, and the wording of messages.
+- That an importer can ban the marked call.
