@@ -66,7 +66,8 @@ proof fn extends_those_covered(shelter: Shelter, name: Str, last_day: Date, revi
     }
   }
 
-  claim every mate in revised {
-    shelter.animal(mate.name) is some(before) and latest(before, revised) != before
+  claim every other: Text {
+    revised.map(mate => mate.name).any(each => each == other)
+      == (shelter.animal(other) is some(before) and latest(before, revised) != before)
   }
 }
