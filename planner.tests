@@ -107,6 +107,22 @@ test "earlier choices are changed to make room for a later animal" {
   expect choices(shelter_that_needs_a_search().plan()) == "Tom: Single, Rex: Double, Bo: Double"
 }
 
+// The dogs need every double, but the cat comes first and is given one.
+test "an early choice is changed, however many animals were placed after it" {
+  doubles = each(5, 30)
+  runs = List.filled_by(doubles, n => kennel("Double {n}", 2, "main"))
+  var shelter = Shelter.new(march(1), runs + [kennel("Single", 1, "main")])
+  shelter.add_newcomer(cat("Tom", 1, 0))
+  for n in 0..2 * doubles { shelter.add_newcomer(dog("Dog {n}", 1, 0)) }
+
+  // Kit would fit beside Tom, but only at the cost of a dog whose turn is earlier.
+  shelter.add_newcomer(cat("Kit", 5, 0))
+  proposed = shelter.plan()
+  expect proposed.unplaced() == ["Kit"]
+  shelter.accept(proposed)
+  expect shelter.kennel_of("Tom") == "Single"
+}
+
 test "a search that's cut short doesn't say that there's no room" {
   proposed = shelter_that_needs_a_search().plan(max_tries: 2)
   expect choices(proposed)
