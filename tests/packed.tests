@@ -1,0 +1,75 @@
+// Plans for shelters that are too large for the model to search. Each is built from a known answer:
+// it's packed with animals, and the planner has to house them again.
+
+import kennels { Animal, Kennel, Shelter }
+import random { Rng }
+import ../fixtures { kennel, march }
+
+data Layout { isolation_rooms: Size, wards: Size, runs_in_ward: Size }
+
+// Animals arrive over this many days, and this share of them have a day to leave.
+data Traffic { days: Int, leaving: F64 }
+
+fn kennels_of(layout: Layout, edit rng: Rng) -> List<Kennel> {
+  var all = List<Kennel>()
+  for n in 0..layout.isolation_rooms { all.push(kennel("Iso {n}", 1 + rng.below(2), "iso {n}")) }
+  for n in 0..layout.wards * layout.runs_in_ward {
+    all.push(kennel("Run {n}", 1 + rng.below(4), "ward {n / layout.runs_in_ward}"))
+  }
+
+  all
+}
+
+// Offers each kennel about twenty animals, and keeps those that are safe in it.
+fn packed_shelter(layout: Layout, traffic: Traffic, edit rng: Rng) -> Shelter {
+  var shelter = Shelter.new(march(1), kennels_of(layout, edit rng))
+  for n in 0..20 * shelter.kennels.size {
+    at = rng.below(shelter.kennels.size)
+    arrival = 1 + rng.below(traffic.days)
+    needs_quarantine = rng.chance(if at < layout.isolation_rooms { 0.8 } else { 0.05 })
+    quarantine_days = if needs_quarantine { 3 + rng.below(10) } else { 0 }
+    last_day = march(arrival + quarantine_days + rng.below(10))
+    animal = Animal {
+      name: "pet {n}",
+      species: if rng.chance(0.5) { :dog } else { :cat },
+      arrival: march(arrival),
+      quarantine_days,
+      leaves_on: if rng.chance(traffic.leaving) { last_day } else { none },
+    }
+
+    shelter.add_resident(animal, shelter.kennels[at].name) catch :conflict(_) {}
+  }
+
+  shelter
+}
+
+// The search is allowed to give up, so these are the same shelters in every run.
+test "a plan houses everyone in a shelter that's known to have room for them" {
+  set_time_limit(120s)
+  layout = each(
+    Layout { isolation_rooms: 2, wards: 1, runs_in_ward: 4 },
+    Layout { isolation_rooms: 3, wards: 2, runs_in_ward: 4 },
+    Layout { isolation_rooms: 8, wards: 3, runs_in_ward: 8 },
+  )
+  traffic = each(
+    Traffic { days: 1, leaving: 0.0 },
+    Traffic { days: 7, leaving: 0.0 },
+    Traffic { days: 7, leaving: 0.5 },
+    Traffic { days: 21, leaving: 1.0 },
+  )
+  share_of_residents = each(0.0, 0.6)
+  var rng = random.new(each(0..20))
+
+  known = packed_shelter(layout, traffic, edit rng)
+  var shelter = Shelter.new(known.today, known.kennels)
+  for stay in known.stays {
+    if rng.chance(share_of_residents) {
+      shelter.add_resident(stay.animal, stay.kennel.name)
+    } else {
+      shelter.add_newcomer(stay.animal)
+    }
+  }
+
+  shelter.accept(shelter.plan())
+  expect shelter.waiting.is_empty()
+}
