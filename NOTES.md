@@ -44,7 +44,8 @@
 - A quarantine gets the airflow group with the fewest places. Any other animal goes to a group that
   had one out of quarantine before the plan, or else to the largest. In a tie, the kennel listed
   first wins.
-- Those preferences yield when other choices would fit one more animal in. No animal is left out for
-  the sake of one whose turn is later.
+- Those preferences yield when the planner finds other choices that fit one more animal in. No animal
+  is left out for the sake of one whose turn is later. But if the search for one gives up, later
+  animals are still placed.
 - Names of animals, kennels, airflow groups and litters match only if they're spelled exactly alike, so
   "Main" and "main" are two airflow groups. An animal's name can be used again once it has left.

@@ -133,6 +133,8 @@ Random runs of calls are compared with a model that looks at each day in turn, a
 of every possibility. The runs load residents, and make the marked call on waiting and housed animals.
 That and the example tests cover:
 - The planner: the order of turns, its preferences, its reasons, and that `:no_room` is true.
+- That the planner finds room where there is some. In shelters too large for the model, that's tested
+  on ones of up to 32 kennels that are known to have room for everyone.
 - That an animal is displaced only by a real clash, and that the right one of the two gives way.
 - That a safe plan or a safe marked call is granted, and that the marked call refuses animals that
   aren't littermates that arrived together.

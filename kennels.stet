@@ -173,8 +173,9 @@ pub fn Shelter.add_resident(edit self, resident: Animal, kennel: Str) fails Refu
 // Proposes a kennel for each waiting animal, and says why it rejected each of the others. It never
 // moves an animal that has a kennel, and changes nothing until the plan is accepted.
 //
-// If an animal doesn't fit, the planner searches for other choices that would let it. `max_tries`
-// is how many kennels it may try in that search, for each such animal.
+// If an animal doesn't fit, the planner searches for other choices that would let it: first through
+// them all in order, and then by reshuffling the newcomers in its way. `max_tries` is how many
+// kennels it may try in each of those searches, for each such animal.
 pub fn Shelter.plan(self, max_tries: Size = 100_000) -> Plan {
   planner.propose(@today.day_number(), @kennels, @stays, @waiting, max_tries)
 }

@@ -1,14 +1,17 @@
 // Chooses kennels for the animals that are waiting. It only proposes: the shelter checks each stay
 // again before it takes it.
 
+import random
 import time { DayNumber }
-import ./animal { Animal }
+import ./animal { Animal, Name }
 import ./plan { Outcome, Plan, Proposal, Reason, Rejection }
 import ./rules { Conflict, Kennel, Stay }
 
 // No rule reaches from one airflow group to another, so each is checked by itself.
 type Group {
+  // Those that had their kennels before the planning began, and then newcomers in the order added.
   stays: List<Stay> = [],
+  resident_count: Int = 0,
   // The total capacity of its kennels.
   places: i128 = 0,
   // Whether it had an animal that needs no isolation before the planning began.
@@ -28,6 +31,10 @@ type Newcomer {
 
 type Search = found(List<Int>) | impossible | cut_short
 
+// A reshuffle compares from one to this many kennels for an animal that's stuck. Comparing them all
+// would always pick the least upheaval, and so never swap two full kennels.
+const most_compared = 12
+
 pub fn propose(
   today: DayNumber,
   kennels: [Kennel],
@@ -44,10 +51,7 @@ pub fn propose(
     if not board.place(edit newcomers[at]) { board.make_room(edit newcomers, at, max_tries) }
   }
 
-  // A later rearrangement may have left room for an animal whose own search was cut short.
-  for edit newcomer in newcomers {
-    if newcomer.was_cut_short { _ = board.place(edit newcomer) }
-  }
+  if newcomers.any(newcomer => newcomer.was_cut_short) { board.settle(edit newcomers) }
 
   var proposals = List<Proposal>()
   for newcomer in newcomers { proposals.push(board.explain(newcomer)) }
@@ -70,6 +74,7 @@ fn Board.new(today: DayNumber, kennels: [Kennel], stays: [Stay]) -> Board {
   for stay in stays {
     index = indexes.get(stay.kennel.airflow_group) else panic("a stay is in one of the kennels")
     groups[index].stays.push(stay)
+    groups[index].resident_count += 1
     if not needs_isolation(stay.animal, today) { groups[index].is_open = true }
   }
 
@@ -109,6 +114,10 @@ fn Board.remove(edit self, animal: Animal, kennel: Int) {
   @groups[@group_of[kennel]].stays.retain(stay => stay.animal.name != animal.name)
 }
 
+fn Board.lift(edit self, edit newcomer: Newcomer) {
+  if newcomer.kennel.take() is some(kennel) { @remove(newcomer.animal, kennel) }
+}
+
 // Gives a newcomer the best kennel that's left, or returns false if there's none.
 fn Board.place(edit self, edit newcomer: Newcomer) -> Bool {
   kennel = newcomer.options.first_where(option => @conflict(newcomer.animal, option) is none)
@@ -132,10 +141,7 @@ fn Board.make_room(edit self, edit newcomers: List<Newcomer>, at: Int, max_tries
   if @is_short_of_air(newcomers, order) { return }
 
   var trial = copy self
-  for newcomer in newcomers {
-    if newcomer.kennel is some(kennel) { trial.remove(newcomer.animal, kennel) }
-  }
-
+  for edit group in trial.groups { group.stays.truncate(group.resident_count) }
   if trial.is_short_of_places(newcomers, order) { return }
   match trial.search(newcomers, order, max_tries) {
     :found(kennels) => {
@@ -143,7 +149,10 @@ fn Board.make_room(edit self, edit newcomers: List<Newcomer>, at: Int, max_tries
       self = trial
     }
     :impossible => {}
-    :cut_short => newcomers[at].was_cut_short = true
+    :cut_short => {
+      newcomers[at].was_cut_short = true
+      @reshuffle(edit newcomers, at, max_tries)
+    }
   }
 }
 
@@ -215,6 +224,81 @@ fn Board.search(edit self, newcomers: [Newcomer], order: [Int], max_tries: Size)
   }
 
   :found(kennels)
+}
+
+// `search` undoes its latest choices first, so it seldom gets back to an early mistake. This goes
+// straight to the newcomers that are in the way: it gives their kennel to the one that's stuck, and
+// then houses them likewise. It changes nothing unless they all end up with a kennel.
+fn Board.reshuffle(edit self, edit newcomers: List<Newcomer>, at: Int, max_tries: Size) {
+  var board = copy self, shuffled = copy newcomers
+  var unhoused = Deque<Int>(), times_stuck = Map<Text, Int>(), tries_left = max_tries
+  unhoused.push_back(at)
+
+  // The seed is fixed, so that the same shelter always gets the same plan.
+  var rng = random.new(0)
+  while unhoused.pop_front() is some(index) {
+    decreases tries_left
+
+    tries = max(shuffled[index].options.size, 1)
+    if tries > tries_left { return }
+    tries_left -= tries
+    if board.place(edit shuffled[index]) { continue }
+
+    // An animal that's often stuck is hard to house, so it's the last to be turned out again.
+    animal = copy shuffled[index].animal
+    times_stuck.increment(animal.name)
+    compared = rng.sample(shuffled[index].options, 1 + rng.below(most_compared))
+    kennel = compared.min_by(
+      option => board.in_the_way(animal, option).sum(name => 1 + (times_stuck.get(name) else 0))
+    ) else panic("only an animal that has options gets here")
+
+    turned_out = board.in_the_way(animal, kennel)
+    for other, edit newcomer in shuffled {
+      if not turned_out.has(newcomer.animal.name) { continue }
+      board.lift(edit newcomer)
+      unhoused.push_back(other)
+    }
+
+    board.add(animal, kennel)
+    shuffled[index].kennel = kennel
+  }
+
+  self = board
+  newcomers = shuffled
+}
+
+// The newcomers that have to go for an animal to have one of its options. Where either of two could
+// stay, the one that was added later does, so that two animals don't keep turning each other out.
+fn Board.in_the_way(self, animal: Animal, kennel: Int) -> List<Name> {
+  group = @groups[@group_of[kennel]]
+  var kept = group.stays[..group.resident_count].filter(stay => stay.kennel == @kennels[kennel])
+  kept.push(Stay { animal, kennel: @kennels[kennel] })
+
+  var names = List<Name>()
+  for stay in reverse group.stays[group.resident_count..] {
+    if rules.find_conflict(stay, kept, @today) is not none {
+      names.push(stay.animal.name)
+    } else if stay.kennel == @kennels[kennel] {
+      kept.push(stay)
+    }
+  }
+
+  names
+}
+
+// Gives each newcomer the best kennel that the others leave it, as the plan's reasons say it has.
+// A reshuffle doesn't see to that, and any rearrangement may leave room for an animal whose own
+// search was cut short. This ends, since an animal only ever moves to a better kennel.
+fn Board.settle(edit self, edit newcomers: List<Newcomer>) {
+  var has_moved = true
+  while has_moved {
+    has_moved = false
+    for edit newcomer in newcomers {
+      before = newcomer.kennel
+      @lift(edit newcomer)
+      if @place(edit newcomer) and newcomer.kennel != before { has_moved = true }
+    }
+  }
 }
 
 fn Board.explain(edit self, newcomer: Newcomer) -> Proposal {

@@ -10,6 +10,9 @@ type Few = Int where 0 <= it <= 3
 type Pick = Int where 0 <= it <= 11
 type AddedDays = Int where -1 <= it <= 4
 
+// From too few to place anyone, to enough for a reshuffle.
+type Tries = Int where 0 <= it <= 40
+
 // No stay or quarantine changes after this day.
 const horizon = 14
 
@@ -514,7 +517,7 @@ test "a plan leaves an animal out only if it can't be housed" (
 test "a plan is safe and explained wherever its search is cut short" (
   rooms: [Room; 4],
   intakes: [Intake; 8],
-  max_tries: Pick,
+  max_tries: Tries,
 ) {
   var shelter = shelter_of(rooms), model = Model { rooms: rooms.list() }
   for intake in intakes { model.admit(edit shelter, intake) }

@@ -58,7 +58,7 @@ test "a plan houses everyone in a shelter that's known to have room for them" {
     Traffic { days: 21, leaving: 1.0 },
   )
   share_of_residents = each(0.0, 0.6)
-  var rng = random.new(each(0..20))
+  var rng = random.new(each(0..60))
 
   known = packed_shelter(layout, traffic, edit rng)
   var shelter = Shelter.new(known.today, known.kennels)
@@ -70,6 +70,15 @@ test "a plan houses everyone in a shelter that's known to have room for them" {
     }
   }
 
-  shelter.accept(shelter.plan())
+  proposed = shelter.plan()
+  shelter.accept(proposed)
   expect shelter.waiting.is_empty()
+  for proposal in proposed.proposals { expect_listed_first(proposal, shelter) }
+}
+
+// However the chosen kennel was found, no kennel ahead of it may be called "listed later".
+fn expect_listed_first(proposal: kennels.Proposal, shelter: Shelter) {
+  chosen = shelter.kennel_of(proposal.animal) else panic("it's housed")
+  position = shelter.kennels.find_where(each => each.name == chosen) else panic("that's a kennel")
+  expect proposal.rejected[..position].all(rejection => rejection.reason is not :listed_later)
 }
