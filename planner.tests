@@ -1,4 +1,4 @@
-import ./fixtures { cat, dog, kennel, march, puppy, small_shelter }
+import ./fixtures { cat, dog, kennel, leaving, march, puppy, small_shelter }
 import ./kennels { Shelter }
 
 // The plan's choices, as in "Rex: Iso 1, Bo: Run 1".
@@ -143,6 +143,17 @@ test "running out of isolation rooms is found with no search" {
   for n in 0..31 { shelter.add_newcomer(dog("Dog {n}", 1, 10)) }
   proposed = shelter.plan(max_tries: 0)
   expect proposed.unplaced() == ["Dog 30"] and proposed.proposals[30].outcome == :no_room
+}
+
+test "a full shelter has no room, even if its animals have days to leave" {
+  var shelter = Shelter.new(march(1), List.filled_by(12, n => kennel("Run {n}", 1, "air {n}")))
+  quarantine = each(0, 10)
+  for n in 0..13 {
+    shelter.add_newcomer(leaving(dog("Dog {n}", 1, quarantine), 30))
+  }
+
+  proposed = shelter.plan()
+  expect proposed.unplaced() == ["Dog 12"] and proposed.proposals[12].outcome == :no_room
 }
 
 // Bo's search runs out of tries. Kit's then moves Tom and Rex, and that leaves room for Bo too.
