@@ -525,6 +525,22 @@ test "a plan is safe and explained wherever its search is cut short" (
   model.expect_same(shelter)
 }
 
+// With few tries, this shows whether a full shelter is recognized without a search.
+test "a plan is the same whether everyone stays, or leaves on one distant day" (
+  rooms: [Room; 4],
+  intakes: [Intake; 8],
+  max_tries: Tries,
+) {
+  var shelter = shelter_of(rooms), model = Model { rooms: rooms.list() }
+  for intake in intakes {
+    model.admit(edit shelter, Intake { ..intake, stays_for: none })
+  }
+
+  var leaving = copy shelter
+  for animal in shelter.waiting { _ = leaving.set_departure(animal.name, march(horizon)) }
+  expect leaving.plan(max_tries) == shelter.plan(max_tries)
+}
+
 // The runs above seldom fill an airflow group, so here every pet is put in the same one.
 test "when a change makes stays clash, the right pets give way" (
   intakes: [Intake; 6],
