@@ -62,6 +62,8 @@ fn needs_isolation(animal: Animal, today: DayNumber) -> Bool {
   animal.is_quarantined(max(animal.first_day(), today))
 }
 
+fn Group.residents(self) -> [Stay] { @stays[..@resident_count] }
+
 fn Board.new(today: DayNumber, kennels: [Kennel], stays: [Stay]) -> Board {
   var indexes = Map<Text, Int>(), group_of = List<Int>(), groups = List<Group>()
   for kennel in kennels {
@@ -138,11 +140,19 @@ fn Board.make_room(edit self, edit newcomers: List<Newcomer>, at: Int, max_tries
 
   // Quarantines are the hardest to fit, so a search that starts with them fails soonest.
   order.sort_by(index => not needs_isolation(newcomers[index].animal, @today))
-  if @is_short_of_air(newcomers, order) { return }
+
+  // The others all fit, so any shortage is during this animal's stay.
+  animal = newcomers[at].animal
+  last_day: Int = animal.leaves_on?.day_number() else Int.max_value()
+  for day in [max(animal.first_day(), @today), last_day] {
+    present = order.filter(index => newcomers[index].animal.is_present(day))
+    if @is_short_of_air(newcomers, present) or @is_short_of_places(newcomers, present, day) {
+      return
+    }
+  }
 
   var trial = copy self
   for edit group in trial.groups { group.stays.truncate(group.resident_count) }
-  if trial.is_short_of_places(newcomers, order) { return }
   match trial.search(newcomers, order, max_tries) {
     :found(kennels) => {
       for position, index in order { newcomers[index].kennel = kennels[position] }
@@ -156,14 +166,15 @@ fn Board.make_room(edit self, edit newcomers: List<Newcomer>, at: Int, max_tries
   }
 }
 
-// Two quarantined animals with no day to leave can never have the same airflow group. Running out
-// of groups is the usual way to be full, and a search would try every order of them to find that
-// out.
-fn Board.is_short_of_air(self, newcomers: [Newcomer], order: [Int]) -> Bool {
+// `present` has newcomers that are all in the shelter on one day. No two of them that need
+// isolation can have the same airflow group, since the later one would be in quarantine when they
+// met. Running out of groups is the usual way to be full, and a search would try every order of
+// them to find that out.
+fn Board.is_short_of_air(self, newcomers: [Newcomer], present: [Int]) -> Bool {
   var needed = 0, available = Set<Int>()
-  for index in order {
+  for index in present {
     newcomer = newcomers[index]
-    if needs_isolation(newcomer.animal, @today) and newcomer.animal.leaves_on is none {
+    if needs_isolation(newcomer.animal, @today) {
       needed += 1
       for kennel in newcomer.options { available.add(@group_of[kennel]) }
     }
@@ -172,26 +183,19 @@ fn Board.is_short_of_air(self, newcomers: [Newcomer], order: [Int]) -> Bool {
   needed > available.size
 }
 
-// The same shortcut for a shelter that's simply full. Animals with no day to leave all end up in it
-// at once, so each needs a place of its own. None of the newcomers may be on the board.
-fn Board.is_short_of_places(self, newcomers: [Newcomer], order: [Int]) -> Bool {
-  var needed = 0, available = Set<Int>()
-  for index in order {
-    if newcomers[index].animal.leaves_on is none {
-      needed += 1
-      available.extend(newcomers[index].options)
-    }
-  }
+// The same shortcut for a shelter that's simply full, since each needs a place of its own that day.
+fn Board.is_short_of_places(self, newcomers: [Newcomer], present: [Int], day: Int) -> Bool {
+  var available = Set<Int>()
+  for index in present { available.extend(newcomers[index].options) }
 
   var free: i128 = 0
   for index in available {
     kennel = @kennels[index]
-    stays = @groups[@group_of[index]].stays
-    free += kennel.capacity
-      - stays.count(stay => stay.kennel == kennel and stay.animal.leaves_on is none)
+    free += kennel.capacity - @groups[@group_of[index]].residents()
+      .count(stay => stay.kennel == kennel and stay.animal.is_present(day))
   }
 
-  needed > free
+  present.size > free
 }
 
 // Places the newcomers in `order`, each in its best option, and backtracks at a dead end. A try is
@@ -271,7 +275,7 @@ fn Board.reshuffle(edit self, edit newcomers: List<Newcomer>, at: Int, max_tries
 // stay, the one that was added later does, so that two animals don't keep turning each other out.
 fn Board.in_the_way(self, animal: Animal, kennel: Int) -> List<Name> {
   group = @groups[@group_of[kennel]]
-  var kept = group.stays[..group.resident_count].filter(stay => stay.kennel == @kennels[kennel])
+  var kept = group.residents().filter(stay => stay.kennel == @kennels[kennel])
   kept.push(Stay { animal, kennel: @kennels[kennel] })
 
   var names = List<Name>()
