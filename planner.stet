@@ -292,16 +292,18 @@ fn Board.in_the_way(self, animal: Animal, kennel: Int) -> List<Name> {
 
 // Gives each newcomer the best kennel that the others leave it, as the plan's reasons say it has.
 // A reshuffle doesn't see to that, and any rearrangement may leave room for an animal whose own
-// search was cut short. This ends, since an animal only ever moves to a better kennel.
+// search was cut short.
 fn Board.settle(edit self, edit newcomers: List<Newcomer>) {
-  var has_moved = true
-  while has_moved {
-    has_moved = false
+  // An animal only ever moves to a better option, so there can't be more moves than options.
+  for _ in 0..=newcomers.sum(newcomer => newcomer.options.size) {
+    var has_moved = false
     for edit newcomer in newcomers {
       before = newcomer.kennel
       @lift(edit newcomer)
       if @place(edit newcomer) and newcomer.kennel != before { has_moved = true }
     }
+
+    if not has_moved { return }
   }
 }
 
