@@ -9,6 +9,25 @@
    one litter at a time.
 2. **What is species for?** SPEC.md loads it, and gives no rule. Here a dog and a cat never share a
    kennel. They may share air, and any kennel takes either.
+3. **Do days without a kennel count as quarantine?** Here they do. A dog that needs ten days and
+   waits all ten for a kennel is then proposed a run with healthy dogs, though the package never
+   isolated it. The alternative is to start or restart its days when it's housed.
+4. **Should airflow groups with nearly the same name be refused?** Here "main", "Main" and "main "
+   are three groups, so one typing slip puts a quarantine in a ward's air with no warning. The
+   alternative is for `Shelter.new` to refuse names that differ only in case or outer spaces.
+5. **What should an extension past a departure do?** Here the departure stands, and nothing says so.
+   If staff in fact hold the animal, it's still forgotten after that day, and its kennel goes to the
+   next. The alternative is to refuse the extension until the departure is changed.
+6. **Does a move use both kennels that day?** Here it uses only the new one, so another animal can
+   have a quarantined animal's old kennel on the same day. An animal that joined the others today can
+   also be extended, which makes today a day of quarantine on which it has already mixed. It's then
+   displaced. The alternative is to hold the old kennel until tomorrow.
+7. **May a plan move an animal that has a kennel?** Here it may not. So a newcomer is told that
+   there's no safe room while a cleared animal has the isolation room and could join a run. The
+   alternative is for the plan to propose that move.
+8. **Should a departure in the past remove an animal at once?** Here it does, with no way back, and
+   the call returns just as it does for any other day. So a mistyped year drops an animal and frees
+   its kennel. The alternative is a separate call for removing one.
 
 ## Rules that must always hold
 1. On no day of its quarantine does an animal share a kennel, unless it's with littermates that

@@ -54,18 +54,22 @@ A call that's refused fails with a `Refusal`, which prints as a sentence. After 
 departure, call `plan()` again, since displaced animals go back on the waiting list.
 
 - **A waiting animal is taken to be in no kennel.** So if one is displaced, or its kennel was refused
-  when you loaded it, staff have to move it out.
+  when you loaded it, staff have to move it out. Its days of quarantine pass while it waits, so they
+  have to keep it apart too, or extend it.
 - **A plan never moves an animal that has a kennel.** When one finishes quarantine, move it with
   `house` to free its isolation room.
 - **A plan may leave animals out,** and `plan.unplaced()` names them. The outcome `:no_room` means that
-  no choice of kennels would do. `:none_found` means that the search gave up, and
-  `plan(max_tries: 10_000_000)` searches longer. A plan for 500 kennels and 550 newcomers takes about
-  0.1 s.
+  no choice of kennels for the waiting animals would do. `:none_found` means that the search gave up.
+  That seldom happens when there's room, and `plan(max_tries: 10_000_000)` searches longer.
+- **Giving up is the slow part.** A plan for 500 kennels and 550 newcomers takes about 0.1 s, or 2 s if
+  the kennels all share their air. Each `:none_found` adds about 0.04 s, or 0.4 s with shared air, and
+  that grows with `max_tries`.
+- **Spell an airflow group the same way each time.** "main" and "Main" are taken to have separate air.
 - **An `Animal` or a `Kennel` can't be built** with a blank name, a negative number or a quarantine that
   runs past the year 9999, and trying to panics. Check outside input first, as with
   `kennels.Name.of(text)` and `Size.of(number)`.
 
-NOTES.md has the finer rules, and two open questions about the spec.
+NOTES.md has the finer rules, and the open questions about the spec.
 
 ## Littermates
 Bonded littermates that arrived on the same day can share a kennel during quarantine. Give them the
@@ -84,8 +88,9 @@ limits src/main.stet
 ```
 
 ## What's proved
-These hold for every `Shelter`, whatever calls made it, on every day from its `today` on. It keeps no
-record of earlier days.
+These hold for every `Shelter`, whatever calls made it, on every day from its `today` on. They're about
+the kennels that animals have now. They don't cover an animal that's waiting, or where one was before a
+move, even earlier today.
 - An animal in quarantine shares its kennel and its air with nobody, except littermates in the same
   kennel that arrived with it and are named with it in a recorded approval.
 - No airflow group holds an animal in quarantine along with one that isn't.
