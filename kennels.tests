@@ -301,3 +301,22 @@ test "a refusal names the animal of another species" {
   expect refusal_of(() => shelter.add_resident(dog("Rex", 2, 0), "Run 1"))
     == "Rex can't have Run 1: it holds Tom, of another species, on 2027-03-02"
 }
+
+// One isolation room, and a run with other air. Today is March 1.
+fn iso_and_run(places_in_iso: Size = 1) -> Shelter {
+  Shelter.new(march(1), [kennel("Iso", places_in_iso, "isolation"), kennel("Run", 2, "main")])
+}
+
+test "a dog that waited ten days for a kennel still has ten days of quarantine to serve" {
+  var shelter = iso_and_run()
+  shelter.add_resident(leaving(cat("Tom", 1, 10), 10), "Iso")
+  shelter.add_resident(dog("Rex", 1, 0), "Run")
+  shelter.add_newcomer(dog("Ada", 1, 10))
+  shelter.advance_to(march(11))
+  expect "{shelter.plan()}" == """
+    Ada: Iso
+      not Run: it would be shared with Rex during a quarantine, on 2027-03-11
+    """
+  expect shelter.waiting == [dog("Ada", 1, 20)]
+  expect shelter.animal("Ada")?.last_quarantine_day() == march(20)
+}
