@@ -110,6 +110,8 @@ pub type Shelter {
   ] { keeps_animals(old self, self) }
   // No call shortens a quarantine, or reopens one.
   claim every pub method { keeps_quarantines(old self, self) }
+  // No animal serves any of its quarantine by waiting for a kennel.
+  claim every pub method { waiting_serves_nothing(old self, self) }
 
 pub fn Shelter.new(today: Date, kennels: [Kennel]) -> Shelter fails Refusal {
   claim if succeeds {
@@ -728,6 +730,22 @@ spec fn keeps_quarantines(before: Shelter, after: Shelter) -> Bool {
       }
     }
   }
+}
+
+// Whether each animal that was waiting has as many days of quarantine ahead of it as it had, or
+// else all the days that the calendar has left.
+spec fn waiting_serves_nothing(before: Shelter, after: Shelter) -> Bool {
+  every was in before.waiting {
+    if after.animal(was.name) is some(now) {
+      days_to_serve(now, after.today) >= days_to_serve(was, before.today)
+        or every date: Date { time.days_between(now.arrival, date) < now.quarantine_days }
+    }
+  }
+}
+
+// How many days of its quarantine are today or later.
+spec fn days_to_serve(animal: Animal, today: Date) -> Int {
+  max(0, animal.quarantine_days - max(0, time.days_between(animal.arrival, today)))
 }
 
 // Whether the same animals are on the books, with those in `revised` replaced.
