@@ -9,9 +9,6 @@
    one litter at a time.
 2. **What is species for?** SPEC.md loads it, and gives no rule. Here a dog and a cat never share a
    kennel. They may share air, and any kennel takes either.
-3. **Do days without a kennel count as quarantine?** Here they do. A dog that needs ten days and
-   waits all ten for a kennel is then proposed a run with healthy dogs, though the package never
-   isolated it. The alternative is to start or restart its days when it's housed.
 4. **Should airflow groups with nearly the same name be refused?** Here "main", "Main" and "main "
    are three groups, so one typing slip puts a quarantine in a ward's air with no warning. The
    alternative is for `Shelter.new` to refuse names that differ only in case or outer spaces.
@@ -39,8 +36,13 @@
 5. A quarantine of N days covers the arrival day and the N - 1 days after it. Its last day is inside.
 6. A dog and a cat never share a kennel.
 7. No animal is lost: until it leaves, each is in one kennel or on the waiting list.
+8. No animal finishes its quarantine by waiting for a kennel.
 
 ## Other rules
+- Whether a day of quarantine counts depends on where the animal is when today moves past it. So one
+  that's housed late in the day gets that day, and one that's displaced late in the day doesn't.
+- Waiting changes only the length of a quarantine, up to the end of the calendar. It doesn't start one
+  before the arrival, reopen one that's finished, or move a departure.
 - Littermates have the same `litter` and species. They can share only if neither would finish
   quarantine while the other is still there and in it.
 - An approval covers the animals and the kennel that it names. Adding a littermate, or moving the
@@ -52,7 +54,8 @@
   here tie. In a tie, the animal that was changed gives way.
 - Extending a quarantine doesn't move a departure that's already set.
 - A quarantine can't be shortened or reopened. To start a new one, or to correct an animal's details,
-  remove the animal and add it as a newcomer.
+  remove the animal and add it as a newcomer. Its past days then count as given, so give it the
+  length that it had on the books, which includes any days that it waited.
 - A quarantine can be extended until the first day after it. A littermate in the kennel that's past
   that day isn't extended along with the animal, so the two clash.
 - Littermates that lose their kennel lose their approval too, and are planned apart unless the marked

@@ -47,15 +47,17 @@ demo/main.stet goes on to littermates, an extension and an adoption. Build it wi
 | `house_littermates_together(names, kennel, allowed_by)` | The marked call, described below. |
 | `extend_quarantine(name, last_day)` | Extends an animal, and the littermates approved to share its kennel. Returns who was extended and displaced. |
 | `set_departure(name, last_day)` | Records when an animal leaves, or with `none`, that it stays. Returns who was displaced. |
-| `advance_to(date)` | Moves today forward, and forgets the animals that have left. |
+| `advance_to(date)` | Moves today forward, and forgets the animals that have left. Returns the waiting animals whose quarantines got longer, in the waiting list's order. |
 | `kennel_of(name)`, `animal(name)`, `has(name)` | Look an animal up. You can also read `today`, `kennels`, `stays`, `waiting` and `approvals`. |
 
 A call that's refused fails with a `Refusal`, which prints as a sentence. After an extension or a
 departure, call `plan()` again, since displaced animals go back on the waiting list.
 
 - **A waiting animal is taken to be in no kennel.** So if one is displaced, or its kennel was refused
-  when you loaded it, staff have to move it out. Its days of quarantine pass while it waits, so they
-  have to keep it apart too, or extend it.
+  when you loaded it, staff have to move it out, and keep it apart until it has a kennel.
+- **A day of quarantine doesn't count while an animal waits.** Its quarantine gets a day longer for each
+  one that today moves past, so correct the cards of those that `advance_to` returns. Days that had
+  already passed when it was added count as given.
 - **A plan never moves an animal that has a kennel.** When one finishes quarantine, move it with
   `house` to free its isolation room.
 - **A plan may leave animals out,** and `plan.unplaced()` names them. The outcome `:no_room` means that
@@ -107,6 +109,10 @@ The dates in those rules are the ones that you gave:
   out of quarantine, or whose quarantine is that long already.
 - A departure changes only that animal's last day in the shelter. An animal is dropped only when that
   day is before today or before its arrival.
+- No animal finishes its quarantine by waiting. After any call, one that was waiting has at least as
+  many days of it ahead as before, or else all the days that the calendar has left.
+- `advance_to` adds just the days that were missed, and changes no other detail, no animal that has a
+  kennel and nobody's turn on the waiting list. It returns exactly those whose quarantines got longer.
 - While an animal is on the books, no call shortens its quarantine, or adds a day that has passed.
 - No call changes the kennels, and only `advance_to` changes today.
 
@@ -143,5 +149,6 @@ That and the example tests cover:
 - That an animal is displaced only by a real clash, and that the right one of the two gives way.
 - That a safe plan or a safe marked call is granted, and that the marked call refuses animals that
   aren't littermates that arrived together.
-- The order of the waiting list, which `Refusal` a call gives, and the wording of messages.
+- The order of the waiting list and of the names that calls return, which `Refusal` a call gives, and
+  the wording of messages.
 - That an importer can ban the marked call.

@@ -69,6 +69,18 @@ internal fn Animal.extended_through(self, last_day: Date) -> Animal? {
   if days > @quarantine_days { Animal { ..self, quarantine_days: days } } else { none }
 }
 
+// The animal as it is on `date`, if it has had no kennel since `today`. Once a day of quarantine is
+// missed, the end moves on as fast as today does, so every later day is missed too.
+internal fn Animal.after_waiting(self, today: Date, date: Date) -> Animal {
+  start = max(today.day_number(), @first_day())
+  missed = date.day_number() - start
+  if missed <= 0 or not @is_quarantined(start) { return self }
+  Animal {
+    ..self,
+    quarantine_days: min(@quarantine_days + missed, end_of_calendar - @first_day() + 1),
+  }
+}
+
 // Whether it has no day in the shelter from `date` on.
 internal fn Animal.is_gone_by(self, date: Date) -> Bool {
   claim result

@@ -376,32 +376,53 @@ pub fn Shelter.set_departure(edit self, name: Str, last_day: Date?) -> List<Name
   @revise([revised], @neighbors_of(name))
 }
 
-// Moves today forward, and forgets the animals that have left by then.
-pub fn Shelter.advance_to(edit self, date: Date) fails Refusal {
+// Moves today forward, and forgets the animals that have left by then. A day of quarantine doesn't
+// count for an animal that spent it waiting, so its quarantine gets a day longer. Returns the names
+// of those whose quarantines got longer, in the order of the waiting list.
+pub fn Shelter.advance_to(edit self, date: Date) -> List<Name> fails Refusal {
+  spec still_waiting = (old @waiting).filter(other => not other.is_gone_by(date))
+
   claim fails == (time.days_between(old @today, date) < 0)
   claim if succeeds { @today == date } else { self == old self }
   claim every stay in old @stays { stay.animal.is_gone_by(date) or @stays.has(stay) }
-  claim every other in old @waiting { other.is_gone_by(date) or @waiting.has(other) }
+  claim if succeeds {
+    @waiting.size == still_waiting.size
+      and every at, before in still_waiting { has_waited(before, @waiting[at], old @today, date) }
+  }
+
   claim if succeeds {
     every name: Text {
-      @animal(name)
-        == if (old self).animal(name) is some(before) and not before.is_gone_by(date) {
-          before
-        } else {
-          none
-        }
+      @has(name) == ((old self).animal(name) is some(before) and not before.is_gone_by(date))
+    }
+  }
+
+  claim if succeeds {
+    every name: Text {
+      result.any(each => each == name) == (@has(name) and @animal(name) != (old self).animal(name))
     }
   }
 
   if date.day_number() < @today.day_number() { fail :date_in_past(date) }
+  today = @today
+  remaining = @waiting.filter(other => not other.is_gone_by(date))
   @stays = rules.without(@stays, other => other.is_gone_by(date))
-  @waiting.retain(other => not other.is_gone_by(date))
+  @waiting = remaining.map(other => other.after_waiting(today, date))
   @today = date
   prove every name: Text {
     entries(@stays, @waiting, name) <= entries(old @stays, old @waiting, name)
   } by {
     dropping_adds_no_entry(old @stays, old @waiting, date, name)
+    waiting_keeps_entries(remaining, today, date, name)
   }
+
+  set_back = remaining.filter(other => other.after_waiting(today, date) != other)
+  proof passing_days(old self, self)
+  prove every was in set_back {
+    (old @waiting).has(was) and (old self).stay_of(was.name) is none
+  }
+
+  proof names_those_changed(old self, self, set_back)
+  set_back.map(other => other.name)
 }
 
 // Returns none if the animal is waiting, or isn't known.
@@ -737,9 +758,25 @@ spec fn keeps_quarantines(before: Shelter, after: Shelter) -> Bool {
 spec fn waiting_serves_nothing(before: Shelter, after: Shelter) -> Bool {
   every was in before.waiting {
     if after.animal(was.name) is some(now) {
-      days_to_serve(now, after.today) >= days_to_serve(was, before.today)
-        or every date: Date { time.days_between(now.arrival, date) < now.quarantine_days }
+      days_to_serve(now, after.today) >= days_to_serve(was, before.today) or never_finishes(now)
     }
+  }
+}
+
+// Whether `now` is `was` with just the days of quarantine that it had ahead of it before it waited,
+// or as many of them as the calendar has room for.
+spec fn has_waited(was: Animal, now: Animal, today: Date, date: Date) -> Bool {
+  owed = days_to_serve(was, today)
+  if owed == 0 { return now == was }
+  now == Animal { ..was, quarantine_days: now.quarantine_days }
+    and (days_to_serve(now, date) == owed
+      or days_to_serve(now, date) < owed and never_finishes(now))
+}
+
+// Whether its quarantine runs to the end of the calendar.
+spec fn never_finishes(animal: Animal) -> Bool {
+  every date: Date {
+    time.days_between(animal.arrival, date) < animal.quarantine_days
   }
 }
 

@@ -192,9 +192,9 @@ test "as days pass, those who have left are forgotten, but their approvals aren'
   var shelter = shelter_with_litter()
   shelter.house_littermates_together(["Ant", "Bee"], "Iso 1", "Dr. Osei")
   for name in ["Ant", "Bee", "Cub"] { expect shelter.set_departure(name, march(12)).is_empty() }
-  shelter.advance_to(march(12))
+  expect shelter.advance_to(march(12)) == ["Cub"]
   expect shelter.stays.size == 2 and shelter.waiting.size == 1
-  shelter.advance_to(march(13))
+  expect shelter.advance_to(march(13)).is_empty()
   expect shelter.stays.is_empty() and shelter.waiting.is_empty() and shelter.approvals.size == 1
   expect shelter.advance_to(march(12)) fails :date_in_past(_)
 }
@@ -203,9 +203,9 @@ test "an animal can join the others once its quarantine is over" {
   var shelter = small_shelter()
   shelter.add_resident(dog("Rex", 1, 10), "Iso 2")
   shelter.add_resident(dog("Bo", 1, 0), "Run 1")
-  shelter.advance_to(march(10))
+  expect shelter.advance_to(march(10)).is_empty()
   expect shelter.house("Rex", "Run 1") fails :conflict(_)
-  shelter.advance_to(march(11))
+  expect shelter.advance_to(march(11)).is_empty()
   shelter.house("Rex", "Run 1")
 }
 
@@ -260,7 +260,7 @@ test "a quarantine can't be shortened, or reopened after a day of mixing" {
   var shelter = small_shelter()
   shelter.add_resident(dog("Rex", 1, 10), "Iso 1")
   expect shelter.extend_quarantine("Rex", march(9)) fails :would_shorten("Rex")
-  shelter.advance_to(march(12))
+  expect shelter.advance_to(march(12)).is_empty()
   expect shelter.extend_quarantine("Rex", march(20)) fails :not_in_quarantine("Rex")
 }
 
@@ -269,7 +269,7 @@ test "extending an animal doesn't reopen the quarantine of a littermate in its k
   ant = puppy("Ant", 1, each(0, 4))
   shelter.add_resident(ant, "Run 1")
   shelter.add_resident(puppy("Bee", 1, 5), "Iso 2")
-  shelter.advance_to(march(6))
+  expect shelter.advance_to(march(6)).is_empty()
   shelter.house_littermates_together(["Ant", "Bee"], "Iso 1", "Dr. Osei")
   expect shelter.extend_quarantine("Bee", march(9))
     == Extension { extended: ["Bee"], displaced: ["Bee"] }
@@ -312,11 +312,57 @@ test "a dog that waited ten days for a kennel still has ten days of quarantine t
   shelter.add_resident(leaving(cat("Tom", 1, 10), 10), "Iso")
   shelter.add_resident(dog("Rex", 1, 0), "Run")
   shelter.add_newcomer(dog("Ada", 1, 10))
-  shelter.advance_to(march(11))
+
+  var day_by_day = copy shelter
+  for day in 2..=11 { expect day_by_day.advance_to(march(day)) == ["Ada"] }
+  expect shelter.advance_to(march(11)) == ["Ada"]
+  expect shelter == day_by_day
   expect "{shelter.plan()}" == """
     Ada: Iso
       not Run: it would be shared with Rex during a quarantine, on 2027-03-11
     """
   expect shelter.waiting == [dog("Ada", 1, 20)]
   expect shelter.animal("Ada")?.last_quarantine_day() == march(20)
+}
+
+test "waiting lengthens only a quarantine that has begun and isn't over" {
+  var shelter = iso_and_run()
+  for animal in [dog("Bo", 5, 3), dog("Cy", 1, 0), dog("Di", -8, 5), leaving(dog("Ed", 1, 1), 3)] {
+    shelter.add_newcomer(animal)
+  }
+
+  expect shelter.advance_to(march(7)) == ["Bo"]
+  expect shelter.animal("Bo")?.last_quarantine_day() == march(9)
+  expect shelter.waiting == [dog("Bo", 5, 5), dog("Cy", 1, 0), dog("Di", -8, 5)]
+}
+
+test "the days before an animal was added count, and so do its days in a kennel" {
+  var shelter = iso_and_run()
+  shelter.add_newcomer(dog("Flo", -1, 5))
+  expect shelter.advance_to(march(1)).is_empty()
+  expect shelter.animal("Flo")?.last_quarantine_day() == march(3)
+  expect shelter.advance_to(march(3)) == ["Flo"]
+  expect shelter.animal("Flo")?.last_quarantine_day() == march(5)
+  shelter.house("Flo", "Iso")
+  expect shelter.advance_to(march(6)).is_empty()
+  expect shelter.animal("Flo")?.last_quarantine_day() == march(5)
+}
+
+test "a displaced animal serves no quarantine until it's housed again" {
+  var shelter = iso_and_run()
+  shelter.add_resident(dog("Rex", 1, 0), "Run")
+  shelter.add_resident(dog("Gus", -4, 5), "Run")
+  expect shelter.extend_quarantine("Gus", march(4)).displaced == ["Gus"]
+  expect shelter.advance_to(march(3)) == ["Gus"]
+  expect shelter.animal("Gus")?.last_quarantine_day() == march(6)
+}
+
+test "waiting lengthens a quarantine to the end of the calendar at most" {
+  end = Date.of(9999, 12, 31) else panic("that's a date")
+  var shelter = iso_and_run()
+  shelter.add_newcomer(dog("Ada", 1, 10))
+  expect shelter.advance_to(Date.from_day_number(end.day_number() - 3)) == ["Ada"]
+  expect shelter.animal("Ada")?.last_quarantine_day() == end
+  expect shelter.advance_to(end).is_empty()
+  expect shelter.animal("Ada")?.last_quarantine_day() == end
 }

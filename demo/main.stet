@@ -44,7 +44,10 @@ fn main() {
 
   replan(edit shelter, "Two cats are on their way.")
 
-  shelter.advance_to(march(9))
+  for name in shelter.advance_to(march(9)) {
+    Console.print("{name} had no kennel, so its quarantine is longer.")
+  }
+
   extension = shelter.extend_quarantine("Tom", last_day: march(16))
   replan(
     edit shelter,

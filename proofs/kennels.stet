@@ -9,6 +9,59 @@ proof fn dropping_adds_no_entry(stays: [Stay], waiting: [Animal], date: Date, na
     <= waiting.count(other => other.name == name)
 }
 
+proof fn waiting_keeps_entries(waiting: [Animal], today: Date, date: Date, name: Str) {
+  claim waiting.map(other => other.after_waiting(today, date)).count(other => other.name == name)
+    == waiting.count(other => other.name == name)
+}
+
+// What `advance_to` does to the two lists, said of each name.
+proof fn passing_days(before: Shelter, after: Shelter) {
+  require after.stays == before.stays.filter(stay => not stay.animal.is_gone_by(after.today))
+  require after.waiting == before.waiting
+    .filter(other => not other.is_gone_by(after.today))
+    .map(other => other.after_waiting(before.today, after.today))
+  claim every name: Text {
+    after.stay_of(name)
+      == if before.stay_of(name) is some(stay) and not stay.animal.is_gone_by(after.today) {
+        stay
+      } else {
+        none
+      }
+  }
+
+  claim every name: Text {
+    after.animal(name)
+      == if before.animal(name) is some(was) and not was.is_gone_by(after.today) {
+        if before.stay_of(name) is none {
+          was.after_waiting(before.today, after.today)
+        } else {
+          was
+        }
+      } else {
+        none
+      }
+  }
+}
+
+proof fn names_those_changed(before: Shelter, after: Shelter, changed: [Animal]) {
+  require every was in changed {
+    after.has(was.name) and after.animal(was.name) != before.animal(was.name)
+  }
+
+  require every name: Text {
+    if before.animal(name) is some(was) {
+      not after.has(name) or after.animal(name) == was or changed.has(was)
+    } else {
+      not after.has(name)
+    }
+  }
+
+  claim every name: Text {
+    changed.map(other => other.name).any(each => each == name)
+      == (after.has(name) and after.animal(name) != before.animal(name))
+  }
+}
+
 proof fn revising_keeps_entries(waiting: [Animal], revised: [Animal], name: Str) {
   claim waiting.map(other => latest(other, revised)).count(other => other.name == name)
     == waiting.count(other => other.name == name)

@@ -13,7 +13,7 @@ type AddedDays = Int where -1 <= it <= 4
 // From too few to place anyone, to enough for a reshuffle.
 type Tries = Int where 0 <= it <= 40
 
-// No stay or quarantine changes after this day.
+// No run goes past this day, and nobody arrives or leaves after it.
 const horizon = 14
 
 data Room { capacity: Few, air: Few }
@@ -46,7 +46,7 @@ type Model {
   intakes: Int = 0,
 }
 
-fn Pet.is_here(self, day: Int) -> Bool { @arrival <= day <= (@leaves else horizon) }
+fn Pet.is_here(self, day: Int) -> Bool { @arrival <= day <= (@leaves else day) }
 
 fn Pet.is_sibling_of(self, other: Pet) -> Bool {
   @litter is not none and @litter == other.litter and @species == other.species
@@ -64,7 +64,8 @@ fn Pet.as_animal(self) -> Animal {
 }
 
 fn Model.is_valid(self) -> Bool {
-  for day in @today..=horizon {
+  all_clear = @pets.map(pet => pet.through + 1).max() else horizon
+  for day in @today..=max(horizon, all_clear) {
     here = @pets.filter(pet => pet.room is not none and pet.is_here(day))
     for a in here {
       room = @rooms[a.room else panic("it's housed")]
@@ -369,7 +370,7 @@ fn shelter_of(rooms: [Room]) -> Shelter {
 
 fn Model.extend(edit self, edit shelter: Shelter, at: Int, days: Int) {
   patient = copy @pets[at]
-  through = min(patient.through + days, horizon - 1)
+  through = patient.through + days
   if patient.through < @today - 1 {
     expect shelter.extend_quarantine(patient.name, march(through)) fails :not_in_quarantine(_)
     return
@@ -403,6 +404,25 @@ fn Model.leave(edit self, edit shelter: Shelter, at: Int, last: Int?) {
   @displace(displaced, [name], shelter)
 }
 
+// The model moves a day at a time, and the shelter all at once.
+fn Model.advance(edit self, edit shelter: Shelter, days: Int) {
+  var longer = Set<Text>()
+  for day in @today..min(@today + days, horizon) {
+    for edit pet in @pets {
+      if pet.room is none and pet.arrival <= day <= pet.through {
+        pet.through += 1
+        longer.add(pet.name)
+      }
+    }
+
+    @pets.retain(pet => pet.leaves != day)
+    @today = day + 1
+  }
+
+  expect shelter.advance_to(march(@today)).map(name => "{name}")
+    == @pets.filter(pet => longer.has(pet.name)).map(pet => pet.name)
+}
+
 type Step =
   | arrive(Intake)
   | load_resident(Intake, Pick)
@@ -414,6 +434,7 @@ type Step =
   | extend(Pick, AddedDays)
   | leave(Pick, Day?)
   | next_day
+  | advance(Few)
   | plan
 
 fn Model.take_step(edit self, edit shelter: Shelter, step: Step) {
@@ -449,12 +470,8 @@ fn Model.take_step(edit self, edit shelter: Shelter, step: Step) {
       @extend(edit shelter, pick % @pets.size, days)
     }
     :leave(pick, last) => if not @pets.is_empty() { @leave(edit shelter, pick % @pets.size, last) }
-    :next_day => if @today < horizon {
-      @today += 1
-      shelter.advance_to(march(@today))
-      today = @today
-      @pets.retain(pet => (pet.leaves else horizon) >= today)
-    }
+    :next_day => @advance(edit shelter, 1)
+    :advance(days) => @advance(edit shelter, days)
     :plan => @check_and_accept_plan(edit shelter)
   }
 }
