@@ -113,6 +113,7 @@ The dates in those rules are the ones that you gave:
   many days of it ahead as before, or else all the days that the calendar has left.
 - `advance_to` adds just the days that were missed, and changes no other detail, no animal that has a
   kennel and nobody's turn on the waiting list. It returns exactly those whose quarantines got longer.
+  Moving on several days at once gives the same shelter as stopping on the way.
 - While an animal is on the books, no call shortens its quarantine, or adds a day that has passed.
 - No call changes the kennels, and only `advance_to` changes today.
 

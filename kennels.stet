@@ -384,7 +384,11 @@ pub fn Shelter.advance_to(edit self, date: Date) -> List<Name> fails Refusal {
 
   claim fails == (time.days_between(old @today, date) < 0)
   claim if succeeds { @today == date } else { self == old self }
-  claim every stay in old @stays { stay.animal.is_gone_by(date) or @stays.has(stay) }
+  claim if succeeds {
+    @stays == (old @stays).filter(stay => not stay.animal.is_gone_by(date))
+      and @waiting == still_waiting.map(other => other.after_waiting(old @today, date))
+  }
+
   claim if succeeds {
     @waiting.size == still_waiting.size
       and every at, before in still_waiting { has_waited(before, @waiting[at], old @today, date) }

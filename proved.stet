@@ -2,7 +2,7 @@
 // what a caller can see, and its claims use none of the definitions in rules.stet.
 
 import time { Date }
-import ./kennels { Kennel, Shelter, Stay }
+import ./kennels { Animal, Kennel, Refusal, Shelter, Stay }
 import ./rules
 
 // Whether these are two different animals that are both in the shelter on a day, today or later.
@@ -60,4 +60,38 @@ pub proof fn no_kennel_is_overfull(shelter: Shelter, kennel: Kennel, date: Date)
   if shelter.stays.first_where(stay => stay.kennel == kennel) is some(stay) {
     prove rules.occupancy(shelter.stays, stay.kennel, day) <= kennel.capacity
   }
+}
+
+// Stopping at a day on the way makes no difference, so a move equals its days taken one at a time.
+pub fn one_move_is_as_good_as_two(shelter: Shelter, stop: Date, date: Date) -> Bool fails Refusal {
+  require time.days_between(shelter.today, stop) >= 0 and time.days_between(stop, date) >= 0
+  claim succeeds and result
+
+  var direct = copy shelter, stepped = copy shelter
+  _ = direct.advance_to(date)
+  _ = stepped.advance_to(stop)
+  _ = stepped.advance_to(date)
+  proof stays_in_two_moves(shelter.stays, stop, date)
+  proof waiting_in_two_moves(shelter.waiting, shelter.today, stop, date)
+  direct == stepped
+}
+
+proof fn stays_in_two_moves(stays: [Stay], stop: Date, date: Date) {
+  require time.days_between(stop, date) >= 0
+  claim stays
+      .filter(stay => not stay.animal.is_gone_by(stop))
+      .filter(stay => not stay.animal.is_gone_by(date))
+    == stays.filter(stay => not stay.animal.is_gone_by(date))
+}
+
+proof fn waiting_in_two_moves(waiting: [Animal], today: Date, stop: Date, date: Date) {
+  require time.days_between(today, stop) >= 0 and time.days_between(stop, date) >= 0
+  claim waiting
+      .filter(other => not other.is_gone_by(stop))
+      .map(other => other.after_waiting(today, stop))
+      .filter(other => not other.is_gone_by(date))
+      .map(other => other.after_waiting(stop, date))
+    == waiting
+      .filter(other => not other.is_gone_by(date))
+      .map(other => other.after_waiting(today, date))
 }
