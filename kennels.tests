@@ -366,3 +366,11 @@ test "waiting lengthens a quarantine to the end of the calendar at most" {
   expect shelter.advance_to(end).is_empty()
   expect shelter.animal("Ada")?.last_quarantine_day() == end
 }
+
+fn two_runs(first_group: Str, second_group: Str) -> Shelter fails Refusal {
+  Shelter.new(march(1), [kennel("Run 1", 1, first_group), kennel("Run 2", 1, second_group)])
+}
+
+test "a capital letter or a stray space doesn't make another airflow group" {
+  expect two_runs("main", each("Main", "main ")) fails _
+}
