@@ -6,6 +6,7 @@ pub module
 must be proved
 
 import time { Date }
+import unicode
 import ./animal
 import ./plan
 import ./planner
@@ -90,6 +91,8 @@ pub type Shelter {
   claim every i in 0..@kennels.size {
     every j in 0..i { @kennels[i].name != @kennels[j].name }
   }
+  // The rules tell airflow groups apart by their spelling, so none may have two.
+  claim spells_groups_one_way(@kennels)
   // No animal has two kennels, or has one and is also waiting.
   claim every name: Text { entries(@stays, @waiting, name) <= 1 }
   // An animal's approval is on record, and only the marked call adds to the record.
@@ -722,6 +725,17 @@ spec fn lengthened(animal: Animal, last_day: Date) -> Animal {
     ..animal,
     quarantine_days: max(animal.quarantine_days, time.days_between(animal.arrival, last_day) + 1),
   }
+}
+
+// Whether no two airflow groups differ only in letter case or outer white space.
+spec fn spells_groups_one_way(kennels: [Kennel]) -> Bool {
+  every a in kennels {
+    every b in kennels { not are_two_spellings(a.airflow_group, b.airflow_group) }
+  }
+}
+
+spec fn are_two_spellings(a: Str, b: Str) -> Bool {
+  a != b and unicode.fold_full(unicode.trim(a)) == unicode.fold_full(unicode.trim(b))
 }
 
 // How many times a name is on the books.
