@@ -9,9 +9,6 @@
    one litter at a time.
 2. **What is species for?** SPEC.md loads it, and gives no rule. Here a dog and a cat never share a
    kennel. They may share air, and any kennel takes either.
-4. **Should airflow groups with nearly the same name be refused?** Here "main", "Main" and "main "
-   are three groups, so one typing slip puts a quarantine in a ward's air with no warning. The
-   alternative is for `Shelter.new` to refuse names that differ only in case or outer spaces.
 5. **What should an extension past a departure do?** Here the departure stands, and nothing says so.
    If staff in fact hold the animal, it's still forgotten after that day, and its kennel goes to the
    next. The alternative is to refuse the extension until the departure is changed.
@@ -37,6 +34,7 @@
 6. A dog and a cat never share a kennel.
 7. No animal is lost: until it leaves, each is in one kennel or on the waiting list.
 8. No animal finishes its quarantine by waiting for a kennel.
+9. No shelter has two airflow groups whose names differ only in letter case or outer white space.
 
 ## Other rules
 - Whether a day of quarantine counts depends on where the animal is when today moves past it. So one
@@ -69,5 +67,8 @@
 - Those preferences yield when the planner finds other choices that fit one more animal in. No animal
   is left out for the sake of one whose turn is later. But if the search for one gives up, later
   animals are still placed.
-- Names of animals, kennels, airflow groups and litters match only if they're spelled exactly alike, so
-  "Main" and "main" are two airflow groups. An animal's name can be used again once it has left.
+- Names of animals, kennels, airflow groups and litters match only if they're spelled exactly alike. An
+  animal's name can be used again once it has left.
+- In the names of airflow groups, letter case and white space are Unicode's. So "été" and "ÉTÉ" are
+  refused together, as are "straße" and "STRASSE", and a no-break space is white space. The Turkish
+  "ı" and "I" count as different letters.

@@ -66,7 +66,9 @@ departure, call `plan()` again, since displaced animals go back on the waiting l
 - **Giving up is the slow part.** A plan for 500 kennels and 550 newcomers takes about 0.1 s, or 2 s if
   the kennels all share their air. Each `:none_found` adds about 0.04 s, or 0.4 s with shared air, and
   that grows with `max_tries`.
-- **Spell an airflow group the same way each time.** "main" and "Main" are taken to have separate air.
+- **Spell an airflow group the same way each time.** `Shelter.new` refuses two names that differ only in
+  letter case or in white space at either end, and shows both. No other slip is caught, so "main" and
+  "mian", or "ward 1" and "ward1", are taken to have separate air.
 - **An `Animal` or a `Kennel` can't be built** with a blank name, a negative number or a quarantine that
   runs past the year 9999, and trying to panics. Check outside input first, as with
   `kennels.Name.of(text)` and `Size.of(number)`.
@@ -98,6 +100,8 @@ move, even earlier today.
 - No airflow group holds an animal in quarantine along with one that isn't.
 - No kennel holds more animals than its capacity, or holds both a dog and a cat.
 - No animal has two kennels, or has one and is also waiting.
+- No two airflow groups have names that differ only in letter case or outer white space, as Stet's
+  `unicode` package defines those.
 
 The dates in those rules are the ones that you gave:
 - A quarantine of N days covers exactly the N days that start with the arrival, so its last day is
@@ -125,6 +129,7 @@ Each call does what it was asked, and no more:
 - After an extension or a departure, the animals that are returned as displaced are exactly those that
   went from a kennel to the waiting list. The rest keep their kennels and approvals. Those returned as
   extended are exactly those whose quarantines got longer.
+- `Shelter.new` refuses only two kennels with one name, or two such spellings of an airflow group.
 - `add_resident` and `house` refuse a kennel only if it's unknown or would break a rule. An extension
   is refused only if the animal is unknown, or it comes too late or would shorten the quarantine.
 - When the check that the shelter and the planner share finds a conflict, that conflict is true of the

@@ -29,6 +29,8 @@ pub type Reason = plan.Reason
 
 pub type Refusal =
   | duplicate_kennel(Name)
+  // Two airflow groups differ only in letter case, or in white space at either end.
+  | similar_groups(Name, Name)
   | duplicate_animal(Name)
   | unknown_kennel(Text)
   | unknown_animal(Text)
@@ -58,6 +60,8 @@ Refusal is Shown {
   fn text(self) -> Text {
     match self {
       :duplicate_kennel(name) => "there are two kennels named {name}"
+      :similar_groups(a, b) =>
+        "the airflow groups \"{a}\" and \"{b}\" differ only in letter case or outer white space"
       :duplicate_animal(name) => "there's already an animal named {name}"
       :unknown_kennel(name) => "there's no kennel named {name}"
       :unknown_animal(name) => "there's no animal named {name}"
@@ -125,10 +129,16 @@ pub fn Shelter.new(today: Date, kennels: [Kennel]) -> Shelter fails Refusal {
       and result.waiting.is_empty()
   }
 
+  claim succeeds
+    == (spells_groups_one_way(kennels) and every i in 0..kennels.size {
+      every j in 0..i { kennels[i].name != kennels[j].name }
+    })
+
   for at, kennel in kennels {
     if kennels[..at].any(other => other.name == kennel.name) { fail :duplicate_kennel(kennel.name) }
   }
 
+  check_group_names(kennels)
   Shelter { today, kennels }
 }
 
@@ -659,6 +669,29 @@ fn Shelter.revise(edit self, revised: [Animal], affected: [Stay]) -> List<Name> 
 
   displaced
 }
+
+// A group that's spelled in two ways would pass for two with separate air.
+fn check_group_names(kennels: [Kennel]) fails Refusal {
+  claim succeeds == spells_groups_one_way(kennels)
+
+  var spellings = Map<Text, Name>()
+  for at, kennel in kennels {
+    invariant every seen in kennels[..at] {
+      spellings.get(group_key(seen.airflow_group)) == seen.airflow_group
+    }
+
+    invariant every key, spelling in spellings {
+      group_key(spelling) == key and any seen in kennels[..at] { seen.airflow_group == spelling }
+    }
+
+    group = kennel.airflow_group
+    first = spellings.get_or_insert(group_key(group), group)
+    if first != group { fail :similar_groups(first, group) }
+  }
+}
+
+// `unicode.name_key` would also match two ways of typing an accent, which isn't part of the rule.
+fn group_key(group: Str) -> Text { unicode.fold_full(unicode.trim(group)) }
 
 fn latest(original: Animal, revised: [Animal]) -> Animal {
   claim result.name == original.name

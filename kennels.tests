@@ -372,5 +372,16 @@ fn two_runs(first_group: Str, second_group: Str) -> Shelter fails Refusal {
 }
 
 test "a capital letter or a stray space doesn't make another airflow group" {
-  expect two_runs("main", each("Main", "main ")) fails _
+  slip = each("Main", "main ")
+  expect two_runs("main", slip) fails :similar_groups("main", second) and second == slip
+}
+
+test "kennels can be in one airflow group, or in two with different names" {
+  expect two_runs("main", "main").kennels.size == 2
+  expect two_runs("main 1", "main 2").kennels.size == 2
+}
+
+test "a refusal shows both spellings of a group, in quotes so that a space can be seen" {
+  expect wording(:similar_groups("main", "main "))
+    == `the airflow groups "main" and "main " differ only in letter case or outer white space`
 }

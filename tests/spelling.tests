@@ -38,7 +38,12 @@ test "kennels are refused just when a group is spelled in two ways" (spellings: 
   groups = spellings.map(spelling => spelling.typed()) + [spellings[0].typed()]
   all = List.filled_by(groups.size, at => kennel("Run {at}", 1, groups[at]))
   if spellings.any(a => spellings.any(b => a.group == b.group and a != b)) {
-    expect Shelter.new(march(1), all) fails _
+    expect Shelter.new(march(1), all) fails :similar_groups(first, second)
+      and spellings.any(
+        a => spellings.any(
+          b => a.group == b.group and a != b and a.typed() == first and b.typed() == second
+        )
+      )
   } else {
     expect Shelter.new(march(1), all).kennels == all
   }
