@@ -385,3 +385,17 @@ test "a refusal shows both spellings of a group, in quotes so that a space can b
   expect wording(:similar_groups("main", "main "))
     == `the airflow groups "main" and "main " differ only in letter case or outer white space`
 }
+
+// Ant and Bee share Iso for ten days of quarantine. Ant leaves on March 12, and Bee on March 14.
+fn shelter_with_pair_leaving() -> Shelter {
+  var shelter = iso_and_run(places_in_iso: 2)
+  shelter.add_newcomer(leaving(puppy("Ant", 1, 10), 12))
+  shelter.add_newcomer(leaving(puppy("Bee", 1, 10), 14))
+  shelter.house_littermates_together(["Ant", "Bee"], "Iso", "Dr. Osei")
+  shelter
+}
+
+test "an extension's result tells when it runs past a departure" {
+  var within = shelter_with_pair_leaving(), past = shelter_with_pair_leaving()
+  expect past.extend_quarantine("Ant", march(14)) != within.extend_quarantine("Ant", march(12))
+}
