@@ -54,6 +54,9 @@ pub data Extension {
   extended: List<Name>,
   // The animals that lost their kennels, and wait for the next plan.
   displaced: List<Name>,
+  // Those of `extended`, in the same order, that are to leave before their new last day of
+  // quarantine. Their departures stand, so change them if the animals will be held.
+  leaving_early: List<Name>,
 }
 
 Refusal is Shown {
@@ -339,6 +342,16 @@ pub fn Shelter.extend_quarantine(edit self, name: Str, last_day: Date) -> Extens
     }
   }
 
+  // Nobody is extended past its departure without being named.
+  claim if succeeds {
+    every other: Text {
+      result.leaving_early.any(each => each == other)
+        == (@animal(other) != (old self).animal(other)
+          and @animal(other) is some(now)
+          and leaves_early(now))
+    }
+  }
+
   patient = @find_animal(name)
   if not patient.can_be_extended_on(@today) { fail :not_in_quarantine(patient.name) }
   if last_day.day_number() + 1 < patient.clear_day() { fail :would_shorten(patient.name) }
@@ -348,7 +361,7 @@ pub fn Shelter.extend_quarantine(edit self, name: Str, last_day: Date) -> Extens
   )
   proof extends_those_covered(self, name, last_day, revised)
   displaced = @revise(revised, @neighbors_of(name))
-  Extension { extended: revised.map(mate => mate.name), displaced }
+  Extension { extended: revised.map(mate => mate.name), displaced, leaving_early: [] }
 }
 
 // Records an animal's last day in the shelter, or with none, that it's no longer leaving. A day
@@ -758,6 +771,12 @@ spec fn lengthened(animal: Animal, last_day: Date) -> Animal {
     ..animal,
     quarantine_days: max(animal.quarantine_days, time.days_between(animal.arrival, last_day) + 1),
   }
+}
+
+// Whether it's still in quarantine on the day after it leaves.
+spec fn leaves_early(animal: Animal) -> Bool {
+  animal.leaves_on is some(last)
+    and time.days_between(animal.arrival, last) + 1 < animal.quarantine_days
 }
 
 // Whether no two airflow groups differ only in letter case or outer white space.

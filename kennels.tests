@@ -215,7 +215,7 @@ test "an extension displaces whoever was to arrive in the added days, and nobody
   shelter.add_resident(dog("Max", 13, 0), "Run 2")
   shelter.add_resident(dog("Rex", 1, 10), "Run 1")
   expect shelter.extend_quarantine("Rex", march(11))
-    == Extension { extended: ["Rex"], displaced: [] }
+    == Extension { extended: ["Rex"], displaced: [], leaving_early: [] }
   expect shelter.extend_quarantine("Rex", march(12)).displaced == ["Bo"]
   expect shelter.animal("Rex") == dog("Rex", 1, 12) and shelter.waiting == [dog("Bo", 12, 0)]
   expect shelter.kennel_of("Rex") == "Run 1" and shelter.kennel_of("Max") == "Run 2"
@@ -241,12 +241,13 @@ test "littermates that share a kennel are extended together" {
   var shelter = shelter_with_litter()
   shelter.house_littermates_together(["Ant", "Bee"], "Iso 1", "Dr. Osei")
   expect shelter.extend_quarantine("Bee", march(14))
-    == Extension { extended: ["Bee", "Ant"], displaced: [] }
+    == Extension { extended: ["Bee", "Ant"], displaced: [], leaving_early: [] }
   expect shelter.stays.map(stay => stay.animal.quarantine_days) == [14, 14]
   expect shelter.animal("Cub") == puppy("Cub", 1, 10)
 
   // So a caller that extends each in turn does no harm.
-  expect shelter.extend_quarantine("Ant", march(14)) == Extension { extended: [], displaced: [] }
+  expect shelter.extend_quarantine("Ant", march(14))
+    == Extension { extended: [], displaced: [], leaving_early: [] }
 }
 
 test "an animal that's waiting can be extended, even if it needed no quarantine" {
@@ -272,7 +273,7 @@ test "extending an animal doesn't reopen the quarantine of a littermate in its k
   expect shelter.advance_to(march(6)).is_empty()
   shelter.house_littermates_together(["Ant", "Bee"], "Iso 1", "Dr. Osei")
   expect shelter.extend_quarantine("Bee", march(9))
-    == Extension { extended: ["Bee"], displaced: ["Bee"] }
+    == Extension { extended: ["Bee"], displaced: ["Bee"], leaving_early: [] }
   expect shelter.animal("Ant") == ant and shelter.kennel_of("Ant") == "Iso 1"
 }
 

@@ -393,6 +393,9 @@ fn Model.extend(edit self, edit shelter: Shelter, at: Int, days: Int) {
 
   extension = shelter.extend_quarantine(patient.name, march(through))
   expect extension.extended.map(name => "{name}").sorted() == extended.sorted()
+  expect extension.leaving_early == extension.extended.filter(
+    name => @pets[@position(name)].leaves is some(last) and last < through
+  )
   @displace(extension.displaced, extended, shelter)
 }
 
