@@ -9,9 +9,6 @@
    one litter at a time.
 2. **What is species for?** SPEC.md loads it, and gives no rule. Here a dog and a cat never share a
    kennel. They may share air, and any kennel takes either.
-5. **What should an extension past a departure do?** Here the departure stands, and nothing says so.
-   If staff in fact hold the animal, it's still forgotten after that day, and its kennel goes to the
-   next. The alternative is to refuse the extension until the departure is changed.
 6. **Does a move use both kennels that day?** Here it uses only the new one, so another animal can
    have a quarantined animal's old kennel on the same day. An animal that joined the others today can
    also be extended, which makes today a day of quarantine on which it has already mixed. It's then
@@ -50,7 +47,8 @@
   changed before then.
 - When a change makes stays clash, whoever needs the kennel first keeps it, and all who are already
   here tie. In a tie, the animal that was changed gives way.
-- Extending a quarantine doesn't move a departure that's already set.
+- An extension names an animal as leaving early only if that same call made its quarantine longer.
+  One that leaves on its new last day of quarantine isn't leaving early.
 - A quarantine can't be shortened or reopened. To start a new one, or to correct an animal's details,
   remove the animal and add it as a newcomer. Its past days then count as given, so give it the
   length that it had on the books, which includes any days that it waited.

@@ -45,7 +45,7 @@ demo/main.stet goes on to littermates, an extension and an adoption. Build it wi
 | `accept(plan)` | Checks the plan again, and houses the animals that it has kennels for. |
 | `house(name, kennel)` | Houses or moves one animal, as of today. |
 | `house_littermates_together(names, kennel, allowed_by)` | The marked call, described below. |
-| `extend_quarantine(name, last_day)` | Extends an animal, and the littermates approved to share its kennel. Returns who was extended and displaced. |
+| `extend_quarantine(name, last_day)` | Extends an animal, and the littermates approved to share its kennel. Returns who was `extended`, who was `displaced`, and who is `leaving_early`. |
 | `set_departure(name, last_day)` | Records when an animal leaves, or with `none`, that it stays. Returns who was displaced. |
 | `advance_to(date)` | Moves today forward, and forgets the animals that have left. Returns the waiting animals whose quarantines got longer, in the waiting list's order. |
 | `kennel_of(name)`, `animal(name)`, `has(name)` | Look an animal up. You can also read `today`, `kennels`, `stays`, `waiting` and `approvals`. |
@@ -58,6 +58,9 @@ departure, call `plan()` again, since displaced animals go back on the waiting l
 - **A day of quarantine doesn't count while an animal waits.** Its quarantine gets a day longer for each
   one that today moves past, so correct the cards of those that `advance_to` returns. Days that had
   already passed when it was added count as given.
+- **A longer quarantine never moves a departure.** An extension's `leaving_early` names those that it
+  extended past their last day in the shelter. If you'll hold one, change its departure by that day, or
+  it goes off the books and its place is free.
 - **A plan never moves an animal that has a kennel.** When one finishes quarantine, move it with
   `house` to free its isolation room.
 - **A plan may leave animals out,** and `plan.unplaced()` names them. The outcome `:no_room` means that
@@ -128,7 +131,8 @@ Each call does what it was asked, and no more:
   nobody else.
 - After an extension or a departure, the animals that are returned as displaced are exactly those that
   went from a kennel to the waiting list. The rest keep their kennels and approvals. Those returned as
-  extended are exactly those whose quarantines got longer.
+  extended are exactly those whose quarantines got longer, and those returned as leaving early are
+  exactly the ones among them that leave before their new last day of quarantine.
 - `Shelter.new` refuses only two kennels with one name, or two such spellings of an airflow group.
 - `add_resident` and `house` refuse a kennel only if it's unknown or would break a rule. An extension
   is refused only if the animal is unknown, or it comes too late or would shorten the quarantine.

@@ -361,7 +361,13 @@ pub fn Shelter.extend_quarantine(edit self, name: Str, last_day: Date) -> Extens
   )
   proof extends_those_covered(self, name, last_day, revised)
   displaced = @revise(revised, @neighbors_of(name))
-  Extension { extended: revised.map(mate => mate.name), displaced, leaving_early: [] }
+  leaving = revised.filter(mate => mate.has_left(last_day.day_number()))
+  proof names_those_leaving(old self, self, revised, last_day)
+  Extension {
+    extended: revised.map(mate => mate.name),
+    displaced,
+    leaving_early: leaving.map(mate => mate.name),
+  }
 }
 
 // Records an animal's last day in the shelter, or with none, that it's no longer leaving. A day

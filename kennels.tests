@@ -398,5 +398,16 @@ fn shelter_with_pair_leaving() -> Shelter {
 
 test "an extension's result tells when it runs past a departure" {
   var within = shelter_with_pair_leaving(), past = shelter_with_pair_leaving()
-  expect past.extend_quarantine("Ant", march(14)) != within.extend_quarantine("Ant", march(12))
+  expect within.extend_quarantine("Ant", march(12))
+    == Extension { extended: ["Ant", "Bee"], displaced: [], leaving_early: [] }
+  expect past.extend_quarantine("Ant", march(14))
+    == Extension { extended: ["Ant", "Bee"], displaced: [], leaving_early: ["Ant"] }
+  expect past.animal("Ant") == leaving(puppy("Ant", 1, 14), 12)
+  expect past.animal("Bee") == leaving(puppy("Bee", 1, 14), 14)
+}
+
+test "those that leave early are named in the order of those extended, and only if they were" {
+  var shelter = shelter_with_pair_leaving()
+  expect shelter.extend_quarantine("Bee", march(15)).leaving_early == ["Bee", "Ant"]
+  expect shelter.extend_quarantine("Ant", march(15)).leaving_early.is_empty()
 }

@@ -54,6 +54,10 @@ fn main() {
     "Tom's quarantine is extended, which displaces {extension.displaced.join(", ")}.",
   )
 
+  for name in extension.leaving_early {
+    Console.print("{name} is due to leave before its quarantine ends.")
+  }
+
   _ = shelter.set_departure("Rex", last_day: march(11))
   replan(edit shelter, "Rex is adopted, and leaves on {march(11)}.")
 

@@ -124,3 +124,27 @@ proof fn extends_those_covered(shelter: Shelter, name: Str, last_day: Date, revi
       == (shelter.animal(other) is some(before) and latest(before, revised) != before)
   }
 }
+
+proof fn names_those_leaving(before: Shelter, after: Shelter, revised: [Animal], last_day: Date) {
+  require is_revised(before, after, revised)
+  require every mate in revised {
+    before.animal(mate.name) is some(was) and was.extended_through(last_day) == mate
+  }
+
+  claim every other: Text {
+    revised
+        .filter(mate => mate.has_left(last_day.day_number()))
+        .map(mate => mate.name)
+        .any(each => each == other)
+      == (after.animal(other) != before.animal(other)
+        and after.animal(other) is some(now)
+        and leaves_early(now))
+  }
+
+  prove every mate in revised { latest(mate, revised) == mate }
+  prove every mate in revised {
+    after.animal(mate.name) == mate
+      and before.animal(mate.name) != mate
+      and leaves_early(mate) == mate.has_left(last_day.day_number())
+  }
+}
