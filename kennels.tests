@@ -411,3 +411,22 @@ test "those that leave early are named in the order of those extended, and only 
   expect shelter.extend_quarantine("Bee", march(15)).leaving_early == ["Bee", "Ant"]
   expect shelter.extend_quarantine("Ant", march(15)).leaving_early.is_empty()
 }
+
+test "a departure before today is refused, and the animal keeps its kennel" {
+  var shelter = iso_and_run()
+  tom = leaving(cat("Tom", 1, 10), 10)
+  shelter.add_resident(tom, "Iso")
+  mistyped = Date.of(2026, 3, 10) else panic("that's a date")
+  expect shelter.set_departure("Tom", each(mistyped, march(0))) fails :already_left("Tom")
+  expect shelter.kennel_of("Tom") == "Iso" and shelter.animal("Tom") == tom
+
+  expect shelter.set_departure("Tom", march(1)).is_empty()
+  expect shelter.kennel_of("Tom") == "Iso" and shelter.animal("Tom") == leaving(tom, 1)
+}
+
+test "a departure before the arrival is refused" {
+  var shelter = iso_and_run()
+  shelter.add_newcomer(dog("Bo", 5, 3))
+  expect shelter.set_departure("Bo", march(4)) fails :already_left("Bo")
+  expect shelter.waiting == [dog("Bo", 5, 3)]
+}
