@@ -102,6 +102,9 @@ pub type Shelter {
   claim spells_groups_one_way(@kennels)
   // No animal has two kennels, or has one and is also waiting.
   claim every name: Text { entries(@stays, @waiting, name) <= 1 }
+  // Everyone on the books has a day in the shelter, today or later.
+  claim every stay in @stays { not stay.animal.is_gone_by(@today) }
+  claim every other in @waiting { not other.is_gone_by(@today) }
   // An animal's approval is on record, and only the marked call adds to the record.
   claim every stay in @stays { is_on_record(stay, @approvals) }
   claim every pub method except [house_littermates_together] { @approvals == old @approvals }
@@ -122,6 +125,8 @@ pub type Shelter {
   claim every pub method { keeps_quarantines(old self, self) }
   // No animal serves any of its quarantine by waiting for a kennel.
   claim every pub method { waiting_serves_nothing(old self, self) }
+  // An animal goes off the books only when today moves past its last day in the shelter.
+  claim every pub method { drops_only_the_departed(old self, self) }
 
 pub fn Shelter.new(today: Date, kennels: [Kennel]) -> Shelter fails Refusal {
   claim if succeeds {
@@ -814,6 +819,17 @@ spec fn keeps_books(before: Shelter, after: Shelter) -> Bool {
 // Whether the same animals are on the books, with the same details.
 spec fn keeps_animals(before: Shelter, after: Shelter) -> Bool {
   every name: Text { after.animal(name) == before.animal(name) }
+}
+
+// Whether each animal is still on the books, unless today has just moved past its last day.
+spec fn drops_only_the_departed(before: Shelter, after: Shelter) -> Bool {
+  every name: Text {
+    if before.animal(name) is some(was) and not after.has(name) {
+      was.leaves_on is some(last)
+        and time.days_between(before.today, last) >= 0
+        and time.days_between(last, after.today) > 0
+    }
+  }
 }
 
 // Whether every day of quarantine is still one, and no day that had passed has become one.
