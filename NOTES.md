@@ -16,9 +16,6 @@
 7. **May a plan move an animal that has a kennel?** Here it may not. So a newcomer is told that
    there's no safe room while a cleared animal has the isolation room and could join a run. The
    alternative is for the plan to propose that move.
-8. **Should a departure in the past remove an animal at once?** Here it does, with no way back, and
-   the call returns just as it does for any other day. So a mistyped year drops an animal and frees
-   its kennel. The alternative is a separate call for removing one.
 
 ## Rules that must always hold
 1. On no day of its quarantine does an animal share a kennel, unless it's with littermates that
@@ -29,7 +26,8 @@
 4. No kennel holds more animals than its capacity on any day.
 5. A quarantine of N days covers the arrival day and the N - 1 days after it. Its last day is inside.
 6. A dog and a cat never share a kennel.
-7. No animal is lost: until it leaves, each is in one kennel or on the waiting list.
+7. No animal is lost: each is in one kennel or on the waiting list, and goes off the books only when
+   today moves past its last day in the shelter, or by `remove`.
 8. No animal finishes its quarantine by waiting for a kennel.
 9. No shelter has two airflow groups whose names differ only in letter case or outer white space.
 
@@ -66,7 +64,7 @@
   is left out for the sake of one whose turn is later. But if the search for one gives up, later
   animals are still placed.
 - Names of animals, kennels, airflow groups and litters match only if they're spelled exactly alike. An
-  animal's name can be used again once it has left.
+  animal's name can be used again once it has left or been removed.
 - In the names of airflow groups, letter case and white space are Unicode's. So "été" and "ÉTÉ" are
   refused together, as are "straße" and "STRASSE", and a no-break space is white space. The Turkish
   "ı" and "I" count as different letters.

@@ -46,12 +46,14 @@ demo/main.stet goes on to littermates, an extension and an adoption. Build it wi
 | `house(name, kennel)` | Houses or moves one animal, as of today. |
 | `house_littermates_together(names, kennel, allowed_by)` | The marked call, described below. |
 | `extend_quarantine(name, last_day)` | Extends an animal, and the littermates approved to share its kennel. Returns who was `extended`, who was `displaced`, and who is `leaving_early`. |
-| `set_departure(name, last_day)` | Records when an animal leaves, or with `none`, that it stays. Returns who was displaced. |
+| `set_departure(name, last_day)` | Records when an animal leaves, or with `none`, that it stays. Refuses a day before today or before its arrival. Returns who was displaced. |
+| `remove(name)` | Takes a housed or waiting animal off the books at once, if it has left, never came or was entered by mistake. Its place is free from today. |
 | `advance_to(date)` | Moves today forward, and forgets the animals that have left. Returns the waiting animals whose quarantines got longer, in the waiting list's order. |
 | `kennel_of(name)`, `animal(name)`, `has(name)` | Look an animal up. You can also read `today`, `kennels`, `stays`, `waiting` and `approvals`. |
 
-A call that's refused fails with a `Refusal`, which prints as a sentence. After an extension or a
-departure, call `plan()` again, since displaced animals go back on the waiting list.
+A call that's refused fails with a `Refusal`, which prints as a sentence. After an extension, a
+departure or a removal, call `plan()` again, since displaced animals go back on the waiting list, and
+a place may have come free.
 
 - **A waiting animal is taken to be in no kennel.** So if one is displaced, or its kennel was refused
   when you loaded it, staff have to move it out, and keep it apart until it has a kennel.
@@ -114,8 +116,9 @@ The dates in those rules are the ones that you gave:
 - An extension lengthens the quarantines of the animal and its approved littermates to the day that
   was given, and changes no other detail. It leaves out a littermate that has already had a whole day
   out of quarantine, or whose quarantine is that long already.
-- A departure changes only that animal's last day in the shelter. An animal is dropped only when that
-  day is before today or before its arrival.
+- A departure changes only that animal's last day in the shelter.
+- An animal goes off the books only when today moves past that day, or by `remove`. That takes off just
+  the animal that's named, and moves or changes nobody else.
 - No animal finishes its quarantine by waiting. After any call, one that was waiting has at least as
   many days of it ahead as before, or else all the days that the calendar has left.
 - `advance_to` adds just the days that were missed, and changes no other detail, no animal that has a
@@ -136,6 +139,8 @@ Each call does what it was asked, and no more:
 - `Shelter.new` refuses only two kennels with one name, or two such spellings of an airflow group.
 - `add_resident` and `house` refuse a kennel only if it's unknown or would break a rule. An extension
   is refused only if the animal is unknown, or it comes too late or would shorten the quarantine.
+- A departure is refused exactly if the animal is unknown, or the day is before today or before its
+  arrival. A removal is refused exactly if the animal is unknown.
 - When the check that the shelter and the planner share finds a conflict, that conflict is true of the
   stays that it was given, on the day that it names.
 - A call that's refused changes nothing.

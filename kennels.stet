@@ -119,14 +119,15 @@ pub type Shelter {
     add_resident,
     extend_quarantine,
     set_departure,
+    remove,
     advance_to,
   ] { keeps_animals(old self, self) }
   // No call shortens a quarantine, or reopens one.
   claim every pub method { keeps_quarantines(old self, self) }
   // No animal serves any of its quarantine by waiting for a kennel.
   claim every pub method { waiting_serves_nothing(old self, self) }
-  // An animal goes off the books only when today moves past its last day in the shelter.
-  claim every pub method { drops_only_the_departed(old self, self) }
+  // An animal goes off the books only when today moves past its last day, or it's removed.
+  claim every pub method except [remove] { drops_only_the_departed(old self, self) }
 
 pub fn Shelter.new(today: Date, kennels: [Kennel]) -> Shelter fails Refusal {
   claim if succeeds {
@@ -376,41 +377,38 @@ pub fn Shelter.extend_quarantine(edit self, name: Str, last_day: Date) -> Extens
 }
 
 // Records an animal's last day in the shelter, or with none, that it's no longer leaving. A day
-// before today or before its arrival removes it at once. If it stays longer than was planned,
-// whoever was to come after it may lose their kennel. Returns their names, and they wait for the
-// next plan.
+// before today or before its arrival is refused. If it stays longer than was planned, whoever was
+// to come after it may lose their kennel. Returns their names, and they wait for the next plan.
 pub fn Shelter.set_departure(edit self, name: Str, last_day: Date?) -> List<Name> fails Refusal {
-  claim fails == not (old self).has(name)
+  claim succeeds
+    == ((old self).animal(name) is some(before)
+      and (last_day is not some(last)
+        or time.days_between(@today, last) >= 0 and time.days_between(before.arrival, last) >= 0))
   claim if fails { self == old self }
   claim every other: Text { other == name or @animal(other) == (old self).animal(other) }
-
-  // Only its last day changes, and it's only dropped if that day is before today or its arrival.
-  claim if (old self).animal(name) is some(before) {
-    if last_day is some(last)
-        and (time.days_between(@today, last) < 0 or time.days_between(before.arrival, last) < 0) {
-      not @has(name)
-    } else {
-      @animal(name) == Animal { ..before, leaves_on: last_day }
-    }
+  claim if succeeds and (old self).animal(name) is some(before) {
+    @animal(name) == Animal { ..before, leaves_on: last_day }
   }
 
-  claim if succeeds {
-    if @has(name) {
-      only_displaces(old self, self, result)
-    } else {
-      result.is_empty() and every other: Text {
-        other == name or @stay_of(other) == (old self).stay_of(other)
-      }
-    }
-  }
+  claim if succeeds { only_displaces(old self, self, result) }
 
   revised = Animal { ..@find_animal(name), leaves_on: last_day }
-  if revised.is_gone_by(@today) {
-    @remove(name)
-    return []
-  }
-
+  if revised.is_gone_by(@today) { fail :already_left(revised.name) }
   @revise([revised], @neighbors_of(name))
+}
+
+// Takes an animal off the books at once, because it has left, never came or was entered by mistake.
+// Its place is free from today, and any approval that names it stays on record.
+pub fn Shelter.remove(edit self, name: Str) fails Refusal {
+  claim fails == not (old self).has(name)
+  claim if fails { self == old self }
+  claim not @has(name)
+  claim @stays == (old @stays).filter(stay => stay.animal.name != name)
+  claim @waiting == (old @waiting).filter(other => other.name != name)
+
+  if not @has(name) { fail :unknown_animal(name) }
+  @stays = rules.without(@stays, other => other.name == name)
+  @waiting.retain(other => other.name != name)
 }
 
 // Moves today forward, and forgets the animals that have left by then. A day of quarantine doesn't
@@ -535,6 +533,7 @@ fn Shelter.place(edit self, stay: Stay) fails Refusal {
   proved require @has(stay.animal.name)
     and @kennels.has(stay.kennel)
     and is_on_record(stay, @approvals)
+    and not stay.animal.is_gone_by(@today)
   claim if fails { self == old self }
   claim succeeds == (old self).can_take(stay)
   claim if succeeds { @stay_of(stay.animal.name) == stay }
@@ -567,20 +566,6 @@ fn Shelter.unhouse(edit self, name: Str) {
   stay = @stays.first_where(each => each.animal.name == name) else return
   @waiting.push(stay.animal)
   @stays = rules.without(@stays, other => other.name == name)
-}
-
-fn Shelter.remove(edit self, name: Str) {
-  claim @approvals == old @approvals
-  claim every other: Text {
-    @stay_of(other) == if other == name { none } else { (old self).stay_of(other) }
-  }
-
-  claim every other: Text {
-    @animal(other) == if other == name { none } else { (old self).animal(other) }
-  }
-
-  @stays = rules.without(@stays, other => other.name == name)
-  @waiting.retain(other => other.name != name)
 }
 
 // The littermates that are approved to share an animal's kennel, and can be extended with it.
@@ -620,6 +605,7 @@ fn Shelter.neighbors_of(self, name: Str) -> List<Stay> {
 // Replaces the details of some animals, whose stays are among `affected`. Each of those stays is
 // then checked again, and the names of the animals that lost theirs are returned.
 fn Shelter.revise(edit self, revised: [Animal], affected: [Stay]) -> List<Name> {
+  proved require every other in revised { not other.is_gone_by(@today) }
   proved require every stay in affected { @stays.has(stay) }
   proved require every name: Text { affected.count(stay => stay.animal.name == name) <= 1 }
   proved require every other in revised {

@@ -182,8 +182,8 @@ test "an animal that has left, or will never come, is removed at once" {
   var shelter = small_shelter()
   shelter.add_resident(dog("Rex", -3, 10), "Iso 2")
   shelter.add_newcomer(cat("Tom", 5, 10))
-  _ = shelter.set_departure("Rex", march(0))
-  _ = shelter.set_departure("Tom", march(4))
+  shelter.remove("Rex")
+  shelter.remove("Tom")
   expect shelter.stays.is_empty() and shelter.waiting.is_empty()
   expect shelter.set_departure("Rex", none) fails :unknown_animal("Rex")
 }
@@ -429,4 +429,25 @@ test "a departure before the arrival is refused" {
   shelter.add_newcomer(dog("Bo", 5, 3))
   expect shelter.set_departure("Bo", march(4)) fails :already_left("Bo")
   expect shelter.waiting == [dog("Bo", 5, 3)]
+}
+
+test "removing a littermate leaves the other as it was, and the approval on record" {
+  var shelter = shelter_with_pair_leaving()
+  bee = copy shelter.stays[1]
+  shelter.remove("Ant")
+  expect not shelter.has("Ant") and shelter.stays == [bee]
+  expect shelter.kennel_of("Bee") == "Iso" and bee.approval == shelter.approvals[0]
+  expect shelter.remove("Ant") fails :unknown_animal("Ant")
+
+  shelter.add_newcomer(cat("Tom", 1, 10))
+  expect shelter.house("Tom", "Iso") fails :conflict(_)
+  shelter.remove("Bee")
+  shelter.house("Tom", "Iso")
+  expect shelter.approvals.map(approval => approval.littermates) == [["Ant", "Bee"]]
+}
+
+test "an animal that's removed and added again doesn't get its approval back" {
+  var shelter = shelter_with_pair_leaving()
+  shelter.remove("Ant")
+  expect shelter.add_resident(puppy("Ant", 1, 10), "Iso") fails :conflict(_)
 }

@@ -401,9 +401,13 @@ fn Model.extend(edit self, edit shelter: Shelter, at: Int, days: Int) {
 
 fn Model.leave(edit self, edit shelter: Shelter, at: Int, last: Int?) {
   name = copy @pets[at].name
+  if last is some(day) and day < max(@today, @pets[at].arrival) {
+    expect shelter.set_departure(name, march(day)) fails :already_left(_)
+    return
+  }
+
   displaced = shelter.set_departure(name, last.map(day => march(day)))
   @pets[at].leaves = last
-  if last is some(day) and day < max(@today, @pets[at].arrival) { _ = @pets.remove(at) }
   @displace(displaced, [name], shelter)
 }
 
@@ -436,6 +440,7 @@ type Step =
   | house(Pick, Pick)
   | extend(Pick, AddedDays)
   | leave(Pick, Day?)
+  | remove(Pick)
   | next_day
   | advance(Few)
   | plan
@@ -473,6 +478,10 @@ fn Model.take_step(edit self, edit shelter: Shelter, step: Step) {
       @extend(edit shelter, pick % @pets.size, days)
     }
     :leave(pick, last) => if not @pets.is_empty() { @leave(edit shelter, pick % @pets.size, last) }
+    :remove(pick) => if not @pets.is_empty() {
+      pet = @pets.remove(pick % @pets.size)
+      shelter.remove(pet.name)
+    }
     :next_day => @advance(edit shelter, 1)
     :advance(days) => @advance(edit shelter, days)
     :plan => @check_and_accept_plan(edit shelter)
