@@ -1,21 +1,13 @@
 # Notes
 
 ## Open questions
-1. **May two animals that are both in quarantine share air?** SPEC.md says that each serves its
-   quarantine "without sharing a kennel or air with another animal", but its list of rules only keeps
-   quarantined animals apart from the others. The package takes the safer reading, which meets both
-   sentences: an animal in quarantine has its whole airflow group to itself, apart from approved
-   littermates in its kennel. So a ward of six kennels on one air supply quarantines one animal or
-   one litter at a time.
-2. **What is species for?** SPEC.md loads it, and gives no rule. Here a dog and a cat never share a
-   kennel. They may share air, and any kennel takes either.
-6. **Does a move use both kennels that day?** Here it uses only the new one, so another animal can
-   have a quarantined animal's old kennel on the same day. An animal that joined the others today can
-   also be extended, which makes today a day of quarantine on which it has already mixed. It's then
-   displaced. The alternative is to hold the old kennel until tomorrow.
-7. **May a plan move an animal that has a kennel?** Here it may not. So a newcomer is told that
-   there's no safe room while a cleared animal has the isolation room and could join a run. The
-   alternative is for the plan to propose that move.
+1. **Should staff be told of every departure that falls inside a quarantine?** Only an extension names
+   them. Waiting can also take a quarantine past a departure, and `advance_to` then says only that it
+   got longer. If staff hold that animal, it still goes off the books after its last day. The
+   alternative is for `advance_to` to name those too.
+2. **Should `advance_to` guard against a mistyped year?** It takes any later day, with no way back. So a
+   year too many drops every animal that was to leave by then, ends the quarantines of those in kennels,
+   and adds a year to those that are waiting. The alternative is a limit on the days in one move.
 
 ## Rules that must always hold
 1. On no day of its quarantine does an animal share a kennel, unless it's with littermates that
@@ -23,9 +15,10 @@
 2. An animal in quarantine never shares air with one that has finished quarantine or never needed
    it, even a littermate.
 3. An animal in quarantine never shares air with another in quarantine, apart from those littermates.
+   So a ward on one air supply quarantines one animal or one litter at a time.
 4. No kennel holds more animals than its capacity on any day.
 5. A quarantine of N days covers the arrival day and the N - 1 days after it. Its last day is inside.
-6. A dog and a cat never share a kennel.
+6. A dog and a cat never share a kennel. They may share air, and any kennel takes either.
 7. No animal is lost: each is in one kennel or on the waiting list, and goes off the books only when
    today moves past its last day in the shelter, or by `remove`.
 8. No animal finishes its quarantine by waiting for a kennel.
@@ -38,6 +31,10 @@
   before the arrival, reopen one that's finished, or move a departure.
 - Littermates have the same `litter` and species. They can share only if neither would finish
   quarantine while the other is still there and in it.
+- A littermate that waits while another has a kennel finishes later, so the other has to be extended
+  before they can share.
+- A move counts from the start of its day, so the old kennel is free that day. An animal that joined
+  the others today can still be extended, and is then displaced.
 - An approval covers the animals and the kennel that it names. Adding a littermate, or moving the
   litter, takes a new one.
 - An animal has its kennel for the whole of its last day in the shelter. It may leave during
