@@ -1,4 +1,5 @@
 // Plans for a very large shelter, first with room for everyone and then with far too many animals.
+// A year then passes, and its kennels are emptied.
 
 import kennels { Animal, Kennel, Shelter }
 import time { Date }
@@ -58,4 +59,12 @@ fn main() {
   // These are 100 more than the 250 places that are left.
   add_newcomers(edit shelter, "Extra", 350, quarantine_days: 0)
   expect_housed(edit shelter, 800)
+
+  // There's no room for these either, so a year later they've served none of their quarantines.
+  add_newcomers(edit shelter, "Late", 500, quarantine_days: 14)
+  if shelter.advance_to(day(365)).size != 500 { panic("500 quarantines should be longer") }
+  for stay in copy shelter.stays { shelter.remove(stay.animal.name) }
+  if not shelter.stays.is_empty() or shelter.waiting.size != 600 {
+    panic("only the housed should be removed")
+  }
 }
