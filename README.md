@@ -117,7 +117,7 @@ The dates in those rules are the ones that you gave:
   was given, and changes no other detail. It leaves out a littermate that has already had a whole day
   out of quarantine, or whose quarantine is that long already.
 - A departure changes only that animal's last day in the shelter.
-- An animal goes off the books only when today moves past that day, or by `remove`. That takes off just
+- An animal goes off the books only when today moves past that day, or by `remove`, which takes off just
   the animal that's named, and moves or changes nobody else.
 - No animal finishes its quarantine by waiting. After any call, one that was waiting has at least as
   many days of it ahead as before, or else all the days that the calendar has left.

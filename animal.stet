@@ -14,7 +14,8 @@ pub data Animal {
   name: Name,
   species: Species,
   arrival: Date,
-  // The arrival day is the first of these. An animal that needs no quarantine has 0.
+  // The arrival day is the first of these. An animal that needs no quarantine has 0. The shelter
+  // adds one for each of them that the animal spends waiting for a kennel.
   quarantine_days: Size,
   // Littermates have the same name here.
   litter: Name? = none,

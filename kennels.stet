@@ -716,6 +716,7 @@ fn add_stay(edit stays: List<Stay>, stay: Stay, today: Date) fails Refusal {
   claim if fails { not rules.is_safe(old stays + [stay], today.day_number()) }
 
   if rules.find_conflict(stay, stays, today.day_number()) is some(conflict) {
+    // This is why a stay is refused only if it's unsafe.
     proof rules.a_real_conflict_is_unsafe(conflict, stay, stays, today.day_number())
     fail :conflict(Clash { animal: stay.animal.name, kennel: stay.kennel.name, conflict })
   }
