@@ -1,13 +1,11 @@
 # Notes
 
 ## Open questions
-1. **Should staff be told of every departure that falls inside a quarantine?** Only an extension names
-   them. Waiting can also take a quarantine past a departure, and `advance_to` then says only that it
-   got longer. If staff hold that animal, it still goes off the books after its last day. The
-   alternative is for `advance_to` to name those too.
-2. **Should `advance_to` guard against a mistyped year?** It takes any later day, with no way back. So a
-   year too many drops every animal that was to leave by then, ends the quarantines of those in kennels,
-   and adds a year to those that are waiting. The alternative is a limit on the days in one move.
+1. **May a proposed move take a later animal's kennel, if that houses an earlier one?** Say that Ada can
+   have Iso only if Tom moves to the last run, which Cleo would otherwise get. If Ada's turn is before
+   Cleo's, a plan with moves houses Ada and leaves Cleo out, though an ordinary plan does the opposite.
+   That takes Cleo to be left out for Ada's sake, and not for the move's. The alternative is to house
+   everyone that an ordinary plan does, and leave Ada out for an animal whose turn is later.
 
 ## Rules that must always hold
 1. On no day of its quarantine does an animal share a kennel, unless it's with littermates that
@@ -23,6 +21,10 @@
    today moves past its last day in the shelter, or by `remove`.
 8. No animal finishes its quarantine by waiting for a kennel.
 9. No shelter has two airflow groups whose names differ only in letter case or outer white space.
+10. Every housing rule holds on every day, with booked moves counted.
+11. A booked move never falls on a day of its animal's quarantine. Its day is the first day out.
+12. No booked move is lost in silence: it's made, or the call that drops it was given that animal or
+    names it in its result.
 
 ## Other rules
 - Whether a day of quarantine counts depends on where the animal is when today moves past it. So one
@@ -33,17 +35,26 @@
   quarantine while the other is still there and in it.
 - A littermate that waits while another has a kennel finishes later, so the other has to be extended
   before they can share.
-- A move counts from the start of its day, so the old kennel is free that day. An animal that joined
-  the others today can still be extended, and is then displaced.
+- A move, booked or by hand, counts from the start of its day, so the old kennel is free that day. An
+  animal that joined the others today can still be extended, and is then displaced.
+- A quarantine that runs to the end of the calendar has no first day out. So a move after it is refused,
+  and an extension that far drops one.
 - An approval covers the animals and the kennel that it names. Adding a littermate, or moving the
-  litter, takes a new one.
+  litter, takes a new one. An animal keeps its approval until its booked move is made.
 - An animal has its kennel for the whole of its last day in the shelter. It may leave during
   quarantine. Once that day has passed it's forgotten, so a departure that's called off has to be
   changed before then.
 - When a change makes stays clash, whoever needs the kennel first keeps it, and all who are already
-  here tie. In a tie, the animal that was changed gives way.
-- An extension names an animal as leaving early only if that same call made its quarantine longer.
-  One that leaves on its new last day of quarantine isn't leaving early.
+  here tie. A booked move needs it from its day, and gives way in a tie with an arrival. In any other
+  tie, the animal that was changed gives way, and then the move whose animal's name is later.
+- An animal that loses only its move stays where it is, and counts as changed. So it displaces whoever
+  was to follow it, but gives way to a littermate in its kennel that's still in quarantine. Its move
+  stays dropped even if it then displaces the arrival that the move gave way to.
+- Dropped moves are named in the order that they were listed in, and a cancellation names the one that
+  it was given too. Names are ordered by their bytes, so "Zed" is before "ada".
+- An extension or `advance_to` names an animal as leaving early only if that same call made its
+  quarantine longer. One that leaves on its new last day of quarantine isn't leaving early.
+- `advance_to` takes any later day, however far off.
 - A quarantine can't be shortened or reopened. To start a new one, or to correct an animal's details,
   remove the animal and add it as a newcomer. Its past days then count as given, so give it the
   length that it had on the books, which includes any days that it waited.
@@ -55,11 +66,17 @@
   those that need quarantine go first, and then the waiting list's order decides. A newcomer or a
   displaced animal joins the end of that list.
 - A quarantine gets the airflow group with the fewest places. Any other animal goes to a group that
-  had one out of quarantine before the plan, or else to the largest. In a tie, the kennel listed
-  first wins.
+  had one out of quarantine, or a move booked into it, before the plan, or else to the largest. In a
+  tie, the kennel listed first wins.
 - Those preferences yield when the planner finds other choices that fit one more animal in. No animal
   is left out for the sake of one whose turn is later. But if the search for one gives up, later
   animals are still placed.
+- In a plan with moves, waiting animals get their kennels first, and one may get a room that takes a
+  move if that's a smaller group for its quarantine. The moves then choose from what's left, by day and
+  then name, but leave a kennel for each move that a waiting animal depends on. Nobody is given a worse
+  kennel just to fit one more move in.
+- Accepting a plan books each move for its animal's first day out, from the kennel that it then has,
+  even if those have changed since the planning. It's refused if that animal has since been booked a move.
 - Names of animals, kennels, airflow groups and litters match only if they're spelled exactly alike. An
   animal's name can be used again once it has left or been removed.
 - In the names of airflow groups, letter case and white space are Unicode's. So "été" and "ÉTÉ" are
