@@ -82,6 +82,9 @@ internal fn Animal.after_waiting(self, today: Date, date: Date) -> Animal {
   }
 }
 
+// Whether it leaves before its last day of quarantine.
+internal fn Animal.leaves_in_quarantine(self) -> Bool { @has_left(@clear_day() - 1) }
+
 // Whether it has no day in the shelter from `date` on.
 internal fn Animal.is_gone_by(self, date: Date) -> Bool {
   claim result

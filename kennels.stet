@@ -59,6 +59,15 @@ pub data Extension {
   leaving_early: List<Name>,
 }
 
+// What came of moving today forward.
+pub data Advance {
+  // The waiting animals whose quarantines got longer, in the order of the waiting list.
+  extended: List<Name>,
+  // Those of `extended`, in the same order, that are to leave before their new last day of
+  // quarantine. Their departures stand, so change them if the animals will be held.
+  leaving_early: List<Name>,
+}
+
 Refusal is Shown {
   fn text(self) -> Text {
     match self {
@@ -412,9 +421,8 @@ pub fn Shelter.remove(edit self, name: Str) fails Refusal {
 }
 
 // Moves today forward, and forgets the animals that have left by then. A day of quarantine doesn't
-// count for an animal that spent it waiting, so its quarantine gets a day longer. Returns the names
-// of those whose quarantines got longer, in the order of the waiting list.
-pub fn Shelter.advance_to(edit self, date: Date) -> List<Name> fails Refusal {
+// count for an animal that spent it waiting, so its quarantine gets a day longer.
+pub fn Shelter.advance_to(edit self, date: Date) -> Advance fails Refusal {
   spec still_waiting = (old @waiting).filter(other => not other.is_gone_by(date))
 
   claim fails == (time.days_between(old @today, date) < 0)
@@ -437,7 +445,18 @@ pub fn Shelter.advance_to(edit self, date: Date) -> List<Name> fails Refusal {
 
   claim if succeeds {
     every name: Text {
-      result.any(each => each == name) == (@has(name) and @animal(name) != (old self).animal(name))
+      result.extended.any(each => each == name)
+        == (@has(name) and @animal(name) != (old self).animal(name))
+    }
+  }
+
+  // Waiting takes nobody's quarantine past its departure without a word.
+  claim if succeeds {
+    every name: Text {
+      result.leaving_early.any(each => each == name)
+        == (@animal(name) != (old self).animal(name)
+          and @animal(name) is some(now)
+          and leaves_early(now))
     }
   }
 
@@ -461,7 +480,11 @@ pub fn Shelter.advance_to(edit self, date: Date) -> List<Name> fails Refusal {
   }
 
   proof names_those_changed(old self, self, set_back)
-  set_back.map(other => other.name)
+  leaving = set_back.filter(other => other.after_waiting(today, date).leaves_in_quarantine())
+  Advance {
+    extended: set_back.map(other => other.name),
+    leaving_early: leaving.map(other => other.name),
+  }
 }
 
 // Returns none if the animal is waiting, or isn't known.

@@ -192,9 +192,9 @@ test "as days pass, those who have left are forgotten, but their approvals aren'
   var shelter = shelter_with_litter()
   shelter.house_littermates_together(["Ant", "Bee"], "Iso 1", "Dr. Osei")
   for name in ["Ant", "Bee", "Cub"] { expect shelter.set_departure(name, march(12)).is_empty() }
-  expect shelter.advance_to(march(12)) == ["Cub"]
+  expect shelter.advance_to(march(12)).extended == ["Cub"]
   expect shelter.stays.size == 2 and shelter.waiting.size == 1
-  expect shelter.advance_to(march(13)).is_empty()
+  expect shelter.advance_to(march(13)).extended.is_empty()
   expect shelter.stays.is_empty() and shelter.waiting.is_empty() and shelter.approvals.size == 1
   expect shelter.advance_to(march(12)) fails :date_in_past(_)
 }
@@ -203,9 +203,9 @@ test "an animal can join the others once its quarantine is over" {
   var shelter = small_shelter()
   shelter.add_resident(dog("Rex", 1, 10), "Iso 2")
   shelter.add_resident(dog("Bo", 1, 0), "Run 1")
-  expect shelter.advance_to(march(10)).is_empty()
+  expect shelter.advance_to(march(10)).extended.is_empty()
   expect shelter.house("Rex", "Run 1") fails :conflict(_)
-  expect shelter.advance_to(march(11)).is_empty()
+  expect shelter.advance_to(march(11)).extended.is_empty()
   shelter.house("Rex", "Run 1")
 }
 
@@ -261,7 +261,7 @@ test "a quarantine can't be shortened, or reopened after a day of mixing" {
   var shelter = small_shelter()
   shelter.add_resident(dog("Rex", 1, 10), "Iso 1")
   expect shelter.extend_quarantine("Rex", march(9)) fails :would_shorten("Rex")
-  expect shelter.advance_to(march(12)).is_empty()
+  expect shelter.advance_to(march(12)).extended.is_empty()
   expect shelter.extend_quarantine("Rex", march(20)) fails :not_in_quarantine("Rex")
 }
 
@@ -270,7 +270,7 @@ test "extending an animal doesn't reopen the quarantine of a littermate in its k
   ant = puppy("Ant", 1, each(0, 4))
   shelter.add_resident(ant, "Run 1")
   shelter.add_resident(puppy("Bee", 1, 5), "Iso 2")
-  expect shelter.advance_to(march(6)).is_empty()
+  expect shelter.advance_to(march(6)).extended.is_empty()
   shelter.house_littermates_together(["Ant", "Bee"], "Iso 1", "Dr. Osei")
   expect shelter.extend_quarantine("Bee", march(9))
     == Extension { extended: ["Bee"], displaced: ["Bee"], leaving_early: [] }
@@ -315,8 +315,8 @@ test "a dog that waited ten days for a kennel still has ten days of quarantine t
   shelter.add_newcomer(dog("Ada", 1, 10))
 
   var day_by_day = copy shelter
-  for day in 2..=11 { expect day_by_day.advance_to(march(day)) == ["Ada"] }
-  expect shelter.advance_to(march(11)) == ["Ada"]
+  for day in 2..=11 { expect day_by_day.advance_to(march(day)).extended == ["Ada"] }
+  expect shelter.advance_to(march(11)).extended == ["Ada"]
   expect shelter == day_by_day
   expect "{shelter.plan()}" == """
     Ada: Iso
@@ -332,7 +332,7 @@ test "waiting lengthens only a quarantine that has begun and isn't over" {
     shelter.add_newcomer(animal)
   }
 
-  expect shelter.advance_to(march(7)) == ["Bo"]
+  expect shelter.advance_to(march(7)).extended == ["Bo"]
   expect shelter.animal("Bo")?.last_quarantine_day() == march(9)
   expect shelter.waiting == [dog("Bo", 5, 5), dog("Cy", 1, 0), dog("Di", -8, 5)]
 }
@@ -340,12 +340,12 @@ test "waiting lengthens only a quarantine that has begun and isn't over" {
 test "the days before an animal was added count, and so do its days in a kennel" {
   var shelter = iso_and_run()
   shelter.add_newcomer(dog("Flo", -1, 5))
-  expect shelter.advance_to(march(1)).is_empty()
+  expect shelter.advance_to(march(1)).extended.is_empty()
   expect shelter.animal("Flo")?.last_quarantine_day() == march(3)
-  expect shelter.advance_to(march(3)) == ["Flo"]
+  expect shelter.advance_to(march(3)).extended == ["Flo"]
   expect shelter.animal("Flo")?.last_quarantine_day() == march(5)
   shelter.house("Flo", "Iso")
-  expect shelter.advance_to(march(6)).is_empty()
+  expect shelter.advance_to(march(6)).extended.is_empty()
   expect shelter.animal("Flo")?.last_quarantine_day() == march(5)
 }
 
@@ -354,7 +354,7 @@ test "a displaced animal serves no quarantine until it's housed again" {
   shelter.add_resident(dog("Rex", 1, 0), "Run")
   shelter.add_resident(dog("Gus", -4, 5), "Run")
   expect shelter.extend_quarantine("Gus", march(4)).displaced == ["Gus"]
-  expect shelter.advance_to(march(3)) == ["Gus"]
+  expect shelter.advance_to(march(3)).extended == ["Gus"]
   expect shelter.animal("Gus")?.last_quarantine_day() == march(6)
 }
 
@@ -362,9 +362,9 @@ test "waiting lengthens a quarantine to the end of the calendar at most" {
   end = Date.of(9999, 12, 31) else panic("that's a date")
   var shelter = iso_and_run()
   shelter.add_newcomer(dog("Ada", 1, 10))
-  expect shelter.advance_to(Date.from_day_number(end.day_number() - 3)) == ["Ada"]
+  expect shelter.advance_to(Date.from_day_number(end.day_number() - 3)).extended == ["Ada"]
   expect shelter.animal("Ada")?.last_quarantine_day() == end
-  expect shelter.advance_to(end).is_empty()
+  expect shelter.advance_to(end).extended.is_empty()
   expect shelter.animal("Ada")?.last_quarantine_day() == end
 }
 
@@ -450,4 +450,22 @@ test "an animal that's removed and added again doesn't get its approval back" {
   var shelter = shelter_with_pair_leaving()
   shelter.remove("Ant")
   expect shelter.add_resident(puppy("Ant", 1, 10), "Iso") fails :conflict(_)
+}
+
+test "moving on names those that waiting takes past their departures, in the same order" {
+  var shelter = iso_and_run()
+  for animal in [
+    leaving(dog("Flo", 1, 2), 3),
+    dog("Bo", 1, 3),
+    leaving(dog("Ed", 1, 3), 4),
+    leaving(dog("Late", 5, 10), 6),
+  ] {
+    shelter.add_newcomer(animal)
+  }
+
+  extended: List<Name> = ["Flo", "Bo", "Ed"]
+  expect shelter.advance_to(march(2)) == Advance { extended, leaving_early: [] }
+  expect shelter.advance_to(march(3)) == Advance { extended, leaving_early: ["Flo", "Ed"] }
+  expect shelter.advance_to(march(3)) == Advance { extended: [], leaving_early: [] }
+  expect shelter.advance_to(march(4)) == Advance { extended: ["Bo", "Ed"], leaving_early: ["Ed"] }
 }

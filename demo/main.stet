@@ -44,7 +44,7 @@ fn main() {
 
   replan(edit shelter, "Two cats are on their way.")
 
-  for name in shelter.advance_to(march(9)) {
+  for name in shelter.advance_to(march(9)).extended {
     Console.print("{name} had no kennel, so its quarantine is longer.")
   }
 

@@ -62,7 +62,7 @@ fn main() {
 
   // There's no room for these either, so a year later they've served none of their quarantines.
   add_newcomers(edit shelter, "Late", 500, quarantine_days: 14)
-  if shelter.advance_to(day(365)).size != 500 { panic("500 quarantines should be longer") }
+  if shelter.advance_to(day(365)).extended.size != 500 { panic("500 quarantines should be longer") }
   for stay in copy shelter.stays { shelter.remove(stay.animal.name) }
   if not shelter.stays.is_empty() or shelter.waiting.size != 600 {
     panic("only the housed should be removed")

@@ -426,8 +426,11 @@ fn Model.advance(edit self, edit shelter: Shelter, days: Int) {
     @today = day + 1
   }
 
-  expect shelter.advance_to(march(@today)).map(name => "{name}")
-    == @pets.filter(pet => longer.has(pet.name)).map(pet => pet.name)
+  advance = shelter.advance_to(march(@today))
+  set_back = @pets.filter(pet => longer.has(pet.name))
+  expect advance.extended.map(name => "{name}") == set_back.map(pet => pet.name)
+  expect advance.leaving_early.map(name => "{name}")
+    == set_back.filter(pet => pet.leaves is some(last) and last < pet.through).map(pet => pet.name)
 }
 
 type Step =
