@@ -17,8 +17,26 @@ pub data Kennel {
 // The record of who let littermates share a kennel during quarantine, and when.
 pub data Approval { allowed_by: Name, date: Date, kennel: Name, littermates: List<Name> }
 
-// An animal has its kennel from today, or from its arrival if that's later, until it leaves.
-pub data Stay { animal: Animal, kennel: Kennel, approval: Approval? = none }
+// An animal has its kennel from today, or from its arrival if that's later, until it leaves or
+// moves.
+pub data Stay {
+  animal: Animal,
+  kennel: Kennel,
+  approval: Approval? = none,
+  // Its kennel from its first day out of quarantine, if a move is booked. The move has no day of
+  // its own, so it can't be left behind when the quarantine gets longer.
+  moves_to: Kennel? = none,
+}
+
+// Its kennel on a day when it's in the shelter.
+internal fn Stay.kennel_on(self, day: Int) -> read Kennel {
+  if @moves_to is some(next) and day >= @animal.clear_day() { next } else { @kennel }
+}
+
+// Whether it's to be in this airflow group, before its move or after.
+internal fn Stay.uses_air(self, group: Str) -> Bool {
+  @kennel.airflow_group == group or @moves_to is some(next) and next.airflow_group == group
+}
 
 // Why an animal can't have a kennel, with the other animal and a day on which the rule would break.
 pub type Conflict =
@@ -30,6 +48,14 @@ pub type Conflict =
   // Both are in quarantine.
   | shared_air(Name, Date)
   | mixed_species(Name, Date)
+
+internal fn Conflict.date(self) -> Date {
+  match self {
+    :full(day) => day
+    :shared_kennel(_, day) | :mixed_air(_, day) | :shared_air(_, day) => day
+    :mixed_species(_, day) => day
+  }
+}
 
 Conflict is Shown {
   fn text(self) -> Text {
@@ -59,7 +85,8 @@ pub fn find_conflict(stay: Stay, others: [Stay], today: DayNumber) -> Conflict? 
     }
 
     conflict = conflict_between(stay, other, today) else continue
-    if other.kennel == stay.kennel { return conflict }
+    day = conflict.date().day_number()
+    if other.kennel_on(day) == stay.kennel_on(day) { return conflict }
     if air_conflict is none { air_conflict = conflict }
   }
 
@@ -74,24 +101,33 @@ fn conflict_between(stay: Stay, other: Stay, today: DayNumber) -> Conflict? {
   claim if result is none { always_apart(stay, other, today) }
   claim if result is some(conflict) { is_real_between(conflict, stay, other, today) }
 
-  if stay.kennel.airflow_group != other.kennel.airflow_group { return none }
+  if stay.moves_to is none and not other.uses_air(stay.kennel.airflow_group) { return none }
 
-  // A quarantine starts on arrival, so if two animals ever clash, they do on the day that they
-  // meet.
-  // Approved littermates are the exception: they can't clash until one of them finishes.
-  var day = max(today, max(stay.animal.first_day(), other.animal.first_day()))
-  is_approved = may_share(stay, other)
-  if is_approved {
-    if stay.animal.clear_day() == other.animal.clear_day() { return none }
-    day = max(day, min(stay.animal.clear_day(), other.animal.clear_day()))
-  }
+  // A quarantine starts on arrival, and a move is made as it ends. So a clash can only begin on the
+  // day that two animals meet, or when one of them finishes.
+  met = max(today, max(stay.animal.first_day(), other.animal.first_day()))
+  if conflict_on(met, stay, other) is some(conflict) { return conflict }
 
-  if stay.animal.has_left(day) or other.animal.has_left(day) { return none }
+  sooner = min(stay.animal.clear_day(), other.animal.clear_day())
+  later = max(stay.animal.clear_day(), other.animal.clear_day())
+  if sooner > met and conflict_on(sooner, stay, other) is some(conflict) { return conflict }
+  if later > met { conflict_on(later, stay, other) } else { none }
+}
+
+fn conflict_on(day: Int, stay: Stay, other: Stay) -> Conflict? {
+  claim (result is none) == are_apart(stay, other, day)
+  claim if result is some(conflict) { is_real_between(conflict, stay, other, day) }
+
+  if not stay.animal.is_present(day) or not other.animal.is_present(day) { return none }
+  kennel = stay.kennel_on(day)
+  other_kennel = other.kennel_on(day)
+  if kennel.airflow_group != other_kennel.airflow_group { return none }
 
   name = other.animal.name
   is_quarantined = stay.animal.is_quarantined(day)
   is_other_quarantined = other.animal.is_quarantined(day)
-  if stay.kennel == other.kennel and not is_approved {
+  is_approved = may_share(stay, other)
+  if kennel == other_kennel and not is_approved {
     if is_quarantined or is_other_quarantined {
       return :shared_kennel(name, Date.from_day_number(day))
     }
@@ -102,7 +138,7 @@ fn conflict_between(stay: Stay, other: Stay, today: DayNumber) -> Conflict? {
   }
 
   if is_quarantined != is_other_quarantined { return :mixed_air(name, Date.from_day_number(day)) }
-  if is_quarantined { return :shared_air(name, Date.from_day_number(day)) }
+  if is_quarantined and not is_approved { return :shared_air(name, Date.from_day_number(day)) }
   none
 }
 
@@ -115,9 +151,8 @@ pub fn may_share(a: Stay, b: Stay) -> Bool {
     and a.animal.arrival == b.animal.arrival
 }
 
-// Returns a day of the stay on which its kennel has no place left. A kennel only gets fuller when
-// an animal arrives, so those days and the stay's first are the only ones to try.
-fn find_full_day(stay: Stay, others: [Stay], today: DayNumber) -> DayNumber? {
+// Returns a day of the stay on which its kennel has no place left.
+fn find_full_day(stay: Stay, others: [Stay], today: DayNumber) -> Int? {
   claim if result is some(day) { day >= today and is_full_on(day, stay, others) }
   claim if result is none {
     every day: Int {
@@ -126,34 +161,46 @@ fn find_full_day(stay: Stay, others: [Stay], today: DayNumber) -> DayNumber? {
   }
 
   start = max(today, stay.animal.first_day())
-  if has_no_place(stay, others, start) { return start }
-  for at, other in others {
-    invariant every seen in others[..at] {
-      if seen.kennel == stay.kennel and seen.animal.first_day() > start {
-        not is_full_on(seen.animal.first_day(), stay, others)
+  if find_full_day_from(start, stay, others) is some(day) { return day }
+  if stay.moves_to is none { return none }
+  find_full_day_from(max(start, stay.animal.clear_day()), stay, others)
+}
+
+// The same, for the kennel that the stay has on `start`. A kennel only gets fuller when an animal
+// arrives or moves in, so those days and `start` are the only ones to try.
+fn find_full_day_from(start: Int, stay: Stay, others: [Stay]) -> Int? {
+  claim if result is some(day) { day >= start and is_full_on(day, stay, others) }
+  claim if result is none and start >= stay.animal.first_day() {
+    every day: Int {
+      if day >= start and stay.kennel_on(day) == stay.kennel_on(start) {
+        not is_full_on(day, stay, others)
       }
     }
-
-    if other.kennel != stay.kennel { continue }
-    day = other.animal.first_day()
-    if day > start and has_no_place(stay, others, day) { return day }
   }
 
-  prove every day: Int {
-    if day >= today { not is_full_on(day, stay, others) }
-  } by {
-    if day >= start { fullest_on_an_arrival(others, stay.kennel, start, day) }
+  if has_no_place(stay, others, start) { return start }
+  kennel = stay.kennel_on(start)
+  for other in others {
+    day = other.day_into(kennel) else continue
+    if day > start and has_no_place(stay, others, day) { return day }
   }
 
   none
 }
 
+// The day on which it arrives in a kennel or moves into it, or none if it never does.
+fn Stay.day_into(self, kennel: Kennel) -> Int? {
+  if @kennel == kennel { return @animal.first_day() }
+  if @moves_to == kennel { @animal.clear_day() } else { none }
+}
+
 fn has_no_place(stay: Stay, others: [Stay], day: Int) -> Bool {
   claim result == is_full_on(day, stay, others)
 
+  kennel = stay.kennel_on(day)
   stay.animal.is_present(day)
-    and others.count(other => other.kennel == stay.kennel and other.animal.is_present(day))
-      >= stay.kennel.capacity
+    and others.count(other => other.kennel_on(day) == kennel and other.animal.is_present(day))
+      >= kennel.capacity
 }
 
 // Taking animals out never breaks a rule.
@@ -176,7 +223,9 @@ pub spec fn is_safe(stays: [Stay], today: Int) -> Bool {
   })
     and every stay in stays {
       every day: Int {
-        if day >= today { occupancy(stays, stay.kennel, day) <= stay.kennel.capacity }
+        if day >= today {
+          occupancy(stays, stay.kennel_on(day), day) <= stay.kennel_on(day).capacity
+        }
       }
     }
 }
@@ -188,7 +237,7 @@ pub spec fn are_all_apart(stays: [Stay], today: Int) -> Bool {
 }
 
 pub spec fn occupancy(stays: [Stay], kennel: Kennel, day: Int) -> Int {
-  stays.count(stay => stay.kennel == kennel and stay.animal.is_present(day))
+  stays.count(stay => stay.kennel_on(day) == kennel and stay.animal.is_present(day))
 }
 
 pub spec fn always_apart(a: Stay, b: Stay, today: Int) -> Bool {
@@ -202,17 +251,18 @@ pub spec fn are_apart(a: Stay, b: Stay, day: Int) -> Bool {
   if not share_air(a, b, day) { return true }
   a.animal.is_quarantined(day) == b.animal.is_quarantined(day)
     and (not a.animal.is_quarantined(day) or may_share(a, b))
-    and (a.kennel != b.kennel or a.animal.species == b.animal.species)
+    and (a.kennel_on(day) != b.kennel_on(day) or a.animal.species == b.animal.species)
 }
 
 pub spec fn share_air(a: Stay, b: Stay, day: Int) -> Bool {
-  a.kennel.airflow_group == b.kennel.airflow_group
+  a.kennel_on(day).airflow_group == b.kennel_on(day).airflow_group
     and a.animal.is_present(day)
     and b.animal.is_present(day)
 }
 
 pub spec fn is_full_on(day: Int, stay: Stay, others: [Stay]) -> Bool {
-  stay.animal.is_present(day) and occupancy(others, stay.kennel, day) >= stay.kennel.capacity
+  kennel = stay.kennel_on(day)
+  stay.animal.is_present(day) and occupancy(others, kennel, day) >= kennel.capacity
 }
 
 // Whether what a conflict says is true, and is against the rules.
@@ -232,11 +282,12 @@ pub spec fn is_real_between(conflict: Conflict, a: Stay, b: Stay, today: Int) ->
 
   day = date.day_number()
   in_quarantine = Int(a.animal.is_quarantined(day)) + Int(b.animal.is_quarantined(day))
+  share_kennel = a.kennel_on(day) == b.kennel_on(day)
   name == b.animal.name and day >= today and not are_apart(a, b, day) and match conflict {
     :full(_) => false
-    :shared_kennel(_, _) => a.kennel == b.kennel and in_quarantine > 0
+    :shared_kennel(_, _) => share_kennel and in_quarantine > 0
     :mixed_air(_, _) => in_quarantine == 1
     :shared_air(_, _) => in_quarantine == 2
-    :mixed_species(_, _) => a.kennel == b.kennel and a.animal.species != b.animal.species
+    :mixed_species(_, _) => share_kennel and a.animal.species != b.animal.species
   }
 }

@@ -65,3 +65,48 @@ test "an animal in the kennel is named ahead of one that only shares its air" {
   others = [(dog("Max", 1, 0), run_2), (dog("Rex", 1, 0), run_1)]
   expect conflict_of(dog("Bo", 5, 10), run_1, others) == :shared_kennel("Rex", march(5))
 }
+
+const iso = kennel("Iso", 1, "iso")
+
+// A dog that has Iso from March 1, and moves when its quarantine is over.
+fn mover(name: Str, quarantine: Size, to: Kennel) -> Stay {
+  Stay { animal: dog(name, 1, quarantine), kennel: iso, moves_to: to }
+}
+
+fn conflict_with(stay: Stay, others: [Stay]) -> Conflict? {
+  find_conflict(stay, others, march(1).day_number())
+}
+
+test "an animal that moves has its old kennel until that day, and the new one from then" {
+  rex = [mover("Rex", 10, run_1)]
+  expect conflict_with(Stay { animal: dog("Bo", 10, 5), kennel: iso }, rex) == :full(march(10))
+  expect conflict_with(Stay { animal: dog("Bo", 11, 5), kennel: iso }, rex) is none
+  expect conflict_with(Stay { animal: dog("Bo", 1, 10), kennel: run_2 }, rex) is none
+  expect conflict_with(Stay { animal: dog("Bo", 1, 11), kennel: run_2 }, rex)
+    == :mixed_air("Rex", march(11))
+  expect conflict_with(Stay { animal: cat("Tom", 1, 0), kennel: run_1 }, rex)
+    == :mixed_species("Rex", march(11))
+}
+
+test "a move is checked against whoever has the new kennel then, or later" {
+  rex = mover("Rex", 10, run_1)
+  expect conflict_with(rex, [Stay { animal: leaving(cat("Tom", 1, 0), 10), kennel: run_1 }]) is none
+  expect conflict_with(rex, [Stay { animal: cat("Tom", 20, 0), kennel: run_1 }])
+    == :mixed_species("Tom", march(20))
+}
+
+test "a kennel is full once enough animals have moved in" {
+  others = [
+    Stay { animal: dog("Max", 1, 0), kennel: run_1 },
+    Stay { animal: dog("Bo", 1, 14), kennel: ward, moves_to: run_1 },
+  ]
+
+  expect conflict_with(mover("Rex", 10, run_1), others) == :full(march(15))
+  expect conflict_with(mover("Rex", 20, run_1), others) == :full(march(21))
+  expect conflict_with(Stay { animal: leaving(dog("Di", 1, 0), 14), kennel: run_1 }, others) is none
+}
+
+test "two animals that move to one kennel meet on the later one's day" {
+  tom = Stay { animal: cat("Tom", 1, 14), kennel: ward, moves_to: run_1 }
+  expect conflict_with(mover("Rex", 10, run_1), [tom]) == :mixed_species("Tom", march(15))
+}

@@ -1,35 +1,32 @@
 part of rules
 
-// The last day up to `day` on which one of the stays arrives in the kennel, or else `start`.
-spec fn latest_arrival(stays: [Stay], kennel: Kennel, start: Int, day: Int) -> Int {
+// The last day up to `day` on which one of the stays enters the kennel, or else `start`.
+spec fn latest_entry(stays: [Stay], kennel: Kennel, start: Int, day: Int) -> Int {
   claim result >= start and (result == start or result <= day)
   claim result == start
-    or any stay in stays { stay.kennel == kennel and stay.animal.first_day() == result }
+    or any stay in stays { stay.day_into(kennel) is some(entry) and entry == result }
   claim every stay in stays {
-    if stay.kennel == kennel and stay.animal.first_day() <= day {
-      stay.animal.first_day() <= result
-    }
+    if stay.day_into(kennel) is some(entry) and entry <= day { entry <= result }
   }
 
   last = stays.last() else return start
-  before = latest_arrival(stays[..stays.size - 1], kennel, start, day)
-  arrival = last.animal.first_day()
-  if last.kennel == kennel and before < arrival <= day { arrival } else { before }
+  before = latest_entry(stays[..stays.size - 1], kennel, start, day)
+  if last.day_into(kennel) is some(entry) and before < entry <= day { entry } else { before }
 }
 
-// A kennel is no fuller on any day than it was on the day of its latest arrival.
-proof fn fullest_on_an_arrival(stays: [Stay], kennel: Kennel, start: DayNumber, day: Int) {
-  require start <= day <= Int.max_value()
+// A kennel is no fuller on any day than it was when the latest animal entered it.
+proof fn fullest_on_an_entry(stays: [Stay], kennel: Kennel, start: Int, day: Int) {
+  require Int.min_value() <= start <= day <= Int.max_value()
   claim occupancy(stays, kennel, day)
-    <= occupancy(stays, kennel, latest_arrival(stays, kennel, start, day))
+    <= occupancy(stays, kennel, latest_entry(stays, kennel, start, day))
 
-  no_fuller_without_arrivals(stays, kennel, latest_arrival(stays, kennel, start, day), day)
+  no_fuller_without_entries(stays, kennel, latest_entry(stays, kennel, start, day), day)
 }
 
-proof fn no_fuller_without_arrivals(stays: [Stay], kennel: Kennel, since: Int, day: Int) {
+proof fn no_fuller_without_entries(stays: [Stay], kennel: Kennel, since: Int, day: Int) {
   require Int.min_value() <= since <= day <= Int.max_value()
   require every stay in stays {
-    if stay.kennel == kennel and stay.animal.first_day() <= day { stay.animal.first_day() <= since }
+    if stay.day_into(kennel) is some(entry) and entry <= day { entry <= since }
   }
 
   claim occupancy(stays, kennel, day) <= occupancy(stays, kennel, since)
