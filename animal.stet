@@ -82,6 +82,16 @@ internal fn Animal.after_waiting(self, today: Date, date: Date) -> Animal {
   }
 }
 
+// Whether it has a day of quarantine, today or later.
+internal fn Animal.needs_isolation(self, today: Int) -> Bool {
+  @is_quarantined(max(@first_day(), today))
+}
+
+// Whether its first day out of quarantine is still to come, and it will be in the shelter then.
+internal fn Animal.can_move(self, today: Int) -> Bool {
+  @needs_isolation(today) and not @has_left(@clear_day()) and @clear_day() <= end_of_calendar
+}
+
 // Whether it leaves before its last day of quarantine.
 internal fn Animal.leaves_in_quarantine(self) -> Bool { @has_left(@clear_day() - 1) }
 

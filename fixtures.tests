@@ -39,3 +39,22 @@ pub fn small_shelter() -> Shelter {
     kennel("Run 2", 2, "main"),
   ])
 }
+
+// One isolation room, and a main ward of two runs. The dog Rex is in Run 1. Today is March 1.
+pub fn rex_only(places_in_iso: Size = 1) -> Shelter {
+  var shelter = Shelter.new(march(1), [
+    kennel("Iso", places_in_iso, "isolation"),
+    kennel("Run 1", 2, "main"),
+    kennel("Run 2", 1, "main"),
+  ])
+
+  shelter.add_resident(dog("Rex", 1, 0), "Run 1")
+  shelter
+}
+
+// The same, with the cat Tom in Iso. His last day of quarantine is March 10.
+pub fn rex_and_tom() -> Shelter {
+  var shelter = rex_only()
+  shelter.add_resident(cat("Tom", 1, 10), "Iso")
+  shelter
+}

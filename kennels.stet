@@ -46,8 +46,19 @@ pub type Refusal =
   | named_twice(Name)
   | not_littermates(Name, Name)
   | arrived_apart(Name, Name)
+  | still_waiting(Name)
+  | no_quarantine_left(Name)
+  | leaves_before_move(Name)
+  // Its quarantine runs to the end of the calendar, so it has no first day out.
+  | endless_quarantine(Name)
+  // The animal, and the kennel that it has.
+  | already_there(Name, Name)
 
 pub data Clash { animal: Name, kennel: Name, conflict: Conflict }
+
+// The animal has the kennel `from` before `day`, which is its first day out of quarantine, and `to`
+// from then until it leaves.
+pub data Move { animal: Name, day: Date, from: Name, to: Name }
 
 pub data Extension {
   // The animals whose quarantines got longer.
@@ -66,6 +77,12 @@ pub data Advance {
   // Those of `extended`, in the same order, that are to leave before their new last day of
   // quarantine. Their departures stand, so change them if the animals will be held.
   leaving_early: List<Name>,
+  // The moves that were made, by day and then name, for the animals that are still on the books.
+  moves: List<Move> = [],
+}
+
+Move is Shown {
+  fn text(self) -> Text { "{@animal} on {@day}, from {@from} to {@to}" }
 }
 
 Refusal is Shown {
@@ -88,6 +105,11 @@ Refusal is Shown {
       :named_twice(name) => "{name} is named twice"
       :not_littermates(a, b) => "{a} and {b} aren't littermates"
       :arrived_apart(a, b) => "{a} and {b} didn't arrive on the same day"
+      :still_waiting(name) => "{name} is waiting, so it has no kennel to move from"
+      :no_quarantine_left(name) => "{name} has no quarantine left, so it can be moved at once"
+      :leaves_before_move(name) => "{name} leaves before its first day out of quarantine"
+      :endless_quarantine(name) => "{name}'s quarantine runs to the end of the calendar"
+      :already_there(name, kennel) => "{name} already has {kennel}"
     }
   }
 }
@@ -104,6 +126,8 @@ pub type Shelter {
 }
   claim rules.is_safe(@stays, @today.day_number())
   claim every stay in @stays { @kennels.has(stay.kennel) }
+  // A move is to another of the kennels, on a day that's still to come and that its animal is here.
+  claim every stay in @stays { has_sound_move(stay, @kennels, @today) }
   claim every i in 0..@kennels.size {
     every j in 0..i { @kennels[i].name != @kennels[j].name }
   }
@@ -240,13 +264,17 @@ pub fn Shelter.accept(edit self, proposed: Plan) fails Refusal {
   self = next
 }
 
-// Gives a kennel to an animal that's waiting, or moves one that has a kennel, as of today.
+// Gives a kennel to an animal that's waiting, or moves one that has a kennel, as of today. That
+// drops any move that it had booked.
 pub fn Shelter.house(edit self, name: Str, kennel: Str) fails Refusal {
   claim if fails { self == old self }
   claim succeeds
     == ((old self).animal(name) is some(found) and (old self).is_safe_for(found, kennel))
   claim if succeeds { @kennel_of(name) == kennel }
-  claim if succeeds { @stay_of(name) is some(stay) and stay.approval is none }
+  claim if succeeds {
+    @stay_of(name) is some(stay) and stay.approval is none and stay.moves_to is none
+  }
+
   claim every other: Text {
     other == name or @stay_of(other) == (old self).stay_of(other)
   }
@@ -258,7 +286,7 @@ pub fn Shelter.house(edit self, name: Str, kennel: Str) fails Refusal {
 
 // Puts bonded littermates that arrived together in one kennel, even during quarantine, and records
 // who allowed it. No other call does that. Every other rule still applies, so they have to fit, and
-// finish quarantine on the same day.
+// finish quarantine on the same day. It drops any moves that they had booked.
 pub restricted fn Shelter.house_littermates_together(
   edit self,
   names: [Str],
@@ -285,6 +313,7 @@ pub restricted fn Shelter.house_littermates_together(
       @stay_of(name) is some(stay)
         and stay.kennel.name == kennel
         and stay.approval == @approvals.last()
+        and stay.moves_to is none
     }
   }
 
@@ -317,6 +346,27 @@ pub restricted fn Shelter.house_littermates_together(
   }
 
   self = next
+}
+
+// Books an animal's move to another kennel on its first day out of quarantine, in place of any move
+// that it had. Its present kennel is free for others from that day.
+pub fn Shelter.book_move(edit self, name: Str, kennel: Str) fails Refusal {
+  claim if fails { self == old self }
+  claim succeeds == (old self).can_book(name, kennel)
+  claim if succeeds { @destination_of(name) == kennel }
+  claim is_same_place((old self).stay_of(name), @stay_of(name))
+  claim every other: Text {
+    other == name or @stay_of(other) == (old self).stay_of(other)
+  }
+
+  @place(@with_move(@find_stay(name), kennel))
+}
+
+// The booked moves, by day and then name.
+pub fn Shelter.moves(self) -> List<Move> {
+  claim lists_moves(result, @stays)
+
+  moves_of(@stays)
 }
 
 // Makes `last_day` the last day of an animal's quarantine. Littermates that share its kennel are
@@ -420,16 +470,27 @@ pub fn Shelter.remove(edit self, name: Str) fails Refusal {
   @waiting.retain(other => other.name != name)
 }
 
-// Moves today forward, and forgets the animals that have left by then. A day of quarantine doesn't
-// count for an animal that spent it waiting, so its quarantine gets a day longer.
+// Moves today forward, makes the moves that are due, and forgets the animals that have left by
+// then. A day of quarantine doesn't count for an animal that spent it waiting, so its quarantine
+// gets a day longer.
 pub fn Shelter.advance_to(edit self, date: Date) -> Advance fails Refusal {
+  spec still_housed = (old @stays).filter(stay => not stay.animal.is_gone_by(date))
   spec still_waiting = (old @waiting).filter(other => not other.is_gone_by(date))
 
   claim fails == (time.days_between(old @today, date) < 0)
   claim if succeeds { @today == date } else { self == old self }
   claim if succeeds {
-    @stays == (old @stays).filter(stay => not stay.animal.is_gone_by(date))
+    @stays == still_housed.map(stay => stay.as_of(date.day_number()))
       and @waiting == still_waiting.map(other => other.after_waiting(old @today, date))
+  }
+
+  claim if succeeds {
+    @stays.size == still_housed.size
+      and every at, before in still_housed { has_moved_on(before, @stays[at], date) }
+  }
+
+  claim if succeeds {
+    lists_moves(result.moves, still_housed.filter(stay => is_due(stay, date)))
   }
 
   claim if succeeds {
@@ -463,7 +524,9 @@ pub fn Shelter.advance_to(edit self, date: Date) -> Advance fails Refusal {
   if date.day_number() < @today.day_number() { fail :date_in_past(date) }
   today = @today
   remaining = @waiting.filter(other => not other.is_gone_by(date))
-  @stays = rules.without(@stays, other => other.is_gone_by(date))
+  housed = rules.without(@stays, other => other.is_gone_by(date))
+  moves = moves_of(housed.filter(stay => stay.moves_by(date.day_number())))
+  @stays = housed.map(stay => stay.as_of(date.day_number()))
   @waiting = remaining.map(other => other.after_waiting(today, date))
   @today = date
   prove every name: Text {
@@ -484,6 +547,7 @@ pub fn Shelter.advance_to(edit self, date: Date) -> Advance fails Refusal {
   Advance {
     extended: set_back.map(other => other.name),
     leaving_early: leaving.map(other => other.name),
+    moves,
   }
 }
 
@@ -517,6 +581,25 @@ fn Shelter.find_animal(self, name: Str) -> Animal fails Refusal {
 
 fn Shelter.find_kennel(self, name: Str) -> Kennel fails Refusal {
   @kennels.first_where(kennel => kennel.name == name) else fail :unknown_kennel(name)
+}
+
+fn Shelter.find_stay(self, name: Str) -> Stay fails Refusal {
+  claim succeeds == (@stay_of(name) is not none)
+  claim if succeeds { @stay_of(name) == result }
+
+  @stays.first_where(stay => stay.animal.name == name)
+    else fail :still_waiting(@find_animal(name).name)
+}
+
+// The stay with a move to this kennel, which has yet to be checked against the other stays.
+fn Shelter.with_move(self, stay: Stay, kennel: Str) -> Stay fails Refusal {
+  next = @find_kennel(kennel)
+  mover = stay.animal
+  if not mover.needs_isolation(@today.day_number()) { fail :no_quarantine_left(mover.name) }
+  if mover.has_left(mover.clear_day()) { fail :leaves_before_move(mover.name) }
+  if not mover.can_move(@today.day_number()) { fail :endless_quarantine(mover.name) }
+  if next == stay.kennel { fail :already_there(mover.name, next.name) }
+  Stay { ..stay, moves_to: next }
 }
 
 fn Shelter.check_is_new(self, entrant: Animal) fails Refusal {
@@ -555,6 +638,7 @@ fn Shelter.find_litter(self, names: [Str]) -> List<Animal> fails Refusal {
 fn Shelter.place(edit self, stay: Stay) fails Refusal {
   proved require @has(stay.animal.name)
     and @kennels.has(stay.kennel)
+    and has_sound_move(stay, @kennels, @today)
     and is_on_record(stay, @approvals)
     and not stay.animal.is_gone_by(@today)
   claim if fails { self == old self }
@@ -732,6 +816,22 @@ fn latest(original: Animal, revised: [Animal]) -> Animal {
   revised.first_where(other => other.name == original.name) else original
 }
 
+fn moves_of(stays: [Stay]) -> List<Move> {
+  claim lists_moves(result, stays)
+
+  stays.filter_map(move_of).sorted_by(move => (move.day.day_number(), move.animal[..]))
+}
+
+fn move_of(stay: Stay) -> Move? {
+  next = try stay.moves_to
+  Move {
+    animal: stay.animal.name,
+    day: Date.from_day_number(stay.animal.clear_day()),
+    from: stay.kennel.name,
+    to: next.name,
+  }
+}
+
 // Every stay is added here.
 fn add_stay(edit stays: List<Stay>, stay: Stay, today: Date) fails Refusal {
   claim stays == if succeeds { old stays + [stay] } else { old stays }
@@ -741,7 +841,8 @@ fn add_stay(edit stays: List<Stay>, stay: Stay, today: Date) fails Refusal {
   if rules.find_conflict(stay, stays, today.day_number()) is some(conflict) {
     // This is why a stay is refused only if it's unsafe.
     proof rules.a_real_conflict_is_unsafe(conflict, stay, stays, today.day_number())
-    fail :conflict(Clash { animal: stay.animal.name, kennel: stay.kennel.name, conflict })
+    kennel = stay.kennel_on(conflict.date().day_number())
+    fail :conflict(Clash { animal: stay.animal.name, kennel: kennel.name, conflict })
   }
 
   stays.push(stay)
@@ -755,6 +856,70 @@ spec fn Shelter.stay_of(self, name: Str) -> Stay? {
   }
 
   @stays.first_where(stay => stay.animal.name == name)
+}
+
+// The kennel that an animal is booked to move to.
+spec fn Shelter.destination_of(self, name: Str) -> Name? { @stay_of(name)?.moves_to?.name }
+
+// Whether the animal has a kennel, could move from it to this one, and would break no rule by that.
+spec fn Shelter.can_book(self, name: Str, kennel: Str) -> Bool {
+  own = @stay_of(name) else return false
+  next = @kennels.first_where(each => each.name == kennel) else return false
+  booked = Stay { ..own, moves_to: next }
+  has_sound_move(booked, @kennels, @today) and @can_take(booked)
+}
+
+// Whether any move that it has is to another of the kennels, and its animal has quarantine left,
+// and is in the shelter on a day after that.
+spec fn has_sound_move(stay: Stay, kennels: [Kennel], today: Date) -> Bool {
+  next = stay.moves_to else return true
+  mover = stay.animal
+  kennels.has(next)
+    and next != stay.kennel
+    and days_to_serve(mover, today) > 0
+    and not never_finishes(mover)
+    and (mover.leaves_on is not some(last)
+      or time.days_between(mover.arrival, last) >= mover.quarantine_days)
+}
+
+// Whether `moves` has just the moves of these stays, by day and then name.
+spec fn lists_moves(moves: [Move], stays: [Stay]) -> Bool {
+  moves.size == stays.count(stay => stay.moves_to is not none)
+    and (every move in moves {
+      any stay in stays { is_move_of(move, stay) }
+    })
+    and (every stay in stays {
+      stay.moves_to is none or any move in moves { is_move_of(move, stay) }
+    })
+    and every i in 0..moves.size {
+      every j in 0..i {
+        days = time.days_between(moves[j].day, moves[i].day)
+        days > 0 or days == 0 and moves[j].animal <= moves[i].animal
+      }
+    }
+}
+
+spec fn is_move_of(move: Move, stay: Stay) -> Bool {
+  move.animal == stay.animal.name
+    and time.days_between(stay.animal.arrival, move.day) == stay.animal.quarantine_days
+    and move.from == stay.kennel.name
+    and stay.moves_to is some(next)
+    and move.to == next.name
+}
+
+// Whether it has a move, and its quarantine is over by `date`.
+spec fn is_due(stay: Stay, date: Date) -> Bool {
+  stay.moves_to is not none
+    and time.days_between(stay.animal.arrival, date) >= stay.animal.quarantine_days
+}
+
+// Whether `now` is `was` with its move made if that's due, which ends any approval.
+spec fn has_moved_on(was: Stay, now: Stay, date: Date) -> Bool {
+  if not is_due(was, date) { return now == was }
+  now.animal == was.animal
+    and was.moves_to == now.kennel
+    and now.moves_to is none
+    and now.approval is none
 }
 
 // Whether there's such a kennel, and every rule would hold with the animal in it.

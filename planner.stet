@@ -43,9 +43,8 @@ pub fn propose(
   max_tries: Size,
 ) -> Plan {
   var board = Board.new(today, kennels, stays)
-  in_turn = waiting.sorted_by(
-    animal => (max(animal.first_day(), today), not needs_isolation(animal, today))
-  )
+  in_turn =
+    waiting.sorted_by(animal => (max(animal.first_day(), today), not animal.needs_isolation(today)))
   var newcomers = in_turn.map(animal => Newcomer { animal, options: board.options_for(animal) })
   for at in 0..newcomers.size {
     if not board.place(edit newcomers[at]) { board.make_room(edit newcomers, at, max_tries) }
@@ -56,10 +55,6 @@ pub fn propose(
   var proposals = List<Proposal>()
   for newcomer in newcomers { proposals.push(board.explain(newcomer)) }
   Plan { proposals }
-}
-
-fn needs_isolation(animal: Animal, today: DayNumber) -> Bool {
-  animal.is_quarantined(max(animal.first_day(), today))
 }
 
 fn Group.residents(self) -> [Stay] { @stays[..@resident_count] }
@@ -77,7 +72,7 @@ fn Board.new(today: DayNumber, kennels: [Kennel], stays: [Stay]) -> Board {
     index = indexes.get(stay.kennel.airflow_group) else panic("a stay is in one of the kennels")
     groups[index].stays.push(stay)
     groups[index].resident_count += 1
-    if not needs_isolation(stay.animal, today) { groups[index].is_open = true }
+    if not stay.animal.needs_isolation(today) { groups[index].is_open = true }
   }
 
   Board { today, kennels, group_of, groups }
@@ -87,7 +82,7 @@ fn Board.new(today: DayNumber, kennels: [Kennel], stays: [Stay]) -> Board {
 // animals keep out of its way, in a group that's open already, or else in the largest.
 fn Board.cost(self, animal: Animal, kennel: Int) -> i128 {
   group = @groups[@group_of[kennel]]
-  if needs_isolation(animal, @today) { return group.places }
+  if animal.needs_isolation(@today) { return group.places }
   if group.is_open { i128.min_value() } else { -group.places }
 }
 
@@ -139,7 +134,7 @@ fn Board.make_room(edit self, edit newcomers: List<Newcomer>, at: Int, max_tries
   }
 
   // Quarantines are the hardest to fit, so a search that starts with them fails soonest.
-  order.sort_by(index => not needs_isolation(newcomers[index].animal, @today))
+  order.sort_by(index => not newcomers[index].animal.needs_isolation(@today))
 
   // The others all fit, so any shortage is during this animal's stay.
   animal = newcomers[at].animal
@@ -174,7 +169,7 @@ fn Board.is_short_of_air(self, newcomers: [Newcomer], present: [Int]) -> Bool {
   var needed = 0, available = Set<Int>()
   for index in present {
     newcomer = newcomers[index]
-    if needs_isolation(newcomer.animal, @today) {
+    if newcomer.animal.needs_isolation(@today) {
       needed += 1
       for kennel in newcomer.options { available.add(@group_of[kennel]) }
     }
@@ -333,5 +328,5 @@ fn Board.reason_against(self, kennel: Int, newcomer: Newcomer) -> Reason {
 
   chosen = newcomer.kennel else panic("an animal is only left out if no kennel is safe for it")
   if @cost(animal, kennel) == @cost(animal, chosen) { return :listed_later }
-  if needs_isolation(animal, @today) { :closes_larger_group } else { :better_for_quarantine }
+  if animal.needs_isolation(@today) { :closes_larger_group } else { :better_for_quarantine }
 }

@@ -33,6 +33,20 @@ internal fn Stay.kennel_on(self, day: Int) -> read Kennel {
   if @moves_to is some(next) and day >= @animal.clear_day() { next } else { @kennel }
 }
 
+// Whether it has a move on `day` or before.
+internal fn Stay.moves_by(self, day: Int) -> Bool {
+  @moves_to is not none and day >= @animal.clear_day()
+}
+
+// The stay as it is once today has reached `day`. An approval doesn't move with its animal.
+internal fn Stay.as_of(take self, day: Int) -> Stay {
+  if @moves_to is some(next) and day >= @animal.clear_day() {
+    return Stay { animal: @animal, kennel: next }
+  }
+
+  self
+}
+
 // Whether it's to be in this airflow group, before its move or after.
 internal fn Stay.uses_air(self, group: Str) -> Bool {
   @kennel.airflow_group == group or @moves_to is some(next) and next.airflow_group == group

@@ -1,0 +1,127 @@
+// Booking a move out of isolation, and what becomes of it.
+
+import kennels { Move, Refusal, Shelter }
+import time { Date }
+import ../fixtures { cat, dog, kennel, leaving, march, puppy, rex_and_tom, rex_only }
+
+const ada = dog("Ada", 11, 10)
+
+fn move(animal: Str, day: Int, from: Str, to: Str) -> Move {
+  Move { animal, day: march(day), from, to }
+}
+
+// Tom is booked to Run 2, and Ada has Iso after him.
+fn ada_follows_tom() -> Shelter {
+  var shelter = rex_and_tom()
+  shelter.book_move("Tom", "Run 2")
+  shelter.add_resident(ada, "Iso")
+  shelter
+}
+
+// The littermates Ant and Bee share Iso for ten days. Ant is booked to Run 1, and Bee to Run 2.
+fn booked_pair() -> Shelter {
+  var shelter = rex_only(places_in_iso: 2)
+  for name in ["Bee", "Ant"] { shelter.add_newcomer(puppy(name, 1, 10)) }
+  shelter.house_littermates_together(["Bee", "Ant"], "Iso", "Dr. Osei")
+  shelter.book_move("Bee", "Run 2")
+  shelter.book_move("Ant", "Run 1")
+  shelter
+}
+
+test "a move is booked for the first day out of quarantine, and frees the room from then" {
+  var shelter = rex_and_tom()
+  expect shelter.add_resident(ada, "Iso") fails :conflict(_)
+  shelter.book_move("Tom", "Run 2")
+  expect shelter.moves() == [move("Tom", 11, "Iso", "Run 2")] and shelter.kennel_of("Tom") == "Iso"
+  expect "{shelter.moves()[0]}" == "Tom on 2027-03-11, from Iso to Run 2"
+  expect shelter.add_resident(dog("Ada", 10, 10), "Iso") fails :conflict(_)
+  expect shelter.add_resident(cat("Kit", 11, 0), "Run 2") fails :conflict(_)
+  shelter.add_resident(ada, "Iso")
+}
+
+// What a booking says when it's refused.
+fn refusal_of(name: Str, kennel: Str) -> Text? {
+  end = Date.of(9999, 12, 31) else panic("that's a date")
+  var shelter = Shelter.new(march(1), rex_and_tom().kennels + rooms(["A", "B", "C", "D"]))
+  for stay in rex_and_tom().stays { shelter.add_resident(stay.animal, stay.kennel.name) }
+  shelter.add_newcomer(ada)
+  shelter.add_resident(dog("Done", -9, 10), "A")
+  shelter.add_resident(dog("Later", 5, 0), "B")
+  shelter.add_resident(leaving(dog("Short", 1, 10), 10), "C")
+  shelter.add_resident(dog("Endless", 1, end.day_number() - march(0).day_number()), "D")
+  shelter.book_move(name, kennel) catch refusal { return "{refusal}" }
+  none
+}
+
+// Single kennels that each have their own air.
+fn rooms(names: [Str]) -> List<kennels.Kennel> { names.map(name => kennel(name, 1, name)) }
+
+test refusal_of {
+  "Tom", "Run 2"     => none
+  "Max", "Run 2"     => "there's no animal named Max"
+  "Tom", "Run 9"     => "there's no kennel named Run 9"
+  "Ada", "Run 2"     => "Ada is waiting, so it has no kennel to move from"
+  "Rex", "Run 2"     => "Rex has no quarantine left, so it can be moved at once"
+  "Done", "Run 2"    => "Done has no quarantine left, so it can be moved at once"
+  "Later", "Run 2"   => "Later has no quarantine left, so it can be moved at once"
+  "Short", "Run 2"   => "Short leaves before its first day out of quarantine"
+  "Endless", "Run 2" => "Endless's quarantine runs to the end of the calendar"
+  "Tom", "Iso"       => "Tom already has Iso"
+  "Tom", "Run 1"     => "Tom can't have Run 1: it holds Rex, of another species, on 2027-03-11"
+}
+
+test "booking again replaces the move, unless it's refused" {
+  var shelter = booked_pair()
+  shelter.book_move("Bee", "Run 2")
+  expect shelter.book_move("Bee", "Run 1") fails :conflict(_)
+  expect shelter.moves() == [move("Ant", 11, "Iso", "Run 1"), move("Bee", 11, "Iso", "Run 2")]
+  shelter.remove("Rex")
+  shelter.book_move("Bee", "Run 1")
+  expect shelter.moves() == [move("Ant", 11, "Iso", "Run 1"), move("Bee", 11, "Iso", "Run 1")]
+}
+
+test "a move is made when today reaches its day" {
+  var shelter = ada_follows_tom()
+  expect shelter.advance_to(march(10)).moves.is_empty() and shelter.kennel_of("Tom") == "Iso"
+  expect shelter.advance_to(march(11)).moves == [move("Tom", 11, "Iso", "Run 2")]
+  expect shelter.kennel_of("Tom") == "Run 2" and shelter.moves().is_empty()
+  expect shelter.extend_quarantine("Tom", march(13)).displaced == ["Tom"]
+  expect shelter.kennel_of("Ada") == "Iso"
+}
+
+test "moves are listed by day, but not for an animal that has left since" {
+  var shelter = ada_follows_tom()
+  shelter.book_move("Ada", "Run 1")
+  both = [move("Tom", 11, "Iso", "Run 2"), move("Ada", 21, "Iso", "Run 1")]
+  expect shelter.moves() == both
+
+  var tom_leaves = copy shelter
+  _ = tom_leaves.set_departure("Tom", march(11))
+  expect shelter.advance_to(march(25)).moves == both
+  expect tom_leaves.advance_to(march(25)).moves == both[1..]
+}
+
+test "an approval lasts until the move, and doesn't go with it" {
+  var shelter = booked_pair()
+  expect shelter.advance_to(march(10)).moves.is_empty()
+  expect shelter.stays.count(stay => stay.approval is not none) == 2
+  expect shelter.advance_to(march(11)).moves.map(made => made.animal) == ["Ant", "Bee"]
+  expect shelter.stays.all(stay => stay.approval is none) and shelter.approvals.size == 1
+}
+
+test "housing an animal again drops its move, and is refused if it can't do without it" {
+  var shelter = ada_follows_tom()
+  expect shelter.house("Tom", "Iso") fails :conflict(_)
+  expect shelter.moves() == [move("Tom", 11, "Iso", "Run 2")]
+  shelter.remove("Ada")
+  shelter.house("Tom", "Iso")
+  expect shelter.moves().is_empty()
+}
+
+test "the marked call and a removal drop the moves of the animals that they're given" {
+  var approved = booked_pair(), removed = booked_pair()
+  approved.house_littermates_together(["Ant", "Bee"], "Iso", "Dr. Lund")
+  expect approved.moves().is_empty()
+  removed.remove("Ant")
+  expect removed.moves() == [move("Bee", 11, "Iso", "Run 2")]
+}
