@@ -92,6 +92,16 @@ internal fn Animal.can_move(self, today: Int) -> Bool {
   @needs_isolation(today) and not @has_left(@clear_day()) and @clear_day() <= end_of_calendar
 }
 
+// The days of an animal that can move, up to its last day of quarantine, as an animal of their own.
+internal fn Animal.until_clear(self) -> Animal {
+  Animal { ..self, leaves_on: @last_quarantine_day() }
+}
+
+// The rest of its days, as an animal that arrives then and needs no quarantine.
+internal fn Animal.once_clear(self) -> Animal {
+  Animal { ..self, arrival: Date.from_day_number(@clear_day()), quarantine_days: 0 }
+}
+
 // Whether it leaves before its last day of quarantine.
 internal fn Animal.leaves_in_quarantine(self) -> Bool { @has_left(@clear_day() - 1) }
 

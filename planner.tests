@@ -1,4 +1,4 @@
-import ./fixtures { cat, dog, kennel, leaving, march, puppy, small_shelter }
+import ./fixtures { cat, dog, kennel, leaving, march, puppy, rex_and_tom, small_shelter }
 import ./kennels { Shelter }
 
 // The plan's choices, as in "Rex: Iso 1, Bo: Run 1".
@@ -167,4 +167,27 @@ test "an animal whose search was cut short gets a kennel that a later search fre
   proposed = shelter.plan(max_tries: 13)
   expect proposed.unplaced().is_empty()
   shelter.accept(proposed)
+}
+
+test "a plan gives a room from the day that its animal is booked to move" {
+  var shelter = rex_and_tom(), sooner = rex_and_tom()
+  shelter.add_newcomer(dog("Ada", 11, 10))
+  expect shelter.plan().unplaced() == ["Ada"]
+  shelter.book_move("Tom", "Run 2")
+  expect choices(shelter.plan()) == "Ada: Iso"
+
+  sooner.add_newcomer(dog("Ada", 10, 10))
+  sooner.book_move("Tom", "Run 2")
+  expect sooner.plan().unplaced() == ["Ada"]
+}
+
+test "a booked move holds its new kennel against a plan, and opens that airflow group" {
+  var shelter = small_shelter()
+  shelter.add_resident(dog("Rex", 1, 10), "Iso 2")
+  shelter.book_move("Rex", "Iso 1")
+  shelter.add_newcomer(dog("Bo", 1, 0))
+  shelter.add_newcomer(cat("Tom", 1, 0))
+  expect choices(shelter.plan()) == "Bo: Iso 1, Tom: Run 1"
+  expect shelter.plan().proposals[1].rejected[0].reason
+    == :conflict(:mixed_species("Rex", march(11)))
 }

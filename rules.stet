@@ -47,6 +47,17 @@ internal fn Stay.as_of(take self, day: Int) -> Stay {
   self
 }
 
+// To the rules, a stay with a move is the same as this stay and `after_move`, which have none.
+internal fn Stay.before_move(self) -> Stay {
+  if @moves_to is none { return self }
+  Stay { animal: @animal.until_clear(), kennel: @kennel, approval: @approval }
+}
+
+internal fn Stay.after_move(self) -> Stay? {
+  kennel = try @moves_to
+  Stay { animal: @animal.once_clear(), kennel }
+}
+
 // Whether it's to be in this airflow group, before its move or after.
 internal fn Stay.uses_air(self, group: Str) -> Bool {
   @kennel.airflow_group == group or @moves_to is some(next) and next.airflow_group == group
