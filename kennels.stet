@@ -8,6 +8,7 @@ must be proved
 import time { Date }
 import unicode
 import ./animal
+import ./clashes { Change, latest }
 import ./plan
 import ./planner
 import ./rules
@@ -68,6 +69,16 @@ pub data Extension {
   // Those of `extended`, in the same order, that are to leave before their new last day of
   // quarantine. Their departures stand, so change them if the animals will be held.
   leaving_early: List<Name>,
+  // As in a Disruption.
+  dropped_moves: List<Name> = [],
+}
+
+// What a change cost the animals that it brought into a clash.
+pub data Disruption {
+  // The animals that lost their kennels, and wait for the next plan.
+  displaced: List<Name>,
+  // Every animal that had a move and now has none, displaced or not, in the order of those moves.
+  dropped_moves: List<Name>,
 }
 
 // What came of moving today forward.
@@ -370,7 +381,8 @@ pub fn Shelter.moves(self) -> List<Move> {
 }
 
 // Makes `last_day` the last day of an animal's quarantine. Littermates that share its kennel are
-// extended with it, since none may finish while another in the same air hasn't.
+// extended with it, since none may finish while another in the same air hasn't. Their booked moves
+// are carried to their new first day out.
 //
 // It has to be called by the first day after the quarantine. Any later, and the window would take
 // in days on which the animal was free to mix. For that reason, a littermate that finished any
@@ -401,6 +413,7 @@ pub fn Shelter.extend_quarantine(edit self, name: Str, last_day: Date) -> Extens
   }
 
   claim if succeeds { only_displaces(old self, self, result.displaced) }
+  claim if succeeds { only_drops(old self, self, result.dropped_moves) }
   claim if succeeds {
     every other: Text {
       result.extended.any(each => each == other) == (@animal(other) != (old self).animal(other))
@@ -425,20 +438,22 @@ pub fn Shelter.extend_quarantine(edit self, name: Str, last_day: Date) -> Extens
     mate => mate.extended_through(last_day)
   )
   proof extends_those_covered(self, name, last_day, revised)
-  displaced = @revise(revised, @neighbors_of(name))
+  disruption = @apply(Change { animal: patient.name, revised })
   leaving = revised.filter(mate => mate.has_left(last_day.day_number()))
   proof names_those_leaving(old self, self, revised, last_day)
   Extension {
     extended: revised.map(mate => mate.name),
-    displaced,
+    displaced: disruption.displaced,
     leaving_early: leaving.map(mate => mate.name),
+    dropped_moves: disruption.dropped_moves,
   }
 }
 
 // Records an animal's last day in the shelter, or with none, that it's no longer leaving. A day
 // before today or before its arrival is refused. If it stays longer than was planned, whoever was
-// to come after it may lose their kennel. Returns their names, and they wait for the next plan.
-pub fn Shelter.set_departure(edit self, name: Str, last_day: Date?) -> List<Name> fails Refusal {
+// to come after it may lose their kennel or their move. If it will now leave before its own move,
+// that's dropped.
+pub fn Shelter.set_departure(edit self, name: Str, last_day: Date?) -> Disruption fails Refusal {
   claim succeeds
     == ((old self).animal(name) is some(before)
       and (last_day is not some(last)
@@ -449,15 +464,17 @@ pub fn Shelter.set_departure(edit self, name: Str, last_day: Date?) -> List<Name
     @animal(name) == Animal { ..before, leaves_on: last_day }
   }
 
-  claim if succeeds { only_displaces(old self, self, result) }
+  claim if succeeds { only_displaces(old self, self, result.displaced) }
+  claim if succeeds { only_drops(old self, self, result.dropped_moves) }
 
   revised = Animal { ..@find_animal(name), leaves_on: last_day }
   if revised.is_gone_by(@today) { fail :already_left(revised.name) }
-  @revise([revised], @neighbors_of(name))
+  @apply(Change { animal: revised.name, revised: [revised] })
 }
 
 // Takes an animal off the books at once, because it has left, never came or was entered by mistake.
-// Its place is free from today, and any approval that names it stays on record.
+// Its place is free from today, its move is dropped, and any approval that names it stays on
+// record.
 pub fn Shelter.remove(edit self, name: Str) fails Refusal {
   claim fails == not (old self).has(name)
   claim if fails { self == old self }
@@ -695,34 +712,47 @@ fn Shelter.extendable_mates_of(self, name: Str) -> List<Animal> {
     .map(stay => stay.animal)
 }
 
-// The stays in an animal's airflow group, including its own. An animal that's waiting has none.
-fn Shelter.neighbors_of(self, name: Str) -> List<Stay> {
-  claim every stay in result { @stays.has(stay) }
-  claim every other: Text { result.count(stay => stay.animal.name == other) <= 1 }
-  claim if @stay_of(name) is some(own) {
-    every stay in @stays {
-      stay.kennel.airflow_group != own.kennel.airflow_group or result.has(stay)
-    }
-  }
+// Makes a change, and settles the clashes that it causes.
+fn Shelter.apply(edit self, asked: Change) -> Disruption {
+  proved require every other in asked.revised { not other.is_gone_by(@today) }
+  proved require every other in asked.revised { @is_extended_with(asked.animal, other.name) }
 
-  own = @stays.first_where(stay => stay.animal.name == name) else return []
-  @stays.filter(stay => stay.kennel.airflow_group == own.kennel.airflow_group)
+  claim keeps_books(old self, self)
+  claim is_revised(old self, self, asked.revised)
+  claim only_displaces(old self, self, result.displaced)
+  claim only_drops(old self, self, result.dropped_moves)
+  claim every name in asked.staying_put { @destination_of(name) is none }
+
+  var change = copy asked
+  change.drop_clashing_moves(@stays, @today.day_number())
+  affected = change.neighbors(@stays)
+  displaced = @revise(change, affected)
+  movers = moves_of(affected).map(move => move.animal)
+  Disruption { displaced, dropped_moves: movers.filter(name => not @has_move(name)) }
 }
 
-// Replaces the details of some animals, whose stays are among `affected`. Each of those stays is
-// then checked again, and the names of the animals that lost theirs are returned.
-fn Shelter.revise(edit self, revised: [Animal], affected: [Stay]) -> List<Name> {
-  proved require every other in revised { not other.is_gone_by(@today) }
+fn Shelter.has_move(self, name: Str) -> Bool {
+  claim result == (@destination_of(name) is not none)
+
+  @stays.any(stay => stay.animal.name == name and stay.moves_to is not none)
+}
+
+// Changes some animals, whose stays are among `affected`. Each of those stays is then checked
+// again, and the names of the animals that lost theirs are returned.
+fn Shelter.revise(edit self, change: Change, affected: [Stay]) -> List<Name> {
+  proved require every other in change.revised { not other.is_gone_by(@today) }
   proved require every stay in affected { @stays.has(stay) }
   proved require every name: Text { affected.count(stay => stay.animal.name == name) <= 1 }
-  proved require every other in revised {
+  proved require every other in change.revised {
     @stay_of(other.name) is not some(stay) or affected.has(stay)
   }
 
   claim keeps_books(old self, self)
-  claim is_revised(old self, self, revised)
+  claim is_revised(old self, self, change.revised)
   claim only_displaces(old self, self, result)
 
+  revised = change.revised
+  today = @today.day_number()
   for at, stay in affected {
     invariant keeps_animals(old self, self)
     invariant every name: Text {
@@ -749,14 +779,7 @@ fn Shelter.revise(edit self, revised: [Animal], affected: [Stay]) -> List<Name> 
   @waiting = @waiting.map(other => latest(other, revised))
   prove is_revised(unhoused, self, revised) by { revising_the_waiting(unhoused, self, revised) }
 
-  // Whoever needs the kennel first keeps it. In a tie, the animal whose details changed gives way.
-  in_turn = affected.sorted_by(
-    stay => (
-      max(stay.animal.first_day(), @today.day_number()),
-      revised.any(other => other.name == stay.animal.name),
-    )
-  )
-
+  in_turn = affected.sorted_by(stay => change.turn_of(stay.animal, today))
   proof has_no_name_twice(in_turn)
   var displaced = List<Name>()
   for at, stay in in_turn {
@@ -779,9 +802,7 @@ fn Shelter.revise(edit self, revised: [Animal], affected: [Stay]) -> List<Name> 
     prove entries(old @stays, old @waiting, stay.animal.name) > 0
 
     // A conflict is the only way that this fails.
-    @place(Stay { ..stay, animal: latest(stay.animal, revised) }) catch _ {
-      displaced.push(stay.animal.name)
-    }
+    @place(change.applied_to(stay, today)) catch _ { displaced.push(stay.animal.name) }
   }
 
   displaced
@@ -809,12 +830,6 @@ fn check_group_names(kennels: [Kennel]) fails Refusal {
 
 // `unicode.name_key` would also match two ways of typing an accent, which isn't part of the rule.
 fn group_key(group: Str) -> Text { unicode.fold_full(unicode.trim(group)) }
-
-fn latest(original: Animal, revised: [Animal]) -> Animal {
-  claim result.name == original.name
-
-  revised.first_where(other => other.name == original.name) else original
-}
 
 fn moves_of(stays: [Stay]) -> List<Move> {
   claim lists_moves(result, stays)
@@ -1087,6 +1102,17 @@ spec fn only_displaces(before: Shelter, after: Shelter, displaced: [Name]) -> Bo
       before.stay_of(name) is not none and after.stay_of(name) is none
     } else {
       is_same_place(before.stay_of(name), after.stay_of(name))
+    }
+  }
+}
+
+// Whether `dropped` has just the animals that lost their moves, and the rest have what they had.
+spec fn only_drops(before: Shelter, after: Shelter, dropped: [Name]) -> Bool {
+  every name: Text {
+    if dropped.any(other => other == name) {
+      before.destination_of(name) is not none and after.destination_of(name) is none
+    } else {
+      after.destination_of(name) == before.destination_of(name)
     }
   }
 }

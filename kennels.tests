@@ -164,9 +164,9 @@ test "an animal's kennel is free on the day after it leaves" {
   var shelter = small_shelter()
   shelter.add_resident(dog("Rex", 1, 10), "Iso 2")
   shelter.add_newcomer(cat("Tom", 5, 10))
-  expect shelter.set_departure("Rex", march(5)).is_empty()
+  expect shelter.set_departure("Rex", march(5)).displaced.is_empty()
   expect shelter.house("Tom", "Iso 2") fails :conflict(_)
-  expect shelter.set_departure("Rex", march(4)).is_empty()
+  expect shelter.set_departure("Rex", march(4)).displaced.is_empty()
   shelter.house("Tom", "Iso 2")
 }
 
@@ -174,7 +174,7 @@ test "an animal that stays longer displaces the one that was to follow it" {
   var shelter = small_shelter()
   shelter.add_resident(cat("Tom", 5, 10), "Iso 2")
   shelter.add_resident(leaving(dog("Rex", 1, 0), 4), "Iso 2")
-  expect shelter.set_departure("Rex", each(some(march(5)), none)) == ["Tom"]
+  expect shelter.set_departure("Rex", each(some(march(5)), none)).displaced == ["Tom"]
   expect shelter.kennel_of("Rex") == "Iso 2" and shelter.waiting == [cat("Tom", 5, 10)]
 }
 
@@ -191,7 +191,10 @@ test "an animal that has left, or will never come, is removed at once" {
 test "as days pass, those who have left are forgotten, but their approvals aren't" {
   var shelter = shelter_with_litter()
   shelter.house_littermates_together(["Ant", "Bee"], "Iso 1", "Dr. Osei")
-  for name in ["Ant", "Bee", "Cub"] { expect shelter.set_departure(name, march(12)).is_empty() }
+  for name in ["Ant", "Bee", "Cub"] {
+    expect shelter.set_departure(name, march(12)).displaced.is_empty()
+  }
+
   expect shelter.advance_to(march(12)).extended == ["Cub"]
   expect shelter.stays.size == 2 and shelter.waiting.size == 1
   expect shelter.advance_to(march(13)).extended.is_empty()
@@ -420,7 +423,7 @@ test "a departure before today is refused, and the animal keeps its kennel" {
   expect shelter.set_departure("Tom", each(mistyped, march(0))) fails :already_left("Tom")
   expect shelter.kennel_of("Tom") == "Iso" and shelter.animal("Tom") == tom
 
-  expect shelter.set_departure("Tom", march(1)).is_empty()
+  expect shelter.set_departure("Tom", march(1)).displaced.is_empty()
   expect shelter.kennel_of("Tom") == "Iso" and shelter.animal("Tom") == leaving(tom, 1)
 }
 

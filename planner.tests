@@ -76,7 +76,7 @@ test "planning again after an extension rehouses the displaced, and a departure 
   expect shelter.kennel_of("Bo") == "A"
   expect shelter.extend_quarantine("Rex", march(14)).displaced == ["Bo"]
   expect shelter.plan().unplaced() == ["Bo"]
-  expect shelter.set_departure("Tom", march(10)).is_empty()
+  expect shelter.set_departure("Tom", march(10)).displaced.is_empty()
   expect choices(shelter.plan()) == "Bo: B"
 }
 

@@ -58,8 +58,14 @@ internal fn Stay.after_move(self) -> Stay? {
   Stay { animal: @animal.once_clear(), kennel }
 }
 
+// Whether the two have an airflow group in common, on any days.
+internal fn Stay.may_meet(self, other: Stay) -> Bool {
+  other.uses_air(@kennel.airflow_group)
+    or @moves_to is some(next) and other.uses_air(next.airflow_group)
+}
+
 // Whether it's to be in this airflow group, before its move or after.
-internal fn Stay.uses_air(self, group: Str) -> Bool {
+fn Stay.uses_air(self, group: Str) -> Bool {
   @kennel.airflow_group == group or @moves_to is some(next) and next.airflow_group == group
 }
 
@@ -126,7 +132,7 @@ fn conflict_between(stay: Stay, other: Stay, today: DayNumber) -> Conflict? {
   claim if result is none { always_apart(stay, other, today) }
   claim if result is some(conflict) { is_real_between(conflict, stay, other, today) }
 
-  if stay.moves_to is none and not other.uses_air(stay.kennel.airflow_group) { return none }
+  if not stay.may_meet(other) { return none }
 
   // A quarantine starts on arrival, and a move is made as it ends. So a clash can only begin on the
   // day that two animals meet, or when one of them finishes.

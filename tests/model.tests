@@ -406,7 +406,7 @@ fn Model.leave(edit self, edit shelter: Shelter, at: Int, last: Int?) {
     return
   }
 
-  displaced = shelter.set_departure(name, last.map(day => march(day)))
+  displaced = shelter.set_departure(name, last.map(day => march(day))).displaced
   @pets[at].leaves = last
   @displace(displaced, [name], shelter)
 }

@@ -1,6 +1,6 @@
 // Booking a move out of isolation, and what becomes of it.
 
-import kennels { Move, Refusal, Shelter }
+import kennels { Advance, Disruption, Extension, Move, Shelter }
 import time { Date }
 import ../fixtures { cat, dog, kennel, leaving, march, puppy, rex_and_tom, rex_only }
 
@@ -124,4 +124,105 @@ test "the marked call and a removal drop the moves of the animals that they're g
   expect approved.moves().is_empty()
   removed.remove("Ant")
   expect removed.moves() == [move("Bee", 11, "Iso", "Run 2")]
+}
+
+test "an extension carries a move, and displaces whoever was to follow" {
+  var shelter = ada_follows_tom()
+  expect shelter.extend_quarantine("Tom", march(12))
+    == Extension { extended: ["Tom"], displaced: ["Ada"], leaving_early: [], dropped_moves: [] }
+  expect shelter.moves() == [move("Tom", 13, "Iso", "Run 2")]
+}
+
+test "an extension carries the moves of a whole litter" {
+  var shelter = booked_pair()
+  expect shelter.extend_quarantine("Ant", march(14)).dropped_moves.is_empty()
+  expect shelter.moves() == [move("Ant", 15, "Iso", "Run 1"), move("Bee", 15, "Iso", "Run 2")]
+
+  shelter.add_newcomer(leaving(dog("Ed", 1, 3), 4))
+  expect shelter.advance_to(march(2)) == Advance { extended: ["Ed"], leaving_early: [] }
+  expect shelter.advance_to(march(3)) == Advance { extended: ["Ed"], leaving_early: ["Ed"] }
+  expect shelter.animal("Ed")?.last_quarantine_day() == march(5)
+  expect shelter.advance_to(march(15)).moves.map(made => made.animal) == ["Ant", "Bee"]
+  expect shelter.stays.all(stay => stay.approval is none) and shelter.approvals.size == 1
+}
+
+test "a move is dropped if its animal will now leave before it" {
+  var shelter = ada_follows_tom()
+  expect shelter.set_departure("Tom", march(11)) == Disruption { displaced: [], dropped_moves: [] }
+
+  var extended = copy shelter
+  expect shelter.set_departure("Tom", march(10))
+    == Disruption { displaced: [], dropped_moves: ["Tom"] }
+  expect shelter.kennel_of("Ada") == "Iso" and shelter.moves().is_empty()
+  expect extended.extend_quarantine("Tom", march(11)) == Extension {
+    extended: ["Tom"],
+    displaced: ["Ada"],
+    leaving_early: [],
+    dropped_moves: ["Tom"],
+  }
+}
+
+test "an extension to the end of the calendar drops the move" {
+  end = Date.of(9999, 12, 31) else panic("that's a date")
+  var shelter = rex_and_tom()
+  shelter.book_move("Tom", "Run 2")
+  _ = shelter.extend_quarantine("Tom", Date.from_day_number(end.day_number() - 1))
+  expect shelter.moves().map(booked => booked.day) == [end]
+  expect shelter.extend_quarantine("Tom", end).dropped_moves == ["Tom"]
+}
+
+test "an animal that loses its move stays put, and displaces whoever was to follow it" {
+  var shelter = rex_and_tom()
+  shelter.add_resident(leaving(dog("Gus", 1, 0), 10), "Run 2")
+  shelter.book_move("Tom", "Run 2")
+  shelter.add_resident(ada, "Iso")
+  shelter.book_move("Ada", "Run 1")
+  expect shelter.set_departure("Gus", none)
+    == Disruption { displaced: ["Ada"], dropped_moves: ["Tom", "Ada"] }
+  expect shelter.kennel_of("Gus") == "Run 2" and shelter.kennel_of("Tom") == "Iso"
+  expect shelter.moves().is_empty() and shelter.waiting == [ada]
+}
+
+// Rex stays on in Run 1, and leaves one place there for Bo's arrival or Ada's move on March 21.
+test "a move is ahead of a later arrival, and gives way to one on its day or before" {
+  var shelter = rex_only()
+  _ = shelter.set_departure("Rex", march(5))
+  shelter.add_resident(ada, "Iso")
+  shelter.book_move("Ada", "Run 1")
+  arrival = each(20, 21, 22)
+  shelter.add_resident(dog("Bo", arrival, 0), "Run 1")
+  expect shelter.set_departure("Rex", none)
+    == if arrival == 22 {
+      Disruption { displaced: ["Bo"], dropped_moves: [] }
+    } else {
+      Disruption { displaced: [], dropped_moves: ["Ada"] }
+    }
+}
+
+test "of two moves on one day, the one whose name is later gives way" {
+  var shelter = booked_pair()
+  _ = shelter.set_departure("Rex", march(5))
+  shelter.book_move("Bee", "Run 1")
+  shelter.book_move("Ant", "Run 1")
+  expect shelter.set_departure("Rex", none) == Disruption { displaced: [], dropped_moves: ["Bee"] }
+}
+
+test "a lost move costs the moves behind it, through any number of rooms" {
+  var shelter = Shelter.new(march(1), rooms(["A", "B", "C", "D"]))
+  shelter.add_resident(leaving(dog("Gus", 1, 0), 10), "A")
+  for (name, from, to) in [("Zed", "B", "A"), ("Max", "C", "B"), ("Bo", "D", "C")] {
+    shelter.add_resident(dog(name, 1, 10), from)
+    shelter.book_move(name, to)
+  }
+
+  shelter.add_resident(ada, "D")
+  expect shelter.set_departure("Gus", march(11))
+    == Disruption { displaced: ["Ada"], dropped_moves: ["Bo", "Max", "Zed"] }
+}
+
+test "an animal that stays longer after its move displaces whoever was to follow it there" {
+  var shelter = ada_follows_tom()
+  _ = shelter.set_departure("Tom", march(15))
+  shelter.add_resident(dog("Bo", 16, 0), "Run 2")
+  expect shelter.set_departure("Tom", none) == Disruption { displaced: ["Bo"], dropped_moves: [] }
 }
