@@ -54,6 +54,7 @@ pub type Refusal =
   | endless_quarantine(Name)
   // The animal, and the kennel that it has.
   | already_there(Name, Name)
+  | no_move(Name)
 
 pub data Clash { animal: Name, kennel: Name, conflict: Conflict }
 
@@ -121,6 +122,7 @@ Refusal is Shown {
       :leaves_before_move(name) => "{name} leaves before its first day out of quarantine"
       :endless_quarantine(name) => "{name}'s quarantine runs to the end of the calendar"
       :already_there(name, kennel) => "{name} already has {kennel}"
+      :no_move(name) => "{name} has no move booked"
     }
   }
 }
@@ -172,6 +174,18 @@ pub type Shelter {
   claim every pub method { waiting_serves_nothing(old self, self) }
   // An animal goes off the books only when today moves past its last day, or it's removed.
   claim every pub method except [remove] { drops_only_the_departed(old self, self) }
+  // No booked move is lost in silence. The calls that are let off here each claim which moves they
+  // make or drop, and that those are of animals that they were given or that they name.
+  claim every pub method except [
+    house,
+    house_littermates_together,
+    book_move,
+    cancel_move,
+    extend_quarantine,
+    set_departure,
+    remove,
+    advance_to,
+  ] { keeps_moves(old self, self) }
 
 pub fn Shelter.new(today: Date, kennels: [Kennel]) -> Shelter fails Refusal {
   claim if succeeds {
@@ -371,6 +385,20 @@ pub fn Shelter.book_move(edit self, name: Str, kennel: Str) fails Refusal {
   }
 
   @place(@with_move(@find_stay(name), kennel))
+}
+
+// Cancels an animal's move. It stays where it is, so whoever was to follow it may lose their kennel
+// or their move.
+pub fn Shelter.cancel_move(edit self, name: Str) -> Disruption fails Refusal {
+  claim fails == ((old self).destination_of(name) is none)
+  claim if fails { self == old self }
+  claim @destination_of(name) is none
+  claim if succeeds { only_displaces(old self, self, result.displaced) }
+  claim if succeeds { only_drops(old self, self, result.dropped_moves) }
+
+  mover = @find_animal(name).name
+  if not @has_move(name) { fail :no_move(mover) }
+  @apply(Change { animal: mover, staying_put: [mover] })
 }
 
 // The booked moves, by day and then name.
@@ -1103,6 +1131,12 @@ spec fn only_displaces(before: Shelter, after: Shelter, displaced: [Name]) -> Bo
     } else {
       is_same_place(before.stay_of(name), after.stay_of(name))
     }
+  }
+}
+
+spec fn keeps_moves(before: Shelter, after: Shelter) -> Bool {
+  every name: Text {
+    before.destination_of(name) is none or after.stay_of(name) == before.stay_of(name)
   }
 }
 

@@ -226,3 +226,27 @@ test "an animal that stays longer after its move displaces whoever was to follow
   shelter.add_resident(dog("Bo", 16, 0), "Run 2")
   expect shelter.set_departure("Tom", none) == Disruption { displaced: ["Bo"], dropped_moves: [] }
 }
+
+test "cancelling a move displaces whoever was to follow, and is refused if there's none" {
+  var shelter = ada_follows_tom()
+  expect shelter.cancel_move("Tom") == Disruption { displaced: ["Ada"], dropped_moves: ["Tom"] }
+  expect shelter.kennel_of("Tom") == "Iso" and shelter.waiting == [ada]
+  expect shelter.cancel_move("Tom") fails refusal and "{refusal}" == "Tom has no move booked"
+  expect shelter.cancel_move("Ada") fails :no_move("Ada")
+  expect shelter.cancel_move("Max") fails :unknown_animal("Max")
+}
+
+// Ant was to move out as it finished, which let Bee stay on for its longer quarantine.
+test "an animal that loses its move gives way to a littermate that's still in quarantine" {
+  var shelter = rex_only(places_in_iso: 2)
+  shelter.add_resident(leaving(cat("Kit", 1, 0), 10), "Run 2")
+  shelter.add_newcomer(puppy("Ant", 1, 10))
+  shelter.add_newcomer(leaving(puppy("Bee", 1, 12), 10))
+  shelter.house_littermates_together(["Ant", "Bee"], "Iso", "Dr. Osei")
+  shelter.book_move("Ant", "Run 2")
+  expect shelter.set_departure("Bee", none).displaced.is_empty()
+
+  var cancelled = copy shelter
+  lost = Disruption { displaced: ["Ant"], dropped_moves: ["Ant"] }
+  expect cancelled.cancel_move("Ant") == lost and shelter.set_departure("Kit", none) == lost
+}
