@@ -1,7 +1,8 @@
 // Compares the package with a slow model that looks at each day in turn. The model is written from
 // SPEC.md and NOTES.md, and calls none of the package's rules.
 
-import kennels { Animal, Approval, Kennel, Shelter, Species }
+import kennels { Animal, Approval, Disruption, Kennel, Move, Shelter, Species }
+import random
 import ../fixtures { march }
 
 // Few values of each, so that animals often meet. A run starts on day 1, after some have arrived.
@@ -35,6 +36,8 @@ type Pet {
   room: Int? = none,
   // The number of the marked call that housed it.
   permit: Int? = none,
+  // Its room from the day after `through`, if it has a move.
+  next_room: Int? = none,
 }
 
 type Model {
@@ -47,6 +50,20 @@ type Model {
 }
 
 fn Pet.is_here(self, day: Int) -> Bool { @arrival <= day <= (@leaves else day) }
+
+fn Pet.room_on(self, day: Int) -> Int {
+  if @next_room is some(next) and day > @through { return next }
+  @room else panic("it's housed")
+}
+
+fn Pet.move(self) -> Move? {
+  Move { animal: @name, day: march(@through + 1), from: "{try @room}", to: "{try @next_room}" }
+}
+
+// The same pet, as if it left the shelter in place of making any move that it has.
+fn Pet.up_to_its_move(self) -> Pet {
+  if @next_room is none { self } else { Pet { ..self, leaves: @through, next_room: none } }
+}
 
 fn Pet.is_sibling_of(self, other: Pet) -> Bool {
   @litter is not none and @litter == other.litter and @species == other.species
@@ -66,16 +83,22 @@ fn Pet.as_animal(self) -> Animal {
 fn Model.is_valid(self) -> Bool {
   all_clear = @pets.map(pet => pet.through + 1).max() else horizon
   for day in @today..=max(horizon, all_clear) {
-    here = @pets.filter(pet => pet.room is not none and pet.is_here(day))
-    for a in here {
-      room = @rooms[a.room else panic("it's housed")]
-      if here.count(b => b.room == a.room) > room.capacity { return false }
-      for b in here {
-        if a.name == b.name or @rooms[b.room else panic("it's housed")].air != room.air { continue }
-        if a.room == b.room and a.species != b.species { return false }
-        if day > a.through { continue }
-        if day > b.through or a.permit is none or a.permit != b.permit { return false }
-      }
+    if not @is_valid_on(day) { return false }
+  }
+
+  true
+}
+
+fn Model.is_valid_on(self, day: Int) -> Bool {
+  here = @pets.filter(pet => pet.room is not none and pet.is_here(day))
+  for a in here {
+    room = @rooms[a.room_on(day)]
+    if here.count(b => b.room_on(day) == a.room_on(day)) > room.capacity { return false }
+    for b in here {
+      if a.name == b.name or @rooms[b.room_on(day)].air != room.air { continue }
+      if a.room_on(day) == b.room_on(day) and a.species != b.species { return false }
+      if day > a.through { continue }
+      if day > b.through or a.permit is none or a.permit != b.permit { return false }
     }
   }
 
@@ -86,7 +109,57 @@ fn Model.with_pet_in(self, at: Int, room: Int?) -> Model {
   var next = copy self
   next.pets[at].room = room
   next.pets[at].permit = none
+  next.pets[at].next_room = none
   next
+}
+
+fn Model.with_move(self, at: Int, room: Int?) -> Model {
+  var next = copy self
+  next.pets[at].next_room = room
+  next
+}
+
+fn Model.moves(self) -> List<Move> {
+  @pets.sorted_by(pet => (pet.through, pet.name[..])).filter_map(pet => pet.move())
+}
+
+// Whether it could be booked a move, if it had a room.
+fn Model.could_move(self, pet: Pet) -> Bool {
+  @needs_quarantine(pet) and pet.is_here(pet.through + 1)
+}
+
+fn Model.book(edit self, edit shelter: Shelter, at: Int, room: Int) {
+  pet = copy @pets[at]
+  if pet.room is none {
+    expect shelter.book_move(pet.name, "{room}") fails :still_waiting(_)
+  } else if not @needs_quarantine(pet) {
+    expect shelter.book_move(pet.name, "{room}") fails :no_quarantine_left(_)
+  } else if not @could_move(pet) {
+    expect shelter.book_move(pet.name, "{room}") fails :leaves_before_move(_)
+  } else if pet.room == room {
+    expect shelter.book_move(pet.name, "{room}") fails :already_there(_, _)
+  } else {
+    @try_change(@with_move(at, room), () => shelter.book_move(pet.name, "{room}"))
+  }
+}
+
+// Books the first move that's granted, trying the rooms from `first` on.
+fn Model.book_any(edit self, edit shelter: Shelter, at: Int, first: Int) {
+  for n in 0..@rooms.size {
+    if @pets[at].next_room is none { @book(edit shelter, at, (first + n) % @rooms.size) }
+  }
+}
+
+fn Model.cancel(edit self, edit shelter: Shelter, at: Int) {
+  name = copy @pets[at].name
+  if @pets[at].next_room is none {
+    expect shelter.cancel_move(name) fails :no_move(_)
+    return
+  }
+
+  booked = @moves()
+  @pets[at].next_room = none
+  @disrupt(shelter.cancel_move(name), [name], booked, shelter)
 }
 
 fn Model.position(self, name: Str) -> Int {
@@ -171,6 +244,7 @@ fn Model.approve(edit self, edit shelter: Shelter, positions: [Int], room: Int) 
   for at in positions {
     next.pets[at].room = room
     next.pets[at].permit = next.approvals.size
+    next.pets[at].next_room = none
   }
 
   @try_change(next, () => shelter.house_littermates_together(names, "{room}", allowed_by))
@@ -217,17 +291,31 @@ fn Model.priority(self, pet: Pet, changed: [Text]) -> (Int, Bool) {
   (max(pet.arrival, @today), changed.has(pet.name))
 }
 
-// Checks who the package displaced, once the model has the changed pets' new dates. Each has to
-// clash with pets that kept their rooms and don't have to yield to it. `expect_same` then finds any
-// clash that's left, so the package's only choice is between pets that tie in every way.
-fn Model.displace(edit self, names: [Text], changed: [Text], shelter: Shelter) {
+// Checks who the package displaced and which moves it dropped, once the model has the changed pets'
+// new dates. Each has to clash with what was kept and doesn't have to yield to it. `expect_same`
+// then finds any clash that's left, so the package's only choice is between pets that tie in every
+// way.
+fn Model.disrupt(edit self, losses: Disruption, revised: [Text], booked: [Move], shelter: Shelter) {
+  names = losses.displaced.map(name => "{name}")
+  dropped = losses.dropped_moves.map(name => "{name}")
   expect Set.of(names).size == names.size
+  for edit pet in @pets {
+    if not pet.is_here(pet.through + 1) { pet.next_room = none }
+  }
+
   before = copy self
+  for name in dropped { self = @with_move(@position(name), none) }
   for name in names { self = @with_pet_in(@position(name), none) }
-  for name in names {
-    loser = before.pets[@position(name)]
-    ahead = @pets.filter(pet => @priority(pet, changed) <= @priority(loser, changed))
-    expect not Model { ..self, pets: ahead + [loser] }.is_valid()
+  expect losses.dropped_moves
+    == booked.map(move => move.animal).filter(name => @pets[@position(name)].next_room is none)
+
+  changed = revised + dropped
+  for name in names { @check_displaced(before.pets[@position(name)], changed) }
+  displaced = before.pets.filter(pet => names.has(pet.name))
+  for loser in before.pets {
+    if loser.next_room is not none and dropped.has(loser.name) and not names.has(loser.name) {
+      @check_dropped(loser, revised, displaced)
+    }
   }
 
   // They go to the end of the waiting list. No rule orders them among themselves.
@@ -237,6 +325,32 @@ fn Model.displace(edit self, names: [Text], changed: [Text], shelter: Shelter) {
       @pets.push(pet)
     }
   }
+}
+
+fn Model.check_displaced(self, loser: Pet, changed: [Text]) {
+  ahead = @pets
+    .filter(pet => @priority(pet, changed) <= @priority(loser, changed))
+    .map(pet => if pet.through + 1 < loser.arrival { pet } else { pet.up_to_its_move() })
+  if not Model { ..self, pets: ahead + [loser.up_to_its_move()] }.is_valid() { return }
+
+  // Otherwise it lost its move first, and then clashed with a littermate by staying put.
+  mates = ahead.filter(pet => pet.permit is not none and pet.permit == loser.permit)
+  expect not Model { ..self, pets: mates + [Pet { ..loser, next_room: none }] }.is_valid()
+}
+
+fn Model.check_dropped(self, loser: Pet, revised: [Text], displaced: [Pet]) {
+  day = loser.through + 1
+  ahead = @pets.filter(pet => pet.name != loser.name).map(pet => {
+    is_behind = (pet.through, revised.has(pet.name), pet.name[..])
+      > (loser.through, revised.has(loser.name), loser.name[..])
+    if is_behind { pet.up_to_its_move() } else { pet }
+  })
+
+  // It may have given way to an arrival, and then displaced that by staying put.
+  expect not Model { ..self, pets: ahead + [loser] }.is_valid_on(day)
+    or displaced.any(
+      pet => pet.arrival == day and not Model { ..self, pets: [pet, loser] }.is_valid_on(day)
+    )
 }
 
 // The positions of the waiting pets, in the order that they take their turns.
@@ -263,11 +377,11 @@ fn Model.needs_quarantine(self, pet: Pet) -> Bool {
 // How well a room suits a pet, where lower is better.
 fn Model.rank(self, at: Int, room: Int) -> (Bool, Int) {
   if @needs_quarantine(@pets[at]) { return (true, @places(room)) }
-  is_open = @pets.any(
-    pet => pet.room is some(its)
-      and @rooms[its].air == @rooms[room].air
-      and not @needs_quarantine(pet)
-  )
+  is_open = @pets.any(pet => {
+    clear_in = if @needs_quarantine(pet) { pet.next_room } else { pet.room }
+    clear_in is some(its) and @rooms[its].air == @rooms[room].air
+  })
+
   if is_open { (false, 0) } else { (true, -@places(room)) }
 }
 
@@ -347,6 +461,7 @@ fn Model.expect_same(self, shelter: Shelter) {
   expect shelter.stays.size + shelter.waiting.size == @pets.size
   expect shelter.waiting == @pets.filter(pet => pet.room is none).map(pet => pet.as_animal())
   expect shelter.approvals == @approvals and shelter.today == march(@today)
+  expect shelter.moves() == @moves()
   for pet in @pets {
     expect shelter.animal(pet.name) == pet.as_animal()
     expect shelter.kennel_of(pet.name).map(name => room_number(name)) == pet.room
@@ -381,6 +496,7 @@ fn Model.extend(edit self, edit shelter: Shelter, at: Int, days: Int) {
     return
   }
 
+  booked = @moves()
   var extended = List<Text>()
   for edit pet in @pets {
     is_mate =
@@ -396,7 +512,8 @@ fn Model.extend(edit self, edit shelter: Shelter, at: Int, days: Int) {
   expect extension.leaving_early == extension.extended.filter(
     name => @pets[@position(name)].leaves is some(last) and last < through
   )
-  @displace(extension.displaced, extended, shelter)
+  losses = Disruption { displaced: extension.displaced, dropped_moves: extension.dropped_moves }
+  @disrupt(losses, extended, booked, shelter)
 }
 
 fn Model.leave(edit self, edit shelter: Shelter, at: Int, last: Int?) {
@@ -406,14 +523,15 @@ fn Model.leave(edit self, edit shelter: Shelter, at: Int, last: Int?) {
     return
   }
 
-  displaced = shelter.set_departure(name, last.map(day => march(day))).displaced
+  booked = @moves()
   @pets[at].leaves = last
-  @displace(displaced, [name], shelter)
+  @disrupt(shelter.set_departure(name, last.map(day => march(day))), [name], booked, shelter)
 }
 
 // The model moves a day at a time, and the shelter all at once.
 fn Model.advance(edit self, edit shelter: Shelter, days: Int) {
-  var longer = Set<Text>()
+  booked = @moves()
+  var longer = Set<Text>(), moved = Set<Text>()
   for day in @today..min(@today + days, horizon) {
     for edit pet in @pets {
       if pet.room is none and pet.arrival <= day <= pet.through {
@@ -424,9 +542,18 @@ fn Model.advance(edit self, edit shelter: Shelter, days: Int) {
 
     @pets.retain(pet => pet.leaves != day)
     @today = day + 1
+    for edit pet in @pets {
+      if pet.next_room is some(room) and pet.through == day {
+        moved.add(pet.name)
+        pet = Pet { ..pet, room, permit: none, next_room: none }
+      }
+    }
   }
 
   advance = shelter.advance_to(march(@today))
+  expect advance.moves
+    == booked.filter(move => moved.has(move.animal) and @pets.any(pet => pet.name == move.animal))
+
   set_back = @pets.filter(pet => longer.has(pet.name))
   expect advance.extended.map(name => "{name}") == set_back.map(pet => pet.name)
   expect advance.leaving_early.map(name => "{name}")
@@ -441,6 +568,9 @@ type Step =
   | approve_litter(Pick, Few, Pick)
   | approve_any(Pick, Pick, Pick?, Pick)
   | house(Pick, Pick)
+  | book(Pick, Pick)
+  | book_any(Pick, Pick)
+  | cancel(Pick)
   | extend(Pick, AddedDays)
   | leave(Pick, Day?)
   | remove(Pick)
@@ -477,6 +607,13 @@ fn Model.take_step(edit self, edit shelter: Shelter, step: Step) {
       name = copy @pets[at].name
       @try_change(@with_pet_in(at, room), () => shelter.house(name, "{room}"))
     }
+    :book(pick, room_pick) => if not @pets.is_empty() {
+      @book(edit shelter, pick % @pets.size, room_pick % @rooms.size)
+    }
+    :book_any(pick, room_pick) => if not @pets.is_empty() {
+      @book_any(edit shelter, pick % @pets.size, room_pick)
+    }
+    :cancel(pick) => if not @pets.is_empty() { @cancel(edit shelter, pick % @pets.size) }
     :extend(pick, days) => if not @pets.is_empty() {
       @extend(edit shelter, pick % @pets.size, days)
     }
@@ -593,5 +730,72 @@ test "when a change makes stays clash, the right pets give way" (
       changed_model.take_step(edit changed_shelter, change)
       changed_model.expect_same(changed_shelter)
     }
+  }
+}
+
+// Three isolation rooms and a ward, in which each pet gets the first room and move that are
+// granted. Generated values lean toward none and 0, which book nothing, so a seed picks these.
+fn busy_shelter(seed: Int) -> (Model, Shelter) {
+  var rng = random.new(seed)
+  rooms = List.filled_by(5, n => Room { capacity: 1 + rng.below(2), air: min(n, 3) })
+  var shelter = shelter_of(rooms), model = Model { rooms }
+  if rng.chance(0.5) {
+    sibling = Sibling { kind: 2 + rng.below(2), quarantine: 3, stays_for: rng.below(3) }
+    litter = model.admit_litter(edit shelter, random_intake(edit rng), [sibling])
+    model.approve(edit shelter, litter, 0)
+    for at in litter { model.book_any(edit shelter, at, rng.below(5)) }
+  }
+
+  for _ in 0..10 {
+    model.admit(edit shelter, random_intake(edit rng))
+    at = model.pets.size - 1
+    first = if model.needs_quarantine(model.pets[at]) { 0 } else { 3 }
+    for n in 0..5 {
+      if model.pets[at].room is none { model.take_step(edit shelter, :house(at, (first + n) % 5)) }
+    }
+
+    model.book_any(edit shelter, at, rng.below(5))
+  }
+
+  (model, shelter)
+}
+
+fn random_intake(edit rng: random.Rng) -> Intake {
+  Intake {
+    species: if rng.chance(0.7) { :dog } else { :cat },
+    litter: none,
+    arrival: 1 + rng.below(6),
+    quarantine: rng.below(4),
+    stays_for: if rng.chance(0.6) { rng.below(4) } else { none },
+  }
+}
+
+test "when a change makes moves clash, the right ones give way" {
+  set_time_limit(120s)
+  (model, shelter) = busy_shelter(each(0..300))
+  model.expect_same(shelter)
+  for at in 0..model.pets.size {
+    for change in [
+      Step.extend(at, 1),
+      :extend(at, 3),
+      :leave(at, 4),
+      :leave(at, none),
+      :cancel(at),
+    ] {
+      var changed_shelter = copy shelter, changed_model = copy model
+      changed_model.take_step(edit changed_shelter, change)
+      changed_model.expect_same(changed_shelter)
+    }
+  }
+}
+
+test "any run of calls on a shelter full of moves agrees with the model" (
+  seed: Int,
+  steps: List<Step>,
+) {
+  var (model, shelter) = busy_shelter(seed)
+  for step in steps {
+    model.take_step(edit shelter, step)
+    model.expect_same(shelter)
   }
 }
