@@ -24,6 +24,7 @@ pub type Approval = rules.Approval
 pub type Conflict = rules.Conflict
 pub type Plan = plan.Plan
 pub type Proposal = plan.Proposal
+pub type MoveProposal = plan.MoveProposal
 pub type Outcome = plan.Outcome
 pub type Rejection = plan.Rejection
 pub type Reason = plan.Reason
@@ -55,6 +56,7 @@ pub type Refusal =
   // The animal, and the kennel that it has.
   | already_there(Name, Name)
   | no_move(Name)
+  | already_booked(Name)
 
 pub data Clash { animal: Name, kennel: Name, conflict: Conflict }
 
@@ -123,6 +125,7 @@ Refusal is Shown {
       :endless_quarantine(name) => "{name}'s quarantine runs to the end of the calendar"
       :already_there(name, kennel) => "{name} already has {kennel}"
       :no_move(name) => "{name} has no move booked"
+      :already_booked(name) => "{name} already has a move, so the plan is out of date"
     }
   }
 }
@@ -262,28 +265,38 @@ pub fn Shelter.plan(self, max_tries: Size = 100_000) -> Plan {
   planner.propose(@today.day_number(), @kennels, @stays, @waiting, max_tries)
 }
 
-// Houses every animal that the plan has a kennel for, and the rest go on waiting. The rules are
-// checked again, so a plan that's out of date, or was edited, is either safe or refused as a whole.
+// Houses every animal that the plan has a kennel for, and books its moves. The rest go on waiting.
+// The rules are checked again, so a plan that's out of date, or was edited, is either safe or
+// refused as a whole.
 pub fn Shelter.accept(edit self, proposed: Plan) fails Refusal {
   claim if fails { self == old self }
   claim every other: Text { @has(other) == (old self).has(other) }
 
-  // Each animal gets the kennel that was proposed. Nobody else gets one, and nobody is moved.
+  // Each animal gets the kennel and the move that were proposed. Nobody else gets one, and nobody
+  // is moved today.
   claim if succeeds { has_followed(self, proposed.proposals) }
-  claim only_houses(old self, self, proposed.proposals)
+  claim if succeeds {
+    every move in proposed.moves { move.to is none or @destination_of(move.animal) == move.to }
+  }
+
+  claim only_follows(old self, self, proposed)
+
+  for move in proposed.moves { @check_is_bookable(move, proposed) }
 
   var next = copy self
+  next.book_for_housed(proposed)
   for at, proposal in proposed.proposals {
     invariant keeps_animals(self, next)
     invariant has_followed(next, proposed.proposals[..at])
-    invariant only_houses(self, next, proposed.proposals)
+    invariant only_follows(self, next, proposed)
 
     :kennel(kennel) = proposal.outcome else continue
     if not next.waiting.any(other => other.name == proposal.animal) {
       fail :not_waiting(proposal.animal)
     }
 
-    next.house(proposal.animal, kennel)
+    stay = Stay { animal: next.find_animal(proposal.animal), kennel: next.find_kennel(kennel) }
+    next.place(next.with_planned_move(stay, proposed))
   }
 
   self = next
@@ -645,6 +658,31 @@ fn Shelter.with_move(self, stay: Stay, kennel: Str) -> Stay fails Refusal {
   if not mover.can_move(@today.day_number()) { fail :endless_quarantine(mover.name) }
   if next == stay.kennel { fail :already_there(mover.name, next.name) }
   Stay { ..stay, moves_to: next }
+}
+
+fn Shelter.with_planned_move(self, stay: Stay, proposed: Plan) -> Stay fails Refusal {
+  kennel = proposed.destination_of(stay.animal.name) else return stay
+  @with_move(stay, kennel)
+}
+
+// A plan may move an animal that has a kennel or gets one, but only one way, and not in place of a
+// booked move.
+fn Shelter.check_is_bookable(self, move: MoveProposal, proposed: Plan) fails Refusal {
+  if move.to is none { return }
+  if proposed.destination_of(move.animal) != move.to { fail :named_twice(move.animal) }
+  if @has_move(move.animal) { fail :already_booked(move.animal) }
+  if not proposed.proposals.any(each => each.animal == move.animal and each.outcome is :kennel(_)) {
+    _ = @find_stay(move.animal)
+  }
+}
+
+// Books a plan's moves for the animals that have kennels. If it fails, some may be left waiting.
+fn Shelter.book_for_housed(edit self, proposed: Plan) fails Refusal {
+  movers = @stays.filter(stay => proposed.destination_of(stay.animal.name) is not none)
+
+  // They all come out first, since one may be moving to the kennel that another leaves.
+  for stay in movers { @unhouse(stay.animal.name) }
+  for stay in movers { @place(@with_planned_move(stay, proposed)) }
 }
 
 fn Shelter.check_is_new(self, entrant: Animal) fails Refusal {
@@ -1111,15 +1149,26 @@ spec fn has_followed(shelter: Shelter, proposals: [Proposal]) -> Bool {
 }
 
 // Whether the only stays that differ are new ones, with no approval, for animals that were proposed
-// a kennel.
-spec fn only_houses(before: Shelter, after: Shelter, proposals: [Proposal]) -> Bool {
+// a kennel, and old ones that had no move. Any move that they now have was proposed.
+spec fn only_follows(before: Shelter, after: Shelter, proposed: Plan) -> Bool {
   every name: Text {
     after.stay_of(name) == before.stay_of(name)
-      or before.stay_of(name) is none
-        and after.stay_of(name) is some(stay)
-        and stay.approval is none
-        and any proposal in proposals { proposal.animal == name and proposal.outcome is :kennel(_) }
+      or after.stay_of(name) is some(stay) and is_planned(stay, before.stay_of(name), proposed)
   }
+}
+
+spec fn is_planned(stay: Stay, was: Stay?, proposed: Plan) -> Bool {
+  name = stay.animal.name
+  is_its_place = match was {
+    some(own) => own.moves_to is none and is_same_place(own, stay)
+    none => stay.approval is none and any proposal in proposed.proposals {
+      proposal.animal == name and proposal.outcome is :kennel(_)
+    }
+  }
+
+  is_its_place
+    and (stay.moves_to is not some(next)
+      or any move in proposed.moves { move.animal == name and move.to == next.name })
 }
 
 // Whether `displaced` has just the animals that lost their kennels, and the rest are where they

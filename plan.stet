@@ -1,14 +1,23 @@
 // What the planner proposes, and how that reads.
 
+import time { Date }
 import ./animal { Name }
 import ./rules { Conflict }
 
-// One proposal for each waiting animal, in the order that they were given their turns.
-pub data Plan { proposals: List<Proposal> }
+pub data Plan {
+  // One for each waiting animal, in the order that they were given their turns.
+  proposals: List<Proposal>,
+  // In a plan with moves, one for each animal that could be booked a move, by day and then name.
+  moves: List<MoveProposal> = [],
+}
 
 // `rejected` has every kennel but the chosen one. Its reasons suppose that the rest of the plan is
 // followed.
 pub data Proposal { animal: Name, outcome: Outcome, rejected: List<Rejection> }
+
+// `day` is the animal's first day out of quarantine. If no move was found, `to` is none and the
+// animal stays put. `rejected` is as in a Proposal.
+pub data MoveProposal { animal: Name, day: Date, from: Name, to: Name?, rejected: List<Rejection> }
 
 pub type Outcome =
   | kennel(Name)
@@ -27,16 +36,37 @@ pub fn Plan.unplaced(self) -> List<Name> {
   @proposals.filter(proposal => proposal.outcome is not :kennel(_)).map(proposal => proposal.animal)
 }
 
+// The animals that the plan sought a move for, and found none.
+pub fn Plan.unmoved(self) -> List<Name> {
+  @moves.filter(move => move.to is none).map(move => move.animal)
+}
+
+// The kennel that the plan moves an animal to.
+internal fn Plan.destination_of(self, name: Str) -> Name? {
+  try @moves.first_where(move => move.animal == name and move.to is not none)?.to
+}
+
 Plan is Shown {
-  fn text(self) -> Text { @proposals.map(proposal => "{proposal}").join("\n") }
+  fn text(self) -> Text {
+    (@proposals.map(proposal => "{proposal}") + @moves.map(move => "{move}")).join("\n")
+  }
 }
 
 Proposal is Shown {
+  fn text(self) -> Text { with_reasons("{@animal}: {@outcome}", @rejected) }
+}
+
+MoveProposal is Shown {
   fn text(self) -> Text {
-    var lines = "{@animal}: {@outcome}"
-    for rejection in @rejected { lines.add("\n  not {rejection.kennel}: {rejection.reason}") }
-    lines
+    choice = if @to is some(kennel) { "from {@from} to {kennel}" } else { "NO MOVE from {@from}" }
+    with_reasons("{@animal} on {@day}: {choice}", @rejected)
   }
+}
+
+fn with_reasons(take heading: Text, rejected: [Rejection]) -> Text {
+  var lines = heading
+  for rejection in rejected { lines.add("\n  not {rejection.kennel}: {rejection.reason}") }
+  lines
 }
 
 Outcome is Shown {

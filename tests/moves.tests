@@ -1,6 +1,6 @@
 // Booking a move out of isolation, and what becomes of it.
 
-import kennels { Advance, Disruption, Extension, Move, Shelter }
+import kennels { Advance, Disruption, Extension, Move, MoveProposal, Plan, Proposal, Shelter }
 import time { Date }
 import ../fixtures { cat, dog, kennel, leaving, march, puppy, rex_and_tom, rex_only }
 
@@ -249,4 +249,64 @@ test "an animal that loses its move gives way to a littermate that's still in qu
   var cancelled = copy shelter
   lost = Disruption { displaced: ["Ant"], dropped_moves: ["Ant"] }
   expect cancelled.cancel_move("Ant") == lost and shelter.set_departure("Kit", none) == lost
+}
+
+// A plan that's written by hand. Accepting takes no notice of a move's day or its old kennel.
+fn plan_of(kennels_for: [(Str, Str)], moves_to: [(Str, Str)]) -> Plan {
+  Plan {
+    proposals: kennels_for.map(((animal, name)) => Proposal {
+      animal,
+      outcome: :kennel(name),
+      rejected: [],
+    }),
+    moves: moves_to.map(((animal, to)) => MoveProposal {
+      animal,
+      day: march(1),
+      from: "?",
+      to,
+      rejected: [],
+    }),
+  }
+}
+
+test "a plan's kennels and moves are accepted together, or not at all" {
+  var shelter = rex_and_tom()
+  shelter.add_newcomer(ada)
+  shelter.add_newcomer(dog("Bo", 21, 10))
+  before = copy shelter
+  both_in_iso = [("Bo", "Iso"), ("Ada", "Iso")]
+  expect shelter.accept(plan_of(both_in_iso, [("Tom", "Run 2")])) fails :conflict(_)
+  expect shelter.accept(plan_of(both_in_iso, [("Tom", "Run 2"), ("Ada", "Run 2")])) fails :conflict(
+    _
+  )
+  expect shelter == before
+  shelter.accept(plan_of(both_in_iso, [("Ada", "Run 1"), ("Tom", "Run 2")]))
+  expect shelter.moves() == [move("Tom", 11, "Iso", "Run 2"), move("Ada", 21, "Iso", "Run 1")]
+}
+
+test "a plan can swap two animals' rooms, which no booking could by itself" {
+  var shelter = Shelter.new(march(1), rooms(["A", "B"]))
+  shelter.add_resident(dog("Bo", 1, 10), "A")
+  shelter.add_resident(dog("Di", 1, 10), "B")
+  shelter.accept(plan_of([], [("Bo", "B"), ("Di", "A")]))
+  expect shelter.advance_to(march(11)).moves.size == 2 and shelter.kennel_of("Bo") == "B"
+}
+
+test "accepting a littermate's move leaves it under its approval until then" {
+  var shelter = booked_pair()
+  _ = shelter.cancel_move("Ant")
+  shelter.accept(plan_of([], [("Ant", "Run 1")]))
+  expect shelter.moves().size == 2 and shelter.stays.count(stay => stay.approval is not none) == 2
+}
+
+test "a plan is refused if it would replace a move, or has one that can't be booked" {
+  var shelter = rex_and_tom()
+  shelter.add_newcomer(ada)
+  expect shelter.accept(plan_of([], [("Ada", "Run 2")])) fails :still_waiting("Ada")
+  expect shelter.accept(plan_of([], [("Max", "Run 2")])) fails :unknown_animal("Max")
+  expect shelter.accept(plan_of([], [("Rex", "Run 2")])) fails :no_quarantine_left("Rex")
+  expect shelter.accept(plan_of([], [("Tom", "Run 2"), ("Tom", "Run 1")])) fails :named_twice("Tom")
+  shelter.book_move("Tom", "Run 2")
+  expect shelter.accept(plan_of([], [("Tom", "Run 2")])) fails refusal
+    and "{refusal}" == "Tom already has a move, so the plan is out of date"
 }
