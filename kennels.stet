@@ -255,14 +255,22 @@ pub fn Shelter.add_resident(edit self, resident: Animal, kennel: Str) fails Refu
   add_stay(edit @stays, stay, @today)
 }
 
-// Proposes a kennel for each waiting animal, and says why it rejected each of the others. It never
-// moves an animal that has a kennel, and changes nothing until the plan is accepted.
+// Proposes a kennel for each waiting animal, and says why it rejected each of the others. It takes
+// no animal's kennel or booked move away, and changes nothing until the plan is accepted.
 //
 // If an animal doesn't fit, the planner searches for other choices that would let it: first through
 // them all in order, and then by reshuffling the newcomers in its way. `max_tries` is how many
 // kennels it may try in each of those searches, for each such animal.
-pub fn Shelter.plan(self, max_tries: Size = 100_000) -> Plan {
-  planner.propose(@today.day_number(), @kennels, @stays, @waiting, max_tries)
+//
+// `with_moves` also proposes a move for each animal that has none and could be booked one, and
+// gives waiting animals the rooms that those moves free.
+pub fn Shelter.plan(self, max_tries: Size = 100_000, with_moves: Bool = false) -> Plan {
+  today = @today.day_number()
+  if with_moves {
+    return planner.propose_with_moves(today, @kennels, @stays, @waiting, max_tries)
+  }
+
+  planner.propose(today, @kennels, @stays, @waiting, max_tries)
 }
 
 // Houses every animal that the plan has a kennel for, and books its moves. The rest go on waiting.

@@ -28,8 +28,17 @@ pub type Outcome =
 
 pub data Rejection { kennel: Name, reason: Reason }
 
-// A kennel that's rejected for any reason but a conflict would be safe to use.
-pub type Reason = conflict(Conflict) | closes_larger_group | better_for_quarantine | listed_later
+// A kennel that's rejected for any reason but the first two would be safe to use. In a plan with
+// moves, that may take a move for the same animal.
+pub type Reason =
+  | conflict(Conflict)
+  // It's the kennel that the move would be from.
+  | present_kennel
+  | closes_larger_group
+  | better_for_quarantine
+  | listed_later
+  // Its airflow group has no more places than the one that the move would be from.
+  | no_more_places
 
 // The animals that the plan has no kennel for.
 pub fn Plan.unplaced(self) -> List<Name> {
@@ -86,6 +95,9 @@ Reason is Shown {
       :closes_larger_group => "it's safe, but a quarantine there would close a larger airflow group"
       :better_for_quarantine => "it's safe, but is better kept for a quarantine"
       :listed_later => "it's just as good, but is listed later"
+      :present_kennel => "it's the kennel to be left"
+      :no_more_places =>
+        "it's safe, but its airflow group has no more places than the one to be left"
     }
   }
 }

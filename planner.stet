@@ -4,8 +4,10 @@
 import random
 import time { DayNumber }
 import ./animal { Animal, Name }
-import ./plan { Outcome, Plan, Proposal, Reason, Rejection }
+import ./plan { MoveProposal, Outcome, Plan, Proposal, Reason, Rejection }
 import ./rules { Conflict, Kennel, Stay }
+
+part relocation
 
 // No rule reaches from one airflow group to another, so each is checked by itself.
 type Group {
@@ -22,7 +24,9 @@ type Group {
 type Board { today: DayNumber, kennels: List<Kennel>, group_of: List<Int>, groups: List<Group> }
 
 type Newcomer {
+  // In a plan with moves, its dates may be those of one leg of its stay.
   animal: Animal,
+  leg: Leg = :whole,
   // The kennels that it could have if it were the only newcomer, best first.
   options: List<Int>,
   kennel: Int? = none,
@@ -43,18 +47,25 @@ pub fn propose(
   max_tries: Size,
 ) -> Plan {
   var board = Board.new(today, kennels, stays)
-  in_turn =
-    waiting.sorted_by(animal => (max(animal.first_day(), today), not animal.needs_isolation(today)))
-  var newcomers = in_turn.map(animal => Newcomer { animal, options: board.options_for(animal) })
-  for at in 0..newcomers.size {
-    if not board.place(edit newcomers[at]) { board.make_room(edit newcomers, at, max_tries) }
-  }
-
-  if newcomers.any(newcomer => newcomer.was_cut_short) { board.settle(edit newcomers) }
+  newcomers = board.house_all(turns_of(waiting, today), max_tries)
 
   var proposals = List<Proposal>()
-  for newcomer in newcomers { proposals.push(board.explain(newcomer)) }
+  for at in 0..newcomers.size { proposals.push(board.explain(newcomers, at)) }
   Plan { proposals }
+}
+
+fn turns_of(waiting: [Animal], today: DayNumber) -> List<Animal> {
+  waiting.sorted_by(animal => (max(animal.first_day(), today), not animal.needs_isolation(today)))
+}
+
+fn Board.house_all(edit self, in_turn: [Animal], max_tries: Size) -> List<Newcomer> {
+  var newcomers = in_turn.map(animal => Newcomer { animal, options: @options_for(animal) })
+  for at in 0..newcomers.size {
+    if not @place(edit newcomers, at) { @make_room(edit newcomers, at, max_tries) }
+  }
+
+  if newcomers.any(newcomer => newcomer.was_cut_short) { _ = @settle(edit newcomers) }
+  newcomers
 }
 
 fn Group.residents(self) -> [Stay] { @stays[..@resident_count] }
@@ -89,7 +100,7 @@ fn Board.cost(self, animal: Animal, kennel: Int) -> i128 {
 fn Board.options_for(self, animal: Animal) -> List<Int> {
   var options = List<Int>()
   for kennel in 0..@kennels.size {
-    if @conflict(animal, kennel) is none { options.push(kennel) }
+    if @fits(animal, kennel) { options.push(kennel) }
   }
 
   options.sorted_by(kennel => @cost(animal, kennel))
@@ -103,25 +114,51 @@ fn Board.conflict(self, animal: Animal, kennel: Int) -> Conflict? {
   )
 }
 
+fn Board.fits(self, animal: Animal, kennel: Int) -> Bool { @conflict(animal, kennel) is none }
+
 fn Board.add(edit self, animal: Animal, kennel: Int) {
   @groups[@group_of[kennel]].stays.push(Stay { animal, kennel: @kennels[kennel] })
 }
 
 fn Board.remove(edit self, animal: Animal, kennel: Int) {
-  @groups[@group_of[kennel]].stays.retain(stay => stay.animal.name != animal.name)
+  @groups[@group_of[kennel]].stays.retain(stay => stay.animal != animal)
 }
 
 fn Board.lift(edit self, edit newcomer: Newcomer) {
   if newcomer.kennel.take() is some(kennel) { @remove(newcomer.animal, kennel) }
 }
 
-// Gives a newcomer the best kennel that's left, or returns false if there's none.
-fn Board.place(edit self, edit newcomer: Newcomer) -> Bool {
-  kennel = newcomer.options.first_where(option => @conflict(newcomer.animal, option) is none)
-    else return false
+fn Board.put(edit self, edit newcomer: Newcomer, kennel: Int) {
+  @lift(edit newcomer)
   @add(newcomer.animal, kennel)
   newcomer.kennel = kennel
+}
+
+// Gives a newcomer the best kennel that's left, or returns false if there's none. A quarantine is
+// placed along with the leg after it, which stays put if it can.
+fn Board.place(edit self, edit newcomers: List<Newcomer>, at: Int) -> Bool {
+  for index in at..=last_leg(newcomers, at) {
+    kennel = @best_kennel(newcomers, index) else return false
+    @put(edit newcomers[index], kennel)
+  }
+
   true
+}
+
+fn Board.best_kennel(self, newcomers: [Newcomer], at: Int) -> Int? {
+  newcomer = newcomers[at]
+  if origin(newcomers, at) is some(from) {
+    return if @fits(newcomer.animal, from) { from } else { @best_move(newcomer, from) }
+  }
+
+  if newcomer.leg is :whole {
+    return try newcomer.options.first_where(option => @fits(newcomer.animal, option))
+  }
+
+  exits = @free_options(newcomers[at + 1])
+  try newcomer.options.first_where(
+    option => @fits(newcomer.animal, option) and @has_exit(option, exits)
+  )
 }
 
 // Tries to fit in the newcomer at `at` by choosing again for all that were placed before it. None
@@ -195,7 +232,7 @@ fn Board.is_short_of_places(self, newcomers: [Newcomer], present: [Int], day: In
 
 // Places the newcomers in `order`, each in its best option, and backtracks at a dead end. A try is
 // one check of an animal against a kennel.
-fn Board.search(edit self, newcomers: [Newcomer], order: [Int], max_tries: Size) -> Search {
+fn Board.search(edit self, newcomers: [Newcomer], order: [Int], max_tries: Int) -> Search {
   // For each animal that's placed, its kennel and the first of its options that it hasn't tried.
   var kennels = List<Int>(), untried = List<Int>()
   var next_option = 0, tries_left = max_tries
@@ -210,11 +247,11 @@ fn Board.search(edit self, newcomers: [Newcomer], order: [Int], max_tries: Size)
       continue
     }
 
-    if tries_left == 0 { return :cut_short }
+    if tries_left <= 0 { return :cut_short }
     tries_left -= 1
     kennel = newcomer.options[next_option]
     next_option += 1
-    if @conflict(newcomer.animal, kennel) is none {
+    if @fits(newcomer.animal, kennel) {
       @add(newcomer.animal, kennel)
       kennels.push(kennel)
       untried.push(next_option)
@@ -241,7 +278,7 @@ fn Board.reshuffle(edit self, edit newcomers: List<Newcomer>, at: Int, max_tries
     tries = max(shuffled[index].options.size, 1)
     if tries > tries_left { return }
     tries_left -= tries
-    if board.place(edit shuffled[index]) { continue }
+    if board.place(edit shuffled, index) { continue }
 
     // An animal that's often stuck is hard to house, so it's the last to be turned out again.
     animal = copy shuffled[index].animal
@@ -287,39 +324,63 @@ fn Board.in_the_way(self, animal: Animal, kennel: Int) -> List<Name> {
 
 // Gives each newcomer the best kennel that the others leave it, as the plan's reasons say it has.
 // A reshuffle doesn't see to that, and any rearrangement may leave room for an animal whose own
-// search was cut short.
-fn Board.settle(edit self, edit newcomers: List<Newcomer>) {
+// search was cut short. Returns whether anyone's kennel changed.
+fn Board.settle(edit self, edit newcomers: List<Newcomer>) -> Bool {
   // An animal only ever moves to a better option, so there can't be more moves than options.
-  for _ in 0..=newcomers.sum(newcomer => newcomer.options.size) {
+  for pass in 0..=newcomers.sum(newcomer => newcomer.options.size) {
     var has_moved = false
-    for edit newcomer in newcomers {
-      before = newcomer.kennel
-      @lift(edit newcomer)
-      if @place(edit newcomer) and newcomer.kennel != before { has_moved = true }
+    for at in first_legs(newcomers) {
+      if @place_again(edit newcomers, at) { has_moved = true }
     }
 
-    if not has_moved { return }
+    if not has_moved { return pass > 0 }
   }
+
+  true
 }
 
-fn Board.explain(edit self, newcomer: Newcomer) -> Proposal {
-  animal = newcomer.animal
+// Returns whether the newcomer got a better kennel. If it didn't, it keeps any move that it had.
+fn Board.place_again(edit self, edit newcomers: List<Newcomer>, at: Int) -> Bool {
+  last = last_leg(newcomers, at)
+  before = newcomers[at].kennel
+  last_before = newcomers[last].kennel
+  for index in at..=last { @lift(edit newcomers[index]) }
+  if @place(edit newcomers, at) and newcomers[at].kennel != before { return true }
+  if last != at and last_before is some(kennel) { @put(edit newcomers[last], kennel) }
+  false
+}
+
+fn Board.explain(edit self, newcomers: [Newcomer], at: Int) -> Proposal {
+  newcomer = newcomers[at]
+  legs = newcomers[at..last_leg(newcomers, at) + 1]
 
   // It's lifted off the board meanwhile, so that it isn't found to be in its own way.
-  if newcomer.kennel is some(chosen) { @remove(animal, chosen) }
+  for leg in legs {
+    if leg.kennel is some(chosen) { @remove(leg.animal, chosen) }
+  }
+
+  exits: List<Int> = if legs is [_, rest] { @free_options(rest) } else { [] }
   var rejected = List<Rejection>()
   for index, kennel in @kennels {
     if newcomer.kennel == index { continue }
-    rejected.push(Rejection { kennel: kennel.name, reason: @reason_against(index, newcomer) })
+
+    // A kennel that would do for the quarantine is no use if the animal can neither stay on nor
+    // move.
+    is_dead_end = legs.size == 2 and @fits(newcomer.animal, index) and not @has_exit(index, exits)
+    reason = @reason_against(index, if is_dead_end { legs[1] } else { newcomer })
+    rejected.push(Rejection { kennel: kennel.name, reason })
   }
 
-  if newcomer.kennel is some(chosen) { @add(animal, chosen) }
+  for leg in legs {
+    if leg.kennel is some(chosen) { @add(leg.animal, chosen) }
+  }
+
   outcome: Outcome = match newcomer.kennel {
     some(chosen) => :kennel(@kennels[chosen].name)
     none => if newcomer.was_cut_short { :none_found } else { :no_room }
   }
 
-  Proposal { animal: animal.name, outcome, rejected }
+  Proposal { animal: newcomer.animal.name, outcome, rejected }
 }
 
 fn Board.reason_against(self, kennel: Int, newcomer: Newcomer) -> Reason {

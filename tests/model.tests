@@ -439,7 +439,8 @@ fn Model.check_reasons(self, proposal: kennels.Proposal, before: Model) {
     chosen = @pets[at].room else panic("{proposal.animal} was left out, though {room} is safe")
     is_worse = before.rank(at, room) > before.rank(at, chosen)
     match rejection.reason {
-      :conflict(_) => {}
+      :conflict(_) | :present_kennel | :no_more_places =>
+        panic("that's no reason against a safe room")
       :listed_later => {
         expect before.rank(at, room) == before.rank(at, chosen) and room > chosen
       }

@@ -1,0 +1,218 @@
+part of planner
+
+// Plans with moves. An animal that could move is split into two legs, its quarantine and its days
+// after that, and the planner places each as it would a newcomer. The second always needs a kennel
+// too: it's a move if that's another one, and otherwise the animal stays put.
+
+type Leg =
+  // An animal that won't move.
+  | whole
+  // A waiting animal's quarantine. The next newcomer in the list is the rest of its stay.
+  | quarantine
+  | after_quarantine
+  // The rest of the stay of an animal that already has this kennel for its quarantine.
+  | after_staying_in(Int)
+
+pub fn propose_with_moves(
+  today: DayNumber,
+  kennels: [Kennel],
+  stays: [Stay],
+  waiting: [Animal],
+  max_tries: Size,
+) -> Plan {
+  fixed = stays.map(stay => {
+    if seeks_move(stay, today) { Stay { ..stay, animal: stay.animal.until_clear() } } else { stay }
+  })
+
+  var board = Board.new(today, kennels, fixed)
+  in_turn = turns_of(waiting, today)
+  var legs = board.split(stays.filter(stay => seeks_move(stay, today)), in_turn)
+
+  var ordinary = Board.new(today, kennels, stays)
+  board.follow(edit legs, ordinary.house_all(in_turn, max_tries))
+  board.choose_moves(edit legs, max_tries)
+  while board.settle(edit legs) { board.choose_moves(edit legs, max_tries) }
+
+  var proposals = List<Proposal>(), moves = List<MoveProposal>()
+  for at in first_legs(legs) { proposals.push(board.explain(legs, at)) }
+  for at in movers(legs) { moves.push(board.explain_move(legs, at)) }
+  Plan { proposals, moves }
+}
+
+fn seeks_move(stay: Stay, today: DayNumber) -> Bool {
+  stay.moves_to is none and stay.animal.can_move(today)
+}
+
+// Makes the legs of the housed animals, who start by staying put, and then those of the waiting.
+fn Board.split(edit self, housed: [Stay], in_turn: [Animal]) -> List<Newcomer> {
+  var legs = List<Newcomer>()
+  for stay in housed {
+    from = @kennels.find(stay.kennel) else panic("a stay is in one of the kennels")
+    animal = stay.animal.once_clear()
+    options = @options_for(animal).filter(kennel => @may_follow(from, kennel))
+    legs.push(Newcomer { animal, options, leg: :after_staying_in(from) })
+  }
+
+  for animal in in_turn {
+    if not animal.can_move(@today) {
+      legs.push(Newcomer { animal, options: @options_for(animal) })
+      continue
+    }
+
+    exits = @options_for(animal.once_clear())
+    options = @options_for(animal.until_clear()).filter(kennel => @has_exit(kennel, exits))
+    legs.push(Newcomer { animal: animal.until_clear(), options, leg: :quarantine })
+    legs.push(Newcomer { animal: animal.once_clear(), options: exits, leg: :after_quarantine })
+  }
+
+  for edit newcomer in legs {
+    if newcomer.leg is :after_staying_in(from) { @put(edit newcomer, from) }
+  }
+
+  legs
+}
+
+// The position of each waiting animal's first leg, in turn.
+fn first_legs(legs: [Newcomer]) -> List<Int> {
+  positions(legs).filter(at => legs[at].leg is :whole | :quarantine)
+}
+
+// The positions of the legs that have a kennel and could be moves, by day and then name.
+fn movers(legs: [Newcomer]) -> List<Int> {
+  positions(legs).filter(at => origin(legs, at) is not none).sorted_by(at => legs[at].move_turn())
+}
+
+fn positions(legs: [Newcomer]) -> List<Int> { List.filled_by(legs.size, at => at) }
+
+fn Newcomer.move_turn(self) -> (Int, Str) { (@animal.first_day(), @animal.name) }
+
+// The kennel that a leg would move from, if it comes after a quarantine that has one.
+fn origin(legs: [Newcomer], at: Int) -> Int? {
+  match legs[at].leg {
+    :whole | :quarantine => none
+    :after_quarantine => legs[at - 1].kennel
+    :after_staying_in(kennel) => kennel
+  }
+}
+
+// A move is only offered to an airflow group with more places.
+fn Board.is_offered(self, from: Int, to: Int) -> Bool {
+  @groups[@group_of[to]].places > @groups[@group_of[from]].places
+}
+
+fn Board.may_follow(self, from: Int, to: Int) -> Bool { to == from or @is_offered(from, to) }
+
+fn Board.has_exit(self, from: Int, exits: [Int]) -> Bool { exits.any(to => @may_follow(from, to)) }
+
+// The options that are still safe for a newcomer that's off the board.
+fn Board.free_options(self, newcomer: Newcomer) -> List<Int> {
+  newcomer.options.filter(kennel => @fits(newcomer.animal, kennel))
+}
+
+fn Board.best_move(self, newcomer: Newcomer, from: Int) -> Int? {
+  try newcomer.options.first_where(to => @is_offered(from, to) and @fits(newcomer.animal, to))
+}
+
+// Takes over the choices of an ordinary plan, in which everyone stays put.
+fn Board.follow(edit self, edit legs: List<Newcomer>, ordinary: [Newcomer]) {
+  for edit newcomer in legs {
+    @lift(edit newcomer)
+    if newcomer.leg is :after_staying_in(from) { @put(edit newcomer, from) }
+  }
+
+  for turn, at in first_legs(legs) {
+    // That plan can't tell whether there's room with moves.
+    legs[at].was_cut_short = true
+    kennel = ordinary[turn].kennel else continue
+    for index in at..=last_leg(legs, at) { @put(edit legs[index], kennel) }
+  }
+}
+
+fn last_leg(legs: [Newcomer], at: Int) -> Int {
+  if legs[at].leg is :quarantine { at + 1 } else { at }
+}
+
+// Chooses every move again, earliest first, around the kennels that the waiting animals have. A
+// mover only goes without its best choice to leave a kennel for a later one that can't stay put.
+fn Board.choose_moves(edit self, edit legs: List<Newcomer>, max_tries: Size) {
+  in_turn = movers(legs)
+  var trial = copy self, choosers = in_turn.map(at => legs[at])
+  for edit chooser in choosers { trial.lift(edit chooser) }
+  for turn, edit chooser in choosers {
+    from = origin(legs, in_turn[turn]) else panic("it's a mover")
+    options = chooser.options.filter(to => @is_offered(from, to)) + [from]
+    chooser = Newcomer {
+      animal: chooser.animal,
+      options: options.filter(to => trial.fits(chooser.animal, to)),
+    }
+  }
+
+  // Only the tries that go beyond a first choice for each count against the limit.
+  tries = max_tries + choosers.sum(chooser => chooser.options.size)
+  if trial.search(choosers, positions(choosers), tries) is :found(kennels) {
+    for turn, at in in_turn { legs[at].kennel = kennels[turn] }
+    self = trial
+    return
+  }
+
+  // The moves that are needed keep their kennels, and the rest choose from what's left.
+  @withdraw_spare_moves(edit legs)
+  while @offer_moves(edit legs, in_turn) {}
+}
+
+// Gives each of these movers the best kennel that the others leave it. Returns whether any changed.
+fn Board.offer_moves(edit self, edit legs: List<Newcomer>, in_turn: [Int]) -> Bool {
+  var has_changed = false
+  for at in in_turn {
+    from = origin(legs, at) else panic("it's a mover")
+    before = legs[at].kennel
+    @lift(edit legs[at])
+    @put(edit legs[at], @best_move(legs[at], from) else from)
+    if legs[at].kennel != before { has_changed = true }
+  }
+
+  has_changed
+}
+
+// Has every mover stay put that safely can.
+fn Board.withdraw_spare_moves(edit self, edit legs: List<Newcomer>) {
+  moving = positions(legs).filter_map(at => {
+    from = try origin(legs, at)
+    if legs[at].kennel == from { none } else { (at, from) }
+  })
+
+  // Whoever has moved into an animal's group came from a smaller one, and so goes back first.
+  for (at, from) in moving.sorted_by(((_, kennel)) => @groups[@group_of[kennel]].places) {
+    if @fits(legs[at].animal, from) { @put(edit legs[at], from) }
+  }
+}
+
+fn Board.explain_move(edit self, legs: [Newcomer], at: Int) -> MoveProposal {
+  mover = legs[at]
+  from = origin(legs, at) else panic("it's a mover")
+  chosen = mover.kennel else panic("a mover has a kennel")
+
+  @remove(mover.animal, chosen)
+  var rejected = List<Rejection>()
+  for index, kennel in @kennels {
+    if index == chosen and chosen != from { continue }
+    reason: Reason = if index == from {
+      :present_kennel
+    } else if @is_offered(from, index) or not @fits(mover.animal, index) {
+      @reason_against(index, mover)
+    } else {
+      :no_more_places
+    }
+
+    rejected.push(Rejection { kennel: kennel.name, reason })
+  }
+
+  @add(mover.animal, chosen)
+  MoveProposal {
+    animal: mover.animal.name,
+    day: mover.animal.arrival,
+    from: @kennels[from].name,
+    to: if chosen == from { none } else { @kennels[chosen].name },
+    rejected,
+  }
+}
