@@ -3,7 +3,7 @@
 
 import random
 import time { DayNumber }
-import ./animal { Animal, Name }
+import ./animal { Animal }
 import ./plan { MoveProposal, Outcome, Plan, Proposal, Reason, Rejection }
 import ./rules { Conflict, Kennel, Stay }
 
@@ -165,18 +165,17 @@ fn Board.best_kennel(self, newcomers: [Newcomer], at: Int) -> Int? {
 // of those ends up without a kennel.
 fn Board.make_room(edit self, edit newcomers: List<Newcomer>, at: Int, max_tries: Size) {
   if newcomers[at].options.is_empty() { return }
+  last = last_leg(newcomers, at)
   var order = List<Int>()
-  for index in 0..=at {
-    if index == at or newcomers[index].kennel is not none { order.push(index) }
+  for index in 0..=last {
+    if index >= at or newcomers[index].kennel is not none { order.push(index) }
   }
 
   // Quarantines are the hardest to fit, so a search that starts with them fails soonest.
   order.sort_by(index => not newcomers[index].animal.needs_isolation(@today))
 
   // The others all fit, so any shortage is during this animal's stay.
-  animal = newcomers[at].animal
-  last_day: Int = animal.leaves_on?.day_number() else Int.max_value()
-  for day in [max(animal.first_day(), @today), last_day] {
+  for day in newcomers[at..last + 1].flat_map(leg => first_and_last_days(leg.animal, @today)) {
     present = order.filter(index => newcomers[index].animal.is_present(day))
     if @is_short_of_air(newcomers, present) or @is_short_of_places(newcomers, present, day) {
       return
@@ -196,6 +195,11 @@ fn Board.make_room(edit self, edit newcomers: List<Newcomer>, at: Int, max_tries
       @reshuffle(edit newcomers, at, max_tries)
     }
   }
+}
+
+fn first_and_last_days(animal: Animal, today: DayNumber) -> List<Int> {
+  last_day: Int = animal.leaves_on?.day_number() else Int.max_value()
+  [max(animal.first_day(), today), last_day]
 }
 
 // `present` has newcomers that are all in the shelter on one day. No two of them that need
@@ -236,10 +240,14 @@ fn Board.search(edit self, newcomers: [Newcomer], order: [Int], max_tries: Int) 
   // For each animal that's placed, its kennel and the first of its options that it hasn't tried.
   var kennels = List<Int>(), untried = List<Int>()
   var next_option = 0, tries_left = max_tries
+
+  // The latest choice for each newcomer. A quarantine is ahead of the leg that follows it.
+  var chosen = List.filled(newcomers.size, 0)
   while kennels.size < order.size {
     decreases 2 * tries_left + kennels.size
 
-    newcomer = newcomers[order[kennels.size]]
+    at = order[kennels.size]
+    newcomer = newcomers[at]
     if next_option == newcomer.options.size {
       undone = kennels.pop() else return :impossible
       @remove(newcomers[order[kennels.size]].animal, undone)
@@ -251,8 +259,10 @@ fn Board.search(edit self, newcomers: [Newcomer], order: [Int], max_tries: Int) 
     tries_left -= 1
     kennel = newcomer.options[next_option]
     next_option += 1
+    if newcomer.leg is :after_quarantine and not @may_follow(chosen[at - 1], kennel) { continue }
     if @fits(newcomer.animal, kennel) {
       @add(newcomer.animal, kennel)
+      chosen[at] = kennel
       kennels.push(kennel)
       untried.push(next_option)
       next_option = 0
@@ -278,25 +288,29 @@ fn Board.reshuffle(edit self, edit newcomers: List<Newcomer>, at: Int, max_tries
     tries = max(shuffled[index].options.size, 1)
     if tries > tries_left { return }
     tries_left -= tries
-    if board.place(edit shuffled, index) { continue }
+    if not is_next_to_place(shuffled, index) or board.place(edit shuffled, index) { continue }
 
     // An animal that's often stuck is hard to house, so it's the last to be turned out again.
     animal = copy shuffled[index].animal
     times_stuck.increment(animal.name)
-    compared = rng.sample(shuffled[index].options, 1 + rng.below(most_compared))
+    from = origin(shuffled, index)
+    options =
+      shuffled[index].options.filter(to => from is not some(its) or board.may_follow(its, to))
+    compared = rng.sample(options, 1 + rng.below(most_compared))
     kennel = compared.min_by(
-      option => board.in_the_way(animal, option).sum(name => 1 + (times_stuck.get(name) else 0))
+      option => board.in_the_way(animal, option)
+        .sum(other => 1 + (times_stuck.get(other.name) else 0))
     ) else panic("only an animal that has options gets here")
 
     turned_out = board.in_the_way(animal, kennel)
-    for other, edit newcomer in shuffled {
-      if not turned_out.has(newcomer.animal.name) { continue }
-      board.lift(edit newcomer)
+    for other in 0..shuffled.size {
+      if not turned_out.has(shuffled[other].animal) { continue }
+      for leg in other..=last_leg(shuffled, other) { board.lift(edit shuffled[leg]) }
       unhoused.push_back(other)
     }
 
-    board.add(animal, kennel)
-    shuffled[index].kennel = kennel
+    board.put(edit shuffled[index], kennel)
+    if shuffled[index].leg is :quarantine { unhoused.push_back(index + 1) }
   }
 
   self = board
@@ -305,21 +319,21 @@ fn Board.reshuffle(edit self, edit newcomers: List<Newcomer>, at: Int, max_tries
 
 // The newcomers that have to go for an animal to have one of its options. Where either of two could
 // stay, the one that was added later does, so that two animals don't keep turning each other out.
-fn Board.in_the_way(self, animal: Animal, kennel: Int) -> List<Name> {
+fn Board.in_the_way(self, animal: Animal, kennel: Int) -> List<Animal> {
   group = @groups[@group_of[kennel]]
   var kept = group.residents().filter(stay => stay.kennel == @kennels[kennel])
   kept.push(Stay { animal, kennel: @kennels[kennel] })
 
-  var names = List<Name>()
+  var animals = List<Animal>()
   for stay in reverse group.stays[group.resident_count..] {
     if rules.find_conflict(stay, kept, @today) is not none {
-      names.push(stay.animal.name)
+      animals.push(stay.animal)
     } else if stay.kennel == @kennels[kennel] {
       kept.push(stay)
     }
   }
 
-  names
+  animals
 }
 
 // Gives each newcomer the best kennel that the others leave it, as the plan's reasons say it has.

@@ -28,10 +28,20 @@ pub fn propose_with_moves(
   in_turn = turns_of(waiting, today)
   var legs = board.split(stays.filter(stay => seeks_move(stay, today)), in_turn)
 
-  var ordinary = Board.new(today, kennels, stays)
-  board.follow(edit legs, ordinary.house_all(in_turn, max_tries))
-  board.choose_moves(edit legs, max_tries)
-  while board.settle(edit legs) { board.choose_moves(edit legs, max_tries) }
+  board.house_with_moves(edit legs, max_tries)
+
+  // A search that gave up may have been kept from a kennel by the moves of earlier animals.
+  if first_legs(legs).any(at => legs[at].kennel is none and legs[at].was_cut_short) {
+    var ordinary = Board.new(today, kennels, stays)
+    newcomers = ordinary.house_all(in_turn, max_tries)
+    if houses_earlier_animal(newcomers, legs) { board.follow(edit legs, newcomers) }
+  }
+
+  // Each pass but the last gives a waiting animal a kennel, or a better one.
+  loop {
+    board.choose_moves(edit legs, max_tries)
+    if not board.settle(edit legs) and not board.house_in_place_of_moves(edit legs) { break }
+  }
 
   var proposals = List<Proposal>(), moves = List<MoveProposal>()
   for at in first_legs(legs) { proposals.push(board.explain(legs, at)) }
@@ -86,6 +96,12 @@ fn positions(legs: [Newcomer]) -> List<Int> { List.filled_by(legs.size, at => at
 
 fn Newcomer.move_turn(self) -> (Int, Str) { (@animal.first_day(), @animal.name) }
 
+// Whether a leg has no kennel, and any quarantine before it has one.
+fn is_next_to_place(legs: [Newcomer], at: Int) -> Bool {
+  legs[at].kennel is none
+    and (legs[at].leg is not :after_quarantine or legs[at - 1].kennel is not none)
+}
+
 // The kennel that a leg would move from, if it comes after a quarantine that has one.
 fn origin(legs: [Newcomer], at: Int) -> Int? {
   match legs[at].leg {
@@ -113,6 +129,63 @@ fn Board.best_move(self, newcomer: Newcomer, from: Int) -> Int? {
   try newcomer.options.first_where(to => @is_offered(from, to) and @fits(newcomer.animal, to))
 }
 
+// Gives each waiting animal its turn. Between turns, the only moves on the board are those that one
+// of them depends on, so that no other takes a place from an animal whose turn is later.
+fn Board.house_with_moves(edit self, edit legs: List<Newcomer>, max_tries: Size) {
+  for at in first_legs(legs) {
+    // A quarantine takes the smallest group that a move can free. Other animals seldom need one.
+    if not legs[at].animal.needs_isolation(@today) and @place(edit legs, at) { continue }
+
+    // The moves are tried in their own order, so that it's the earliest ones that are depended on.
+    _ = @offer_moves(edit legs, movers_ahead_of(legs, at))
+    is_placed = @place(edit legs, at)
+    @withdraw_spare_moves(edit legs)
+    if is_placed or @place(edit legs, at) { continue }
+
+    @make_room(edit legs, at, max_tries)
+    @withdraw_spare_moves(edit legs)
+  }
+
+  if legs.any(leg => leg.was_cut_short) { _ = @settle(edit legs) }
+}
+
+// The movers that choose before a waiting animal's own move, or if it can have none, that could be
+// out of their kennels by its arrival.
+fn movers_ahead_of(legs: [Newcomer], at: Int) -> List<Int> {
+  movers(legs).filter(other => {
+    if legs[at].leg is :quarantine {
+      legs[other].move_turn() < legs[at + 1].move_turn()
+    } else {
+      legs[other].animal.first_day() <= legs[at].animal.first_day()
+    }
+  })
+}
+
+// Houses those whose searches gave up, if only spare moves are in their way. Returns whether it
+// housed any, and otherwise changes nothing.
+fn Board.house_in_place_of_moves(edit self, edit legs: List<Newcomer>) -> Bool {
+  var board = copy self, trial = copy legs, has_housed = false
+  board.withdraw_spare_moves(edit trial)
+  for at in first_legs(legs) {
+    if legs[at].was_cut_short and legs[at].kennel is none and board.place(edit trial, at) {
+      has_housed = true
+    }
+  }
+
+  if has_housed {
+    self = board
+    legs = trial
+  }
+
+  has_housed
+}
+
+// Whether it's the ordinary plan that houses the first animal that only one of the two does.
+fn houses_earlier_animal(ordinary: [Newcomer], legs: [Newcomer]) -> Bool {
+  ordinary.map(newcomer => newcomer.kennel is not none)
+    > first_legs(legs).map(at => legs[at].kennel is not none)
+}
+
 // Takes over the choices of an ordinary plan, in which everyone stays put.
 fn Board.follow(edit self, edit legs: List<Newcomer>, ordinary: [Newcomer]) {
   for edit newcomer in legs {
@@ -122,7 +195,7 @@ fn Board.follow(edit self, edit legs: List<Newcomer>, ordinary: [Newcomer]) {
 
   for turn, at in first_legs(legs) {
     // That plan can't tell whether there's room with moves.
-    legs[at].was_cut_short = true
+    legs[at].was_cut_short = not legs[at].options.is_empty()
     kennel = ordinary[turn].kennel else continue
     for index in at..=last_leg(legs, at) { @put(edit legs[index], kennel) }
   }

@@ -41,7 +41,7 @@ test "a plan proposes moves only if it's asked to, and explains every other kenn
 
 test "a waiting animal comes before a move" {
   var shelter = rex_and_tom()
-  shelter.add_newcomer(cat("Cleo", 1, 0))
+  shelter.add_newcomer(cat("Cleo", each(1, 11, 20), 0))
   expect planned(shelter) == "Cleo: Run 2, Tom stays"
   expect shelter.plan(with_moves: true).unmoved() == ["Tom"]
 }
@@ -84,4 +84,92 @@ test "moves choose by day, and then by name" {
   shelter.add_newcomer(leaving(dog("Di", 1, 10), 14))
   shelter.add_newcomer(dog("Bo", 1, 0))
   expect planned(shelter) == "Di: Iso, Bo: Run 1, Di to Run 2 on 11, Ada to Run 2 on 25"
+}
+
+test "each move frees a room for the next arrival, once the plan is accepted" {
+  var shelter = rex_and_tom()
+  shelter.add_newcomer(dog("Ada", 11, 10))
+  shelter.add_newcomer(dog("Bo", 21, 10))
+  proposed = shelter.plan(with_moves: true)
+  expect choices(proposed) == "Ada: Iso, Bo: Iso, Tom to Run 2 on 11, Ada to Run 1 on 21, Bo stays"
+  expect proposed.unmoved() == ["Bo"] and shelter.moves().is_empty()
+
+  var with_gus = copy shelter
+  with_gus.add_resident(dog("Gus", 1, 0), "Run 2")
+  expect with_gus.accept(proposed) fails :conflict(_)
+  expect with_gus.waiting == shelter.waiting and with_gus.moves().is_empty()
+
+  shelter.accept(proposed)
+  expect shelter.advance_to(march(25)).moves.map(move => move.animal) == ["Tom", "Ada"]
+  expect shelter.kennel_of("Bo") == "Iso"
+}
+
+test "a waiting animal gets a room that's safe only with its own move" {
+  var shelter = rex_only(), longer = rex_only()
+  shelter.add_resident(dog("Ada", 11, 10), "Iso")
+  shelter.add_newcomer(dog("Di", 1, 10))
+  expect shelter.plan().unplaced() == ["Di"]
+  expect planned(shelter) == "Di: Iso, Di to Run 1 on 11, Ada to Run 2 on 21"
+
+  longer.add_resident(dog("Ada", 11, 10), "Iso")
+  longer.add_newcomer(dog("Di", 1, 11))
+  expect planned(longer) == "Di: NO KENNEL, as there's no safe room, Ada to Run 1 on 21"
+}
+
+test "a room is no use if the animal could neither stay on nor move" {
+  var shelter = rex_only()
+  shelter.add_resident(dog("Ada", 11, 10), "Iso")
+  shelter.add_resident(dog("Gus", 1, 0), "Run 2")
+  shelter.add_newcomer(cat("Tom", 1, 10))
+  expect "{shelter.plan(with_moves: true)}".lines()[..2].join("\n") == """
+    Tom: NO KENNEL, as there's no safe room
+      not Iso: it's full on 2027-03-11
+    """
+}
+
+test "a quarantine takes a room that a move frees, sooner than close a ward" {
+  var shelter = rex_and_tom()
+  shelter.remove("Rex")
+  shelter.add_newcomer(leaving(dog("Ada", 11, 10), 20))
+  expect choices(shelter.plan()) == "Ada: Run 1"
+  expect planned(shelter) == "Ada: Iso, Tom to Run 1 on 11"
+}
+
+// Kit has Iso 1 through March 12, and Tom has Iso 2 through March 10. Only one of them can move.
+fn two_cats_for_one_run() -> Shelter {
+  var shelter = Shelter.new(march(1), [
+    kennel("Iso 1", 1, "iso 1"),
+    kennel("Iso 2", 1, "iso 2"),
+    kennel("Run 1", 1, "main"),
+    kennel("Run 2", 1, "main"),
+  ])
+
+  shelter.add_resident(dog("Rex", 1, 0), "Run 1")
+  shelter.add_resident(cat("Kit", 1, 12), "Iso 1")
+  shelter.add_resident(cat("Tom", 1, 10), "Iso 2")
+  shelter
+}
+
+test "the earlier move gets the last run, if either would free a room" {
+  var shelter = two_cats_for_one_run()
+  shelter.add_newcomer(leaving(dog("Ada", 15, 10), 24))
+  expect planned(shelter) == "Ada: Iso 2, Tom to Run 2 on 11, Kit stays"
+}
+
+test "the later move gets the last run, if a waiting animal depends on it" {
+  var shelter = two_cats_for_one_run()
+  shelter.remove("Kit")
+  shelter.add_resident(cat("Zoe", 20, 10), "Iso 1")
+  shelter.add_newcomer(dog("Di", 1, 12))
+  expect planned(shelter) == "Di: Iso 1, Tom stays, Di to Run 2 on 13, Zoe stays"
+}
+
+test "of two waiting animals, the one whose turn is earlier is housed, even by a move" {
+  var shelter = rex_and_tom()
+  shelter.add_newcomer(cat("Cleo", 12, 0))
+  var sooner = copy shelter
+  shelter.add_newcomer(cat("Ada", 11, 10))
+  expect shelter.plan(with_moves: true).unplaced() == ["Cleo"]
+  sooner.add_newcomer(cat("Ada", 13, 10))
+  expect sooner.plan(with_moves: true).unplaced() == ["Ada"]
 }
