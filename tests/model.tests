@@ -376,7 +376,10 @@ fn Model.needs_quarantine(self, pet: Pet) -> Bool {
 
 // How well a room suits a pet, where lower is better.
 fn Model.rank(self, at: Int, room: Int) -> (Bool, Int) {
-  if @needs_quarantine(@pets[at]) { return (true, @places(room)) }
+  if @needs_quarantine(@pets[at]) { (true, @places(room)) } else { @rank_when_clear(room) }
+}
+
+fn Model.rank_when_clear(self, room: Int) -> (Bool, Int) {
   is_open = @pets.any(pet => {
     clear_in = if @needs_quarantine(pet) { pet.next_room } else { pet.room }
     clear_in is some(its) and @rooms[its].air == @rooms[room].air
@@ -422,18 +425,21 @@ fn Model.check_and_accept_plan(edit self, edit shelter: Shelter, max_tries: Size
     expect chosen == preferred
   }
 
-  for proposal in proposed.proposals { @check_reasons(proposal, before) }
+  for proposal in proposed.proposals { @check_reasons(proposal, before, with_moves: false) }
   shelter.accept(proposed)
 }
 
 // This model has followed the whole plan, and `before` has followed none of it.
-fn Model.check_reasons(self, proposal: kennels.Proposal, before: Model) {
+fn Model.check_reasons(self, proposal: kennels.Proposal, before: Model, with_moves: Bool) {
   at = @position(proposal.animal)
   others = @room_numbers().filter(room => @pets[at].room != room)
   expect proposal.rejected.map(rejection => room_number(rejection.kennel)) == others
   for rejection in proposal.rejected {
     room = room_number(rejection.kennel)
-    expect @with_pet_in(at, room).is_valid() == (rejection.reason is not :conflict(_))
+    moved = @with_pet_in(at, room)
+    is_safe = moved.is_valid()
+      or with_moves and moved.offers(at).any(next => moved.with_move(at, next).is_valid())
+    expect is_safe == (rejection.reason is not :conflict(_))
     if rejection.reason is :conflict(_) { continue }
 
     chosen = @pets[at].room else panic("{proposal.animal} was left out, though {room} is safe")
@@ -446,6 +452,140 @@ fn Model.check_reasons(self, proposal: kennels.Proposal, before: Model) {
       }
       :closes_larger_group => { expect is_worse and @needs_quarantine(@pets[at]) }
       :better_for_quarantine => { expect is_worse and not @needs_quarantine(@pets[at]) }
+    }
+  }
+}
+
+// The rooms that a plan may move a pet to.
+fn Model.offers(self, at: Int) -> List<Int> {
+  pet = @pets[at]
+  from = pet.room else return []
+  @room_numbers().filter(room => @could_move(pet) and @places(room) > @places(from))
+}
+
+// The positions of the housed pets that have no move and could be booked one, by day and then name.
+fn Model.movers(self) -> List<Int> {
+  List
+    .filled_by(@pets.size, at => at)
+    .filter(
+      at => @pets[at].room is not none and @pets[at].next_room is none and @could_move(@pets[at])
+    )
+    .sorted_by(at => (@pets[at].through, @pets[at].name[..]))
+}
+
+// Whether the pets at these positions can all be housed, by trying every room and every move.
+fn Model.can_house_with_moves(self, positions: [Int]) -> Bool {
+  at = positions.first() else return @with_best_moves(@movers(), self) is not none
+  for room in 0..@rooms.size {
+    next = @with_pet_in(at, room)
+    if next.up_to_moves_of(next.movers()).is_valid() and next.can_house_with_moves(positions[1..]) {
+      return true
+    }
+  }
+
+  false
+}
+
+// The same pets, as if these left at the end of their quarantines.
+fn Model.up_to_moves_of(self, movers: [Int]) -> Model {
+  var next = copy self
+  for at in movers { next.pets[at].leaves = next.pets[at].through }
+  next
+}
+
+// Gives each mover in turn the best move that leaves a way for the rest, going by the rooms that
+// were open `before`. Returns none if there's no way for them all to move or stay put.
+fn Model.with_best_moves(self, movers: [Int], before: Model) -> Model? {
+  if not @up_to_moves_of(movers).is_valid() { return none }
+  at = movers.first() else return self
+  for room in @offers(at).sorted_by(room => before.rank_when_clear(room)) {
+    if @with_move(at, room).with_best_moves(movers[1..], before) is some(best) { return best }
+  }
+
+  @with_best_moves(movers[1..], before)
+}
+
+// With `max_tries`, the search may give up on a pet, or on the order of the moves.
+fn Model.check_and_accept_moves(edit self, edit shelter: Shelter, max_tries: Size? = none) {
+  tries = max_tries else 10_000_000
+  proposed = shelter.plan(tries, with_moves: true)
+  expect proposed.proposals.map(proposal => @position(proposal.animal)) == @turns()
+
+  // However soon it gives up, it only leaves out a pet that an ordinary plan houses for an earlier
+  // one.
+  expect who_is_housed(proposed) >= who_is_housed(shelter.plan(tries))
+
+  before = copy self
+  var placed = List<Int>()
+  for proposal in proposed.proposals {
+    at = @position(proposal.animal)
+    match proposal.outcome {
+      :kennel(name) => {
+        self = @with_pet_in(at, room_number(name))
+        placed.push(at)
+      }
+      :no_room => { expect not before.can_house_with_moves(placed + [at]) }
+      :none_found => { expect max_tries is not none }
+    }
+  }
+
+  unmoved = copy self
+  movers = @movers()
+  expect proposed.moves.map(move => @position(move.animal)) == movers
+  for turn, move in proposed.moves {
+    at = movers[turn]
+    expect move.day == march(@pets[at].through + 1) and room_number(move.from) == @pets[at].room
+    room = room_number(move.to else continue)
+    expect @offers(at).has(room)
+    self = @with_move(at, room)
+  }
+
+  if max_tries is none {
+    expect unmoved.with_best_moves(movers, before)?.moves() == @moves()
+  }
+
+  for proposal in proposed.proposals { @check_reasons(proposal, before, with_moves: true) }
+  for move in proposed.moves { @check_move_reasons(move, before) }
+  for name in proposed.unplaced() {
+    expect not @without_spare_moves(movers).can_house([@position(name)])
+  }
+
+  shelter.accept(proposed)
+}
+
+fn who_is_housed(proposed: kennels.Plan) -> List<Bool> {
+  proposed.proposals.map(proposal => proposal.outcome is :kennel(_))
+}
+
+fn Model.without_spare_moves(self, movers: [Int]) -> Model {
+  var next = copy self
+  for _ in movers {
+    for at in movers {
+      if next.with_move(at, none).is_valid() { next = next.with_move(at, none) }
+    }
+  }
+
+  next
+}
+
+fn Model.check_move_reasons(self, move: kennels.MoveProposal, before: Model) {
+  at = @position(move.animal)
+  others = @room_numbers().filter(room => @pets[at].next_room != room)
+  expect move.rejected.map(rejection => room_number(rejection.kennel)) == others
+  for rejection in move.rejected {
+    room = room_number(rejection.kennel)
+    if @pets[at].room == room {
+      expect rejection.reason == :present_kennel
+    } else if not @with_move(at, room).is_valid() {
+      expect rejection.reason is :conflict(_)
+    } else if not @offers(at).has(room) {
+      expect rejection.reason == :no_more_places
+    } else {
+      chosen = @pets[at].next_room else panic("{move.animal} stays put, though {room} is safe")
+      rank = before.rank_when_clear(room)
+      expect (rank, room) > (before.rank_when_clear(chosen), chosen)
+      is_as_good = rank == before.rank_when_clear(chosen)
+      expect rejection.reason == if is_as_good { :listed_later } else { :better_for_quarantine }
     }
   }
 }
@@ -578,6 +718,7 @@ type Step =
   | next_day
   | advance(Few)
   | plan
+  | plan_with_moves
 
 fn Model.take_step(edit self, edit shelter: Shelter, step: Step) {
   match step {
@@ -626,6 +767,7 @@ fn Model.take_step(edit self, edit shelter: Shelter, step: Step) {
     :next_day => @advance(edit shelter, 1)
     :advance(days) => @advance(edit shelter, days)
     :plan => @check_and_accept_plan(edit shelter)
+    :plan_with_moves => @check_and_accept_moves(edit shelter)
   }
 }
 
@@ -799,4 +941,34 @@ test "any run of calls on a shelter full of moves agrees with the model" (
     model.take_step(edit shelter, step)
     model.expect_same(shelter)
   }
+}
+
+// Rooms of several sizes, a few residents, some of them with moves, and more pets than there's room
+// for unless they move.
+fn crowded_shelter(seed: Int) -> (Model, Shelter) {
+  var rng = random.new(seed)
+  rooms = List.filled_by(4, n => Room { capacity: 1 + rng.below(2), air: min(n, 1 + rng.below(2)) })
+  var shelter = shelter_of(rooms), model = Model { rooms }
+  for n in 0..7 {
+    intake = random_intake(edit rng)
+    model.admit(edit shelter, Intake { ..intake, quarantine: max(intake.quarantine, rng.below(2)) })
+    if n < 3 { model.take_step(edit shelter, :house(n, rng.below(4))) }
+    if rng.chance(0.2) { model.book_any(edit shelter, n, rng.below(4)) }
+  }
+
+  (model, shelter)
+}
+
+test "a plan with moves leaves an animal out only if no moves would house it" {
+  set_time_limit(120s)
+  var (model, shelter) = crowded_shelter(each(0..1000))
+  model.check_and_accept_moves(edit shelter)
+  model.expect_same(shelter)
+}
+
+test "a plan with moves is safe and explained wherever its search is cut short" {
+  set_time_limit(120s)
+  var (model, shelter) = crowded_shelter(each(0..500))
+  model.check_and_accept_moves(edit shelter, each(0, 8, 20, 60))
+  model.expect_same(shelter)
 }

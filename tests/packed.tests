@@ -1,7 +1,7 @@
 // Plans for shelters that are too large for the model to search. Each is built from a known answer:
 // it's packed with animals, and the planner has to house them again.
 
-import kennels { Animal, Kennel, Shelter }
+import kennels { Animal, Kennel, MoveProposal, Plan, Proposal, Shelter }
 import random { Rng }
 import ../fixtures { kennel, march }
 
@@ -81,4 +81,76 @@ fn expect_listed_first(proposal: kennels.Proposal, shelter: Shelter) {
   chosen = shelter.kennel_of(proposal.animal) else panic("it's housed")
   position = shelter.kennels.find_where(each => each.name == chosen) else panic("that's a kennel")
   expect proposal.rejected[..position].all(rejection => rejection.reason is not :listed_later)
+}
+
+// Offers each isolation room about twenty animals, and books each a move to a ward if one is safe.
+// The wards are filled with others meanwhile.
+fn packed_with_moves(layout: Layout, traffic: Traffic, edit rng: Rng) -> Shelter {
+  var shelter = Shelter.new(march(1), kennels_of(layout, edit rng))
+  runs = shelter.kennels.size - layout.isolation_rooms
+  for n in 0..20 * layout.isolation_rooms {
+    arrival = 1 + rng.below(traffic.days)
+    quarantine_days = if rng.chance(0.8) { 3 + rng.below(10) } else { 0 }
+    last_day = march(arrival + quarantine_days + rng.below(10))
+    animal = Animal {
+      name: "pet {n}",
+      species: if rng.chance(0.5) { :dog } else { :cat },
+      arrival: march(arrival),
+      quarantine_days,
+      leaves_on: if rng.chance(traffic.leaving) { last_day } else { none },
+    }
+
+    room = copy shelter.kennels[rng.below(layout.isolation_rooms)].name
+    run = copy shelter.kennels[layout.isolation_rooms + rng.below(runs)].name
+    if quarantine_days == 0 {
+      shelter.add_resident(animal, run) catch :conflict(_) {}
+      continue
+    }
+
+    var next = copy shelter
+    next.add_newcomer(animal)
+    next.accept(Plan {
+      proposals: [Proposal { animal: animal.name, outcome: :kennel(room), rejected: [] }],
+      moves: [
+        MoveProposal { animal: animal.name, day: march(1), from: room, to: run, rejected: [] },
+      ],
+    }) catch :conflict(_) {
+      continue
+    }
+
+    shelter = next
+  }
+
+  shelter
+}
+
+test "a plan with moves houses everyone in a shelter that's known to have room with them" {
+  set_time_limit(120s)
+  layout = each(
+    Layout { isolation_rooms: 2, wards: 1, runs_in_ward: 4 },
+    Layout { isolation_rooms: 4, wards: 2, runs_in_ward: 4 },
+    Layout { isolation_rooms: 12, wards: 2, runs_in_ward: 8 },
+  )
+  traffic = each(
+    Traffic { days: 21, leaving: 0.0 },
+    Traffic { days: 21, leaving: 0.5 },
+    Traffic { days: 90, leaving: 1.0 },
+  )
+  share_of_residents = each(0.0, 0.6)
+  var rng = random.new(each(0..20))
+
+  known = packed_with_moves(layout, traffic, edit rng)
+  var shelter = Shelter.new(known.today, known.kennels)
+  for stay in known.stays {
+    if stay.moves_to is none and rng.chance(share_of_residents) {
+      shelter.add_resident(stay.animal, stay.kennel.name)
+    } else {
+      shelter.add_newcomer(stay.animal)
+    }
+  }
+
+  proposed = shelter.plan(with_moves: true)
+  shelter.accept(proposed)
+  expect shelter.waiting.is_empty()
+  for proposal in proposed.proposals { expect_listed_first(proposal, shelter) }
 }
