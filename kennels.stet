@@ -590,9 +590,8 @@ pub fn Shelter.advance_to(edit self, date: Date) -> Advance fails Refusal {
   if date.day_number() < @today.day_number() { fail :date_in_past(date) }
   today = @today
   remaining = @waiting.filter(other => not other.is_gone_by(date))
-  housed = rules.without(@stays, other => other.is_gone_by(date))
-  moves = moves_of(housed.filter(stay => stay.moves_by(date.day_number())))
-  @stays = housed.map(stay => stay.as_of(date.day_number()))
+  @stays = rules.without(@stays, other => other.is_gone_by(date))
+  moves = make_moves(edit @stays, date.day_number())
   @waiting = remaining.map(other => other.after_waiting(today, date))
   @today = date
   prove every name: Text {
@@ -904,6 +903,19 @@ fn check_group_names(kennels: [Kennel]) fails Refusal {
 
 // `unicode.name_key` would also match two ways of typing an accent, which isn't part of the rule.
 fn group_key(group: Str) -> Text { unicode.fold_full(unicode.trim(group)) }
+
+// Makes the moves that are due by `day`, and returns them.
+fn make_moves(edit stays: List<Stay>, day: Int) -> List<Move> {
+  claim stays == (old stays).map(stay => stay.as_of(day))
+  claim lists_moves(result, (old stays).filter(stay => stay.moves_by(day)))
+
+  moves = moves_of(stays.filter(stay => stay.moves_by(day)))
+  for edit stay in stays {
+    if stay.moves_by(day) { stay = stay.as_of(day) }
+  }
+
+  moves
+}
 
 fn moves_of(stays: [Stay]) -> List<Move> {
   claim lists_moves(result, stays)

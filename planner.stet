@@ -375,6 +375,7 @@ fn Board.explain(edit self, newcomers: [Newcomer], at: Int) -> Proposal {
 
   exits: List<Int> = if legs is [_, rest] { @free_options(rest) } else { [] }
   var rejected = List<Rejection>()
+  rejected.reserve(@kennels.size)
   for index, kennel in @kennels {
     if newcomer.kennel == index { continue }
 

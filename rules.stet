@@ -137,10 +137,13 @@ fn conflict_between(stay: Stay, other: Stay, today: DayNumber) -> Conflict? {
   // A quarantine starts on arrival, and a move is made as it ends. So a clash can only begin on the
   // day that two animals meet, or when one of them finishes.
   met = max(today, max(stay.animal.first_day(), other.animal.first_day()))
-  if conflict_on(met, stay, other) is some(conflict) { return conflict }
-
   sooner = min(stay.animal.clear_day(), other.animal.clear_day())
   later = max(stay.animal.clear_day(), other.animal.clear_day())
+
+  // This settles most pairs, and is only here for speed.
+  if later <= met and stay.kennel_on(met) != other.kennel_on(met) { return none }
+
+  if conflict_on(met, stay, other) is some(conflict) { return conflict }
   if sooner > met and conflict_on(sooner, stay, other) is some(conflict) { return conflict }
   if later > met { conflict_on(later, stay, other) } else { none }
 }
@@ -228,10 +231,18 @@ fn Stay.day_into(self, kennel: Kennel) -> Int? {
 fn has_no_place(stay: Stay, others: [Stay], day: Int) -> Bool {
   claim result == is_full_on(day, stay, others)
 
+  if not stay.animal.is_present(day) { return false }
   kennel = stay.kennel_on(day)
-  stay.animal.is_present(day)
-    and others.count(other => other.kennel_on(day) == kennel and other.animal.is_present(day))
-      >= kennel.capacity
+  var free: Int = kennel.capacity
+  for at, other in others {
+    invariant free == kennel.capacity - occupancy(others[..at], kennel, day)
+
+    if other.kennel_on(day) != kennel or not other.animal.is_present(day) { continue }
+    free -= 1
+    if free <= 0 { break }
+  }
+
+  free <= 0
 }
 
 // Taking animals out never breaks a rule.
