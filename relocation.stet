@@ -149,15 +149,17 @@ fn Board.house_with_moves(edit self, edit legs: List<Newcomer>, max_tries: Size)
   if legs.any(leg => leg.was_cut_short) { _ = @settle(edit legs) }
 }
 
-// The movers that choose before a waiting animal's own move, or if it can have none, that could be
-// out of their kennels by its arrival.
+// The movers that are staying put, and choose before a waiting animal's own move. If it can have
+// none, they're those that could be out of their kennels by its arrival.
 fn movers_ahead_of(legs: [Newcomer], at: Int) -> List<Int> {
   movers(legs).filter(other => {
-    if legs[at].leg is :quarantine {
+    is_ahead = if legs[at].leg is :quarantine {
       legs[other].move_turn() < legs[at + 1].move_turn()
     } else {
       legs[other].animal.first_day() <= legs[at].animal.first_day()
     }
+
+    is_ahead and legs[other].kennel == origin(legs, other)
   })
 }
 

@@ -1,5 +1,6 @@
 // Plans for a very large shelter, first with room for everyone and then with far too many animals.
-// A year then passes, and its kennels are emptied.
+// A year then passes, and its kennels are emptied. Another then takes three rounds of quarantines,
+// by moving each out of isolation.
 
 import kennels { Animal, Kennel, Shelter }
 import time { Date }
@@ -29,21 +30,27 @@ fn new_shelter() -> Shelter {
 
 fn day(n: Int) -> Date { Date.from_day_number(21_000 + n) }
 
-fn add_newcomers(edit shelter: Shelter, label: Str, count: Int, quarantine_days: Size) {
+fn add_newcomers(
+  edit shelter: Shelter,
+  label: Str,
+  count: Int,
+  quarantine_days: Size,
+  from: Int = 0,
+) {
   for n in 0..count {
     species: kennels.Species = if n % 2 == 0 { :dog } else { :cat }
     shelter.add_newcomer(Animal {
       name: "{label} {n}",
       species,
-      arrival: day(n % 7),
+      arrival: day(from + n % 7),
       quarantine_days,
     })
   }
 }
 
-fn expect_housed(edit shelter: Shelter, expected: Int) {
+fn expect_housed(edit shelter: Shelter, expected: Int, with_moves: Bool = false) {
   started = Clock.monotonic()
-  shelter.accept(shelter.plan())
+  shelter.accept(shelter.plan(with_moves: with_moves))
   Console.print(
     "{shelter.stays.size} housed and {shelter.waiting.size} waiting, in {Clock.monotonic() - started}"
   )
@@ -67,4 +74,20 @@ fn main() {
   if not shelter.stays.is_empty() or shelter.waiting.size != 600 {
     panic("only the housed should be removed")
   }
+
+  move_three_rounds()
+}
+
+fn move_three_rounds() {
+  var shelter = new_shelter()
+  for round in 0..3 {
+    add_newcomers(edit shelter, "Round {round}", 200, quarantine_days: 14, from: 14 * round)
+  }
+
+  expect_housed(edit shelter, 600, with_moves: true)
+  if shelter.moves().size != 600 { panic("600 should have moves") }
+
+  // The first animal now keeps its room, which two others were to have after it.
+  if shelter.cancel_move("Round 0 0").displaced.size != 2 { panic("2 should be displaced") }
+  if shelter.advance_to(day(365)).moves.size != 597 { panic("597 moves should be made") }
 }
