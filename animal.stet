@@ -89,6 +89,12 @@ internal fn Animal.needs_isolation(self, today: Int) -> Bool {
 
 // Whether its first day out of quarantine is still to come, and it will be in the shelter then.
 internal fn Animal.can_move(self, today: Int) -> Bool {
+  spec first_out = @arrival.day_number() + @quarantine_days
+
+  claim result
+    == (@quarantine_days > 0
+      and today < first_out <= (@leaves_on?.day_number() else end_of_calendar))
+
   @needs_isolation(today) and not @has_left(@clear_day()) and @clear_day() <= end_of_calendar
 }
 

@@ -289,7 +289,11 @@ pub fn Shelter.accept(edit self, proposed: Plan) fails Refusal {
 
   claim only_follows(old self, self, proposed)
 
-  for move in proposed.moves { @check_is_bookable(move, proposed) }
+  for at, move in proposed.moves {
+    invariant every seen in proposed.moves[..at] { @is_bookable(seen, proposed) }
+
+    @check_is_bookable(move, proposed)
+  }
 
   var next = copy self
   next.book_for_housed(proposed)
@@ -297,6 +301,11 @@ pub fn Shelter.accept(edit self, proposed: Plan) fails Refusal {
     invariant keeps_animals(self, next)
     invariant has_followed(next, proposed.proposals[..at])
     invariant only_follows(self, next, proposed)
+    invariant every name: Text {
+      next.stay_of(name) is none
+        or proposed.destination_of(name) is none
+        or next.destination_of(name) == proposed.destination_of(name)
+    }
 
     :kennel(kennel) = proposal.outcome else continue
     if not next.waiting.any(other => other.name == proposal.animal) {
@@ -591,24 +600,23 @@ pub fn Shelter.advance_to(edit self, date: Date) -> Advance fails Refusal {
   today = @today
   remaining = @waiting.filter(other => not other.is_gone_by(date))
   @stays = rules.without(@stays, other => other.is_gone_by(date))
-  moves = make_moves(edit @stays, date.day_number())
+  moves = make_moves(edit @stays, date)
   @waiting = remaining.map(other => other.after_waiting(today, date))
   @today = date
+  proof moving_on(old self, date)
   prove every name: Text {
     entries(@stays, @waiting, name) <= entries(old @stays, old @waiting, name)
   } by {
     dropping_adds_no_entry(old @stays, old @waiting, date, name)
+    moving_keeps_entries(still_housed, date, name)
     waiting_keeps_entries(remaining, today, date, name)
   }
 
   set_back = remaining.filter(other => other.after_waiting(today, date) != other)
-  proof passing_days(old self, self)
-  prove every was in set_back {
-    (old @waiting).has(was) and (old self).stay_of(was.name) is none
-  }
-
-  proof names_those_changed(old self, self, set_back)
   leaving = set_back.filter(other => other.after_waiting(today, date).leaves_in_quarantine())
+  proof passing_days(old self, self)
+  proof passing_days_keeps_the_rules(old self, self)
+  proof names_those_set_back(old self, self, set_back, leaving)
   Advance {
     extended: set_back.map(other => other.name),
     leaving_early: leaving.map(other => other.name),
@@ -658,6 +666,12 @@ fn Shelter.find_stay(self, name: Str) -> Stay fails Refusal {
 
 // The stay with a move to this kennel, which has yet to be checked against the other stays.
 fn Shelter.with_move(self, stay: Stay, kennel: Str) -> Stay fails Refusal {
+  claim if succeeds {
+    result == Stay { ..stay, moves_to: result.moves_to }
+      and result.moves_to?.name == kennel
+      and has_sound_move(result, @kennels, @today)
+  }
+
   next = @find_kennel(kennel)
   mover = stay.animal
   if not mover.needs_isolation(@today.day_number()) { fail :no_quarantine_left(mover.name) }
@@ -668,6 +682,15 @@ fn Shelter.with_move(self, stay: Stay, kennel: Str) -> Stay fails Refusal {
 }
 
 fn Shelter.with_planned_move(self, stay: Stay, proposed: Plan) -> Stay fails Refusal {
+  claim if succeeds { result == Stay { ..stay, moves_to: result.moves_to } }
+  claim if succeeds and has_sound_move(stay, @kennels, @today) {
+    has_sound_move(result, @kennels, @today)
+  }
+
+  claim if succeeds {
+    result.moves_to?.name == (proposed.destination_of(stay.animal.name) else stay.moves_to?.name)
+  }
+
   kennel = proposed.destination_of(stay.animal.name) else return stay
   @with_move(stay, kennel)
 }
@@ -675,6 +698,8 @@ fn Shelter.with_planned_move(self, stay: Stay, proposed: Plan) -> Stay fails Ref
 // A plan may move an animal that has a kennel or gets one, but only one way, and not in place of a
 // booked move.
 fn Shelter.check_is_bookable(self, move: MoveProposal, proposed: Plan) fails Refusal {
+  claim if succeeds { @is_bookable(move, proposed) }
+
   if move.to is none { return }
   if proposed.destination_of(move.animal) != move.to { fail :named_twice(move.animal) }
   if @has_move(move.animal) { fail :already_booked(move.animal) }
@@ -685,11 +710,44 @@ fn Shelter.check_is_bookable(self, move: MoveProposal, proposed: Plan) fails Ref
 
 // Books a plan's moves for the animals that have kennels. If it fails, some may be left waiting.
 fn Shelter.book_for_housed(edit self, proposed: Plan) fails Refusal {
+  claim keeps_books(old self, self)
+  claim keeps_animals(old self, self)
+  claim if succeeds {
+    every name: Text {
+      is_rebooked((old self).stay_of(name), @stay_of(name), proposed.destination_of(name))
+    }
+  }
+
   movers = @stays.filter(stay => proposed.destination_of(stay.animal.name) is not none)
 
   // They all come out first, since one may be moving to the kennel that another leaves.
-  for stay in movers { @unhouse(stay.animal.name) }
-  for stay in movers { @place(@with_planned_move(stay, proposed)) }
+  for at, stay in movers {
+    invariant keeps_books(old self, self)
+    invariant keeps_animals(old self, self)
+    invariant every name: Text {
+      @stay_of(name) == (old self).stay_of(name)
+        or any mover in movers { mover.animal.name == name }
+    }
+
+    @unhouse(stay.animal.name)
+  }
+
+  for at, stay in movers {
+    invariant keeps_books(old self, self)
+    invariant keeps_animals(old self, self)
+    invariant every name: Text {
+      @stay_of(name) == (old self).stay_of(name)
+        or any mover in movers { mover.animal.name == name }
+    }
+
+    invariant every seen in movers[..at] {
+      is_rebooked(seen, @stay_of(seen.animal.name), proposed.destination_of(seen.animal.name))
+    }
+
+    prove (old @stays).has(stay)
+    prove entries(old @stays, old @waiting, stay.animal.name) > 0
+    @place(@with_planned_move(stay, proposed))
+  }
 }
 
 fn Shelter.check_is_new(self, entrant: Animal) fails Refusal {
@@ -801,7 +859,9 @@ fn Shelter.apply(edit self, asked: Change) -> Disruption {
   affected = change.neighbors(@stays)
   displaced = @revise(change, affected)
   movers = moves_of(affected).map(move => move.animal)
-  Disruption { displaced, dropped_moves: movers.filter(name => not @has_move(name)) }
+  dropped_moves = movers.filter(name => not @has_move(name))
+  proof names_those_dropped(old self, self, change, affected, movers, dropped_moves)
+  Disruption { displaced, dropped_moves }
 }
 
 fn Shelter.has_move(self, name: Str) -> Bool {
@@ -823,6 +883,7 @@ fn Shelter.revise(edit self, change: Change, affected: [Stay]) -> List<Name> {
   claim keeps_books(old self, self)
   claim is_revised(old self, self, change.revised)
   claim only_displaces(old self, self, result)
+  claim changes_only(old self, self, change, affected)
 
   revised = change.revised
   today = @today.day_number()
@@ -858,6 +919,7 @@ fn Shelter.revise(edit self, change: Change, affected: [Stay]) -> List<Name> {
   for at, stay in in_turn {
     invariant keeps_books(old self, self)
     invariant is_revised(old self, self, revised)
+    invariant changes_only(old self, self, change, affected)
     invariant every name in displaced {
       in_turn[..at].any(seen => seen.animal.name == name)
         and @stay_of(name) is none
@@ -904,11 +966,12 @@ fn check_group_names(kennels: [Kennel]) fails Refusal {
 // `unicode.name_key` would also match two ways of typing an accent, which isn't part of the rule.
 fn group_key(group: Str) -> Text { unicode.fold_full(unicode.trim(group)) }
 
-// Makes the moves that are due by `day`, and returns them.
-fn make_moves(edit stays: List<Stay>, day: Int) -> List<Move> {
-  claim stays == (old stays).map(stay => stay.as_of(day))
-  claim lists_moves(result, (old stays).filter(stay => stay.moves_by(day)))
+// Makes the moves that are due by `date`, and returns them.
+fn make_moves(edit stays: List<Stay>, date: Date) -> List<Move> {
+  claim stays == (old stays).map(stay => stay.as_of(date.day_number()))
+  claim lists_moves(result, (old stays).filter(stay => is_due(stay, date)))
 
+  day = date.day_number()
   moves = moves_of(stays.filter(stay => stay.moves_by(day)))
   for edit stay in stays {
     if stay.moves_by(day) { stay = stay.as_of(day) }
@@ -920,11 +983,16 @@ fn make_moves(edit stays: List<Stay>, day: Int) -> List<Move> {
 fn moves_of(stays: [Stay]) -> List<Move> {
   claim lists_moves(result, stays)
 
-  stays.filter_map(move_of).sorted_by(move => (move.day.day_number(), move.animal[..]))
+  stays
+    .filter(stay => stay.moves_to is not none)
+    .sorted_by(stay => (stay.animal.clear_day(), stay.animal.name[..]))
+    .map(move_of)
 }
 
-fn move_of(stay: Stay) -> Move? {
-  next = try stay.moves_to
+fn move_of(stay: Stay) -> Move {
+  claim is_move_of(result, stay)
+
+  next = stay.moves_to else panic("it has a move")
   Move {
     animal: stay.animal.name,
     day: Date.from_day_number(stay.animal.clear_day()),
@@ -974,13 +1042,7 @@ spec fn Shelter.can_book(self, name: Str, kennel: Str) -> Bool {
 // and is in the shelter on a day after that.
 spec fn has_sound_move(stay: Stay, kennels: [Kennel], today: Date) -> Bool {
   next = stay.moves_to else return true
-  mover = stay.animal
-  kennels.has(next)
-    and next != stay.kennel
-    and days_to_serve(mover, today) > 0
-    and not never_finishes(mover)
-    and (mover.leaves_on is not some(last)
-      or time.days_between(mover.arrival, last) >= mover.quarantine_days)
+  kennels.has(next) and next != stay.kennel and stay.animal.can_move(today.day_number())
 }
 
 // Whether `moves` has just the moves of these stays, by day and then name.
@@ -1161,11 +1223,38 @@ spec fn is_revised(before: Shelter, after: Shelter, revised: [Animal]) -> Bool {
   }
 }
 
+// Whether each of the affected stays is changed or lost, and the other stays are as they were.
+spec fn changes_only(before: Shelter, after: Shelter, change: Change, affected: [Stay]) -> Bool {
+  every name: Text {
+    if before.stay_of(name) is some(was) and affected.has(was) {
+      after.stay_of(name) is none
+        or after.stay_of(name) == change.applied_to(was, before.today.day_number())
+    } else {
+      after.stay_of(name) == before.stay_of(name)
+    }
+  }
+}
+
 // Whether every animal that's proposed a kennel has it.
 spec fn has_followed(shelter: Shelter, proposals: [Proposal]) -> Bool {
   every proposal in proposals {
     proposal.outcome is not :kennel(kennel) or shelter.kennel_of(proposal.animal) == kennel
   }
+}
+
+spec fn Shelter.is_bookable(self, move: MoveProposal, proposed: Plan) -> Bool {
+  move.to is none
+    or proposed.destination_of(move.animal) == move.to
+      and @destination_of(move.animal) is none
+      and (@stay_of(move.animal) is not none or any proposal in proposed.proposals {
+        proposal.animal == move.animal and proposal.outcome is :kennel(_)
+      })
+}
+
+// Whether `now` is `was` with a move to `kennel`, or is unchanged if either is none.
+spec fn is_rebooked(was: Stay?, now: Stay?, kennel: Name?) -> Bool {
+  if was is none or kennel is none { return now == was }
+  is_same_place(was, now) and now?.moves_to?.name == kennel
 }
 
 // Whether the only stays that differ are new ones, with no approval, for animals that were proposed

@@ -52,6 +52,8 @@ pub fn Plan.unmoved(self) -> List<Name> {
 
 // The kennel that the plan moves an animal to.
 internal fn Plan.destination_of(self, name: Str) -> Name? {
+  claim result is none or any move in @moves { move.animal == name and move.to == result }
+
   try @moves.first_where(move => move.animal == name and move.to is not none)?.to
 }
 

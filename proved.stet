@@ -15,6 +15,11 @@ spec fn meet_on(date: Date, shelter: Shelter, a: Stay, b: Stay) -> Bool {
     and b.animal.is_present_on(date)
 }
 
+// The kennel that an animal is in on a day when it's in the shelter.
+spec fn kennel_for(stay: Stay, date: Date) -> Kennel {
+  if stay.animal.is_in_quarantine_on(date) { stay.kennel } else { stay.moves_to else stay.kennel }
+}
+
 pub proof fn only_approved_littermates_meet_in_quarantine(
   shelter: Shelter,
   a: Stay,
@@ -22,8 +27,9 @@ pub proof fn only_approved_littermates_meet_in_quarantine(
   date: Date,
 ) {
   require meet_on(date, shelter, a, b) and a.animal.is_in_quarantine_on(date)
-  claim if a.kennel.name == b.kennel.name or a.kennel.airflow_group == b.kennel.airflow_group {
-    a.kennel.name == b.kennel.name
+  claim if a.kennel.name == kennel_for(b, date).name
+      or a.kennel.airflow_group == kennel_for(b, date).airflow_group {
+    a.kennel.name == kennel_for(b, date).name
       and a.animal.litter is not none
       and a.animal.litter == b.animal.litter
       and a.animal.arrival == b.animal.arrival
@@ -36,29 +42,43 @@ pub proof fn only_approved_littermates_meet_in_quarantine(
 }
 
 pub proof fn no_air_is_mixed(shelter: Shelter, a: Stay, b: Stay, date: Date) {
-  require meet_on(date, shelter, a, b) and a.kennel.airflow_group == b.kennel.airflow_group
+  require meet_on(date, shelter, a, b)
+  require kennel_for(a, date).airflow_group == kennel_for(b, date).airflow_group
   claim a.animal.is_in_quarantine_on(date) == b.animal.is_in_quarantine_on(date)
 }
 
 pub proof fn no_dog_is_with_a_cat(shelter: Shelter, a: Stay, b: Stay, date: Date) {
-  require meet_on(date, shelter, a, b) and a.kennel.name == b.kennel.name
+  require meet_on(date, shelter, a, b) and kennel_for(a, date).name == kennel_for(b, date).name
   claim a.animal.species == b.animal.species
 }
 
 pub proof fn no_kennel_is_overfull(shelter: Shelter, kennel: Kennel, date: Date) {
   require shelter.kennels.has(kennel) and time.days_between(shelter.today, date) >= 0
   claim shelter.stays.count(
-    stay => stay.kennel.name == kennel.name and stay.animal.is_present_on(date)
+    stay => kennel_for(stay, date).name == kennel.name and stay.animal.is_present_on(date)
   ) <= kennel.capacity
 
   count_same(
     shelter.stays,
-    stay => stay.kennel.name == kennel.name and stay.animal.is_present_on(date),
-    stay => stay.kennel == kennel and stay.animal.is_present(date.day_number()),
+    stay => kennel_for(stay, date).name == kennel.name and stay.animal.is_present_on(date),
+    stay => stay.kennel_on(date.day_number()) == kennel
+      and stay.animal.is_present(date.day_number()),
   )
   day = date.day_number()
-  if shelter.stays.first_where(stay => stay.kennel == kennel) is some(stay) {
-    prove rules.occupancy(shelter.stays, stay.kennel, day) <= kennel.capacity
+  if shelter.stays.first_where(stay => stay.kennel_on(day) == kennel) is some(stay) {
+    prove rules.occupancy(shelter.stays, stay.kennel_on(day), day) <= kennel.capacity
+  }
+}
+
+// A listed move is on the first day out of quarantine, and its animal is in the shelter then.
+pub proof fn no_move_is_in_quarantine(shelter: Shelter) {
+  claim every move in shelter.moves() {
+    shelter.animal(move.animal) is some(mover)
+      and mover.is_present_on(move.day)
+      and not mover.is_in_quarantine_on(move.day)
+      and mover.last_quarantine_day() is some(last)
+      and time.days_between(last, move.day) == 1
+      and time.days_between(shelter.today, move.day) > 0
   }
 }
 
@@ -80,8 +100,12 @@ proof fn stays_in_two_moves(stays: [Stay], stop: Date, date: Date) {
   require time.days_between(stop, date) >= 0
   claim stays
       .filter(stay => not stay.animal.is_gone_by(stop))
+      .map(stay => stay.as_of(stop.day_number()))
       .filter(stay => not stay.animal.is_gone_by(date))
-    == stays.filter(stay => not stay.animal.is_gone_by(date))
+      .map(stay => stay.as_of(date.day_number()))
+    == stays
+      .filter(stay => not stay.animal.is_gone_by(date))
+      .map(stay => stay.as_of(date.day_number()))
 }
 
 proof fn waiting_in_two_moves(waiting: [Animal], today: Date, stop: Date, date: Date) {

@@ -214,9 +214,23 @@ fn find_full_day_from(start: Int, stay: Stay, others: [Stay]) -> Int? {
 
   if has_no_place(stay, others, start) { return start }
   kennel = stay.kennel_on(start)
-  for other in others {
+  for at, other in others {
+    invariant every seen in others[..at] {
+      if seen.day_into(kennel) is some(entry) and entry > start {
+        not is_full_on(entry, stay, others)
+      }
+    }
+
     day = other.day_into(kennel) else continue
     if day > start and has_no_place(stay, others, day) { return day }
+  }
+
+  prove every day: Int {
+    if day >= start and start >= stay.animal.first_day() and stay.kennel_on(day) == kennel {
+      not is_full_on(day, stay, others)
+    }
+  } by {
+    if day >= start { fullest_on_an_entry(others, kennel, start, day) }
   }
 
   none

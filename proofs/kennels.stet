@@ -14,22 +14,52 @@ proof fn waiting_keeps_entries(waiting: [Animal], today: Date, date: Date, name:
     == waiting.count(other => other.name == name)
 }
 
+proof fn moving_keeps_entries(stays: [Stay], date: Date, name: Str) {
+  claim stays.map(stay => stay.as_of(date.day_number())).count(stay => stay.animal.name == name)
+    == stays.count(stay => stay.animal.name == name)
+}
+
+// The stays that `advance_to` leaves meet a Shelter's claims.
+proof fn moving_on(before: Shelter, date: Date) {
+  spec housed = before.stays.filter(stay => not stay.animal.is_gone_by(date))
+  spec moved = housed.map(stay => stay.as_of(date.day_number()))
+
+  require time.days_between(before.today, date) >= 0
+  require rules.is_safe(housed, before.today.day_number())
+
+  claim rules.is_safe(moved, date.day_number())
+  claim every stay in moved {
+    before.kennels.has(stay.kennel)
+      and has_sound_move(stay, before.kennels, date)
+      and not stay.animal.is_gone_by(date)
+      and is_on_record(stay, before.approvals)
+  }
+
+  rules.moving_on_is_safe(housed, before.today.day_number(), date.day_number())
+}
+
 // What `advance_to` does to the two lists, said of each name.
 proof fn passing_days(before: Shelter, after: Shelter) {
-  require after.stays == before.stays.filter(stay => not stay.animal.is_gone_by(after.today))
+  require after.stays == before.stays
+    .filter(stay => not stay.animal.is_gone_by(after.today))
+    .map(stay => stay.as_of(after.today.day_number()))
   require after.waiting == before.waiting
     .filter(other => not other.is_gone_by(after.today))
     .map(other => other.after_waiting(before.today, after.today))
   claim every name: Text {
     after.stay_of(name)
       == if before.stay_of(name) is some(stay) and not stay.animal.is_gone_by(after.today) {
-        stay
+        stay.as_of(after.today.day_number())
       } else {
         none
       }
   }
 
-  claim every name: Text {
+  claim have_days_passed(before, after)
+}
+
+spec fn have_days_passed(before: Shelter, after: Shelter) -> Bool {
+  every name: Text {
     after.animal(name)
       == if before.animal(name) is some(was) and not was.is_gone_by(after.today) {
         if before.stay_of(name) is none {
@@ -40,6 +70,75 @@ proof fn passing_days(before: Shelter, after: Shelter) {
       } else {
         none
       }
+  }
+}
+
+proof fn passing_days_keeps_the_rules(before: Shelter, after: Shelter) {
+  require time.days_between(before.today, after.today) >= 0 and have_days_passed(before, after)
+  claim keeps_quarantines(before, after)
+  claim waiting_serves_nothing(before, after)
+  claim drops_only_the_departed(before, after)
+
+  prove every was in before.waiting {
+    before.animal(was.name) == was and before.stay_of(was.name) is none
+  }
+
+  prove every was in before.waiting {
+    has_waited(was, was.after_waiting(before.today, after.today), before.today, after.today)
+  } by {
+    waiting_is_made_up(was, before.today, after.today)
+  }
+}
+
+proof fn names_those_set_back(
+  before: Shelter,
+  after: Shelter,
+  set_back: [Animal],
+  leaving: [Animal],
+) {
+  require have_days_passed(before, after)
+  require set_back == before.waiting
+    .filter(other => not other.is_gone_by(after.today))
+    .filter(other => other.after_waiting(before.today, after.today) != other)
+  require leaving == set_back.filter(
+    other => other.after_waiting(before.today, after.today).leaves_in_quarantine()
+  )
+  claim every name: Text {
+    set_back.map(other => other.name).any(each => each == name)
+      == (after.has(name) and after.animal(name) != before.animal(name))
+  }
+
+  claim every name: Text {
+    leaving.map(other => other.name).any(each => each == name)
+      == (after.animal(name) != before.animal(name)
+        and after.animal(name) is some(now)
+        and leaves_early(now))
+  }
+
+  prove every was in set_back { before.waiting.has(was) and before.stay_of(was.name) is none }
+  prove every was in set_back {
+    before.animal(was.name) == was
+      and after.animal(was.name) == was.after_waiting(before.today, after.today)
+  }
+
+  prove every name: Text {
+    if before.animal(name) is some(was) {
+      not after.has(name) or after.animal(name) == was or set_back.has(was)
+    } else {
+      not after.has(name)
+    }
+  }
+
+  names_those_changed(before, after, set_back)
+  prove every was in leaving {
+    set_back.has(was) and was.after_waiting(before.today, after.today).leaves_in_quarantine()
+  }
+
+  prove every was in leaving { after.animal(was.name) is some(now) and leaves_early(now) }
+  prove every name in leaving.map(other => other.name) {
+    after.animal(name) != before.animal(name)
+      and after.animal(name) is some(now)
+      and leaves_early(now)
   }
 }
 
@@ -147,4 +246,54 @@ proof fn names_those_leaving(before: Shelter, after: Shelter, revised: [Animal],
       and before.animal(mate.name) != mate
       and leaves_early(mate) == mate.has_left(last_day.day_number())
   }
+
+  prove every other: Text {
+    after.animal(other) == before.animal(other) or any mate in revised { mate.name == other }
+  }
+
+  names = revised.filter(mate => mate.has_left(last_day.day_number())).map(mate => mate.name)
+  prove every mate in revised {
+    not leaves_early(mate) or names.any(each => each == mate.name)
+  }
+}
+
+proof fn names_those_dropped(
+  before: Shelter,
+  after: Shelter,
+  change: Change,
+  affected: [Stay],
+  movers: [Name],
+  dropped: [Name],
+) {
+  require changes_only(before, after, change, affected)
+  require every stay in affected { before.stays.has(stay) }
+  require every name in movers {
+    any stay in affected { stay.animal.name == name and stay.moves_to is not none }
+  }
+
+  require every stay in affected {
+    stay.moves_to is none or any name in movers { name == stay.animal.name }
+  }
+
+  require dropped == movers.filter(name => not after.has_move(name))
+  claim only_drops(before, after, dropped)
+
+  prove every name in dropped {
+    before.destination_of(name) is not none and after.destination_of(name) is none
+  }
+
+  prove every name: Text {
+    after.destination_of(name) is none or after.destination_of(name) == before.destination_of(name)
+  }
+
+  prove every stay in affected {
+    stay.moves_to is none
+      or after.has_move(stay.animal.name)
+      or any name in dropped { name == stay.animal.name }
+  }
+}
+
+proof fn waiting_is_made_up(was: Animal, today: Date, date: Date) {
+  require time.days_between(today, date) >= 0
+  claim has_waited(was, was.after_waiting(today, date), today, date)
 }

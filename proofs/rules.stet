@@ -63,3 +63,20 @@ pub proof fn a_real_conflict_is_unsafe(
   require is_real(conflict, stay, others, today)
   claim not is_safe(others + [stay], today)
 }
+
+// A move changes nothing about the days from its own on, which already had it in the new kennel.
+pub proof fn moving_on_is_safe(stays: [Stay], today: DayNumber, later: DayNumber) {
+  require today <= later and is_safe(stays, today)
+  claim is_safe(stays.map(stay => stay.as_of(later)), later)
+
+  moved = stays.map(stay => stay.as_of(later))
+  prove every kennel: Kennel {
+    every day: Int {
+      if day >= later {
+        occupancy(moved, kennel, day) == occupancy(stays, kennel, day)
+      }
+    }
+  }
+
+  prove are_all_apart(moved, later)
+}
