@@ -722,7 +722,6 @@ fn Shelter.book_for_housed(edit self, proposed: Plan) fails Refusal {
 
   // They all come out first, since one may be moving to the kennel that another leaves.
   for at, stay in movers {
-    invariant keeps_books(old self, self)
     invariant keeps_animals(old self, self)
     invariant every name: Text {
       @stay_of(name) == (old self).stay_of(name)
@@ -733,7 +732,6 @@ fn Shelter.book_for_housed(edit self, proposed: Plan) fails Refusal {
   }
 
   for at, stay in movers {
-    invariant keeps_books(old self, self)
     invariant keeps_animals(old self, self)
     invariant every name: Text {
       @stay_of(name) == (old self).stay_of(name)

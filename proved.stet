@@ -64,10 +64,6 @@ pub proof fn no_kennel_is_overfull(shelter: Shelter, kennel: Kennel, date: Date)
     stay => stay.kennel_on(date.day_number()) == kennel
       and stay.animal.is_present(date.day_number()),
   )
-  day = date.day_number()
-  if shelter.stays.first_where(stay => stay.kennel_on(day) == kennel) is some(stay) {
-    prove rules.occupancy(shelter.stays, stay.kennel_on(day), day) <= kennel.capacity
-  }
 }
 
 // A listed move is on the first day out of quarantine, and its animal is in the shelter then.

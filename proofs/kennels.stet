@@ -121,14 +121,6 @@ proof fn names_those_set_back(
       and after.animal(was.name) == was.after_waiting(before.today, after.today)
   }
 
-  prove every name: Text {
-    if before.animal(name) is some(was) {
-      not after.has(name) or after.animal(name) == was or set_back.has(was)
-    } else {
-      not after.has(name)
-    }
-  }
-
   names_those_changed(before, after, set_back)
   prove every was in leaving {
     set_back.has(was) and was.after_waiting(before.today, after.today).leaves_in_quarantine()
@@ -240,7 +232,6 @@ proof fn names_those_leaving(before: Shelter, after: Shelter, revised: [Animal],
         and leaves_early(now))
   }
 
-  prove every mate in revised { latest(mate, revised) == mate }
   prove every mate in revised {
     after.animal(mate.name) == mate
       and before.animal(mate.name) != mate
@@ -280,10 +271,6 @@ proof fn names_those_dropped(
 
   prove every name in dropped {
     before.destination_of(name) is not none and after.destination_of(name) is none
-  }
-
-  prove every name: Text {
-    after.destination_of(name) is none or after.destination_of(name) == before.destination_of(name)
   }
 
   prove every stay in affected {

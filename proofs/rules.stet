@@ -50,8 +50,6 @@ proof fn removing_is_safe(stays: [Stay], is_kept: fn(Stay) -> Bool, today: DayNu
       occupancy(kept, kennel, day) <= occupancy(stays, kennel, day)
     }
   }
-
-  prove if are_all_apart(stays, today) { are_all_apart(kept, today) }
 }
 
 pub proof fn a_real_conflict_is_unsafe(
