@@ -436,10 +436,7 @@ fn Model.check_reasons(self, proposal: kennels.Proposal, before: Model, with_mov
   expect proposal.rejected.map(rejection => room_number(rejection.kennel)) == others
   for rejection in proposal.rejected {
     room = room_number(rejection.kennel)
-    moved = @with_pet_in(at, room)
-    is_safe = moved.is_valid()
-      or with_moves and moved.offers(at).any(next => moved.with_move(at, next).is_valid())
-    expect is_safe == (rejection.reason is not :conflict(_))
+    expect @has_room(at, room, with_moves) == (rejection.reason is not :conflict(_))
     if rejection.reason is :conflict(_) { continue }
 
     chosen = @pets[at].room else panic("{proposal.animal} was left out, though {room} is safe")
@@ -454,6 +451,12 @@ fn Model.check_reasons(self, proposal: kennels.Proposal, before: Model, with_mov
       :better_for_quarantine => { expect is_worse and not @needs_quarantine(@pets[at]) }
     }
   }
+}
+
+// Whether a pet could have a room, if need be with a move of its own.
+fn Model.has_room(self, at: Int, room: Int, with_moves: Bool) -> Bool {
+  next = @with_pet_in(at, room)
+  next.is_valid() or with_moves and next.offers(at).any(to => next.with_move(at, to).is_valid())
 }
 
 // The rooms that a plan may move a pet to.
@@ -546,8 +549,9 @@ fn Model.check_and_accept_moves(edit self, edit shelter: Shelter, max_tries: Siz
 
   for proposal in proposed.proposals { @check_reasons(proposal, before, with_moves: true) }
   for move in proposed.moves { @check_move_reasons(move, before) }
+  bare = @without_spare_moves(movers)
   for name in proposed.unplaced() {
-    expect not @without_spare_moves(movers).can_house([@position(name)])
+    expect not @room_numbers().any(room => bare.has_room(@position(name), room, with_moves: true))
   }
 
   shelter.accept(proposed)
