@@ -976,3 +976,10 @@ test "a plan with moves is safe and explained wherever its search is cut short" 
   model.check_and_accept_moves(edit shelter, each(0, 8, 20, 60))
   model.expect_same(shelter)
 }
+
+// Few shelters come to this. The plan falls back on the ordinary one's kennels, and then a spare
+// move has the place that a pet who's left out needs for its own.
+test "a spare move gives way to a pet whose search was cut short" {
+  var (model, shelter) = crowded_shelter(7349)
+  model.check_and_accept_moves(edit shelter, 0)
+}
