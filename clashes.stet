@@ -39,6 +39,17 @@ pub fn Change.turn_of(self, animal: Animal, today: DayNumber) -> (Int, Bool) {
 // The stays that the change could bring into a clash. They're those that share an airflow group
 // with its animal or with one that's staying put, before or after a move.
 pub fn Change.neighbors(self, stays: [Stay]) -> List<Stay> {
+  claim every stay in result { stays.has(stay) }
+  claim every name: Text {
+    result.count(stay => stay.animal.name == name) <= stays.count(stay => stay.animal.name == name)
+  }
+
+  claim every changed in stays {
+    if changed.animal.name == @animal or @staying_put.has(changed.animal.name) {
+      every stay in stays { not changed.may_meet(stay) or result.has(stay) }
+    }
+  }
+
   own = stays.filter(stay => stay.animal.name == @animal or @staying_put.has(stay.animal.name))
   stays.filter(stay => own.any(other => other.may_meet(stay)))
 }
