@@ -71,10 +71,13 @@
 - Those preferences yield when the planner finds other choices that fit one more animal in. No animal
   is left out for the sake of one whose turn is later. But if the search for one gives up, later
   animals are still placed.
-- In a plan with moves, waiting animals get their kennels first, and one may get a room that takes a
-  move if that's a smaller group for its quarantine. The moves then choose from what's left, by day and
-  then name, but leave a kennel for each move that a waiting animal depends on. Nobody is given a worse
-  kennel just to fit one more move in.
+- In a plan with moves, waiting animals get their kennels first. A quarantine chooses among the rooms that
+  moves can free as well as the empty ones, and any other animal has a move made for it only if it has
+  no other kennel. The moves then choose by day and then name, but leave a kennel for each move that a waiting
+  animal depends on. If the search for that gives up, those that are depended on choose first.
+- No waiting animal is given a worse kennel just to fit one more move in.
+- Even if its search gives up, a plan with moves leaves out an animal that an ordinary plan houses only
+  if it houses one whose turn is earlier, and that the ordinary plan leaves out.
 - Accepting a plan books each move for its animal's first day out, from the kennel that it then has,
   even if those have changed since the planning. It's refused if that animal has since been booked a move.
 - Names of animals, kennels, airflow groups and litters match only if they're spelled exactly alike. An

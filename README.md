@@ -2,7 +2,8 @@
 
 A Stet package that assigns shelter animals to kennels, so that each serves its quarantine without
 sharing a kennel or air with another animal. It proposes a kennel for each newcomer, says why it
-rejected every other, and plans again when a quarantine is extended or an animal leaves.
+rejected every other, and plans again when a quarantine is extended or an animal leaves. It also books
+each animal's move out of isolation, so that its room can be promised to the next arrival.
 
 Add it to your project with `stet add PATH/TO/THIS/FOLDER shelter/kennels`. It needs no grants.
 
@@ -41,30 +42,33 @@ demo/main.stet goes on to littermates, an extension and an adoption. Build it wi
 |-|-|
 | `add_resident(animal, kennel)` | Loads an animal that already has a kennel, unless that breaks a rule. |
 | `add_newcomer(animal)` | Puts an animal on the waiting list. |
-| `plan()` | Proposes a kennel for each waiting animal, with a reason against every other kennel. |
-| `accept(plan)` | Checks the plan again, and houses the animals that it has kennels for. |
+| `plan()` | Proposes a kennel for each waiting animal, with a reason against every other kennel. `plan(with_moves: true)` proposes moves too. |
+| `accept(plan)` | Checks the plan again, houses the animals that it has kennels for, and books its moves. It takes all or nothing. |
 | `house(name, kennel)` | Houses or moves one animal, as of today. |
 | `house_littermates_together(names, kennel, allowed_by)` | The marked call, described below. |
-| `extend_quarantine(name, last_day)` | Extends an animal, and the littermates approved to share its kennel. Returns who was `extended`, who was `displaced`, and who is `leaving_early`. |
-| `set_departure(name, last_day)` | Records when an animal leaves, or with `none`, that it stays. Refuses a day before today or before its arrival. Returns who was displaced. |
+| `book_move(name, kennel)` | Books an animal's move for its first day out of quarantine, in place of any that it had. |
+| `cancel_move(name)` | Cancels that move. Returns who was `displaced`, and the `dropped_moves`, including this one. |
+| `moves()` | Lists the booked moves by day and then name, each with its `animal`, `day`, `from` and `to`. |
+| `extend_quarantine(name, last_day)` | Extends an animal, and the littermates approved to share its kennel. Returns who was `extended`, who was `displaced`, who is `leaving_early`, and the `dropped_moves`. |
+| `set_departure(name, last_day)` | Records when an animal leaves, or with `none`, that it stays. Refuses a day before today or before its arrival. Returns who was `displaced`, and the `dropped_moves`. |
 | `remove(name)` | Takes a housed or waiting animal off the books at once, if it has left, never came or was entered by mistake. Its place is free from today. |
-| `advance_to(date)` | Moves today forward, and forgets the animals that have left. Returns the waiting animals whose quarantines got longer, in the waiting list's order. |
+| `advance_to(date)` | Moves today forward, makes the moves that are due, and forgets the animals that have left. Returns the waiting animals that were `extended`, in the waiting list's order, those of them that are `leaving_early`, and the `moves` made by animals still on the books. |
 | `kennel_of(name)`, `animal(name)`, `has(name)` | Look an animal up. You can also read `today`, `kennels`, `stays`, `waiting` and `approvals`. |
 
 A call that's refused fails with a `Refusal`, which prints as a sentence. After an extension, a
-departure or a removal, call `plan()` again, since displaced animals go back on the waiting list, and
-a place may have come free.
+departure, a cancellation or a removal, call `plan()` again, since displaced animals go back on the
+waiting list, and a place may have come free.
 
 - **A waiting animal is taken to be in no kennel.** So if one is displaced, or its kennel was refused
   when you loaded it, staff have to move it out, and keep it apart until it has a kennel.
 - **A day of quarantine doesn't count while an animal waits.** Its quarantine gets a day longer for each
-  one that today moves past, so correct the cards of those that `advance_to` returns. Days that had
+  one that today moves past, so correct the cards of those that `advance_to` extends. Days that had
   already passed when it was added count as given.
-- **A longer quarantine never moves a departure.** An extension's `leaving_early` names those that it
-  extended past their last day in the shelter. If you'll hold one, change its departure by that day, or
-  it goes off the books and its place is free.
-- **A plan never moves an animal that has a kennel.** When one finishes quarantine, move it with
-  `house` to free its isolation room.
+- **A longer quarantine never moves a departure.** An extension and `advance_to` name in `leaving_early`
+  those that they extended past their last day in the shelter. If you'll hold one, change its departure
+  by that day, or it goes off the books and its place is free.
+- **An animal keeps its isolation room until it's moved.** An ordinary plan moves nobody, so book the
+  move, ask a plan for moves, or call `house` once its quarantine is over.
 - **A plan may leave animals out,** and `plan.unplaced()` names them. The outcome `:no_room` means that
   no choice of kennels for the waiting animals would do. `:none_found` means that the search gave up.
   That seldom happens when there's room, and `plan(max_tries: 10_000_000)` searches longer.
@@ -79,6 +83,35 @@ a place may have come free.
   `kennels.Name.of(text)` and `Size.of(number)`.
 
 NOTES.md has the finer rules, and the open questions about the spec.
+
+## Moves out of isolation
+```stet
+shelter.book_move("Tom", "Run 2")          // By hand, or for everyone at once:
+shelter.accept(shelter.plan(with_moves: true))
+
+for move in shelter.advance_to(tomorrow).moves { Console.print("Move {move}") }
+```
+A move's day is always its animal's first day out of quarantine, so an extension carries it along. The
+animal has its old kennel before that day and the new one from then, and every call and plan counts
+both. `kennel_of` gives the old one until the move is made, and a stay's `moves_to` is the new one.
+
+- **A booking is refused** for an animal that's waiting, has no quarantine left or leaves before the
+  move's day, for its present kennel, and if it would break a rule.
+- **A move is dropped** if its animal is displaced, removed, housed again by any call, or will now leave
+  before the move's day. It's also dropped if a change brings it into a clash with someone who needs
+  the kennel first. Its animal then stays put, which may displace whoever was to follow it.
+  So read `dropped_moves` as well as `displaced`.
+- **A plan with moves** has an entry in `plan.moves` for each animal that has no move and could be booked
+  one, including those that it places. It offers only kennels in an airflow group with more places than
+  the one being left, and gives a reason against every other. `plan.unmoved()` names those that it found
+  none for, and they stay put.
+- **Waiting animals come first.** One can get a room that a proposed move frees, or that's safe only with
+  its own move. Unless the search gives up, a proposed move only keeps a waiting animal out if one whose
+  turn is earlier depends on it. Here `:no_room` means that no choice of kennels and offered moves would
+  do.
+- **A plan with moves is slower,** and in a nearly full shelter it gives up more often. With 12 rooms and
+  95 arrivals over 90 days it takes up to about 1 s. With 500 kennels it takes 0.4 s for 150 moves, and
+  2 to 5 s for 600.
 
 ## Littermates
 Bonded littermates that arrived on the same day can share a kennel during quarantine. Give them the
@@ -98,13 +131,15 @@ limits src/main.stet
 
 ## What's proved
 These hold for every `Shelter`, whatever calls made it, on every day from its `today` on. They're about
-the kennels that animals have now. They don't cover an animal that's waiting, or where one was before a
-move, even earlier today.
+the kennels that animals have now and those that they're booked to move to. They don't cover an animal
+that's waiting, or where one was before a move, even earlier today.
 - An animal in quarantine shares its kennel and its air with nobody, except littermates in the same
   kennel that arrived with it and are named with it in a recorded approval.
 - No airflow group holds an animal in quarantine along with one that isn't.
 - No kennel holds more animals than its capacity, or holds both a dog and a cat.
-- No animal has two kennels, or has one and is also waiting.
+- No animal has two kennels on one day, or has one and is also waiting.
+- A booked move is to another kennel, on its animal's first day out of quarantine. That day is still to
+  come, and the animal is in the shelter then.
 - No two airflow groups have names that differ only in letter case or outer white space, as Stet's
   `unicode` package defines those.
 
@@ -121,8 +156,9 @@ The dates in those rules are the ones that you gave:
   the animal that's named, and moves or changes nobody else.
 - No animal finishes its quarantine by waiting. After any call, one that was waiting has at least as
   many days of it ahead as before, or else all the days that the calendar has left.
-- `advance_to` adds just the days that were missed, and changes no other detail, no animal that has a
-  kennel and nobody's turn on the waiting list. It returns exactly those whose quarantines got longer.
+- `advance_to` adds just the days that were missed, and changes no other detail, no quarantine of an
+  animal that has a kennel and nobody's turn on the waiting list. It names exactly those whose
+  quarantines got longer, and exactly the ones among them that leave before their new last day of it.
   Moving on several days at once gives the same shelter as stopping on the way.
 - While an animal is on the books, no call shortens its quarantine, or adds a day that has passed.
 - No call changes the kennels, and only `advance_to` changes today.
@@ -130,17 +166,26 @@ The dates in those rules are the ones that you gave:
 Each call does what it was asked, and no more:
 - Only the marked call records an approval, or puts an animal under one. The record has today's date,
   and just the person, the kennel and the animals that the call was given. No call alters or removes one.
-- `add_resident`, `house`, `accept` and the marked call give the kennels that were asked for, and move
-  nobody else.
-- After an extension or a departure, the animals that are returned as displaced are exactly those that
-  went from a kennel to the waiting list. The rest keep their kennels and approvals. Those returned as
-  extended are exactly those whose quarantines got longer, and those returned as leaving early are
-  exactly the ones among them that leave before their new last day of quarantine.
+- `add_resident`, `house`, `accept` and the marked call give the kennels that were asked for, and take
+  nobody else's. `book_move` and `accept` book just the moves that were asked for.
+- No booked move is lost in silence. `advance_to` makes exactly those that are due, which ends their
+  animals' approvals, and lists those of the animals still on the books. An extension, a departure and a
+  cancellation name exactly the animals whose moves they dropped, and the other moves keep their
+  kennels. Any other call drops or replaces only the move of an animal that it was given, and `accept`
+  none.
+- `moves()` lists exactly the booked moves. It and `advance_to` list them by day and then name.
+- After an extension, a departure or a cancellation, the animals that are returned as displaced are
+  exactly those that went from a kennel to the waiting list. The rest keep their kennels and approvals.
+  Those returned as extended are exactly those whose quarantines got longer, and those returned as
+  leaving early are exactly the ones among them that leave before their new last day of quarantine.
 - `Shelter.new` refuses only two kennels with one name, or two such spellings of an airflow group.
 - `add_resident` and `house` refuse a kennel only if it's unknown or would break a rule. An extension
   is refused only if the animal is unknown, or it comes too late or would shorten the quarantine.
 - A departure is refused exactly if the animal is unknown, or the day is before today or before its
   arrival. A removal is refused exactly if the animal is unknown.
+- A booking is refused exactly if the animal has no kennel, the kennel is unknown or its own, it has no
+  first day out of quarantine still to come in the shelter, or the move would break a rule. A
+  cancellation is refused exactly if there's no move, and leaves none.
 - When the check that the shelter and the planner share finds a conflict, that conflict is true of the
   stays that it was given, on the day that it names.
 - A call that's refused changes nothing.
@@ -156,14 +201,17 @@ that panic, and they rely on Stet's `time` package to count days.
 
 ## What's only tested
 Random runs of calls are compared with a model that looks at each day in turn, and plans with a search
-of every possibility. The runs load residents, and make the marked call on waiting and housed animals.
-That and the example tests cover:
-- The planner: the order of turns, its preferences, its reasons, and that `:no_room` is true.
+of every possibility. The runs load residents, book and cancel moves, and make the marked call on waiting
+and housed animals. That and the example tests cover:
+- The planner: the order of turns, its preferences, its reasons, and that `:no_room` is true. With
+  moves, also which it seeks and offers, the order in which they choose, and that waiting animals come
+  first.
 - That the planner finds room where there is some. In shelters too large for the model, that's tested
   on ones of up to 32 kennels that are known to have room for everyone.
-- That an animal is displaced only by a real clash, and that the right one of the two gives way.
+- That an animal is displaced only by a real clash, and that the right one of the two gives way. Likewise
+  that a change drops a move only for the reasons above, so that an extension carries it.
 - That a safe plan or a safe marked call is granted, and that the marked call refuses animals that
   aren't littermates that arrived together.
-- The order of the waiting list and of the names that calls return, which `Refusal` a call gives, and
+- The order of the waiting list and of the other names that calls return, which `Refusal` a call gives, and
   the wording of messages.
 - That an importer can ban the marked call.

@@ -21,7 +21,8 @@ pub data MoveProposal { animal: Name, day: Date, from: Name, to: Name?, rejected
 
 pub type Outcome =
   | kennel(Name)
-  // No choice of kennels houses this animal along with those that were placed ahead of it.
+  // No choice of kennels, or of moves if the plan has them, houses this animal along with those
+  // that were placed ahead of it.
   | no_room
   // Some such choice may exist, but the search reached `max_tries`.
   | none_found
