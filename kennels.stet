@@ -721,7 +721,7 @@ fn Shelter.book_for_housed(edit self, proposed: Plan) fails Refusal {
   movers = @stays.filter(stay => proposed.destination_of(stay.animal.name) is not none)
 
   // They all come out first, since one may be moving to the kennel that another leaves.
-  for at, stay in movers { @unhouse(stay.animal.name) }
+  for stay in movers { @unhouse(stay.animal.name) }
 
   for at, stay in movers {
     invariant keeps_animals(old self, self)
