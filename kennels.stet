@@ -793,9 +793,16 @@ fn Shelter.place(edit self, stay: Stay) fails Refusal {
 
   claim keeps_books(old self, self)
 
-  var stays = rules.without(@stays, other => other.name == stay.animal.name)
-  add_stay(edit stays, stay, @today)
-  @stays = stays
+  if @stays.any(other => other.animal.name == stay.animal.name) {
+    var stays = rules.without(@stays, other => other.name == stay.animal.name)
+    add_stay(edit stays, stay, @today)
+    @stays = stays
+  } else {
+    // There's no old stay to keep if this one is refused, which saves copying them all.
+    prove @stays.filter(other => other.animal.name != stay.animal.name) == @stays
+    add_stay(edit @stays, stay, @today)
+  }
+
   @waiting.retain(other => other.name != stay.animal.name)
 }
 
