@@ -1,11 +1,15 @@
 # Notes
 
 ## Open questions
-1. **May a proposed move take a later animal's kennel, if that houses an earlier one?** Say that Ada can
-   have Iso only if Tom moves to the last run, which Cleo would otherwise get. If Ada's turn is before
-   Cleo's, a plan with moves houses Ada and leaves Cleo out, though an ordinary plan does the opposite.
-   That takes Cleo to be left out for Ada's sake, and not for the move's. The alternative is to house
-   everyone that an ordinary plan does, and leave Ada out for an animal whose turn is later.
+1. **Should a new arrival day that clashes with another stay be refused?** The ticket doesn't say. It's
+   granted, since a late transport can't be turned down, and the clash is settled like any other:
+   whoever needs the kennel first keeps it, and the result names who lost a kennel or a move. So an
+   animal that's brought in sooner can displace one that's due after it, or lose its own kennel to one
+   that's already here. The alternative is to refuse an earlier day that would cost anyone anything.
+2. **Should littermates that are approved to share a kennel change their arrival together?** An
+   extension covers them all, but a new arrival day is only for the animal that's named, since the others
+   may still come on time. They then don't arrive together, so they can't share in quarantine. When a
+   whole litter is late, staff change each one, and make the marked call and book the moves again.
 
 ## Rules that must always hold
 1. On no day of its quarantine does an animal share a kennel, unless it's with littermates that
@@ -25,6 +29,8 @@
 11. A booked move never falls on a day of its animal's quarantine. Its day is the first day out.
 12. No booked move is lost in silence: it's made, or the call that drops it was given that animal or
     names it in its result.
+13. Changing an arrival never changes how many days of quarantine an animal has to serve.
+14. A refused change leaves the shelter as it was.
 
 ## Other rules
 - Whether a day of quarantine counts depends on where the animal is when today moves past it. So one
@@ -38,9 +44,16 @@
 - A move, booked or by hand, counts from the start of its day, so the old kennel is free that day. An
   animal that joined the others today can still be extended, and is then displaced.
 - A quarantine that runs to the end of the calendar has no first day out. So a move after it is refused,
-  and an extension that far drops one.
+  and an extension or a new arrival day that takes it that far drops one.
 - An approval covers the animals and the kennel that it names. Adding a littermate, or moving the
   litter, takes a new one. An animal keeps its approval until its booked move is made.
+- An arrival can be changed until today moves past it, even if the animal has a kennel today. After that
+  the call is refused, even for the day that the animal already has.
+- An animal whose arrival is changed needs its kennel from the new day, and that decides who gives way
+  in a clash.
+- A new arrival day doesn't end an approval, but it covers only littermates that are due on the same
+  day. So those that are due on different days aren't extended together, and if neither has lost the
+  kennel, they can share it again once their days agree.
 - An animal has its kennel for the whole of its last day in the shelter. It may leave during
   quarantine. Once that day has passed it's forgotten, so a departure that's called off has to be
   changed before then.
@@ -55,9 +68,10 @@
 - An extension or `advance_to` names an animal as leaving early only if that same call made its
   quarantine longer. One that leaves on its new last day of quarantine isn't leaving early.
 - `advance_to` takes any later day, however far off.
-- A quarantine can't be shortened or reopened. To start a new one, or to correct an animal's details,
-  remove the animal and add it as a newcomer. Its past days then count as given, so give it the
-  length that it had on the books, which includes any days that it waited.
+- A quarantine can't be shortened or reopened. To start a new one, or to correct a detail that no call
+  changes, such as an arrival day that has passed, remove the animal and add it as a newcomer. Its past
+  days then count as given, so give it the length that it had on the books, which includes any days
+  that it waited.
 - A quarantine can be extended until the first day after it. A littermate in the kennel that's past
   that day isn't extended along with the animal, so the two clash.
 - Littermates that lose their kennel lose their approval too, and are planned apart unless the marked
@@ -75,6 +89,8 @@
   moves can free as well as the empty ones, and any other animal has a move made for it only if it has
   no other kennel. The moves then choose by day and then name, but leave a kennel for each move that a waiting
   animal depends on. If the search for that gives up, those that are depended on choose first.
+- The order of turns decides in a plan with moves too. So a move that an earlier animal depends on may
+  take the kennel that a later one would have had in an ordinary plan.
 - No waiting animal is given a worse kennel just to fit one more move in.
 - Even if its search gives up, a plan with moves leaves out an animal that an ordinary plan houses only
   if it houses one whose turn is earlier, and that the ordinary plan leaves out.
