@@ -70,6 +70,12 @@ internal fn Animal.extended_through(self, last_day: Date) -> Animal? {
   if days > @quarantine_days { Animal { ..self, quarantine_days: days } } else { none }
 }
 
+// Returns none if its quarantine would then run past the end of the calendar.
+internal fn Animal.arriving_on(self, arrival: Date) -> Animal? {
+  if arrival.day_number() + @quarantine_days - 1 > end_of_calendar { return none }
+  Animal { ..self, arrival }
+}
+
 // The animal as it is on `date`, if it has had no kennel since `today`. Once a day of quarantine is
 // missed, the end moves on as fast as today does, so every later day is missed too.
 internal fn Animal.after_waiting(self, today: Date, date: Date) -> Animal {

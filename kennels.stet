@@ -57,6 +57,9 @@ pub type Refusal =
   | already_there(Name, Name)
   | no_move(Name)
   | already_booked(Name)
+  | arrival_passed(Name)
+  | arrives_after_leaving(Name)
+  | quarantine_past_calendar(Name)
 
 pub data Clash { animal: Name, kennel: Name, conflict: Conflict }
 
@@ -82,6 +85,16 @@ pub data Disruption {
   displaced: List<Name>,
   // Every animal that had a move and now has none, displaced or not, in the order of those moves.
   dropped_moves: List<Name>,
+}
+
+// What came of changing an animal's arrival day.
+pub data ArrivalChange {
+  // Whether it's to leave before its last day of quarantine, as that now stands. Its departure
+  // isn't moved, so change that if the animal will be held.
+  leaves_early: Bool,
+  // These are as in a Disruption, and may name the animal itself.
+  displaced: List<Name> = [],
+  dropped_moves: List<Name> = [],
 }
 
 // What came of moving today forward.
@@ -126,6 +139,10 @@ Refusal is Shown {
       :already_there(name, kennel) => "{name} already has {kennel}"
       :no_move(name) => "{name} has no move booked"
       :already_booked(name) => "{name} already has a move, so the plan is out of date"
+      :arrival_passed(name) => "{name}'s arrival day has passed, so it can't be changed"
+      :arrives_after_leaving(name) => "{name} would arrive after its last day in the shelter"
+      :quarantine_past_calendar(name) =>
+        "{name}'s quarantine would run past the end of the calendar"
     }
   }
 }
@@ -503,6 +520,30 @@ pub fn Shelter.extend_quarantine(edit self, name: Str, last_day: Date) -> Extens
     extended: revised.map(mate => mate.name),
     displaced: disruption.displaced,
     leaving_early: leaving.map(mate => mate.name),
+    dropped_moves: disruption.dropped_moves,
+  }
+}
+
+// Changes the day that an animal is due, unless that day has passed. Its quarantine keeps its
+// length and starts on the new day, and its kennel and its booked move follow. If that makes stays
+// clash, whoever needs the kennel first keeps it, which may not be this animal. Its littermates are
+// due when they were, so it can't share with them in quarantine.
+pub fn Shelter.set_arrival(edit self, name: Str, day: Date) -> ArrivalChange fails Refusal {
+  due = @find_animal(name)
+  if due.first_day() < @today.day_number() { fail :arrival_passed(due.name) }
+  if day.day_number() < @today.day_number() { fail :date_in_past(day) }
+  if due.has_left(day.day_number()) { fail :arrives_after_leaving(due.name) }
+  revised = due.arriving_on(day) else fail :quarantine_past_calendar(due.name)
+
+  // Applying even this change would put the stays in another order.
+  if revised == due {
+    return ArrivalChange { leaves_early: due.leaves_in_quarantine() }
+  }
+
+  disruption = @apply(Change { animal: revised.name, revised: [revised] })
+  ArrivalChange {
+    leaves_early: revised.leaves_in_quarantine(),
+    displaced: disruption.displaced,
     dropped_moves: disruption.dropped_moves,
   }
 }
@@ -910,7 +951,7 @@ fn Shelter.revise(edit self, change: Change, affected: [Stay]) -> List<Name> {
   @waiting = @waiting.map(other => latest(other, revised))
   prove is_revised(unhoused, self, revised) by { revising_the_waiting(unhoused, self, revised) }
 
-  in_turn = affected.sorted_by(stay => change.turn_of(stay.animal, today))
+  in_turn = affected.sorted_by(stay => change.turn_of(latest(stay.animal, revised), today))
   proof has_no_name_twice(in_turn)
   var displaced = List<Name>()
   for at, stay in in_turn {

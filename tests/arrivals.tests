@@ -1,0 +1,139 @@
+// Changing the day that an animal is due.
+
+import kennels { Animal, ArrivalChange, Move, Shelter }
+import time { Date }
+import ../fixtures { cat, dog, leaving, march, rex_only }
+
+const no_trouble = ArrivalChange { leaves_early: false, displaced: [], dropped_moves: [] }
+
+// Ada is due on March 5 for ten days in Iso, and is booked to move to Run 1 on March 15.
+fn ada_is_due() -> Shelter {
+  var shelter = rex_only()
+  shelter.add_resident(dog("Ada", 5, 10), "Iso")
+  shelter.book_move("Ada", "Run 1")
+  shelter
+}
+
+fn adas_move(day: Int) -> Move {
+  Move { animal: "Ada", day: march(day), from: "Iso", to: "Run 1" }
+}
+
+fn last_quarantine_day(shelter: Shelter) -> Date? {
+  (try shelter.animal("Ada")).last_quarantine_day()
+}
+
+// A day of the calendar's last month.
+fn last_december(day: Int) -> Date { Date.of(9999, 12, day) else panic("December has that day") }
+
+// Who a plan would house, and where.
+fn planned(shelter: Shelter) -> List<Text> {
+  shelter.plan().proposals.map(proposal => "{proposal.animal}: {proposal.outcome}")
+}
+
+test "the quarantine, the kennel and the move follow an arrival that's later or earlier" {
+  var shelter = ada_is_due()
+  expect shelter.set_arrival("Ada", march(8)) == no_trouble
+  expect shelter.kennel_of("Ada") == "Iso" and last_quarantine_day(shelter) == march(17)
+  expect shelter.moves() == [adas_move(18)]
+
+  expect shelter.set_arrival("Ada", march(1)) == no_trouble
+  expect last_quarantine_day(shelter) == march(10) and shelter.moves() == [adas_move(11)]
+
+  before = copy shelter
+  expect shelter.set_arrival("Ada", march(1)) == no_trouble and shelter == before
+}
+
+test "the day that an animal already has changes nothing, not even the order of the stays" {
+  var shelter = ada_is_due()
+  shelter.add_resident(dog("Bo", 2, 0), "Run 2")
+  before = copy shelter
+  expect shelter.set_arrival("Ada", march(5)) == no_trouble and shelter == before
+}
+
+test "the days that come free are left for the next plan" {
+  var shelter = ada_is_due()
+  tom = leaving(cat("Tom", 1, 7), 7)
+  shelter.add_newcomer(tom)
+  expect shelter.plan().unplaced() == ["Tom"]
+  expect shelter.set_arrival("Ada", march(8)) == no_trouble
+  expect shelter.waiting == [tom] and planned(shelter) == ["Tom: Iso"]
+}
+
+test "an arrival can be changed on its day, but not once that has passed" {
+  var shelter = ada_is_due()
+  _ = shelter.advance_to(march(5))
+  expect shelter.set_arrival("Ada", march(6)) == no_trouble
+  expect last_quarantine_day(shelter) == march(15)
+
+  _ = shelter.advance_to(march(7))
+  expect shelter.set_arrival("Ada", march(each(9, 6))) fails refusal
+    and "{refusal}" == "Ada's arrival day has passed, so it can't be changed"
+  expect shelter.advance_to(march(16)).moves == [adas_move(16)]
+  expect shelter.kennel_of("Ada") == "Run 1"
+}
+
+// What a change says when it's refused, which has to leave the shelter as it was.
+fn refusal_of(name: Str, day: Date, leaves_on: Date?) -> Text? {
+  var shelter = ada_is_due()
+  _ = shelter.set_departure("Ada", leaves_on)
+  before = copy shelter
+  _ = shelter.set_arrival(name, day) catch refusal {
+    expect shelter == before
+    return "{refusal}"
+  }
+
+  none
+}
+
+test refusal_of {
+  "Zed", march(8), none          => "there's no animal named Zed"
+  "Ada", march(0), none          => "2027-02-28 is before today"
+  "Ada", last_december(25), none => "Ada's quarantine would run past the end of the calendar"
+  "Ada", last_december(23), none => "Ada's quarantine would run past the end of the calendar"
+  "Ada", last_december(22), none => none
+  "Ada", march(21), march(20)    => "Ada would arrive after its last day in the shelter"
+  "Ada", march(20), march(20)    => none
+}
+
+test "a waiting animal keeps its place on the list, and takes its turn by the new day" {
+  var shelter = ada_is_due()
+  shelter.remove("Ada")
+  shelter.add_newcomer(dog("Bo", 3, 10))
+  shelter.add_newcomer(dog("Di", 4, 10))
+  expect planned(shelter)[0] == "Bo: Iso" and shelter.plan().unplaced() == ["Di"]
+
+  expect shelter.set_arrival("Bo", march(6)) == no_trouble
+  expect shelter.waiting == [dog("Bo", 6, 10), dog("Di", 4, 10)]
+  expect planned(shelter)[0] == "Di: Iso" and shelter.plan().unplaced() == ["Bo"]
+}
+
+test "the result says whether the animal leaves before its last day of quarantine" {
+  var shelter = ada_is_due()
+  _ = shelter.cancel_move("Ada")
+  _ = shelter.set_departure("Ada", march(16))
+  expect shelter.set_arrival("Ada", march(7)) == no_trouble
+  expect last_quarantine_day(shelter) == march(16)
+
+  early = ArrivalChange { ..no_trouble, leaves_early: true }
+  expect shelter.set_arrival("Ada", march(8)) == early
+  expect last_quarantine_day(shelter) == march(17)
+  expect shelter.animal("Ada") == leaving(dog("Ada", 8, 10), 16)
+
+  // It says so even if this call isn't the cause.
+  expect shelter.set_arrival("Ada", march(each(8, 9))) == early
+}
+
+test "a quarantine keeps its extension" {
+  var shelter = ada_is_due()
+  _ = shelter.extend_quarantine("Ada", march(16))
+  expect shelter.set_arrival("Ada", march(6)) == no_trouble
+  expect last_quarantine_day(shelter) == march(17) and shelter.moves() == [adas_move(18)]
+}
+
+test "in a clash, an animal's turn goes by its new day, and it gives way in a tie" {
+  var shelter = rex_only()
+  shelter.add_resident(leaving(dog("Ada", 5, 0), 9), "Run 2")
+  shelter.add_resident(dog("Bo", 10, 0), "Run 2")
+  day = each(4, 5, 6)
+  expect shelter.set_arrival("Bo", march(day)).displaced == [if day == 4 { "Ada" } else { "Bo" }]
+}
