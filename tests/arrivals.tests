@@ -2,7 +2,7 @@
 
 import kennels { Animal, ArrivalChange, Move, Shelter }
 import time { Date }
-import ../fixtures { cat, dog, leaving, march, rex_only }
+import ../fixtures { cat, dog, leaving, march, puppy, rex_only }
 
 const no_trouble = ArrivalChange { leaves_early: false, displaced: [], dropped_moves: [] }
 
@@ -136,4 +136,110 @@ test "in a clash, an animal's turn goes by its new day, and it gives way in a ti
   shelter.add_resident(dog("Bo", 10, 0), "Run 2")
   day = each(4, 5, 6)
   expect shelter.set_arrival("Bo", march(day)).displaced == [if day == 4 { "Ada" } else { "Bo" }]
+}
+
+fn costs(displaced: [kennels.Name], dropped_moves: [kennels.Name]) -> ArrivalChange {
+  ArrivalChange { ..no_trouble, displaced, dropped_moves }
+}
+
+test "a late animal displaces the one that was to follow it, unless it's now due no sooner" {
+  var shelter = ada_is_due()
+  shelter.add_resident(dog("Bo", 15, 10), "Iso")
+  shelter.add_newcomer(cat("Tom", 1, 30))
+
+  var very_late = copy shelter
+  expect shelter.set_arrival("Ada", march(each(6, 14))) == costs(["Bo"], [])
+  expect shelter.kennel_of("Ada") == "Iso" and shelter.moves().size == 1
+  expect very_late.set_arrival("Ada", march(15)) == costs(["Ada"], ["Ada"])
+  expect very_late.waiting == [cat("Tom", 1, 30), dog("Ada", 15, 10)]
+}
+
+test "an animal that comes sooner can't take the kennel of one that's already here" {
+  var shelter = ada_is_due()
+  shelter.add_resident(leaving(cat("Tom", each(-2, 1), 7), 4), "Iso")
+  expect shelter.set_arrival("Ada", march(each(1, 4))) == costs(["Ada"], ["Ada"])
+  expect shelter.kennel_of("Tom") == "Iso"
+}
+
+test "a move that's brought forward is dropped if its kennel isn't free yet" {
+  var shelter = ada_is_due()
+  shelter.add_resident(leaving(dog("Gus", 1, 0), 14), "Run 1")
+  shelter.add_resident(dog("Bo", 15, 10), "Iso")
+  expect shelter.set_arrival("Ada", march(4)) == costs(["Bo"], ["Ada"])
+  expect shelter.kennel_of("Ada") == "Iso" and shelter.kennel_of("Gus") == "Run 1"
+}
+
+test "an animal that comes sooner takes a kennel from a move, unless the move is earlier" {
+  var shelter = ada_is_due()
+  _ = shelter.set_departure("Ada", march(20))
+  shelter.add_resident(dog("Bo", 21, 0), "Run 1")
+  day = each(14, 15, 16)
+  expect shelter.set_arrival("Bo", march(day))
+    == if day == 16 { costs(["Bo"], []) } else { costs([], ["Ada"]) }
+}
+
+test "a move is dropped if its animal will now leave before it" {
+  var shelter = ada_is_due()
+  _ = shelter.set_departure("Ada", march(16))
+  expect shelter.set_arrival("Ada", march(6)) == no_trouble and shelter.moves() == [adas_move(16)]
+  expect shelter.set_arrival("Ada", march(7)) == costs([], ["Ada"])
+  expect shelter.kennel_of("Ada") == "Iso" and shelter.moves().is_empty()
+}
+
+test "a move is dropped if the quarantine now runs to the end of the calendar" {
+  var shelter = ada_is_due()
+  expect shelter.set_arrival("Ada", last_december(21)) == no_trouble
+  expect shelter.moves().map(move => move.day) == [last_december(31)]
+  expect shelter.set_arrival("Ada", last_december(22)) == costs([], ["Ada"])
+}
+
+test "an animal that needs no quarantine never leaves early, and can come on the last day of all" {
+  var shelter = rex_only()
+  shelter.add_newcomer(Animal { ..dog("Bo", 5, 0), leaves_on: last_december(31) })
+  expect shelter.set_arrival("Bo", last_december(31)) == no_trouble
+}
+
+// The littermates Ant and Bee are due on March 5, and are approved to share Iso for ten days. Bee
+// is booked to move to Run 2.
+fn pair_is_due() -> Shelter {
+  var shelter = rex_only(places_in_iso: 2)
+  for name in ["Ant", "Bee"] { shelter.add_newcomer(puppy(name, 5, 10)) }
+  shelter.house_littermates_together(["Ant", "Bee"], "Iso", "Dr. Osei")
+  shelter.book_move("Bee", "Run 2")
+  shelter
+}
+
+test "littermates that no longer arrive together can't share, and the later one gives way" {
+  var later = pair_is_due(), sooner = pair_is_due()
+  expect later.set_arrival("Ant", march(6)) == costs(["Ant"], [])
+  expect later.animal("Bee") == puppy("Bee", 5, 10) and later.kennel_of("Bee") == "Iso"
+  expect sooner.set_arrival("Ant", march(4)) == costs(["Bee"], ["Bee"])
+  expect sooner.waiting == [puppy("Bee", 5, 10)] and sooner.kennel_of("Ant") == "Iso"
+}
+
+test "a whole litter that's late needs the marked call again" {
+  var shelter = pair_is_due()
+  expect shelter.set_arrival("Ant", march(8)) == costs(["Ant"], [])
+  expect shelter.set_arrival("Bee", march(8)) == no_trouble
+  expect shelter.house("Ant", "Iso") fails :conflict(_)
+  shelter.house_littermates_together(["Ant", "Bee"], "Iso", "Dr. Lund")
+}
+
+test "littermates that both keep the kennel are under their approval only while their days agree" {
+  var shelter = pair_is_due()
+  expect shelter.set_arrival("Ant", march(20)) == no_trouble
+  expect shelter.extend_quarantine("Bee", march(15)).extended == ["Bee"]
+  expect shelter.extend_quarantine("Ant", march(30)).extended == ["Ant"]
+
+  expect shelter.set_arrival("Bee", march(20)) == no_trouble
+  expect shelter.extend_quarantine("Ant", march(31)).extended == ["Ant", "Bee"]
+  expect shelter.waiting.is_empty() and shelter.approvals.size == 1
+}
+
+test "a plan that a new arrival day has made unsafe is refused" {
+  var shelter = ada_is_due()
+  shelter.add_newcomer(dog("Bo", 15, 10))
+  plan = shelter.plan()
+  expect shelter.set_arrival(each("Ada", "Bo"), march(10)) == no_trouble
+  expect shelter.accept(plan) fails :conflict(_)
 }
