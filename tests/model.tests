@@ -69,6 +69,11 @@ fn Pet.is_sibling_of(self, other: Pet) -> Bool {
   @litter is not none and @litter == other.litter and @species == other.species
 }
 
+// Whether one marked call housed the two, and they still arrive together.
+fn Pet.is_permitted_with(self, other: Pet) -> Bool {
+  @permit is not none and @permit == other.permit and @arrival == other.arrival
+}
+
 fn Pet.as_animal(self) -> Animal {
   Animal {
     name: @name,
@@ -98,7 +103,7 @@ fn Model.is_valid_on(self, day: Int) -> Bool {
       if a.name == b.name or @rooms[b.room_on(day)].air != room.air { continue }
       if a.room_on(day) == b.room_on(day) and a.species != b.species { return false }
       if day > a.through { continue }
-      if day > b.through or a.permit is none or a.permit != b.permit { return false }
+      if day > b.through or not a.is_permitted_with(b) { return false }
     }
   }
 
@@ -334,7 +339,7 @@ fn Model.check_displaced(self, loser: Pet, changed: [Text]) {
   if not Model { ..self, pets: ahead + [loser.up_to_its_move()] }.is_valid() { return }
 
   // Otherwise it lost its move first, and then clashed with a littermate by staying put.
-  mates = ahead.filter(pet => pet.permit is not none and pet.permit == loser.permit)
+  mates = ahead.filter(pet => pet.is_permitted_with(loser))
   expect not Model { ..self, pets: mates + [Pet { ..loser, next_room: none }] }.is_valid()
 }
 
@@ -644,8 +649,7 @@ fn Model.extend(edit self, edit shelter: Shelter, at: Int, days: Int) {
   booked = @moves()
   var extended = List<Text>()
   for edit pet in @pets {
-    is_mate =
-      patient.permit is not none and pet.permit == patient.permit and pet.through >= @today - 1
+    is_mate = pet.is_permitted_with(patient) and pet.through >= @today - 1
     if (pet.name == patient.name or is_mate) and pet.through < through {
       pet.through = through
       extended.push(pet.name)
@@ -671,6 +675,32 @@ fn Model.leave(edit self, edit shelter: Shelter, at: Int, last: Int?) {
   booked = @moves()
   @pets[at].leaves = last
   @disrupt(shelter.set_departure(name, last.map(day => march(day))), [name], booked, shelter)
+}
+
+fn Model.reschedule(edit self, edit shelter: Shelter, at: Int, day: Int) {
+  pet = copy @pets[at]
+  before = copy shelter
+  if @refusal_of_arrival(pet, day) is some(expected) {
+    expect shelter.set_arrival(pet.name, march(day)) fails refusal and refusal == expected
+    expect shelter == before
+    return
+  }
+
+  booked = @moves()
+  @pets[at].arrival = day
+  @pets[at].through += day - pet.arrival
+  change = shelter.set_arrival(pet.name, march(day))
+  expect change.leaves_early == (pet.leaves is some(last) and last < @pets[at].through)
+  expect day != pet.arrival or shelter == before
+  losses = Disruption { displaced: change.displaced, dropped_moves: change.dropped_moves }
+  @disrupt(losses, [pet.name], booked, shelter)
+}
+
+fn Model.refusal_of_arrival(self, pet: Pet, day: Int) -> kennels.Refusal? {
+  if pet.arrival < @today { return :arrival_passed(pet.name) }
+  if day < @today { return :date_in_past(march(day)) }
+  if pet.leaves is some(last) and last < day { return :arrives_after_leaving(pet.name) }
+  none
 }
 
 // The model moves a day at a time, and the shelter all at once.
@@ -718,6 +748,7 @@ type Step =
   | cancel(Pick)
   | extend(Pick, AddedDays)
   | leave(Pick, Day?)
+  | reschedule(Pick, Day)
   | remove(Pick)
   | next_day
   | advance(Few)
@@ -764,6 +795,9 @@ fn Model.take_step(edit self, edit shelter: Shelter, step: Step) {
       @extend(edit shelter, pick % @pets.size, days)
     }
     :leave(pick, last) => if not @pets.is_empty() { @leave(edit shelter, pick % @pets.size, last) }
+    :reschedule(pick, day) => if not @pets.is_empty() {
+      @reschedule(edit shelter, pick % @pets.size, day)
+    }
     :remove(pick) => if not @pets.is_empty() {
       pet = @pets.remove(pick % @pets.size)
       shelter.remove(pet.name)
@@ -933,6 +967,45 @@ test "when a change makes moves clash, the right ones give way" {
       changed_model.take_step(edit changed_shelter, change)
       changed_model.expect_same(changed_shelter)
     }
+  }
+}
+
+test "when a new arrival day makes stays and moves clash, the right ones give way" {
+  set_time_limit(120s)
+  (model, shelter) = busy_shelter(each(0..200))
+  for at in 0..model.pets.size {
+    for day in 1..=9 {
+      var changed_shelter = copy shelter, changed_model = copy model
+      changed_model.reschedule(edit changed_shelter, at, day)
+      changed_model.expect_same(changed_shelter)
+    }
+  }
+}
+
+// Random runs seldom part a pair and leave both in the kennel, or bring the two together again.
+test "a pair whose arrivals are changed in turn, and is then extended, agrees with the model" {
+  set_time_limit(120s)
+  rooms = [Room { capacity: 2, air: 0 }, Room { capacity: 2, air: 1 }]
+  var shelter = shelter_of(rooms), model = Model { rooms: rooms.list() }
+  intake = Intake {
+    species: :dog,
+    litter: :barn,
+    arrival: 3,
+    quarantine: each(0..=2),
+    stays_for: none,
+  }
+
+  pair =
+    model.admit_litter(edit shelter, intake, [Sibling { kind: 0, quarantine: 0, stays_for: none }])
+  model.approve(edit shelter, pair, 0)
+  for at in pair.first_items(each(0..=2)) { model.book(edit shelter, at, 1) }
+  for step in [
+    Step.reschedule(0, each(1..=6)),
+    :reschedule(1, each(1..=6)),
+    :extend(each(0, 1), 2),
+  ] {
+    model.take_step(edit shelter, step)
+    model.expect_same(shelter)
   }
 }
 
