@@ -184,12 +184,14 @@ pub type Shelter {
     add_newcomer,
     add_resident,
     extend_quarantine,
+    set_arrival,
     set_departure,
     remove,
     advance_to,
   ] { keeps_animals(old self, self) }
-  // No call shortens a quarantine, or reopens one.
-  claim every pub method { keeps_quarantines(old self, self) }
+  // No call shortens a quarantine, or reopens one. A new arrival day moves one that's all still to
+  // come, and that call claims that it's as long as it was.
+  claim every pub method except [set_arrival] { keeps_quarantines(old self, self) }
   // No animal serves any of its quarantine by waiting for a kennel.
   claim every pub method { waiting_serves_nothing(old self, self) }
   // An animal goes off the books only when today moves past its last day, or it's removed.
@@ -202,6 +204,7 @@ pub type Shelter {
     book_move,
     cancel_move,
     extend_quarantine,
+    set_arrival,
     set_departure,
     remove,
     advance_to,
@@ -529,6 +532,25 @@ pub fn Shelter.extend_quarantine(edit self, name: Str, last_day: Date) -> Extens
 // clash, whoever needs the kennel first keeps it, which may not be this animal. Its littermates are
 // due when they were, so it can't share with them in quarantine.
 pub fn Shelter.set_arrival(edit self, name: Str, day: Date) -> ArrivalChange fails Refusal {
+  claim succeeds
+    == ((old self).animal(name) is some(before) and can_be_due(before, day, old @today))
+  claim if fails { self == old self }
+  claim if (old self).animal(name)?.arrival == day { self == old self }
+  claim every other: Text { other == name or @animal(other) == (old self).animal(other) }
+  claim if succeeds and (old self).animal(name) is some(before) {
+    @animal(name) == Animal { ..before, arrival: day }
+  }
+
+  // Nobody is let off a day of quarantine, or given one.
+  claim keeps_days_to_serve(old self, self)
+
+  claim if succeeds {
+    @animal(name) is some(now) and result.leaves_early == leaves_early(now)
+  }
+
+  claim if succeeds { only_displaces(old self, self, result.displaced) }
+  claim if succeeds { only_drops(old self, self, result.dropped_moves) }
+
   due = @find_animal(name)
   if due.first_day() < @today.day_number() { fail :arrival_passed(due.name) }
   if day.day_number() < @today.day_number() { fail :date_in_past(day) }
@@ -1160,6 +1182,15 @@ spec fn lengthened(animal: Animal, last_day: Date) -> Animal {
   }
 }
 
+// Whether its arrival hasn't passed, and `day` is from today to its departure and leaves room in
+// the calendar for its quarantine.
+spec fn can_be_due(animal: Animal, day: Date, today: Date) -> Bool {
+  time.days_between(today, animal.arrival) >= 0
+    and time.days_between(today, day) >= 0
+    and (animal.leaves_on is not some(last) or time.days_between(day, last) >= 0)
+    and (animal.quarantine_days == 0 or day.plus_days(animal.quarantine_days - 1) is not none)
+}
+
 // Whether it's still in quarantine on the day after it leaves.
 spec fn leaves_early(animal: Animal) -> Bool {
   animal.leaves_on is some(last)
@@ -1217,6 +1248,22 @@ spec fn keeps_quarantines(before: Shelter, after: Shelter) -> Bool {
           now.is_in_quarantine_on(date) == was.is_in_quarantine_on(date)
         }
       }
+    }
+  }
+}
+
+// Whether each animal has as many days of quarantine ahead of it as it had, and the same ones
+// behind it.
+spec fn keeps_days_to_serve(before: Shelter, after: Shelter) -> Bool {
+  every name: Text {
+    if before.animal(name) is some(was) {
+      after.animal(name) is some(now)
+        and days_to_serve(now, after.today) == days_to_serve(was, before.today)
+        and every date: Date {
+          if time.days_between(before.today, date) < 0 {
+            now.is_in_quarantine_on(date) == was.is_in_quarantine_on(date)
+          }
+        }
     }
   }
 }
