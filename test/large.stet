@@ -1,6 +1,6 @@
 // Plans for a very large shelter, first with room for everyone and then with far too many animals.
 // A year then passes, and its kennels are emptied. Another then takes three rounds of quarantines,
-// by moving each out of isolation.
+// by moving each out of isolation, and they all come a week late.
 
 import kennels { Animal, Kennel, Shelter }
 import time { Date }
@@ -78,6 +78,20 @@ fn main() {
   move_three_rounds()
 }
 
+// The last to arrive is put off first, so that nobody gets in another's way.
+fn delay_everyone(edit shelter: Shelter, days: Int) {
+  started = Clock.monotonic()
+  in_order = shelter.stays.map(stay => stay.animal).sorted_by(animal => animal.arrival)
+  for animal in reverse in_order {
+    later = animal.arrival.plus_days(days) else panic("that's inside the calendar")
+    if shelter.set_arrival(animal.name, later) != (kennels.ArrivalChange { leaves_early: false }) {
+      panic("{animal.name}'s delay should cost nothing")
+    }
+  }
+
+  Console.print("{in_order.size} arrivals changed, in {Clock.monotonic() - started}")
+}
+
 fn move_three_rounds() {
   var shelter = new_shelter()
   for round in 0..3 {
@@ -86,6 +100,7 @@ fn move_three_rounds() {
 
   expect_housed(edit shelter, 600, with_moves: true)
   if shelter.moves().size != 600 { panic("600 should have moves") }
+  delay_everyone(edit shelter, days: 7)
 
   // The first animal now keeps its room, which two others were to have after it.
   if shelter.cancel_move("Round 0 0").displaced.size != 2 { panic("2 should be displaced") }
