@@ -50,14 +50,15 @@ demo/main.stet goes on to littermates, an extension and an adoption. Build it wi
 | `cancel_move(name)` | Cancels that move. Returns who was `displaced`, and the `dropped_moves`, including this one. |
 | `moves()` | Lists the booked moves by day and then name, each with its `animal`, `day`, `from` and `to`. |
 | `extend_quarantine(name, last_day)` | Extends an animal, and the littermates approved to share its kennel. Returns who was `extended`, who was `displaced`, who is `leaving_early`, and the `dropped_moves`. |
+| `set_arrival(name, day)` | Changes the day that an animal is due, as described below. Returns whether it `leaves_early`, who was `displaced`, and the `dropped_moves`. |
 | `set_departure(name, last_day)` | Records when an animal leaves, or with `none`, that it stays. Refuses a day before today or before its arrival. Returns who was `displaced`, and the `dropped_moves`. |
 | `remove(name)` | Takes a housed or waiting animal off the books at once, if it has left, never came or was entered by mistake. Its place is free from today. |
 | `advance_to(date)` | Moves today forward, makes the moves that are due, and forgets the animals that have left. Returns the waiting animals that were `extended`, in the waiting list's order, those of them that are `leaving_early`, and the `moves` made by animals still on the books. |
 | `kennel_of(name)`, `animal(name)`, `has(name)` | Look an animal up. You can also read `today`, `kennels`, `stays`, `waiting` and `approvals`. |
 
-A call that's refused fails with a `Refusal`, which prints as a sentence. After an extension, a
-departure, a cancellation or a removal, call `plan()` again, since displaced animals go back on the
-waiting list, and a place may have come free.
+A call that's refused fails with a `Refusal`, which prints as a sentence. After an extension, a new
+arrival day, a departure, a cancellation or a removal, call `plan()` again, since displaced animals go
+back on the waiting list, and a place may have come free.
 
 - **A waiting animal is taken to be in no kennel.** So if one is displaced, or its kennel was refused
   when you loaded it, staff have to move it out, and keep it apart until it has a kennel.
@@ -84,6 +85,30 @@ waiting list, and a place may have come free.
 
 NOTES.md has the finer rules, and the open questions about the spec.
 
+## Changing an arrival
+```stet
+change = shelter.set_arrival("Ada", new_day)
+for name in change.displaced { Console.print("{name} needs another kennel") }
+for name in change.dropped_moves { Console.print("{name} needs another move") }
+if change.leaves_early { Console.print("Ada is due to leave before her quarantine ends") }
+```
+An animal that's due today or later can be given an earlier or a later day. Its quarantine keeps its
+length, with any extension, and starts on the new day. Its kennel is held from then, and a booked move
+follows to its new first day out. If it's waiting, it keeps its place on the list, and takes its turn in
+a plan by the new day. The call houses nobody, and the day that the animal already has changes nothing.
+
+- **It's refused** for an unknown animal, one whose arrival day has passed, a day before today or after
+  its departure, and a quarantine that would run past the end of the calendar. So record a late transport
+  before you advance past the day that it was due.
+- **A clash isn't refused.** Whoever needs the kennel first keeps it, as after an extension. So the
+  animal may lose its own kennel or move, or cost others theirs, and the result names them all. To see
+  that beforehand, make the call on a copy of the shelter.
+- **Its departure stays.** `leaves_early` says whether that's before its last day of quarantine, even if
+  it already was. A move that it will now leave before is dropped.
+- **Littermates aren't changed with it.** Those that no longer arrive together can't share in quarantine,
+  so the later one is displaced. If a whole litter is late, change each one, make the marked call again,
+  and then book their moves again.
+
 ## Moves out of isolation
 ```stet
 shelter.book_move("Tom", "Run 2")          // By hand, or for everyone at once:
@@ -91,9 +116,10 @@ shelter.accept(shelter.plan(with_moves: true))
 
 for move in shelter.advance_to(tomorrow).moves { Console.print("Move {move}") }
 ```
-A move's day is always its animal's first day out of quarantine, so an extension carries it along. The
-animal has its old kennel before that day and the new one from then, and every call and plan counts
-both. `kennel_of` gives the old one until the move is made, and a stay's `moves_to` is the new one.
+A move's day is always its animal's first day out of quarantine, so an extension or a new arrival day
+carries it along. The animal has its old kennel before that day and the new one from then, and every
+call and plan counts both. `kennel_of` gives the old one until the move is made, and a stay's `moves_to`
+is the new one.
 
 - **A booking is refused** for an animal that's waiting, has no quarantine left or leaves before the
   move's day, for its present kennel, and if it would break a rule.
@@ -151,6 +177,9 @@ The dates in those rules are the ones that you gave:
 - An extension lengthens the quarantines of the animal and its approved littermates to the day that
   was given, and changes no other detail. It leaves out a littermate that has already had a whole day
   out of quarantine, or whose quarantine is that long already.
+- A new arrival day changes only that animal's arrival. Every animal has as many days of quarantine to
+  serve as it had, and the result says exactly whether this one leaves before the last of them. The day
+  that it already has changes nothing at all.
 - A departure changes only that animal's last day in the shelter.
 - An animal goes off the books only when today moves past that day, or by `remove`, which takes off just
   the animal that's named, and moves or changes nobody else.
@@ -169,18 +198,22 @@ Each call does what it was asked, and no more:
 - `add_resident`, `house`, `accept` and the marked call give the kennels that were asked for, and take
   nobody else's. `book_move` and `accept` book just the moves that were asked for.
 - No booked move is lost in silence. `advance_to` makes exactly those that are due, which ends their
-  animals' approvals, and lists those of the animals still on the books. An extension, a departure and a
-  cancellation name exactly the animals whose moves they dropped, and the other moves keep their
-  kennels. Any other call drops or replaces only the move of an animal that it was given, and `accept`
-  none.
+  animals' approvals, and lists those of the animals still on the books. An extension, a new arrival day, a
+  departure and a cancellation name exactly the animals whose moves they dropped, and the other moves
+  keep their kennels. Any other call drops or replaces only the move of an animal that it was given, and
+  `accept` none.
 - `moves()` lists exactly the booked moves. It and `advance_to` list them by day and then name.
-- After an extension, a departure or a cancellation, the animals that are returned as displaced are
-  exactly those that went from a kennel to the waiting list. The rest keep their kennels and approvals.
-  Those returned as extended are exactly those whose quarantines got longer, and those returned as
-  leaving early are exactly the ones among them that leave before their new last day of quarantine.
+- After an extension, a new arrival day, a departure or a cancellation, the animals that are returned as
+  displaced are exactly those that went from a kennel to the waiting list. The rest keep their kennels and
+  approvals, and nobody who was waiting gets a kennel.
+- Those that an extension returns as extended are exactly those whose quarantines got longer, and those
+  that it returns as leaving early are exactly the ones among them that leave before their new last day
+  of quarantine.
 - `Shelter.new` refuses only two kennels with one name, or two such spellings of an airflow group.
 - `add_resident` and `house` refuse a kennel only if it's unknown or would break a rule. An extension
   is refused only if the animal is unknown, or it comes too late or would shorten the quarantine.
+- A new arrival day is refused exactly if the animal is unknown, its arrival day has passed, the day is
+  before today or after its departure, or its quarantine would run past the end of the calendar.
 - A departure is refused exactly if the animal is unknown, or the day is before today or before its
   arrival. A removal is refused exactly if the animal is unknown.
 - A booking is refused exactly if the animal has no kennel, the kennel is unknown or its own, it has no
@@ -201,17 +234,19 @@ that panic, and they rely on Stet's `time` package to count days.
 
 ## What's only tested
 Random runs of calls are compared with a model that looks at each day in turn, and plans with a search
-of every possibility. The runs load residents, book and cancel moves, and make the marked call on waiting
-and housed animals. That and the example tests cover:
+of every possibility. The runs load residents, change arrivals, book and cancel moves, and make the marked
+call on waiting and housed animals. That and the example tests cover:
 - The planner: the order of turns, its preferences, its reasons, and that `:no_room` is true. With
   moves, also which it seeks and offers, the order in which they choose, and that waiting animals come
   first.
 - That the planner finds room where there is some. In shelters too large for the model, that's tested
   on ones of up to 32 kennels that are known to have room for everyone.
 - That an animal is displaced only by a real clash, and that the right one of the two gives way. Likewise
-  that a change drops a move only for the reasons above, so that an extension carries it.
+  that a change drops a move only for the reasons above, so that an extension or a new arrival day
+  carries it.
 - That a safe plan or a safe marked call is granted, and that the marked call refuses animals that
   aren't littermates that arrived together.
-- The order of the waiting list and of the other names that calls return, which `Refusal` a call gives, and
-  the wording of messages.
+- The order of the waiting list, in which an animal keeps its place when its arrival is changed.
+- The order of the other names that calls return, which `Refusal` a call gives, and the wording of
+  messages.
 - That an importer can ban the marked call.
