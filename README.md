@@ -169,7 +169,7 @@ that's waiting, or where one was before a move, even earlier today.
 - No two airflow groups have names that differ only in letter case or outer white space, as Stet's
   `unicode` package defines those.
 
-The dates in those rules are the ones that you gave:
+An animal's dates and other details are the ones that you gave, and change only as follows:
 - A quarantine of N days covers exactly the N days that start with the arrival, so its last day is
   inside it.
 - A newcomer or a resident is stored just as it was given. Adding, moving or housing an animal, by any
@@ -177,41 +177,50 @@ The dates in those rules are the ones that you gave:
 - An extension lengthens the quarantines of the animal and its approved littermates to the day that
   was given, and changes no other detail. It leaves out a littermate that has already had a whole day
   out of quarantine, or whose quarantine is that long already.
-- A new arrival day changes only that animal's arrival. Every animal has as many days of quarantine to
-  serve as it had, and the result says exactly whether this one leaves before the last of them. The day
-  that it already has changes nothing at all.
-- A departure changes only that animal's last day in the shelter.
+- A new arrival day changes no detail but that animal's arrival. Every animal has as many days of
+  quarantine to serve as it had, and the result says exactly whether this one leaves before the last of
+  them. Giving the day that it already has changes nothing at all.
+- A departure changes no detail but that animal's last day in the shelter.
 - An animal goes off the books only when today moves past that day, or by `remove`, which takes off just
   the animal that's named, and moves or changes nobody else.
 - No animal finishes its quarantine by waiting. After any call, one that was waiting has at least as
   many days of it ahead as before, or else all the days that the calendar has left.
-- `advance_to` adds just the days that were missed, and changes no other detail, no quarantine of an
-  animal that has a kennel and nobody's turn on the waiting list. It names exactly those whose
-  quarantines got longer, and exactly the ones among them that leave before their new last day of it.
-  Moving on several days at once gives the same shelter as stopping on the way.
-- While an animal is on the books, no call shortens its quarantine, or adds a day that has passed.
+- `advance_to` adds to a waiting animal's quarantine just the days that it missed. It changes no other
+  detail of any animal, and keeps the order of the waiting list.
+- Of the animals that are still on the books, `advance_to` names exactly those whose quarantines got
+  longer, and which of those now leave before their last day of it.
+- Moving on several days at once gives the same shelter as stopping on the way, but may give fewer
+  warnings. An animal that leaves during those days isn't named, even if it left in quarantine.
+- While an animal is on the books, no call shortens its quarantine, or adds a day that had already passed.
+  It can still leave before its quarantine ends, and `set_departure` doesn't warn of that.
 - No call changes the kennels, and only `advance_to` changes today.
 
-Each call does what it was asked, and no more:
+Each call does what it was asked:
 - Only the marked call records an approval, or puts an animal under one. The record has today's date,
   and just the person, the kennel and the animals that the call was given. No call alters or removes one.
+  An approval isn't for set days, so it can still cover a litter after an extension or new arrival days.
 - `add_resident`, `house`, `accept` and the marked call give the kennels that were asked for, and take
   nobody else's. `book_move` and `accept` book just the moves that were asked for.
-- No booked move is lost in silence. `advance_to` makes exactly those that are due, which ends their
-  animals' approvals, and lists those of the animals still on the books. An extension, a new arrival day, a
-  departure and a cancellation name exactly the animals whose moves they dropped, and the other moves
-  keep their kennels. Any other call drops or replaces only the move of an animal that it was given, and
-  `accept` none.
+- `advance_to` makes exactly the moves that are due, which ends those animals' approvals. It lists the
+  moves that it made, for the animals that are still on the books.
 - `moves()` lists exactly the booked moves. It and `advance_to` list them by day and then name.
-- After an extension, a new arrival day, a departure or a cancellation, the animals that are returned as
-  displaced are exactly those that went from a kennel to the waiting list. The rest keep their kennels and
-  approvals, and nobody who was waiting gets a kennel.
-- Those that an extension returns as extended are exactly those whose quarantines got longer, and those
-  that it returns as leaving early are exactly the ones among them that leave before their new last day
-  of quarantine.
-- `Shelter.new` refuses only two kennels with one name, or two such spellings of an airflow group.
+- An extension, a new arrival day, a departure or a cancellation names exactly the animals that it
+  displaced, and those whose moves it dropped. Every other kennel, approval and move is kept, and nobody
+  who was waiting gets a kennel. It's only tested that an animal keeps its kennel and its move when
+  there's no clash, and that the right one gives way when there is.
+- No booked move is lost in any other way, unless a call was given its animal to house, book again or
+  remove. `accept` drops none.
+- An extension names exactly the animals whose quarantines got longer, and which of those now leave
+  before their last day of it.
+
+Calls are refused only as follows. For `accept` and the marked call, it's only tested that a safe one is
+granted.
+- `Shelter.new` refuses only two kennels with one name, or two airflow groups whose names differ only in
+  letter case or outer white space.
 - `add_resident` and `house` refuse a kennel only if it's unknown or would break a rule. An extension
   is refused only if the animal is unknown, or it comes too late or would shorten the quarantine.
+- A newcomer is refused exactly if its name is on the books, or it leaves before today or before it
+  arrives, and those refuse a resident too. `advance_to` is refused exactly for a day before today.
 - A new arrival day is refused exactly if the animal is unknown, its arrival day has passed, the day is
   before today or after its departure, or its quarantine would run past the end of the calendar.
 - A departure is refused exactly if the animal is unknown, or the day is before today or before its
@@ -219,13 +228,14 @@ Each call does what it was asked, and no more:
 - A booking is refused exactly if the animal has no kennel, the kennel is unknown or its own, it has no
   first day out of quarantine still to come in the shelter, or the move would break a rule. A
   cancellation is refused exactly if there's no move, and leaves none.
-- When the check that the shelter and the planner share finds a conflict, that conflict is true of the
-  stays that it was given, on the day that it names.
+- The check for clashes never reports a false one, or a day on which there's none. That a refusal or a
+  plan passes on the right one as its reason is only tested.
 - A call that's refused changes nothing.
 
-The proofs stop at the books. They can't tell that a displaced animal was really moved out, or that an
-animal that was removed and added again is the same one. They cover calls that return, and not ones
-that panic, and they rely on Stet's `time` package to count days.
+The proofs stop at the books. They can't tell that an animal really came on the day that it was due, or
+was kept apart before you added it, and those days count as served. Nor can they tell that a displaced
+animal was really moved out, or that one that was removed and added again is the same one. They cover
+calls that return, and not ones that panic, and they rely on Stet's `time` package to count days.
 
 ## What's checked at run time
 - The planner isn't proved. `accept` checks each of its choices again, so a wrong plan is refused and
