@@ -1,15 +1,7 @@
 # Notes
 
 ## Open questions
-1. **Should a new arrival day that clashes with another stay be refused?** The ticket doesn't say. It's
-   granted, since a late transport can't be turned down, and the clash is settled like any other:
-   whoever needs the kennel first keeps it, and the result names who lost a kennel or a move. So an
-   animal that's brought in sooner can displace one that's due after it, or lose its own kennel to one
-   that's already here. The alternative is to refuse an earlier day that would cost anyone anything.
-2. **Should littermates that are approved to share a kennel change their arrival together?** An
-   extension covers them all, but a new arrival day is only for the animal that's named, since the others
-   may still come on time. They then don't arrive together, so they can't share in quarantine. When a
-   whole litter is late, staff change each one, and make the marked call and book the moves again.
+None.
 
 ## Rules that must always hold
 1. On no day of its quarantine does an animal share a kennel, unless it's with littermates that
@@ -50,7 +42,8 @@
 - An arrival can be changed until today moves past it, even if the animal has a kennel today. After that
   the call is refused, even for the day that the animal already has.
 - An animal whose arrival is changed needs its kennel from the new day, and that decides who gives way
-  in a clash.
+  in a clash. So one that's brought in sooner can displace one that's due after it, or lose its own
+  kennel to one that's already here.
 - A new arrival day doesn't end an approval, but it covers only littermates that are due on the same
   day. So those that are due on different days aren't extended together, and if neither has lost the
   kennel, they can share it again once their days agree.
