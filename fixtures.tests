@@ -58,3 +58,23 @@ pub fn rex_and_tom() -> Shelter {
   shelter.add_resident(cat("Tom", 1, 10), "Iso")
   shelter
 }
+
+// Iso has two places, and the main ward has three in Run 1 and one in Run 2. The dog Rex is in
+// Run 1. Today is March 1.
+pub fn roomy_shelter(more: List<Kennel> = []) -> Shelter {
+  var shelter = Shelter.new(
+    march(1),
+    [kennel("Iso", 2, "isolation"), kennel("Run 1", 3, "main"), kennel("Run 2", 1, "main")] + more,
+  )
+
+  shelter.add_resident(dog("Rex", 1, 0), "Run 1")
+  shelter
+}
+
+// The same, with the littermates Ant and Bee approved to share Iso through March 10.
+pub fn ant_and_bee(more: List<Kennel> = []) -> Shelter {
+  var shelter = roomy_shelter(more)
+  for name in ["Ant", "Bee"] { shelter.add_newcomer(puppy(name, 1, 10)) }
+  shelter.house_littermates_together(["Ant", "Bee"], "Iso", "Dr. Osei")
+  shelter
+}

@@ -77,6 +77,9 @@ pub data Extension {
   leaving_early: List<Name>,
   // As in a Disruption.
   dropped_moves: List<Name> = [],
+  // The littermates that arrived with the animal, were ever approved to share with it, and now
+  // finish quarantine before it does, by name. They may have been exposed, and weren't extended.
+  finishing_first: List<Name> = [],
 }
 
 // What a change cost the animals that it brought into a clash.

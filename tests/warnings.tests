@@ -1,0 +1,69 @@
+// What a call says of an animal that may be let off a quarantine that it needs.
+
+import kennels { Animal, Extension }
+import ../fixtures { ant_and_bee, kennel, march, puppy, roomy_shelter }
+
+test "an extension names a littermate whose move took it in with the others that morning" {
+  var shelter = ant_and_bee()
+  for name in ["Ant", "Bee"] { shelter.book_move(name, "Run 1") }
+  _ = shelter.advance_to(march(11))
+  expect shelter.extend_quarantine("Ant", march(17)) == Extension {
+    extended: ["Ant"],
+    displaced: ["Ant"],
+    leaving_early: [],
+    finishing_first: ["Bee"],
+  }
+
+  expect shelter.kennel_of("Bee") == "Run 1"
+  expect shelter.animal("Bee")?.last_quarantine_day() == march(10)
+  expect shelter.extend_quarantine("Bee", march(17))
+    == Extension { extended: ["Bee"], displaced: ["Bee"], leaving_early: [], finishing_first: [] }
+}
+
+test "a littermate that's extended too doesn't finish first" {
+  var shelter = ant_and_bee()
+  _ = shelter.advance_to(march(11))
+  expect shelter.extend_quarantine("Ant", march(17))
+    == Extension { extended: ["Ant", "Bee"], displaced: [], leaving_early: [], finishing_first: [] }
+}
+
+test "an extension names a littermate that was parted from the animal, even if it adds no day" {
+  var shelter = ant_and_bee([kennel("Iso 2", 1, "iso 2"), kennel("Iso 3", 1, "iso 3")])
+  shelter.add_resident(puppy("Cy", 1, 10), "Iso 3")
+  _ = shelter.advance_to(march(8))
+  shelter.house("Ant", "Iso 2")
+  first = shelter.extend_quarantine("Ant", march(17))
+  expect first.extended == ["Ant"] and first.finishing_first == ["Bee"]
+  again = shelter.extend_quarantine("Ant", march(17))
+  expect again.extended.is_empty() and again.finishing_first == ["Bee"]
+  shelter.remove("Bee")
+  expect shelter.extend_quarantine("Ant", march(17)).finishing_first.is_empty()
+}
+
+test "those that finish first are named once and in order, whichever approval they were in" {
+  var shelter = roomy_shelter([kennel("Iso 2", 2, "iso 2")])
+  for name in ["Zed", "Ant", "Bee"] { shelter.add_newcomer(puppy(name, 1, 10)) }
+  for _ in 0..2 {
+    shelter.house_littermates_together(["Zed", "Ant"], "Iso", "Dr. Osei")
+  }
+
+  shelter.house_littermates_together(["Ant", "Bee"], "Iso 2", "Dr. Osei")
+
+  // Bee is now waiting.
+  shelter.remove("Bee")
+  shelter.add_newcomer(puppy("Bee", 1, 10))
+  expect shelter.extend_quarantine("Ant", march(17)).finishing_first == ["Bee", "Zed"]
+
+  // Bee was never approved with Zed.
+  expect shelter.extend_quarantine("Zed", march(20)).finishing_first == ["Ant"]
+}
+
+test "an animal that only has an approved littermate's name isn't named" {
+  var shelter = ant_and_bee()
+  shelter.remove("Bee")
+  bee = puppy("Bee", 1, 10)
+  shelter.add_newcomer(
+    each(puppy("Bee", 2, 10), Animal { ..bee, litter: "winter" }, Animal { ..bee, species: :cat })
+  )
+  expect shelter.extend_quarantine("Ant", march(17)).finishing_first.is_empty()
+}
