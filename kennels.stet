@@ -511,6 +511,14 @@ pub fn Shelter.extend_quarantine(edit self, name: Str, last_day: Date) -> Extens
     }
   }
 
+  // No littermate that may have been exposed gets out of quarantine sooner without being named,
+  // wherever it is now.
+  claim if succeeds {
+    every other: Text {
+      result.finishing_first.any(each => each == other) == @finishes_before_its_mate(other, name)
+    }
+  }
+
   patient = @find_animal(name)
   if not patient.can_be_extended_on(@today) { fail :not_in_quarantine(patient.name) }
   if last_day.day_number() + 1 < patient.clear_day() { fail :would_shorten(patient.name) }
@@ -1175,6 +1183,21 @@ spec fn Shelter.is_extended_with(self, patient: Str, other: Str) -> Bool {
     and mate.animal.species == own.animal.species
     and mate.animal.arrival == own.animal.arrival
     and time.days_between(mate.animal.arrival, @today) <= mate.animal.quarantine_days
+}
+
+// Whether the two are littermates on the books that arrived together and are named in one approval,
+// and `name` has the shorter quarantine.
+spec fn Shelter.finishes_before_its_mate(self, name: Str, patient: Str) -> Bool {
+  own = @animal(patient) else return false
+  mate = @animal(name) else return false
+  own.litter is not none
+    and mate.litter == own.litter
+    and mate.species == own.species
+    and mate.arrival == own.arrival
+    and mate.quarantine_days < own.quarantine_days
+    and any approval in @approvals {
+      approval.littermates.has(own.name) and approval.littermates.has(mate.name)
+    }
 }
 
 // The same animal, with a quarantine that lasts at least through `last_day`.

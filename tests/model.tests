@@ -661,8 +661,19 @@ fn Model.extend(edit self, edit shelter: Shelter, at: Int, days: Int) {
   expect extension.leaving_early == extension.extended.filter(
     name => @pets[@position(name)].leaves is some(last) and last < through
   )
+  exposed = @pets.filter(pet => pet.through < through and @were_approved(pet, patient))
+  expect extension.finishing_first.map(name => "{name}") == exposed.map(pet => pet.name).sorted()
   losses = Disruption { displaced: extension.displaced, dropped_moves: extension.dropped_moves }
   @disrupt(losses, extended, booked, shelter)
+}
+
+// Whether the two are siblings that arrived together, and any marked call named both.
+fn Model.were_approved(self, a: Pet, b: Pet) -> Bool {
+  a.is_sibling_of(b)
+    and a.arrival == b.arrival
+    and @approvals.any(
+      approval => approval.littermates.has(a.name) and approval.littermates.has(b.name)
+    )
 }
 
 fn Model.leave(edit self, edit shelter: Shelter, at: Int, last: Int?) {
