@@ -23,6 +23,8 @@ None.
     names it in its result.
 13. Changing an arrival never changes how many days of quarantine an animal has to serve.
 14. A refused change leaves the shelter as it was.
+15. After an extension, each littermate that arrived and was approved with the animal either finishes
+    quarantine no sooner than it does, or is named.
 
 ## Other rules
 - Whether a day of quarantine counts depends on where the animal is when today moves past it. So one
@@ -67,6 +69,8 @@ None.
   that it waited.
 - A quarantine can be extended until the first day after it. A littermate in the kennel that's past
   that day isn't extended along with the animal, so the two clash.
+- A littermate is named as finishing first even if it's waiting, needed no quarantine or finished long
+  ago. Only an approval that names both it and the animal that the call was given counts.
 - Littermates that lose their kennel lose their approval too, and are planned apart unless the marked
   call is made again.
 - Waiting animals take their turns by arrival day, with all who are already here tied. In a tie,

@@ -49,7 +49,7 @@ demo/main.stet goes on to littermates, an extension and an adoption. Build it wi
 | `book_move(name, kennel)` | Books an animal's move for its first day out of quarantine, in place of any that it had. |
 | `cancel_move(name)` | Cancels that move. Returns who was `displaced`, and the `dropped_moves`, including this one. |
 | `moves()` | Lists the booked moves by day and then name, each with its `animal`, `day`, `from` and `to`. |
-| `extend_quarantine(name, last_day)` | Extends an animal, and the littermates approved to share its kennel. Returns who was `extended`, who was `displaced`, who is `leaving_early`, and the `dropped_moves`. |
+| `extend_quarantine(name, last_day)` | Extends an animal, and the littermates approved to share its kennel. Returns who was `extended`, who was `displaced`, who is `leaving_early`, the `dropped_moves`, and the littermates that are `finishing_first`. |
 | `set_arrival(name, day)` | Changes the day that an animal is due, as described below. Returns whether it `leaves_early`, who was `displaced`, and the `dropped_moves`. |
 | `set_departure(name, last_day)` | Records when an animal leaves, or with `none`, that it stays. Refuses a day before today or before its arrival. Returns who was `displaced`, and the `dropped_moves`. |
 | `remove(name)` | Takes a housed or waiting animal off the books at once, if it has left, never came or was entered by mistake. Its place is free from today. |
@@ -68,6 +68,10 @@ back on the waiting list, and a place may have come free.
 - **A longer quarantine never moves a departure.** An extension and `advance_to` name in `leaving_early`
   those that they extended past their last day in the shelter. If you'll hold one, change its departure
   by that day, or it goes off the books and its place is free.
+- **An extension doesn't reach a littermate that has moved,** or that the animal has moved away from.
+  `finishing_first` has, in order of name, each one on the books that arrived with the animal, is named
+  with it in any approval, and now finishes quarantine before it does, even if the call added no day.
+  It may have been exposed, so decide whether to extend it too.
 - **An animal keeps its isolation room until it's moved.** An ordinary plan moves nobody, so book the
   move, ask a plan for moves, or call `house` once its quarantine is over.
 - **A plan may leave animals out,** and `plan.unplaced()` names them. The outcome `:no_room` means that
@@ -211,7 +215,8 @@ Each call does what it was asked:
 - No booked move is lost in any other way, unless a call was given its animal to house, book again or
   remove. `accept` drops none.
 - An extension names exactly the animals whose quarantines got longer, and which of those now leave
-  before their last day of it.
+  before their last day of it. It also names exactly the littermates on the books that arrived with the
+  animal, are named with it in a recorded approval, and now finish quarantine before it does.
 
 Calls are refused only as follows. For `accept` and the marked call, it's only tested that a safe one is
 granted.

@@ -467,7 +467,8 @@ pub fn Shelter.moves(self) -> List<Move> {
 //
 // It has to be called by the first day after the quarantine. Any later, and the window would take
 // in days on which the animal was free to mix. For that reason, a littermate that finished any
-// earlier isn't extended, and the two can't go on sharing.
+// earlier isn't extended, and the two can't go on sharing. Nor is one that's now in another kennel,
+// or no longer under the approval. The result names those, if they finish first.
 pub fn Shelter.extend_quarantine(edit self, name: Str, last_day: Date) -> Extension fails Refusal {
   claim if fails { self == old self }
   claim every other: Text { @has(other) == (old self).has(other) }
@@ -535,6 +536,7 @@ pub fn Shelter.extend_quarantine(edit self, name: Str, last_day: Date) -> Extens
     displaced: disruption.displaced,
     leaving_early: leaving.map(mate => mate.name),
     dropped_moves: disruption.dropped_moves,
+    finishing_first: @mates_finishing_before(name),
   }
 }
 
@@ -720,6 +722,14 @@ pub fn Shelter.has(self, name: Str) -> Bool {
   claim result == (entries(@stays, @waiting, name) > 0)
 
   @stays.any(stay => stay.animal.name == name) or @waiting.any(other => other.name == name)
+}
+
+// Every animal on the books.
+fn Shelter.animals(self) -> List<Animal> {
+  claim every each in result { @animal(each.name) == each }
+  claim every name: Text { @animal(name) is not some(found) or result.has(found) }
+
+  @stays.map(stay => stay.animal) + @waiting
 }
 
 fn Shelter.find_animal(self, name: Str) -> Animal fails Refusal {
@@ -912,6 +922,26 @@ fn Shelter.extendable_mates_of(self, name: Str) -> List<Animal> {
         and stay.animal.can_be_extended_on(@today)
     )
     .map(stay => stay.animal)
+}
+
+// An approval ends when its animal moves, so this goes by the record and not by the stays.
+fn Shelter.mates_finishing_before(self, name: Str) -> List<Name> {
+  claim every other: Text {
+    result.any(each => each == other) == @finishes_before_its_mate(other, name)
+  }
+
+  patient = @animal(name) else return []
+  @animals()
+    .filter(
+      mate => mate.is_littermate_of(patient)
+        and mate.arrival == patient.arrival
+        and mate.clear_day() < patient.clear_day()
+        and @approvals.any(
+          approval => approval.littermates.has(patient.name) and approval.littermates.has(mate.name)
+        )
+    )
+    .map(mate => mate.name)
+    .sorted()
 }
 
 // Makes a change, and settles the clashes that it causes.

@@ -275,8 +275,13 @@ test "extending an animal doesn't reopen the quarantine of a littermate in its k
   shelter.add_resident(puppy("Bee", 1, 5), "Iso 2")
   expect shelter.advance_to(march(6)).extended.is_empty()
   shelter.house_littermates_together(["Ant", "Bee"], "Iso 1", "Dr. Osei")
-  expect shelter.extend_quarantine("Bee", march(9))
-    == Extension { extended: ["Bee"], displaced: ["Bee"], leaving_early: [] }
+  expect shelter.extend_quarantine("Bee", march(9)) == Extension {
+    extended: ["Bee"],
+    displaced: ["Bee"],
+    leaving_early: [],
+    finishing_first: ["Ant"],
+  }
+
   expect shelter.animal("Ant") == ant and shelter.kennel_of("Ant") == "Iso 1"
 }
 
