@@ -100,6 +100,13 @@ pub data ArrivalChange {
   dropped_moves: List<Name> = [],
 }
 
+// What came of changing an animal's departure. The fields are as in an ArrivalChange.
+pub data DepartureChange {
+  leaves_early: Bool,
+  displaced: List<Name> = [],
+  dropped_moves: List<Name> = [],
+}
+
 // What came of moving today forward.
 pub data Advance {
   // The waiting animals whose quarantines got longer, in the order of the waiting list.
@@ -587,7 +594,8 @@ pub fn Shelter.set_arrival(edit self, name: Str, day: Date) -> ArrivalChange fai
 // before today or before its arrival is refused. If it stays longer than was planned, whoever was
 // to come after it may lose their kennel or their move. If it will now leave before its own move,
 // that's dropped.
-pub fn Shelter.set_departure(edit self, name: Str, last_day: Date?) -> Disruption fails Refusal {
+pub fn Shelter.set_departure(edit self, name: Str, last_day: Date?) -> DepartureChange
+    fails Refusal {
   claim succeeds
     == ((old self).animal(name) is some(before)
       and (last_day is not some(last)
@@ -603,7 +611,12 @@ pub fn Shelter.set_departure(edit self, name: Str, last_day: Date?) -> Disruptio
 
   revised = Animal { ..@find_animal(name), leaves_on: last_day }
   if revised.is_gone_by(@today) { fail :already_left(revised.name) }
-  @apply(Change { animal: revised.name, revised: [revised] })
+  disruption = @apply(Change { animal: revised.name, revised: [revised] })
+  DepartureChange {
+    leaves_early: false,
+    displaced: disruption.displaced,
+    dropped_moves: disruption.dropped_moves,
+  }
 }
 
 // Takes an animal off the books at once, because it has left, never came or was entered by mistake.

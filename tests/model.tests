@@ -685,7 +685,9 @@ fn Model.leave(edit self, edit shelter: Shelter, at: Int, last: Int?) {
 
   booked = @moves()
   @pets[at].leaves = last
-  @disrupt(shelter.set_departure(name, last.map(day => march(day))), [name], booked, shelter)
+  change = shelter.set_departure(name, last.map(day => march(day)))
+  losses = Disruption { displaced: change.displaced, dropped_moves: change.dropped_moves }
+  @disrupt(losses, [name], booked, shelter)
 }
 
 fn Model.reschedule(edit self, edit shelter: Shelter, at: Int, day: Int) {

@@ -1,6 +1,8 @@
 // Booking a move out of isolation, and what becomes of it.
 
-import kennels { Advance, Disruption, Extension, Move, MoveProposal, Plan, Proposal, Shelter }
+import kennels {
+  Advance, DepartureChange, Disruption, Extension, Move, MoveProposal, Plan, Proposal, Shelter,
+}
 import time { Date }
 import ../fixtures { cat, dog, kennel, leaving, march, puppy, rex_and_tom, rex_only }
 
@@ -148,11 +150,11 @@ test "an extension carries the moves of a whole litter" {
 
 test "a move is dropped if its animal will now leave before it" {
   var shelter = ada_follows_tom()
-  expect shelter.set_departure("Tom", march(11)) == Disruption { displaced: [], dropped_moves: [] }
+  expect shelter.set_departure("Tom", march(11)) == DepartureChange { leaves_early: false }
 
   var extended = copy shelter
   expect shelter.set_departure("Tom", march(10))
-    == Disruption { displaced: [], dropped_moves: ["Tom"] }
+    == DepartureChange { leaves_early: false, dropped_moves: ["Tom"] }
   expect shelter.kennel_of("Ada") == "Iso" and shelter.moves().is_empty()
   expect extended.extend_quarantine("Tom", march(11)) == Extension {
     extended: ["Tom"],
@@ -178,7 +180,7 @@ test "an animal that loses its move stays put, and displaces whoever was to foll
   shelter.add_resident(ada, "Iso")
   shelter.book_move("Ada", "Run 1")
   expect shelter.set_departure("Gus", none)
-    == Disruption { displaced: ["Ada"], dropped_moves: ["Tom", "Ada"] }
+    == DepartureChange { leaves_early: false, displaced: ["Ada"], dropped_moves: ["Tom", "Ada"] }
   expect shelter.kennel_of("Gus") == "Run 2" and shelter.kennel_of("Tom") == "Iso"
   expect shelter.moves().is_empty() and shelter.waiting == [ada]
 }
@@ -193,9 +195,9 @@ test "a move is ahead of a later arrival, and gives way to one on its day or bef
   shelter.add_resident(dog("Bo", arrival, 0), "Run 1")
   expect shelter.set_departure("Rex", none)
     == if arrival == 22 {
-      Disruption { displaced: ["Bo"], dropped_moves: [] }
+      DepartureChange { leaves_early: false, displaced: ["Bo"] }
     } else {
-      Disruption { displaced: [], dropped_moves: ["Ada"] }
+      DepartureChange { leaves_early: false, dropped_moves: ["Ada"] }
     }
 }
 
@@ -204,7 +206,8 @@ test "of two moves on one day, the one whose name is later gives way" {
   _ = shelter.set_departure("Rex", march(5))
   shelter.book_move("Bee", "Run 1")
   shelter.book_move("Ant", "Run 1")
-  expect shelter.set_departure("Rex", none) == Disruption { displaced: [], dropped_moves: ["Bee"] }
+  expect shelter.set_departure("Rex", none)
+    == DepartureChange { leaves_early: false, dropped_moves: ["Bee"] }
 }
 
 test "a lost move costs the moves behind it, through any number of rooms" {
@@ -216,15 +219,19 @@ test "a lost move costs the moves behind it, through any number of rooms" {
   }
 
   shelter.add_resident(ada, "D")
-  expect shelter.set_departure("Gus", march(11))
-    == Disruption { displaced: ["Ada"], dropped_moves: ["Bo", "Max", "Zed"] }
+  expect shelter.set_departure("Gus", march(11)) == DepartureChange {
+    leaves_early: false,
+    displaced: ["Ada"],
+    dropped_moves: ["Bo", "Max", "Zed"],
+  }
 }
 
 test "an animal that stays longer after its move displaces whoever was to follow it there" {
   var shelter = ada_follows_tom()
   _ = shelter.set_departure("Tom", march(15))
   shelter.add_resident(dog("Bo", 16, 0), "Run 2")
-  expect shelter.set_departure("Tom", none) == Disruption { displaced: ["Bo"], dropped_moves: [] }
+  expect shelter.set_departure("Tom", none)
+    == DepartureChange { leaves_early: false, displaced: ["Bo"] }
 }
 
 test "cancelling a move displaces whoever was to follow, and is refused if there's none" {
@@ -247,8 +254,9 @@ test "an animal that loses its move gives way to a littermate that's still in qu
   expect shelter.set_departure("Bee", none).displaced.is_empty()
 
   var cancelled = copy shelter
-  lost = Disruption { displaced: ["Ant"], dropped_moves: ["Ant"] }
-  expect cancelled.cancel_move("Ant") == lost and shelter.set_departure("Kit", none) == lost
+  expect cancelled.cancel_move("Ant") == Disruption { displaced: ["Ant"], dropped_moves: ["Ant"] }
+  expect shelter.set_departure("Kit", none)
+    == DepartureChange { leaves_early: false, displaced: ["Ant"], dropped_moves: ["Ant"] }
 }
 
 // A plan that's written by hand. Accepting takes no notice of a move's day or its old kennel.

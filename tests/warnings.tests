@@ -1,7 +1,7 @@
 // What a call says of an animal that may be let off a quarantine that it needs.
 
-import kennels { Animal, Extension }
-import ../fixtures { ant_and_bee, kennel, march, puppy, roomy_shelter }
+import kennels { Animal, DepartureChange, Extension }
+import ../fixtures { ant_and_bee, dog, kennel, march, puppy, roomy_shelter }
 
 test "an extension names a littermate whose move took it in with the others that morning" {
   var shelter = ant_and_bee()
@@ -66,4 +66,23 @@ test "an animal that only has an approved littermate's name isn't named" {
     each(puppy("Bee", 2, 10), Animal { ..bee, litter: "winter" }, Animal { ..bee, species: :cat })
   )
   expect shelter.extend_quarantine("Ant", march(17)).finishing_first.is_empty()
+}
+
+test "a departure that cuts a quarantine short is granted, and says so" {
+  var shelter = roomy_shelter()
+  shelter.add_resident(dog("Ada", 1, 10), "Iso")
+  expect shelter.set_departure("Ada", march(9)) == DepartureChange { leaves_early: true }
+  expect shelter.animal("Ada")?.leaves_on == march(9)
+
+  // It goes by how things now stand, and not by what the call changed.
+  expect shelter.set_departure("Ada", march(9)).leaves_early
+  expect not shelter.set_departure("Ada", each(some(march(10)), none)).leaves_early
+  expect not shelter.set_departure("Rex", march(1)).leaves_early
+}
+
+test "a departure says so of an animal that's waiting and still to come" {
+  var shelter = roomy_shelter()
+  shelter.add_newcomer(dog("Bo", 5, 3))
+  expect shelter.set_departure("Bo", march(6)).leaves_early
+  expect not shelter.set_departure("Bo", march(7)).leaves_early
 }
