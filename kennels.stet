@@ -606,6 +606,11 @@ pub fn Shelter.set_departure(edit self, name: Str, last_day: Date?) -> Departure
     @animal(name) == Animal { ..before, leaves_on: last_day }
   }
 
+  // No quarantine is cut short without a word.
+  claim if succeeds {
+    @animal(name) is some(now) and result.leaves_early == leaves_early(now)
+  }
+
   claim if succeeds { only_displaces(old self, self, result.displaced) }
   claim if succeeds { only_drops(old self, self, result.dropped_moves) }
 

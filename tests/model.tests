@@ -686,6 +686,7 @@ fn Model.leave(edit self, edit shelter: Shelter, at: Int, last: Int?) {
   booked = @moves()
   @pets[at].leaves = last
   change = shelter.set_departure(name, last.map(day => march(day)))
+  expect change.leaves_early == (last is some(day) and day < @pets[at].through)
   losses = Disruption { displaced: change.displaced, dropped_moves: change.dropped_moves }
   @disrupt(losses, [name], booked, shelter)
 }
