@@ -62,6 +62,8 @@ None.
   it was given too. Names are ordered by their bytes, so "Zed" is before "ada".
 - An extension or `advance_to` names an animal as leaving early only if that same call made its
   quarantine longer. One that leaves on its new last day of quarantine isn't leaving early.
+- A departure says that its animal leaves early even if it already did. For one that's waiting, that
+  supposes that it gets a kennel in time to miss no more days.
 - `advance_to` takes any later day, however far off.
 - A quarantine can't be shortened or reopened. To start a new one, or to correct a detail that no call
   changes, such as an arrival day that has passed, remove the animal and add it as a newcomer. Its past

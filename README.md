@@ -51,7 +51,7 @@ demo/main.stet goes on to littermates, an extension and an adoption. Build it wi
 | `moves()` | Lists the booked moves by day and then name, each with its `animal`, `day`, `from` and `to`. |
 | `extend_quarantine(name, last_day)` | Extends an animal, and the littermates approved to share its kennel. Returns who was `extended`, who was `displaced`, who is `leaving_early`, the `dropped_moves`, and the littermates that are `finishing_first`. |
 | `set_arrival(name, day)` | Changes the day that an animal is due, as described below. Returns whether it `leaves_early`, who was `displaced`, and the `dropped_moves`. |
-| `set_departure(name, last_day)` | Records when an animal leaves, or with `none`, that it stays. Refuses a day before today or before its arrival. Returns who was `displaced`, and the `dropped_moves`. |
+| `set_departure(name, last_day)` | Records when an animal leaves, or with `none`, that it stays. Refuses a day before today or before its arrival. Returns whether it `leaves_early`, before its last day of quarantine, who was `displaced`, and the `dropped_moves`. |
 | `remove(name)` | Takes a housed or waiting animal off the books at once, if it has left, never came or was entered by mistake. Its place is free from today. |
 | `advance_to(date)` | Moves today forward, makes the moves that are due, and forgets the animals that have left. Returns the waiting animals that were `extended`, in the waiting list's order, those of them that are `leaving_early`, and the `moves` made by animals still on the books. |
 | `kennel_of(name)`, `animal(name)`, `has(name)` | Look an animal up. You can also read `today`, `kennels`, `stays`, `waiting` and `approvals`. |
@@ -184,7 +184,8 @@ An animal's dates and other details are the ones that you gave, and change only 
 - A new arrival day changes no detail but that animal's arrival. Every animal has as many days of
   quarantine to serve as it had, and the result says exactly whether this one leaves before the last of
   them. Giving the day that it already has changes nothing at all.
-- A departure changes no detail but that animal's last day in the shelter.
+- A departure changes no detail but that animal's last day in the shelter, and the result says exactly
+  whether that's before its last day of quarantine.
 - An animal goes off the books only when today moves past that day, or by `remove`, which takes off just
   the animal that's named, and moves or changes nobody else.
 - No animal finishes its quarantine by waiting. After any call, one that was waiting has at least as
@@ -196,7 +197,7 @@ An animal's dates and other details are the ones that you gave, and change only 
 - Moving on several days at once gives the same shelter as stopping on the way, but may give fewer
   warnings. An animal that leaves during those days isn't named, even if it left in quarantine.
 - While an animal is on the books, no call shortens its quarantine, or adds a day that had already passed.
-  It can still leave before its quarantine ends, and `set_departure` doesn't warn of that.
+  It can still leave before its quarantine ends. Adding an animal with such a departure gives no warning.
 - No call changes the kennels, and only `advance_to` changes today.
 
 Each call does what it was asked:

@@ -593,7 +593,7 @@ pub fn Shelter.set_arrival(edit self, name: Str, day: Date) -> ArrivalChange fai
 // Records an animal's last day in the shelter, or with none, that it's no longer leaving. A day
 // before today or before its arrival is refused. If it stays longer than was planned, whoever was
 // to come after it may lose their kennel or their move. If it will now leave before its own move,
-// that's dropped.
+// that's dropped. A day that cuts its quarantine short is granted, and the result says so.
 pub fn Shelter.set_departure(edit self, name: Str, last_day: Date?) -> DepartureChange
     fails Refusal {
   claim succeeds
@@ -618,7 +618,7 @@ pub fn Shelter.set_departure(edit self, name: Str, last_day: Date?) -> Departure
   if revised.is_gone_by(@today) { fail :already_left(revised.name) }
   disruption = @apply(Change { animal: revised.name, revised: [revised] })
   DepartureChange {
-    leaves_early: false,
+    leaves_early: revised.leaves_in_quarantine(),
     displaced: disruption.displaced,
     dropped_moves: disruption.dropped_moves,
   }
