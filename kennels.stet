@@ -116,6 +116,8 @@ pub data Advance {
   leaving_early: List<Name>,
   // The moves that were made, by day and then name, for the animals that are still on the books.
   moves: List<Move> = [],
+  // The animals that went off the books with days of quarantine unserved, by name.
+  left_in_quarantine: List<Name> = [],
 }
 
 Move is Shown {

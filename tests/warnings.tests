@@ -1,7 +1,7 @@
 // What a call says of an animal that may be let off a quarantine that it needs.
 
-import kennels { Animal, DepartureChange, Extension }
-import ../fixtures { ant_and_bee, dog, kennel, march, puppy, roomy_shelter }
+import kennels { Advance, Animal, DepartureChange, Extension, Shelter }
+import ../fixtures { ant_and_bee, dog, kennel, leaving, march, puppy, roomy_shelter }
 
 test "an extension names a littermate whose move took it in with the others that morning" {
   var shelter = ant_and_bee()
@@ -85,4 +85,44 @@ test "a departure says so of an animal that's waiting and still to come" {
   shelter.add_newcomer(dog("Bo", 5, 3))
   expect shelter.set_departure("Bo", march(6)).leaves_early
   expect not shelter.set_departure("Bo", march(7)).leaves_early
+}
+
+// Ada has Iso and leaves on March 2. The others wait, and leave by then.
+fn four_leaving(days_for_ada: Size) -> Shelter {
+  var shelter = roomy_shelter()
+  shelter.add_resident(leaving(dog("Ada", 1, days_for_ada), 2), "Iso")
+  shelter.add_newcomer(leaving(dog("Di", 1, 1), 1))
+  shelter.add_newcomer(leaving(dog("Cy", 1, 0), 1))
+  shelter.add_newcomer(leaving(dog("Bo", 1, 2), 2))
+  shelter
+}
+
+test "moving on names those that left in quarantine, housed or waiting" {
+  var shelter = four_leaving(days_for_ada: 10)
+  expect shelter.advance_to(march(3))
+    == Advance { extended: [], leaving_early: [], left_in_quarantine: ["Ada", "Bo", "Di"] }
+}
+
+test "one day at a time names each on the day after it left" {
+  var shelter = four_leaving(days_for_ada: 10)
+  expect shelter.advance_to(march(2))
+    == Advance { extended: ["Bo"], leaving_early: ["Bo"], left_in_quarantine: ["Di"] }
+  expect shelter.advance_to(march(3))
+    == Advance { extended: [], leaving_early: [], left_in_quarantine: ["Ada", "Bo"] }
+}
+
+test "an animal that has a kennel through its last day of quarantine has served it" {
+  var shelter = four_leaving(days_for_ada: 2)
+  if each(false, true) {
+    expect shelter.advance_to(march(2)).left_in_quarantine == ["Di"]
+  }
+
+  expect not shelter.advance_to(march(3)).left_in_quarantine.has("Ada")
+}
+
+test "a waiting animal is named however long it stayed, unless it had finished already" {
+  var shelter = roomy_shelter()
+  shelter.add_newcomer(leaving(dog("Bo", 5, 1), 30))
+  shelter.add_newcomer(leaving(dog("Di", -9, 10), 30))
+  expect shelter.advance_to(march(40)).left_in_quarantine == ["Bo"]
 }
