@@ -692,6 +692,14 @@ pub fn Shelter.advance_to(edit self, date: Date) -> Advance fails Refusal {
     }
   }
 
+  // Nobody goes off the books with quarantine unserved without being named.
+  claim if succeeds {
+    every name: Text {
+      result.left_in_quarantine.any(each => each == name)
+        == (not @has(name) and (old self).leaves_unserved(name))
+    }
+  }
+
   if date.day_number() < @today.day_number() { fail :date_in_past(date) }
   today = @today
   remaining = @waiting.filter(other => not other.is_gone_by(date))
@@ -1271,6 +1279,14 @@ spec fn can_be_due(animal: Animal, day: Date, today: Date) -> Bool {
 spec fn leaves_early(animal: Animal) -> Bool {
   animal.leaves_on is some(last)
     and time.days_between(animal.arrival, last) + 1 < animal.quarantine_days
+}
+
+// Whether an animal that's to leave has more days of quarantine ahead of it than days in a kennel.
+spec fn Shelter.leaves_unserved(self, name: Str) -> Bool {
+  own = @animal(name) else return false
+  last = own.leaves_on else return false
+  days_left = min(time.days_between(@today, last), time.days_between(own.arrival, last)) + 1
+  days_to_serve(own, @today) > if @stay_of(name) is none { 0 } else { days_left }
 }
 
 // Whether no two airflow groups differ only in letter case or outer white space.

@@ -92,6 +92,20 @@ pub fn one_move_is_as_good_as_two(shelter: Shelter, stop: Date, date: Date) -> B
   direct == stepped
 }
 
+// Nor does it change who is named as having left in quarantine.
+pub fn one_move_names_the_same_as_two(shelter: Shelter, stop: Date, date: Date, name: Str) -> Bool
+    fails Refusal {
+  require time.days_between(shelter.today, stop) >= 0 and time.days_between(stop, date) >= 0
+  claim succeeds and result
+
+  var direct = copy shelter, stepped = copy shelter
+  at_once = direct.advance_to(date).left_in_quarantine
+  first = stepped.advance_to(stop).left_in_quarantine
+  second = stepped.advance_to(date).left_in_quarantine
+  at_once.any(each => each == name)
+    == (first.any(each => each == name) or second.any(each => each == name))
+}
+
 proof fn stays_in_two_moves(stays: [Stay], stop: Date, date: Date) {
   require time.days_between(stop, date) >= 0
   claim stays

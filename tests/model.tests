@@ -720,7 +720,7 @@ fn Model.refusal_of_arrival(self, pet: Pet, day: Int) -> kennels.Refusal? {
 // The model moves a day at a time, and the shelter all at once.
 fn Model.advance(edit self, edit shelter: Shelter, days: Int) {
   booked = @moves()
-  var longer = Set<Text>(), moved = Set<Text>()
+  var longer = Set<Text>(), moved = Set<Text>(), unserved = List<Text>()
   for day in @today..min(@today + days, horizon) {
     for edit pet in @pets {
       if pet.room is none and pet.arrival <= day <= pet.through {
@@ -729,6 +729,7 @@ fn Model.advance(edit self, edit shelter: Shelter, days: Int) {
       }
     }
 
+    unserved += @pets.filter(pet => pet.leaves == day and pet.through > day).map(pet => pet.name)
     @pets.retain(pet => pet.leaves != day)
     @today = day + 1
     for edit pet in @pets {
@@ -742,6 +743,8 @@ fn Model.advance(edit self, edit shelter: Shelter, days: Int) {
   advance = shelter.advance_to(march(@today))
   expect advance.moves
     == booked.filter(move => moved.has(move.animal) and @pets.any(pet => pet.name == move.animal))
+
+  expect advance.left_in_quarantine.map(name => "{name}") == unserved.sorted()
 
   set_back = @pets.filter(pet => longer.has(pet.name))
   expect advance.extended.map(name => "{name}") == set_back.map(pet => pet.name)
