@@ -25,6 +25,7 @@ None.
 14. A refused change leaves the shelter as it was.
 15. After an extension, each littermate that arrived and was approved with the animal either finishes
     quarantine no sooner than it does, or is named.
+16. Moving on never takes an animal off the books with quarantine unserved without naming it.
 
 ## Other rules
 - Whether a day of quarantine counts depends on where the animal is when today moves past it. So one

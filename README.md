@@ -53,7 +53,7 @@ demo/main.stet goes on to littermates, an extension and an adoption. Build it wi
 | `set_arrival(name, day)` | Changes the day that an animal is due, as described below. Returns whether it `leaves_early`, who was `displaced`, and the `dropped_moves`. |
 | `set_departure(name, last_day)` | Records when an animal leaves, or with `none`, that it stays. Refuses a day before today or before its arrival. Returns whether it `leaves_early`, before its last day of quarantine, who was `displaced`, and the `dropped_moves`. |
 | `remove(name)` | Takes a housed or waiting animal off the books at once, if it has left, never came or was entered by mistake. Its place is free from today. |
-| `advance_to(date)` | Moves today forward, makes the moves that are due, and forgets the animals that have left. Returns the waiting animals that were `extended`, in the waiting list's order, those of them that are `leaving_early`, and the `moves` made by animals still on the books. |
+| `advance_to(date)` | Moves today forward, makes the moves that are due, and forgets the animals that have left. Returns the waiting animals that were `extended`, in the waiting list's order, those of them that are `leaving_early`, the `moves` made by animals still on the books, and in order of name, those that `left_in_quarantine`. |
 | `kennel_of(name)`, `animal(name)`, `has(name)` | Look an animal up. You can also read `today`, `kennels`, `stays`, `waiting` and `approvals`. |
 
 A call that's refused fails with a `Refusal`, which prints as a sentence. After an extension, a new
@@ -67,7 +67,8 @@ back on the waiting list, and a place may have come free.
   already passed when it was added count as given.
 - **A longer quarantine never moves a departure.** An extension and `advance_to` name in `leaving_early`
   those that they extended past their last day in the shelter. If you'll hold one, change its departure
-  by that day, or it goes off the books and its place is free.
+  by that day, or it goes off the books and its place is free. `left_in_quarantine` then names it, as it
+  does every animal that `advance_to` takes off the books with days unserved, housed or waiting.
 - **An extension doesn't reach a littermate that has moved,** or that the animal has moved away from.
   `finishing_first` has, in order of name, each one on the books that arrived with the animal, is named
   with it in any approval, and now finishes quarantine before it does, even if the call added no day.
@@ -194,8 +195,10 @@ An animal's dates and other details are the ones that you gave, and change only 
   detail of any animal, and keeps the order of the waiting list.
 - Of the animals that are still on the books, `advance_to` names exactly those whose quarantines got
   longer, and which of those now leave before their last day of it.
-- Moving on several days at once gives the same shelter as stopping on the way, but may give fewer
-  warnings. An animal that leaves during those days isn't named, even if it left in quarantine.
+- Of those that it takes off the books, it names exactly the ones with days of quarantine unserved.
+  `remove` gives no such warning.
+- Moving on several days at once gives the same shelter as stopping on the way, and names the same
+  animals as having left in quarantine. Its other lists leave out an animal that left during those days.
 - While an animal is on the books, no call shortens its quarantine, or adds a day that had already passed.
   It can still leave before its quarantine ends. Adding an animal with such a departure gives no warning.
 - No call changes the kennels, and only `advance_to` changes today.

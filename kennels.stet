@@ -643,7 +643,7 @@ pub fn Shelter.remove(edit self, name: Str) fails Refusal {
 
 // Moves today forward, makes the moves that are due, and forgets the animals that have left by
 // then. A day of quarantine doesn't count for an animal that spent it waiting, so its quarantine
-// gets a day longer.
+// gets a day longer. Those that leave with any of it unserved are named.
 pub fn Shelter.advance_to(edit self, date: Date) -> Advance fails Refusal {
   spec still_housed = (old @stays).filter(stay => not stay.animal.is_gone_by(date))
   spec still_waiting = (old @waiting).filter(other => not other.is_gone_by(date))
@@ -655,6 +655,7 @@ pub fn Shelter.advance_to(edit self, date: Date) -> Advance fails Refusal {
       and @waiting == still_waiting.map(other => other.after_waiting(old @today, date))
   }
 
+  claim if succeeds { have_days_passed(old self, self) }
   claim if succeeds {
     @stays.size == still_housed.size
       and every at, before in still_housed { has_moved_on(before, @stays[at], date) }
@@ -700,8 +701,14 @@ pub fn Shelter.advance_to(edit self, date: Date) -> Advance fails Refusal {
     }
   }
 
+  // Anyone else who was going to leave that way still is, and will be named then.
+  claim every name: Text {
+    not @has(name) or @leaves_unserved(name) == (old self).leaves_unserved(name)
+  }
+
   if date.day_number() < @today.day_number() { fail :date_in_past(date) }
   today = @today
+  left_in_quarantine = @leaving_in_quarantine_before(date)
   remaining = @waiting.filter(other => not other.is_gone_by(date))
   @stays = rules.without(@stays, other => other.is_gone_by(date))
   moves = make_moves(edit @stays, date)
@@ -720,11 +727,13 @@ pub fn Shelter.advance_to(edit self, date: Date) -> Advance fails Refusal {
   leaving = set_back.filter(other => other.after_waiting(today, date).leaves_in_quarantine())
   proof passing_days(old self, self)
   proof passing_days_keeps_the_rules(old self, self)
+  proof keeps_those_unserved(old self, self)
   proof names_those_set_back(old self, self, set_back, leaving)
   Advance {
     extended: set_back.map(other => other.name),
     leaving_early: leaving.map(other => other.name),
     moves,
+    left_in_quarantine,
   }
 }
 
@@ -970,6 +979,29 @@ fn Shelter.mates_finishing_before(self, name: Str) -> List<Name> {
     )
     .map(mate => mate.name)
     .sorted()
+}
+
+// The animals that will be gone by `date` with days of quarantine unserved, by name.
+fn Shelter.leaving_in_quarantine_before(self, date: Date) -> List<Name> {
+  claim every name: Text {
+    result.any(each => each == name)
+      == (@animal(name) is some(found) and found.is_gone_by(date) and @leaves_unserved(name))
+  }
+
+  @animals()
+    .filter(other => other.is_gone_by(date) and not @will_finish_quarantine(other))
+    .map(other => other.name)
+    .sorted()
+}
+
+// An animal that's waiting serves none of its quarantine, however long it stays.
+fn Shelter.will_finish_quarantine(self, own: Animal) -> Bool {
+  claim if @animal(own.name) == own and own.leaves_on is not none {
+    result == not @leaves_unserved(own.name)
+  }
+
+  if @kennel_of(own.name) is none { return not own.needs_isolation(@today.day_number()) }
+  not own.leaves_in_quarantine()
 }
 
 // Makes a change, and settles the clashes that it causes.
@@ -1282,7 +1314,7 @@ spec fn leaves_early(animal: Animal) -> Bool {
 }
 
 // Whether an animal that's to leave has more days of quarantine ahead of it than days in a kennel.
-spec fn Shelter.leaves_unserved(self, name: Str) -> Bool {
+internal spec fn Shelter.leaves_unserved(self, name: Str) -> Bool {
   own = @animal(name) else return false
   last = own.leaves_on else return false
   days_left = min(time.days_between(@today, last), time.days_between(own.arrival, last)) + 1

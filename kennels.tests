@@ -475,5 +475,6 @@ test "moving on names those that waiting takes past their departures, in the sam
   expect shelter.advance_to(march(2)) == Advance { extended, leaving_early: [] }
   expect shelter.advance_to(march(3)) == Advance { extended, leaving_early: ["Flo", "Ed"] }
   expect shelter.advance_to(march(3)) == Advance { extended: [], leaving_early: [] }
-  expect shelter.advance_to(march(4)) == Advance { extended: ["Bo", "Ed"], leaving_early: ["Ed"] }
+  expect shelter.advance_to(march(4))
+    == Advance { extended: ["Bo", "Ed"], leaving_early: ["Ed"], left_in_quarantine: ["Flo"] }
 }

@@ -101,7 +101,15 @@ pub fn one_move_names_the_same_as_two(shelter: Shelter, stop: Date, date: Date, 
   var direct = copy shelter, stepped = copy shelter
   at_once = direct.advance_to(date).left_in_quarantine
   first = stepped.advance_to(stop).left_in_quarantine
+  spec at_stop = stepped
+  prove first.any(each => each == name) == (not at_stop.has(name) and shelter.leaves_unserved(name))
   second = stepped.advance_to(date).left_in_quarantine
+  prove second.any(each => each == name)
+    == (not stepped.has(name) and at_stop.leaves_unserved(name))
+  prove at_once.any(each => each == name)
+    == (not direct.has(name) and shelter.leaves_unserved(name))
+  prove direct.has(name) == stepped.has(name)
+  prove at_stop.has(name) or not stepped.has(name)
   at_once.any(each => each == name)
     == (first.any(each => each == name) or second.any(each => each == name))
 }

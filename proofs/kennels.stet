@@ -90,6 +90,17 @@ proof fn passing_days_keeps_the_rules(before: Shelter, after: Shelter) {
   }
 }
 
+proof fn keeps_those_unserved(before: Shelter, after: Shelter) {
+  require time.days_between(before.today, after.today) >= 0 and have_days_passed(before, after)
+  require every name: Text {
+    not after.has(name) or (after.stay_of(name) is none) == (before.stay_of(name) is none)
+  }
+
+  claim every name: Text {
+    not after.has(name) or after.leaves_unserved(name) == before.leaves_unserved(name)
+  }
+}
+
 proof fn names_those_set_back(
   before: Shelter,
   after: Shelter,
