@@ -1,7 +1,9 @@
 // Plans that propose moves too.
 
-import kennels { Plan, Shelter }
-import ../fixtures { cat, dog, kennel, leaving, march, puppy, rex_and_tom, rex_only }
+import kennels { Move, Plan, Shelter }
+import ../fixtures {
+  ant_and_bee, cat, dog, kennel, leaving, march, puppy, rex_and_tom, rex_only, roomy_shelter,
+}
 
 // The plan's choices, as in "Ada: Iso, Tom to Run 2 on 11, Bo stays".
 fn choices(proposed: Plan) -> Text {
@@ -172,4 +174,67 @@ test "of two waiting animals, the one whose turn is earlier is housed, even by a
   expect shelter.plan(with_moves: true).unplaced() == ["Cleo"]
   sooner.add_newcomer(cat("Ada", 13, 10))
   expect sooner.plan(with_moves: true).unplaced() == ["Ada"]
+}
+
+// Today is March 11. The cat Tom is still in Iso, and Ada is due and needs ten days.
+fn tom_stays_on(days_for_tom: Size = 10, more: List<kennels.Kennel> = []) -> Shelter {
+  var shelter = roomy_shelter(more)
+  shelter.add_resident(cat("Tom", 1, days_for_tom), "Iso")
+  shelter.add_newcomer(dog("Ada", 11, 10))
+  _ = shelter.advance_to(march(11))
+  shelter
+}
+
+const no_room_for_ada = "Ada: NO KENNEL, as there's no safe room"
+
+test "an animal whose quarantine is over is moved today, to make room" {
+  var shelter = tom_stays_on()
+  expect choices(shelter.plan()) == no_room_for_ada
+  expect shelter.book_move("Tom", "Run 2") fails :no_quarantine_left("Tom")
+  proposed = shelter.plan(with_moves: true)
+  expect choices(proposed) == "Ada: Iso, Tom to Run 2 on 11, Ada to Run 1 on 21"
+  expect shelter.kennel_of("Tom") == "Iso"
+  shelter.accept(proposed)
+  expect shelter.kennel_of("Tom") == "Run 2" and shelter.kennel_of("Ada") == "Iso"
+  expect shelter.moves() == [Move { animal: "Ada", day: march(21), from: "Iso", to: "Run 1" }]
+}
+
+test "nobody is moved today unless a waiting animal depends on it" {
+  var shelter = tom_stays_on()
+  shelter.remove("Ada")
+  expect planned(shelter) == ""
+  expect planned(tom_stays_on(more: [kennel("Iso 2", 2, "iso 2")]))
+    == "Ada: Iso 2, Ada to Run 1 on 21"
+}
+
+test "a move for today is refused along with the rest, if its kennel has been taken" {
+  var shelter = tom_stays_on()
+  proposed = shelter.plan(with_moves: true)
+  shelter.add_resident(dog("Gus", 11, 0), "Run 2")
+  before = copy shelter
+  expect shelter.accept(proposed) fails :conflict(_)
+  expect shelter == before and shelter.kennel_of("Tom") == "Iso" and shelter.moves().is_empty()
+  expect planned(shelter) == no_room_for_ada
+}
+
+test "an animal that never needed quarantine isn't moved" {
+  expect planned(tom_stays_on(days_for_tom: 0)) == no_room_for_ada
+}
+
+test "littermates whose quarantine is over are moved today, which ends their approval" {
+  var shelter = ant_and_bee()
+  shelter.add_newcomer(dog("Ada", 14, 10))
+  _ = shelter.advance_to(march(13))
+  proposed = shelter.plan(with_moves: true)
+  expect choices(proposed) == "Ada: Iso, Ant to Run 1 on 13, Bee to Run 1 on 13, Ada to Run 2 on 24"
+  shelter.accept(proposed)
+  expect shelter.stays.all(stay => stay.approval is none) and shelter.approvals.size == 1
+}
+
+test "an animal that shares its air with anyone but littermates isn't moved" {
+  var shelter = roomy_shelter()
+  for name in ["Bo", "Di"] { shelter.add_resident(dog(name, -27, 10), "Iso") }
+  shelter.add_newcomer(dog("Ada", 14, 10))
+  _ = shelter.advance_to(march(13))
+  expect planned(shelter) == no_room_for_ada
 }
