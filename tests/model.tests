@@ -47,6 +47,8 @@ type Model {
   pets: List<Pet> = [],
   approvals: List<Approval> = [],
   intakes: Int = 0,
+  // While a plan with moves is checked, the pets that it may move today.
+  free_to_move: List<Text> = [],
 }
 
 fn Pet.is_here(self, day: Int) -> Bool { @arrival <= day <= (@leaves else day) }
@@ -468,17 +470,32 @@ fn Model.has_room(self, at: Int, room: Int, with_moves: Bool) -> Bool {
 fn Model.offers(self, at: Int) -> List<Int> {
   pet = @pets[at]
   from = pet.room else return []
-  @room_numbers().filter(room => @could_move(pet) and @places(room) > @places(from))
+  @room_numbers().filter(room => @may_be_moved(pet) and @places(room) > @places(from))
 }
 
-// The positions of the housed pets that have no move and could be booked one, by day and then name.
+fn Model.may_be_moved(self, pet: Pet) -> Bool { @could_move(pet) or @free_to_move.has(pet.name) }
+
+// Whether it has a room and has finished a quarantine, and only its siblings have its air today.
+fn Model.could_move_today(self, pet: Pet) -> Bool {
+  room = pet.room else return false
+  pet.arrival <= pet.through < @today and @pets.all(other => {
+    has_its_air = other.room is some(its) and @rooms[its].air == @rooms[room].air
+    other.name == pet.name
+      or other.is_sibling_of(pet)
+      or not (has_its_air and other.is_here(@today))
+  })
+}
+
+fn Model.day_of_move(self, at: Int) -> Int { max(@pets[at].through + 1, @today) }
+
+// The positions of the housed pets that have no move and may be given one, by day and then name.
 fn Model.movers(self) -> List<Int> {
   List
     .filled_by(@pets.size, at => at)
     .filter(
-      at => @pets[at].room is not none and @pets[at].next_room is none and @could_move(@pets[at])
+      at => @pets[at].room is not none and @pets[at].next_room is none and @may_be_moved(@pets[at])
     )
-    .sorted_by(at => (@pets[at].through, @pets[at].name[..]))
+    .sorted_by(at => (@day_of_move(at), @pets[at].name[..]))
 }
 
 // Whether the pets at these positions can all be housed, by trying every room and every move.
@@ -523,6 +540,7 @@ fn Model.check_and_accept_moves(edit self, edit shelter: Shelter, max_tries: Siz
   // one.
   expect who_is_housed(proposed) >= who_is_housed(shelter.plan(tries))
 
+  @free_to_move = @pets.filter(pet => @could_move_today(pet)).map(pet => pet.name)
   before = copy self
   var placed = List<Int>()
   for proposal in proposed.proposals {
@@ -537,12 +555,16 @@ fn Model.check_and_accept_moves(edit self, edit shelter: Shelter, max_tries: Siz
     }
   }
 
+  // A pet that could be moved today is only mentioned if it is.
+  @free_to_move.retain(
+    name => proposed.moves.any(move => move.animal == name and move.to is not none)
+  )
   unmoved = copy self
   movers = @movers()
   expect proposed.moves.map(move => @position(move.animal)) == movers
   for turn, move in proposed.moves {
     at = movers[turn]
-    expect move.day == march(@pets[at].through + 1) and room_number(move.from) == @pets[at].room
+    expect move.day == march(@day_of_move(at)) and room_number(move.from) == @pets[at].room
     room = room_number(move.to else continue)
     expect @offers(at).has(room)
     self = @with_move(at, room)
@@ -557,6 +579,16 @@ fn Model.check_and_accept_moves(edit self, edit shelter: Shelter, max_tries: Siz
   bare = @without_spare_moves(movers)
   for name in proposed.unplaced() {
     expect not @room_numbers().any(room => bare.has_room(@position(name), room, with_moves: true))
+  }
+
+  // Each move for today is needed, and no other choice of rooms would do without them all.
+  for name in @free_to_move { expect bare.pets[@position(name)].next_room is not none }
+  if max_tries is none and not @free_to_move.is_empty() {
+    expect not Model { ..before, free_to_move: [] }.can_house_with_moves(placed)
+  }
+
+  for name in replace(edit @free_to_move, []) {
+    self = @with_pet_in(@position(name), @pets[@position(name)].next_room)
   }
 
   shelter.accept(proposed)
@@ -1072,4 +1104,33 @@ test "a plan with moves is safe and explained wherever its search is cut short" 
 test "a spare move gives way to a pet whose search was cut short" {
   var (model, shelter) = crowded_shelter(7349)
   model.check_and_accept_moves(edit shelter, 0)
+}
+
+// Most residents have just finished a quarantine and were never moved. Some are siblings.
+fn overstayed_shelter(seed: Int) -> (Model, Shelter) {
+  var rng = random.new(seed)
+  rooms = List.filled_by(5, n => Room { capacity: 1 + rng.below(2), air: min(n, 2 + rng.below(2)) })
+  var shelter = shelter_of(rooms), model = Model { rooms }
+  for _ in 0..4 {
+    litter: Litter? = if rng.chance(0.5) { :barn } else { none }
+    intake = Intake { ..random_intake(edit rng), litter, arrival: -1, stays_for: none }
+    model.admit(edit shelter, intake, rng.below(4))
+  }
+
+  for _ in 0..4 { model.admit(edit shelter, random_intake(edit rng)) }
+  (model, shelter)
+}
+
+test "a plan moves pets today exactly when that houses one more" {
+  set_time_limit(120s)
+  var (model, shelter) = overstayed_shelter(each(0..500))
+  model.check_and_accept_moves(edit shelter)
+  model.expect_same(shelter)
+}
+
+test "a plan's moves for today are safe and needed wherever its search is cut short" {
+  set_time_limit(120s)
+  var (model, shelter) = overstayed_shelter(each(0..500))
+  model.check_and_accept_moves(edit shelter, each(0, 8, 20, 60))
+  model.expect_same(shelter)
 }
