@@ -93,6 +93,11 @@ internal fn Animal.needs_isolation(self, today: Int) -> Bool {
   @is_quarantined(max(@first_day(), today))
 }
 
+// Whether it needed a quarantine, and the last day of that is before today.
+internal fn Animal.has_finished_quarantine(self, today: Int) -> Bool {
+  @quarantine_days > 0 and @clear_day() <= today
+}
+
 // Whether its first day out of quarantine is still to come, and it will be in the shelter then.
 internal fn Animal.can_move(self, today: Int) -> Bool {
   spec first_out = @arrival.day_number() + @quarantine_days

@@ -306,20 +306,29 @@ pub fn Shelter.plan(self, max_tries: Size = 100_000, with_moves: Bool = false) -
 }
 
 // Houses every animal that the plan has a kennel for, and books its moves. The rest go on waiting.
-// The rules are checked again, so a plan that's out of date, or was edited, is either safe or
-// refused as a whole.
+// If an animal's quarantine is over, and it shares its air today with nobody but littermates, its
+// move is made at once. The rules are checked again, so a plan that's out of date, or was edited,
+// is either safe or refused as a whole.
 pub fn Shelter.accept(edit self, proposed: Plan) fails Refusal {
   claim if fails { self == old self }
   claim every other: Text { @has(other) == (old self).has(other) }
 
-  // Each animal gets the kennel and the move that were proposed. Nobody else gets one, and nobody
-  // is moved today.
+  // Each animal gets the kennel and the move that were proposed. Nobody else gets one.
   claim if succeeds { has_followed(self, proposed.proposals) }
   claim if succeeds {
-    every move in proposed.moves { move.to is none or @destination_of(move.animal) == move.to }
+    every move in proposed.moves {
+      move.to is none or has_got_move(old self, self, move.animal, move.to)
+    }
   }
 
   claim only_follows(old self, self, proposed)
+
+  // No plan moves an animal on a day of its quarantine, or before it, or one that never had one.
+  claim every name: Text {
+    if (old self).stay_of(name) is some(was) and @kennel_of(name) != was.kennel.name {
+      was.animal.last_quarantine_day() is some(last) and time.days_between(last, @today) > 0
+    }
+  }
 
   for at, move in proposed.moves {
     invariant every seen in proposed.moves[..at] { @is_bookable(seen, proposed) }
@@ -328,7 +337,7 @@ pub fn Shelter.accept(edit self, proposed: Plan) fails Refusal {
   }
 
   var next = copy self
-  next.book_for_housed(proposed)
+  next.move_the_housed(proposed)
   for at, proposal in proposed.proposals {
     invariant keeps_animals(self, next)
     invariant has_followed(next, proposed.proposals[..at])
@@ -336,7 +345,7 @@ pub fn Shelter.accept(edit self, proposed: Plan) fails Refusal {
     invariant every name: Text {
       next.stay_of(name) is none
         or proposed.destination_of(name) is none
-        or next.destination_of(name) == proposed.destination_of(name)
+        or has_got_move(self, next, name, proposed.destination_of(name))
     }
 
     :kennel(kennel) = proposal.outcome else continue
@@ -816,6 +825,13 @@ fn Shelter.with_planned_move(self, stay: Stay, proposed: Plan) -> Stay fails Ref
   @with_move(stay, kennel)
 }
 
+// The stay in the kennel that the plan moves it to. An approval doesn't move with its animal.
+fn Shelter.moved_today(self, stay: Stay, proposed: Plan) -> Stay fails Refusal {
+  next = @find_kennel(proposed.destination_of(stay.animal.name) else panic("the plan moves it"))
+  if next == stay.kennel { fail :already_there(stay.animal.name, next.name) }
+  Stay { animal: stay.animal, kennel: next }
+}
+
 // A plan may move an animal that has a kennel or gets one, but only one way, and not in place of a
 // booked move.
 fn Shelter.check_is_bookable(self, move: MoveProposal, proposed: Plan) fails Refusal {
@@ -829,17 +845,19 @@ fn Shelter.check_is_bookable(self, move: MoveProposal, proposed: Plan) fails Ref
   }
 }
 
-// Books a plan's moves for the animals that have kennels. If it fails, some may be left waiting.
-fn Shelter.book_for_housed(edit self, proposed: Plan) fails Refusal {
+// Books or makes a plan's moves for the animals that have kennels. If it fails, some may be left
+// waiting.
+fn Shelter.move_the_housed(edit self, proposed: Plan) fails Refusal {
   claim keeps_books(old self, self)
   claim keeps_animals(old self, self)
   claim if succeeds {
     every name: Text {
-      is_rebooked((old self).stay_of(name), @stay_of(name), proposed.destination_of(name))
+      is_moved_as_planned(old self, @stay_of(name), name, proposed.destination_of(name))
     }
   }
 
   movers = @stays.filter(stay => proposed.destination_of(stay.animal.name) is not none)
+  at_once = movers.filter(stay => stay.can_move_today(@stays, @today.day_number()))
 
   // They all come out first, since one may be moving to the kennel that another leaves.
   for stay in movers { @unhouse(stay.animal.name) }
@@ -852,12 +870,23 @@ fn Shelter.book_for_housed(edit self, proposed: Plan) fails Refusal {
     }
 
     invariant every seen in movers[..at] {
-      is_rebooked(seen, @stay_of(seen.animal.name), proposed.destination_of(seen.animal.name))
+      is_moved_as_planned(
+        old self,
+        @stay_of(seen.animal.name),
+        seen.animal.name,
+        proposed.destination_of(seen.animal.name),
+      )
     }
 
     prove (old @stays).has(stay)
     prove entries(old @stays, old @waiting, stay.animal.name) > 0
-    @place(@with_planned_move(stay, proposed))
+    @place(
+      if at_once.has(stay) {
+        @moved_today(stay, proposed)
+      } else {
+        @with_planned_move(stay, proposed)
+      }
+    )
   }
 }
 
@@ -1460,18 +1489,49 @@ spec fn Shelter.is_bookable(self, move: MoveProposal, proposed: Plan) -> Bool {
       })
 }
 
-// Whether `now` is `was` with a move to `kennel`, or is unchanged if either is none.
-spec fn is_rebooked(was: Stay?, now: Stay?, kennel: Name?) -> Bool {
+// Whether an animal has a kennel, has finished a quarantine, and has only littermates in its air
+// today.
+spec fn Shelter.is_free_to_move(self, name: Str) -> Bool {
+  own = @stay_of(name) else return false
+  0 < own.animal.quarantine_days <= time.days_between(own.animal.arrival, @today)
+    and every other in @stays {
+      if other.animal.name != name and rules.share_air(own, other, @today.day_number()) {
+        other.animal.is_littermate_of(own.animal)
+      }
+    }
+}
+
+// Whether an animal is in `kennel` if it was free to move, and otherwise has a move booked to it.
+spec fn has_got_move(before: Shelter, after: Shelter, name: Str, kennel: Name?) -> Bool {
+  kennel
+    == if before.is_free_to_move(name) { after.kennel_of(name) } else { after.destination_of(name) }
+}
+
+// Whether it's in this kennel, with no approval and no move.
+spec fn is_settled_in(stay: Stay, kennel: Name?) -> Bool {
+  stay.kennel.name == kennel and stay.approval is none and stay.moves_to is none
+}
+
+// Whether `now` is an animal's stay with a move to `kennel` made or booked, or is unchanged if it
+// had no stay or `kennel` is none.
+spec fn is_moved_as_planned(before: Shelter, now: Stay?, name: Str, kennel: Name?) -> Bool {
+  was = before.stay_of(name)
   if was is none or kennel is none { return now == was }
+  if before.is_free_to_move(name) { return now is some(stay) and is_settled_in(stay, kennel) }
   is_same_place(was, now) and now?.moves_to?.name == kennel
 }
 
 // Whether the only stays that differ are new ones, with no approval, for animals that were proposed
-// a kennel, and old ones that had no move. Any move that they now have was proposed.
+// a kennel, and old ones that had no move. Any move that they have made or now have was proposed.
 spec fn only_follows(before: Shelter, after: Shelter, proposed: Plan) -> Bool {
   every name: Text {
     after.stay_of(name) == before.stay_of(name)
-      or after.stay_of(name) is some(stay) and is_planned(stay, before.stay_of(name), proposed)
+      or after.stay_of(name) is some(stay)
+        and if before.is_free_to_move(name) {
+          is_settled_in(stay, proposed.destination_of(name))
+        } else {
+          is_planned(stay, before.stay_of(name), proposed)
+        }
   }
 }
 

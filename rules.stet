@@ -58,6 +58,18 @@ internal fn Stay.after_move(self) -> Stay? {
   Stay { animal: @animal.once_clear(), kennel }
 }
 
+// Whether a plan may move it at once. It has finished a quarantine, and shares its air today with
+// none of `stays` but littermates.
+internal fn Stay.can_move_today(self, stays: [Stay], today: Int) -> Bool {
+  @animal.has_finished_quarantine(today)
+    and stays.all(
+      other => other.kennel.airflow_group != @kennel.airflow_group
+        or not other.animal.is_present(today)
+        or other.animal.name == @animal.name
+        or other.animal.is_littermate_of(@animal)
+    )
+}
+
 // Whether the two have an airflow group in common, on any days.
 internal fn Stay.may_meet(self, other: Stay) -> Bool {
   other.uses_air(@kennel.airflow_group)

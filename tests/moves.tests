@@ -318,3 +318,39 @@ test "a plan is refused if it would replace a move, or has one that can't be boo
   expect shelter.accept(plan_of([], [("Tom", "Run 2")])) fails refusal
     and "{refusal}" == "Tom already has a move, so the plan is out of date"
 }
+
+test "a plan's move is made at once if the quarantine is over by the time that it's accepted" {
+  var shelter = rex_and_tom()
+  shelter.add_newcomer(ada)
+  proposed = shelter.plan(with_moves: true)
+  _ = shelter.advance_to(march(each(11, 12)))
+  expect shelter.accept(plan_of([], [("Tom", "Iso")])) fails :already_there("Tom", "Iso")
+  shelter.accept(proposed)
+  expect shelter.kennel_of("Tom") == "Run 2" and shelter.kennel_of("Ada") == "Iso"
+
+  // Tom now shares his air with Rex.
+  expect shelter.accept(plan_of([], [("Tom", "Iso")])) fails :no_quarantine_left("Tom")
+}
+
+test "a plan's move for today is only booked, if its animal has been extended since" {
+  var shelter = rex_and_tom()
+  _ = shelter.advance_to(march(11))
+  shelter.add_newcomer(dog("Ada", 15, 10))
+  proposed = plan_of([("Ada", "Iso")], [("Tom", "Run 2")])
+  var longer = copy shelter
+  _ = longer.extend_quarantine("Tom", march(15))
+  expect longer.accept(proposed) fails :conflict(_)
+  _ = shelter.extend_quarantine("Tom", march(11))
+  shelter.accept(proposed)
+  expect shelter.kennel_of("Tom") == "Iso" and shelter.moves() == [move("Tom", 12, "Iso", "Run 2")]
+}
+
+test "a littermate that a plan doesn't move today keeps its kennel and its approval" {
+  var shelter = booked_pair()
+  for name in ["Ant", "Bee"] { _ = shelter.cancel_move(name) }
+  _ = shelter.advance_to(march(11))
+  shelter.accept(plan_of([], [("Ant", "Run 1")]))
+  expect shelter.kennel_of("Ant") == "Run 1" and shelter.kennel_of("Bee") == "Iso"
+  expect shelter.stays.filter(stay => stay.approval is not none).map(stay => stay.animal.name)
+    == ["Bee"]
+}
