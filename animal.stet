@@ -109,7 +109,7 @@ internal fn Animal.can_move(self, today: Int) -> Bool {
   @needs_isolation(today) and not @has_left(@clear_day()) and @clear_day() <= end_of_calendar
 }
 
-// The days of an animal that can move, up to its last day of quarantine, as an animal of their own.
+// The days of an animal that needed quarantine, up to the last of that, as an animal of their own.
 internal fn Animal.until_clear(self) -> Animal {
   Animal { ..self, leaves_on: @last_quarantine_day() }
 }
@@ -117,6 +117,11 @@ internal fn Animal.until_clear(self) -> Animal {
 // The rest of its days, as an animal that arrives then and needs no quarantine.
 internal fn Animal.once_clear(self) -> Animal {
   Animal { ..self, arrival: Date.from_day_number(@clear_day()), quarantine_days: 0 }
+}
+
+// The same, for an animal that has finished, without the days before `today`.
+internal fn Animal.clear_from(self, today: time.DayNumber) -> Animal {
+  Animal { ..self, arrival: Date.from_day_number(today), quarantine_days: 0 }
 }
 
 // Whether it leaves before its last day of quarantine.

@@ -12,6 +12,8 @@ type Leg =
   | after_quarantine
   // The rest of the stay of an animal that already has this kennel for its quarantine.
   | after_staying_in(Int)
+  // The days from today of an animal that has finished its quarantine, and has this kennel.
+  | finished_in(Int)
 
 pub fn propose_with_moves(
   today: DayNumber,
@@ -20,27 +22,21 @@ pub fn propose_with_moves(
   waiting: [Animal],
   max_tries: Size,
 ) -> Plan {
-  fixed = stays.map(stay => {
-    if seeks_move(stay, today) { Stay { ..stay, animal: stay.animal.until_clear() } } else { stay }
-  })
-
-  var board = Board.new(today, kennels, fixed)
   in_turn = turns_of(waiting, today)
-  var legs = board.split(stays.filter(stay => seeks_move(stay, today)), in_turn)
+  seeking = stays.filter(stay => stay.moves_to is none and stay.animal.can_move(today))
+  var (board, legs) = arrange(today, kennels, stays, seeking, in_turn, max_tries)
 
-  board.house_with_moves(edit legs, max_tries)
-
-  // A search that gave up may have been kept from a kennel by the moves of earlier animals.
-  if first_legs(legs).any(at => legs[at].kennel is none and legs[at].was_cut_short) {
-    var ordinary = Board.new(today, kennels, stays)
-    newcomers = ordinary.house_all(in_turn, max_tries)
-    if houses_earlier_animal(newcomers, legs) { board.follow(edit legs, newcomers) }
-  }
-
-  // Each pass but the last gives a waiting animal a kennel, or a better one.
-  loop {
-    board.choose_moves(edit legs, max_tries)
-    if not board.settle(edit legs) and not board.house_in_place_of_moves(edit legs) { break }
+  // Moves for today are a last resort, so they're only tried if that leaves an animal out.
+  finished = stays.filter(stay => stay.can_move_today(stays, today))
+  if who_is_housed(legs).has(false) and not finished.is_empty() {
+    (other_board, other_legs) =
+      arrange(today, kennels, stays, seeking + finished, in_turn, max_tries)
+    if who_is_housed(other_legs) > who_is_housed(legs) {
+      board = other_board
+      legs = other_legs
+    } else {
+      take_verdicts(edit legs, other_legs)
+    }
   }
 
   var proposals = List<Proposal>(), moves = List<MoveProposal>()
@@ -49,8 +45,64 @@ pub fn propose_with_moves(
   Plan { proposals, moves }
 }
 
-fn seeks_move(stay: Stay, today: DayNumber) -> Bool {
-  stay.moves_to is none and stay.animal.can_move(today)
+// Chooses the kennels and the moves. Of `stays`, only those in `movable` may be given one.
+fn arrange(
+  today: DayNumber,
+  kennels: [Kennel],
+  stays: [Stay],
+  movable: [Stay],
+  in_turn: [Animal],
+  max_tries: Size,
+) -> (Board, List<Newcomer>) {
+  fixed = stays.map(stay => {
+    if movable.has(stay) { Stay { ..stay, animal: stay.animal.until_clear() } } else { stay }
+  })
+
+  var board = Board.new(today, kennels, fixed)
+  var legs = board.split(movable, in_turn)
+
+  board.house_with_moves(edit legs, max_tries)
+
+  // A search that gave up may have been kept from a kennel by the moves of earlier animals.
+  if first_legs(legs).any(at => legs[at].kennel is none and legs[at].was_cut_short) {
+    var ordinary = Board.new(today, kennels, stays)
+    newcomers = ordinary.house_all(in_turn, max_tries)
+    if who_is_housed(newcomers) > who_is_housed(legs) { board.follow(edit legs, newcomers) }
+  }
+
+  // Each pass but the last gives a waiting animal a kennel or a better one, or does without a move
+  // for today.
+  loop {
+    board.choose_moves(edit legs, max_tries)
+    if not board.settle(edit legs)
+        and not board.house_in_place_of_moves(edit legs)
+        and not board.spare_the_finished(edit legs) {
+      break
+    }
+  }
+
+  (board, legs)
+}
+
+// Whether each waiting animal has a kennel, in turn. Of two such lists, the greater houses the
+// first animal that only one of them does.
+fn who_is_housed(legs: [Newcomer]) -> List<Bool> {
+  first_legs(legs).map(at => legs[at].kennel is not none)
+}
+
+// Only the search that had every move to choose from can tell that there's no room, and only if it
+// housed the same animals.
+fn take_verdicts(edit legs: List<Newcomer>, with_every_move: [Newcomer]) {
+  is_same = who_is_housed(legs) == who_is_housed(with_every_move)
+  verdicts = first_legs(with_every_move)
+  for turn, at in first_legs(legs) {
+    other = with_every_move[verdicts[turn]]
+    legs[at].was_cut_short = if is_same {
+      other.was_cut_short
+    } else {
+      not other.options.is_empty()
+    }
+  }
 }
 
 // Makes the legs of the housed animals, who start by staying put, and then those of the waiting.
@@ -58,9 +110,11 @@ fn Board.split(edit self, housed: [Stay], in_turn: [Animal]) -> List<Newcomer> {
   var legs = List<Newcomer>()
   for stay in housed {
     from = @kennels.find(stay.kennel) else panic("a stay is in one of the kennels")
-    animal = stay.animal.once_clear()
+    is_finished = stay.animal.has_finished_quarantine(@today)
+    animal = if is_finished { stay.animal.clear_from(@today) } else { stay.animal.once_clear() }
     options = @options_for(animal).filter(kennel => @may_follow(from, kennel))
-    legs.push(Newcomer { animal, options, leg: :after_staying_in(from) })
+    leg: Leg = if is_finished { :finished_in(from) } else { :after_staying_in(from) }
+    legs.push(Newcomer { animal, options, leg })
   }
 
   for animal in in_turn {
@@ -76,7 +130,7 @@ fn Board.split(edit self, housed: [Stay], in_turn: [Animal]) -> List<Newcomer> {
   }
 
   for edit newcomer in legs {
-    if newcomer.leg is :after_staying_in(from) { @put(edit newcomer, from) }
+    if newcomer.leg is :after_staying_in(from) | :finished_in(from) { @put(edit newcomer, from) }
   }
 
   legs
@@ -87,8 +141,15 @@ fn first_legs(legs: [Newcomer]) -> List<Int> {
   positions(legs).filter(at => legs[at].leg is :whole | :quarantine)
 }
 
-// The positions of the legs that have a kennel and could be moves, by day and then name.
+// The positions of the legs that the plan seeks a move for, by day and then name. It seeks none for
+// an animal that has finished its quarantine and is staying put.
 fn movers(legs: [Newcomer]) -> List<Int> {
+  possible_movers(legs)
+    .filter(at => legs[at].leg is not :finished_in(from) or legs[at].kennel != from)
+}
+
+// The positions of the legs that have a kennel and could be moves, by day and then name.
+fn possible_movers(legs: [Newcomer]) -> List<Int> {
   positions(legs).filter(at => origin(legs, at) is not none).sorted_by(at => legs[at].move_turn())
 }
 
@@ -107,7 +168,7 @@ fn origin(legs: [Newcomer], at: Int) -> Int? {
   match legs[at].leg {
     :whole | :quarantine => none
     :after_quarantine => legs[at - 1].kennel
-    :after_staying_in(kennel) => kennel
+    :after_staying_in(kennel) | :finished_in(kennel) => kennel
   }
 }
 
@@ -136,11 +197,11 @@ fn Board.house_with_moves(edit self, edit legs: List<Newcomer>, max_tries: Size)
     // A quarantine takes the smallest group that a move can free. Other animals seldom need one.
     if not legs[at].animal.needs_isolation(@today) and @place(edit legs, at) { continue }
 
-    // The moves are tried in their own order, so that it's the earliest ones that are depended on.
-    _ = @offer_moves(edit legs, movers_ahead_of(legs, at))
-    is_placed = @place(edit legs, at)
-    @withdraw_spare_moves(edit legs)
-    if is_placed or @place(edit legs, at) { continue }
+    // A move for today is only made for an animal that has no kennel without one.
+    ahead = movers_ahead_of(legs, at)
+    after_today = ahead.filter(other => legs[other].leg is not :finished_in(_))
+    if @place_after_moves(edit legs, at, after_today) { continue }
+    if ahead != after_today and @place_after_moves(edit legs, at, ahead) { continue }
 
     @make_room(edit legs, at, max_tries)
     @withdraw_spare_moves(edit legs)
@@ -149,10 +210,19 @@ fn Board.house_with_moves(edit self, edit legs: List<Newcomer>, max_tries: Size)
   if legs.any(leg => leg.was_cut_short) { _ = @settle(edit legs) }
 }
 
+// Places a waiting animal, and keeps whichever of these movers' moves it depends on. They're tried
+// in their own order, so that those are the earliest ones.
+fn Board.place_after_moves(edit self, edit legs: List<Newcomer>, at: Int, in_turn: [Int]) -> Bool {
+  _ = @offer_moves(edit legs, in_turn)
+  is_placed = @place(edit legs, at)
+  @withdraw_spare_moves(edit legs)
+  is_placed or @place(edit legs, at)
+}
+
 // The movers that are staying put, and choose before a waiting animal's own move. If it can have
 // none, they're those that could be out of their kennels by its arrival.
 fn movers_ahead_of(legs: [Newcomer], at: Int) -> List<Int> {
-  movers(legs).filter(other => {
+  possible_movers(legs).filter(other => {
     is_ahead = if legs[at].leg is :quarantine {
       legs[other].move_turn() < legs[at + 1].move_turn()
     } else {
@@ -182,17 +252,22 @@ fn Board.house_in_place_of_moves(edit self, edit legs: List<Newcomer>) -> Bool {
   has_housed
 }
 
-// Whether it's the ordinary plan that houses the first animal that only one of the two does.
-fn houses_earlier_animal(ordinary: [Newcomer], legs: [Newcomer]) -> Bool {
-  ordinary.map(newcomer => newcomer.kennel is not none)
-    > first_legs(legs).map(at => legs[at].kennel is not none)
+// Withdraws the moves for today that no waiting animal depends on any longer. Returns whether there
+// were any, and otherwise changes nothing.
+fn Board.spare_the_finished(edit self, edit legs: List<Newcomer>) -> Bool {
+  var board = copy self, trial = copy legs
+  board.withdraw_spare_moves(edit trial)
+  if movers(trial) == movers(legs) { return false }
+  self = board
+  legs = trial
+  true
 }
 
 // Takes over the choices of an ordinary plan, in which everyone stays put.
 fn Board.follow(edit self, edit legs: List<Newcomer>, ordinary: [Newcomer]) {
   for edit newcomer in legs {
     @lift(edit newcomer)
-    if newcomer.leg is :after_staying_in(from) { @put(edit newcomer, from) }
+    if newcomer.leg is :after_staying_in(from) | :finished_in(from) { @put(edit newcomer, from) }
   }
 
   for turn, at in first_legs(legs) {
@@ -232,7 +307,7 @@ fn Board.choose_moves(edit self, edit legs: List<Newcomer>, max_tries: Size) {
 
   // The moves that are needed keep their kennels, and the rest choose from what's left.
   @withdraw_spare_moves(edit legs)
-  while @offer_moves(edit legs, in_turn) {}
+  while @offer_moves(edit legs, movers(legs)) {}
 }
 
 // Gives each of these movers the best kennel that the others leave it. Returns whether any changed.
