@@ -1,7 +1,10 @@
 # Notes
 
 ## Open questions
-None.
+1. **Should a plan move an animal today just to give a quarantine a smaller airflow group?** The ticket
+   allows the move only if a waiting animal depends on it, and that's taken to mean that one would
+   otherwise have no kennel. So a quarantine closes an empty ward while a finished animal keeps the
+   isolation room, though a day earlier the plan would have booked that animal's move and used the room.
 
 ## Rules that must always hold
 1. On no day of its quarantine does an animal share a kennel, unless it's with littermates that
@@ -26,6 +29,7 @@ None.
 15. After an extension, each littermate that arrived and was approved with the animal either finishes
     quarantine no sooner than it does, or is named.
 16. Moving on never takes an animal off the books with quarantine unserved without naming it.
+17. No plan moves an animal on a day of its quarantine.
 
 ## Other rules
 - Whether a day of quarantine counts depends on where the animal is when today moves past it. So one
@@ -86,9 +90,14 @@ None.
   is left out for the sake of one whose turn is later. But if the search for one gives up, later
   animals are still placed.
 - In a plan with moves, waiting animals get their kennels first. A quarantine chooses among the rooms that
-  moves can free as well as the empty ones, and any other animal has a move made for it only if it has
-  no other kennel. The moves then choose by day and then name, but leave a kennel for each move that a waiting
-  animal depends on. If the search for that gives up, those that are depended on choose first.
+  moves on later days can free as well as the empty ones, and any other animal has a move made for it only
+  if it has no other kennel. The moves then choose by day and then name, but leave a kennel for each move
+  that a waiting animal depends on. If the search for that gives up, those that are depended on choose first.
+- A move for today is proposed only if no choice of kennels and later moves, along with the plan's other
+  moves for today, would house the same animals. If the search for that gives up, the move is still one
+  that the plan's kennels need. Where either of two animals could be the one to move, no rule says which.
+- Whether an animal may be moved today goes by who has a kennel in its air today, before the plan. Its
+  littermates there needn't have arrived with it or been approved, and each moves or stays by itself.
 - The order of turns decides in a plan with moves too. So a move that an earlier animal depends on may
   take the kennel that a later one would have had in an ordinary plan.
 - No waiting animal is given a worse kennel just to fit one more move in.
@@ -96,6 +105,8 @@ None.
   if it houses one whose turn is earlier, and that the ordinary plan leaves out.
 - Accepting a plan books each move for its animal's first day out, from the kennel that it then has,
   even if those have changed since the planning. It's refused if that animal has since been booked a move.
+  So a move for today is only booked if its animal has been extended since. And if the animal has finished
+  since, its move is made at once, or refused if it shares its air with anyone but littermates.
 - Names of animals, kennels, airflow groups and litters match only if they're spelled exactly alike. An
   animal's name can be used again once it has left or been removed.
 - In the names of airflow groups, letter case and white space are Unicode's. So "été" and "ÉTÉ" are

@@ -43,7 +43,7 @@ demo/main.stet goes on to littermates, an extension and an adoption. Build it wi
 | `add_resident(animal, kennel)` | Loads an animal that already has a kennel, unless that breaks a rule. |
 | `add_newcomer(animal)` | Puts an animal on the waiting list. |
 | `plan()` | Proposes a kennel for each waiting animal, with a reason against every other kennel. `plan(with_moves: true)` proposes moves too. |
-| `accept(plan)` | Checks the plan again, houses the animals that it has kennels for, and books its moves. It takes all or nothing. |
+| `accept(plan)` | Checks the plan again, houses the animals that it has kennels for, books its moves, and makes any that are for today. It takes all or nothing. |
 | `house(name, kennel)` | Houses or moves one animal, as of today. |
 | `house_littermates_together(names, kennel, allowed_by)` | The marked call, described below. |
 | `book_move(name, kennel)` | Books an animal's move for its first day out of quarantine, in place of any that it had. |
@@ -136,13 +136,19 @@ is the new one.
   one, including those that it places. It offers only kennels in an airflow group with more places than
   the one being left, and gives a reason against every other. `plan.unmoved()` names those that it found
   none for, and they stay put.
+- **An animal whose quarantine is over may be moved today,** if today it shares its air with nobody but
+  littermates. It's offered the same kennels as any other, and has an entry in `plan.moves` only if a
+  waiting animal would otherwise have no kennel. `accept` makes that move at once, which ends any approval.
+  `moves()` and `advance_to` never list it, so tell staff from the plan. An animal that never needed
+  quarantine isn't moved.
 - **Waiting animals come first.** One can get a room that a proposed move frees, or that's safe only with
   its own move. Unless the search gives up, a proposed move only keeps a waiting animal out if one whose
   turn is earlier depends on it. Here `:no_room` means that no choice of kennels and offered moves would
   do.
 - **A plan with moves is slower,** and in a nearly full shelter it gives up more often. With 12 rooms and
   95 arrivals over 90 days it takes up to about 1 s. With 500 kennels it takes 0.4 s for 150 moves, and
-  2 to 5 s for 600.
+  2 to 5 s for 600. If it would leave an animal out, and any could be moved today, it plans a second
+  time. Each move for today then adds up to about 0.1 s, and 200 of them take about 5 s.
 
 ## Littermates
 Bonded littermates that arrived on the same day can share a kennel during quarantine. Give them the
@@ -209,6 +215,9 @@ Each call does what it was asked:
   An approval isn't for set days, so it can still cover a litter after an extension or new arrival days.
 - `add_resident`, `house`, `accept` and the marked call give the kennels that were asked for, and take
   nobody else's. `book_move` and `accept` book just the moves that were asked for.
+- `accept` makes a plan's move at once exactly if its animal has finished a quarantine, and shares its air
+  today with nobody but littermates. That ends its approval, and nobody else changes kennel. So no plan
+  moves an animal on a day of its quarantine, or one that never needed any.
 - `advance_to` makes exactly the moves that are due, which ends those animals' approvals. It lists the
   moves that it made, for the animals that are still on the books.
 - `moves()` lists exactly the booked moves. It and `advance_to` list them by day and then name.
@@ -256,8 +265,8 @@ Random runs of calls are compared with a model that looks at each day in turn, a
 of every possibility. The runs load residents, change arrivals, book and cancel moves, and make the marked
 call on waiting and housed animals. That and the example tests cover:
 - The planner: the order of turns, its preferences, its reasons, and that `:no_room` is true. With
-  moves, also which it seeks and offers, the order in which they choose, and that waiting animals come
-  first.
+  moves, also which it seeks and offers, the order in which they choose, that waiting animals come
+  first, and that a move for today is proposed only if one of them needs it.
 - That the planner finds room where there is some. In shelters too large for the model, that's tested
   on ones of up to 32 kennels that are known to have room for everyone.
 - That an animal is displaced only by a real clash, and that the right one of the two gives way. Likewise

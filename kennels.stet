@@ -295,7 +295,8 @@ pub fn Shelter.add_resident(edit self, resident: Animal, kennel: Str) fails Refu
 // kennels it may try in each of those searches, for each such animal.
 //
 // `with_moves` also proposes a move for each animal that has none and could be booked one, and
-// gives waiting animals the rooms that those moves free.
+// gives waiting animals the rooms that those moves free. If one would still be left out, it may
+// also move an animal today whose quarantine is over, and that has only littermates in its air.
 pub fn Shelter.plan(self, max_tries: Size = 100_000, with_moves: Bool = false) -> Plan {
   today = @today.day_number()
   if with_moves {

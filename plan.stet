@@ -7,7 +7,8 @@ import ./rules { Conflict }
 pub data Plan {
   // One for each waiting animal, in the order that they were given their turns.
   proposals: List<Proposal>,
-  // In a plan with moves, one for each animal that could be booked a move, by day and then name.
+  // In a plan with moves, one for each animal that could be booked a move, and for each that's to
+  // be moved today, by day and then name.
   moves: List<MoveProposal> = [],
 }
 
@@ -15,8 +16,8 @@ pub data Plan {
 // followed.
 pub data Proposal { animal: Name, outcome: Outcome, rejected: List<Rejection> }
 
-// `day` is the animal's first day out of quarantine. If no move was found, `to` is none and the
-// animal stays put. `rejected` is as in a Proposal.
+// `day` is the animal's first day out of quarantine, or today if its quarantine is over. If no move
+// was found, `to` is none and the animal stays put. `rejected` is as in a Proposal.
 pub data MoveProposal { animal: Name, day: Date, from: Name, to: Name?, rejected: List<Rejection> }
 
 pub type Outcome =

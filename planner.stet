@@ -161,18 +161,24 @@ fn Board.best_kennel(self, newcomers: [Newcomer], at: Int) -> Int? {
   )
 }
 
-// Tries to fit in the newcomer at `at` by choosing again for all that were placed before it. None
-// of those ends up without a kennel.
+// Tries to fit in the newcomer at `at` by choosing again for all that have been placed. None of
+// those ends up without a kennel.
 fn Board.make_room(edit self, edit newcomers: List<Newcomer>, at: Int, max_tries: Size) {
   if newcomers[at].options.is_empty() { return }
   last = last_leg(newcomers, at)
   var order = List<Int>()
-  for index in 0..=last {
-    if index >= at or newcomers[index].kennel is not none { order.push(index) }
+  for index, newcomer in newcomers {
+    if at <= index <= last or newcomer.kennel is not none { order.push(index) }
   }
 
-  // Quarantines are the hardest to fit, so a search that starts with them fails soonest.
-  order.sort_by(index => not newcomers[index].animal.needs_isolation(@today))
+  // Quarantines are the hardest to fit, so a search that starts with them fails soonest. Those that
+  // have to stay where they are leave nothing to choose, and go ahead even of them.
+  order.sort_by(
+    index => (
+      not newcomers[index].has_to_stay(),
+      not newcomers[index].animal.needs_isolation(@today),
+    )
+  )
 
   // The others all fit, so any shortage is during this animal's stay.
   for day in newcomers[at..last + 1].flat_map(leg => first_and_last_days(leg.animal, @today)) {

@@ -70,6 +70,11 @@ fn arrange(
     if who_is_housed(newcomers) > who_is_housed(legs) { board.follow(edit legs, newcomers) }
   }
 
+  // A search takes the first way that it finds, which may move more animals today than it has to.
+  for at in movers(legs) {
+    if legs[at].is_moving_today() { board.try_staying_put(edit legs, at, max_tries) }
+  }
+
   // Each pass but the last gives a waiting animal a kennel or a better one, or does without a move
   // for today.
   loop {
@@ -145,7 +150,7 @@ fn first_legs(legs: [Newcomer]) -> List<Int> {
 // an animal that has finished its quarantine and is staying put.
 fn movers(legs: [Newcomer]) -> List<Int> {
   possible_movers(legs)
-    .filter(at => legs[at].leg is not :finished_in(from) or legs[at].kennel != from)
+    .filter(at => legs[at].leg is not :finished_in(_) or legs[at].is_moving_today())
 }
 
 // The positions of the legs that have a kennel and could be moves, by day and then name.
@@ -156,6 +161,12 @@ fn possible_movers(legs: [Newcomer]) -> List<Int> {
 fn positions(legs: [Newcomer]) -> List<Int> { List.filled_by(legs.size, at => at) }
 
 fn Newcomer.move_turn(self) -> (Int, Str) { (@animal.first_day(), @animal.name) }
+
+fn Newcomer.is_moving_today(self) -> Bool {
+  @leg is :finished_in(from) and @kennel is some(to) and to != from
+}
+
+fn Newcomer.has_to_stay(self) -> Bool { @leg is :finished_in(from) and @options == [from] }
 
 // Whether a leg has no kennel, and any quarantine before it has one.
 fn is_next_to_place(legs: [Newcomer], at: Int) -> Bool {
@@ -250,6 +261,23 @@ fn Board.house_in_place_of_moves(edit self, edit legs: List<Newcomer>) -> Bool {
   }
 
   has_housed
+}
+
+// Has an animal that moves today stay put, if the others can all be housed around it without
+// anyone else's having to move today.
+fn Board.try_staying_put(edit self, edit legs: List<Newcomer>, at: Int, max_tries: Size) {
+  var board = copy self, trial = copy legs
+  board.lift(edit trial[at])
+  for edit newcomer in trial {
+    if newcomer.leg is :finished_in(from) and not newcomer.is_moving_today() {
+      newcomer.options = [from]
+    }
+  }
+
+  if not board.place(edit trial, at) { board.make_room(edit trial, at, max_tries) }
+  if trial[at].kennel is none { return }
+  for index, edit newcomer in legs { newcomer.kennel = trial[index].kennel }
+  self = board
 }
 
 // Withdraws the moves for today that no waiting animal depends on any longer. Returns whether there

@@ -1,6 +1,7 @@
 // Plans for a very large shelter, first with room for everyone and then with far too many animals.
 // A year then passes, and its kennels are emptied. Another then takes three rounds of quarantines,
-// by moving each out of isolation, and they all come a week late.
+// by moving each out of isolation, and they all come a week late. A third has every
+// isolation room taken by an animal that was never moved.
 
 import kennels { Animal, Kennel, Shelter }
 import time { Date }
@@ -76,6 +77,7 @@ fn main() {
   }
 
   move_three_rounds()
+  empty_isolation_today()
 }
 
 // The last to arrive is put off first, so that nobody gets in another's way.
@@ -105,4 +107,16 @@ fn move_three_rounds() {
   // The first animal now keeps its room, which two others were to have after it.
   if shelter.cancel_move("Round 0 0").displaced.size != 2 { panic("2 should be displaced") }
   if shelter.advance_to(day(365)).moves.size != 597 { panic("597 moves should be made") }
+}
+
+fn empty_isolation_today() {
+  var shelter = new_shelter()
+  add_newcomers(edit shelter, "Done", isolation_rooms, quarantine_days: 14)
+  add_newcomers(edit shelter, "Well", 10, quarantine_days: 0)
+  expect_housed(edit shelter, 210)
+  _ = shelter.advance_to(day(30))
+
+  // An empty ward takes only one quarantine, so most of these need a room to be freed today.
+  add_newcomers(edit shelter, "Next", 100, quarantine_days: 14, from: 30)
+  expect_housed(edit shelter, 310, with_moves: true)
 }

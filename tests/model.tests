@@ -581,10 +581,13 @@ fn Model.check_and_accept_moves(edit self, edit shelter: Shelter, max_tries: Siz
     expect not @room_numbers().any(room => bare.has_room(@position(name), room, with_moves: true))
   }
 
-  // Each move for today is needed, and no other choice of rooms would do without them all.
-  for name in @free_to_move { expect bare.pets[@position(name)].next_room is not none }
-  if max_tries is none and not @free_to_move.is_empty() {
-    expect not Model { ..before, free_to_move: [] }.can_house_with_moves(placed)
+  // Each move for today is needed, and no other choice of rooms would do without it.
+  for name in @free_to_move {
+    expect bare.pets[@position(name)].next_room is not none
+    if max_tries is none {
+      others = @free_to_move.filter(other => other != name)
+      expect not Model { ..before, free_to_move: others }.can_house_with_moves(placed)
+    }
   }
 
   for name in replace(edit @free_to_move, []) {
@@ -1133,4 +1136,10 @@ test "a plan's moves for today are safe and needed wherever its search is cut sh
   var (model, shelter) = overstayed_shelter(each(0..500))
   model.check_and_accept_moves(edit shelter, each(0, 8, 20, 60))
   model.expect_same(shelter)
+}
+
+// Few shelters come to this. The plan's last changes leave a move for today that nobody needs.
+test "a move for today is withdrawn once the pet that needed it has another room" {
+  var (model, shelter) = overstayed_shelter(8063)
+  model.check_and_accept_moves(edit shelter, 0)
 }

@@ -154,3 +154,42 @@ test "a plan with moves houses everyone in a shelter that's known to have room w
   expect shelter.waiting.is_empty()
   for proposal in proposed.proposals { expect_listed_first(proposal, shelter) }
 }
+
+// The known answer as it is on March 15, but with one animal left in each room that any has moved
+// out of. Everyone else is waiting.
+fn with_moves_never_made(take known: Shelter) -> Shelter {
+  made = known.advance_to(march(15)).moves
+  var shelter = Shelter.new(known.today, known.kennels), taken = Set<Text>()
+  for stay in known.stays {
+    room = made.first_where(move => move.animal == stay.animal.name)?.from
+    if room is some(name) and not taken.has(name) {
+      shelter.add_resident(stay.animal, name)
+      taken.add(name)
+    } else {
+      shelter.add_newcomer(stay.animal)
+    }
+  }
+
+  shelter
+}
+
+test "a plan houses everyone in a shelter that's known to have room with moves for today" {
+  set_time_limit(120s)
+  layout = each(
+    Layout { isolation_rooms: 4, wards: 2, runs_in_ward: 4 },
+    Layout { isolation_rooms: 12, wards: 2, runs_in_ward: 8 },
+  )
+  traffic = Traffic { days: 30, leaving: 0.5 }
+
+  var moved_today = 0
+  for seed in 0..10 {
+    var rng = random.new(seed)
+    var shelter = with_moves_never_made(packed_with_moves(layout, traffic, edit rng))
+    proposed = shelter.plan(max_tries: 10_000, with_moves: true)
+    moved_today += proposed.moves.count(move => move.day == shelter.today)
+    shelter.accept(proposed)
+    expect shelter.waiting.is_empty()
+  }
+
+  expect moved_today > 0
+}

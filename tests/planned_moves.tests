@@ -238,3 +238,23 @@ test "an animal that shares its air with anyone but littermates isn't moved" {
   _ = shelter.advance_to(march(13))
   expect planned(shelter) == no_room_for_ada
 }
+
+test "a quarantine closes an empty ward, sooner than have an animal moved today" {
+  var shelter = tom_stays_on()
+  shelter.remove("Rex")
+  expect planned(shelter) == "Ada: Run 1, Ada stays"
+
+  // With a healthy dog to come, there's no other way to house both.
+  shelter.add_newcomer(dog("Bo", 12, 0))
+  expect planned(shelter) == "Ada: Iso, Bo: Run 2, Tom to Run 1 on 11, Ada stays"
+}
+
+test "of two littermates, only one is moved today if one place is enough" {
+  var shelter = ant_and_bee()
+  _ = shelter.advance_to(march(11))
+  for name in ["Bo", "Di"] { shelter.add_resident(dog(name, 20, 0), "Run 1") }
+  shelter.add_resident(cat("Kit", 11, 0), "Run 2")
+  for name in ["Ant", "Bee"] { _ = shelter.set_departure(name, march(19)) }
+  shelter.add_newcomer(dog("Ed", 11, 0))
+  expect planned(shelter) == "Ed: Iso, Bee to Run 1 on 11"
+}
