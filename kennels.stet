@@ -60,6 +60,9 @@ pub type Refusal =
   | arrival_passed(Name)
   | arrives_after_leaving(Name)
   | quarantine_past_calendar(Name)
+  | blank_name
+  | blank_litter(Name)
+  | negative_quarantine(Name)
 
 pub data Clash { animal: Name, kennel: Name, conflict: Conflict }
 
@@ -155,8 +158,30 @@ Refusal is Shown {
       :arrives_after_leaving(name) => "{name} would arrive after its last day in the shelter"
       :quarantine_past_calendar(name) =>
         "{name}'s quarantine would run past the end of the calendar"
+      :blank_name => "an animal's name can't be blank"
+      :blank_litter(name) => "the name of {name}'s litter can't be blank"
+      :negative_quarantine(name) => "{name}'s quarantine can't be a negative number of days"
     }
   }
+}
+
+// Builds an animal from outside input. Building one with braces panics where this fails.
+pub fn new_animal(
+  name: Str,
+  species: Species,
+  arrival: Date,
+  quarantine_days: Int,
+  litter: Str? = none,
+  leaves_on: Date? = none,
+) -> Animal fails Refusal {
+  own_name = Name.of(name) else fail :blank_name
+  litter_name: Name? = match litter {
+    some(text) => Name.of(text) else fail :blank_litter(own_name)
+    none => none
+  }
+
+  days = Size.of(quarantine_days) else fail :negative_quarantine(own_name)
+  Animal { name: own_name, species, arrival, quarantine_days: days, litter: litter_name, leaves_on }
 }
 
 // The kennels, and who has them from today on. A call that fails changes nothing.

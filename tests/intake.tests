@@ -1,0 +1,31 @@
+// Building an animal from what someone typed.
+
+import kennels { Animal, new_animal }
+import ../fixtures { dog, leaving, march, puppy }
+
+// The last day of quarantine of a dog that arrives on March 1, or why it's refused.
+fn outcome(name: Str, litter: Str?, days: Int) -> Text {
+  animal = new_animal(name, :dog, march(1), days, litter) catch refusal { return "{refusal}" }
+  if animal.last_quarantine_day() is some(last) { "{last}" } else { "no quarantine" }
+}
+
+test outcome {
+  "Ada", none, 0         => "no quarantine"
+  "Ada", none, 10        => "2027-03-10"
+  "Ada", none, 2_912_019 => "9999-12-31"
+  "Ada", none, -1        => "Ada's quarantine can't be a negative number of days"
+  "   ", none, 10        => "an animal's name can't be blank"
+  "", none, 10           => "an animal's name can't be blank"
+  "Ada", "   ", 10       => "the name of Ada's litter can't be blank"
+}
+
+test "a quarantine that runs past the end of the calendar is refused" {
+  days = each(2_912_020, 20_270_310, Int.max_value())
+  expect outcome("Ada", none, days) == "Ada's quarantine would run past the end of the calendar"
+}
+
+test "an animal has just the details that it was given" {
+  expect new_animal("Ada", :dog, march(1), 10) == dog("Ada", 1, 10)
+  expect new_animal(" Ant", :cat, march(2), 3, litter: "spring", leaves_on: march(9))
+    == Animal { ..leaving(puppy(" Ant", 2, 3), 9), species: :cat }
+}
