@@ -174,6 +174,21 @@ pub fn new_animal(
   litter: Str? = none,
   leaves_on: Date? = none,
 ) -> Animal fails Refusal {
+  claim never panics
+  claim succeeds
+    == (not name.is_blank()
+      and (litter is not some(text) or not text.is_blank())
+      and quarantine_days >= 0
+      and (quarantine_days == 0 or arrival.plus_days(quarantine_days - 1) is not none))
+  claim if succeeds {
+    result.name == name
+      and result.species == species
+      and result.arrival == arrival
+      and result.quarantine_days == quarantine_days
+      and result.litter == litter
+      and result.leaves_on == leaves_on
+  }
+
   own_name = Name.of(name) else fail :blank_name
   litter_name: Name? = match litter {
     some(text) => Name.of(text) else fail :blank_litter(own_name)
