@@ -107,6 +107,8 @@
   even if those have changed since the planning. It's refused if that animal has since been booked a move.
   So a move for today is only booked if its animal has been extended since. And if the animal has finished
   since, its move is made at once, or refused if it shares its air with anyone but littermates.
+- `new_animal` gives the first reason that applies, in the order name, litter, length. It trims nothing,
+  and leaves a departure to be checked when the animal is added.
 - Names of animals, kennels, airflow groups and litters match only if they're spelled exactly alike. An
   animal's name can be used again once it has left or been removed.
 - In the names of airflow groups, letter case and white space are Unicode's. So "été" and "ÉTÉ" are

@@ -9,7 +9,7 @@ Add it to your project with `stet add PATH/TO/THIS/FOLDER shelter/kennels`. It n
 
 ```stet
 import time { Date }
-import shelter/kennels { Animal, Kennel, Shelter }
+import shelter/kennels { Kennel, Shelter, new_animal }
 
 fn main() {
   today = Date.of(2027, 3, 1) else panic("that's a date")
@@ -19,9 +19,8 @@ fn main() {
     Kennel { name: "Run 2", capacity: 2, airflow_group: "main" },
   ])
 
-  rex = Animal { name: "Rex", species: :dog, arrival: today, quarantine_days: 0 }
-  shelter.add_resident(rex, "Run 1")
-  shelter.add_newcomer(Animal { name: "Tom", species: :cat, arrival: today, quarantine_days: 10 })
+  shelter.add_resident(new_animal("Rex", :dog, arrival: today, quarantine_days: 0), "Run 1")
+  shelter.add_newcomer(new_animal("Tom", :cat, arrival: today, quarantine_days: 10))
 
   plan = shelter.plan()
   Console.print("{plan}")
@@ -84,9 +83,12 @@ back on the waiting list, and a place may have come free.
 - **Spell an airflow group the same way each time.** `Shelter.new` refuses two names that differ only in
   letter case or in white space at either end, and shows both. No other slip is caught, so "main" and
   "mian", or "ward 1" and "ward1", are taken to have separate air.
-- **An `Animal` or a `Kennel` can't be built** with a blank name, a negative number or a quarantine that
-  runs past the year 9999, and trying to panics. Check outside input first, as with
-  `kennels.Name.of(text)` and `Size.of(number)`.
+- **Build an animal from outside input with `new_animal`,** which takes `name`, `species`, `arrival`,
+  `quarantine_days`, and optionally `litter` and `leaves_on`. It fails with a `Refusal` for a blank name
+  or litter, a negative length, or a quarantine that runs past the year 9999, where `Animal { … }` would
+  panic. `Species.from_name(text)` reads a species.
+- **`Kennel { … }` panics** for a blank name or airflow group, or a negative capacity. Check outside input
+  first, with `kennels.Name.of(text)` and `Size.of(number)`.
 
 NOTES.md has the finer rules, and the open questions about the spec.
 
@@ -233,6 +235,8 @@ Each call does what it was asked:
 
 Calls are refused only as follows. For `accept` and the marked call, it's only tested that a safe one is
 granted.
+- `new_animal` never panics. It refuses exactly a blank name or litter, a negative length, and a
+  quarantine that runs past the end of the calendar. Otherwise the animal has the details that were given.
 - `Shelter.new` refuses only two kennels with one name, or two airflow groups whose names differ only in
   letter case or outer white space.
 - `add_resident` and `house` refuse a kennel only if it's unknown or would break a rule. An extension
@@ -258,7 +262,7 @@ calls that return, and not ones that panic, and they rely on Stet's `time` packa
 ## What's checked at run time
 - The planner isn't proved. `accept` checks each of its choices again, so a wrong plan is refused and
   can't break a rule above.
-- An `Animal` or a `Kennel` is checked as it's built, as described under Calls.
+- An `Animal` or a `Kennel` that's built with braces is checked then, as described under Calls.
 
 ## What's only tested
 Random runs of calls are compared with a model that looks at each day in turn, and plans with a search

@@ -23,6 +23,11 @@ pub data Animal {
   leaves_on: Date? = none,
 } where arrival.day_number() + quarantine_days - 1 <= end_of_calendar
 
+// Whether a quarantine of this length would be over by the end of the calendar.
+internal fn fits_calendar(arrival: Date, quarantine_days: Size) -> Bool {
+  arrival.day_number() + quarantine_days - 1 <= end_of_calendar
+}
+
 // Returns none for an animal that needs no quarantine.
 pub fn Animal.last_quarantine_day(self) -> Date? {
   claim (result is none) == (@quarantine_days == 0)
@@ -72,7 +77,7 @@ internal fn Animal.extended_through(self, last_day: Date) -> Animal? {
 
 // Returns none if its quarantine would then run past the end of the calendar.
 internal fn Animal.arriving_on(self, arrival: Date) -> Animal? {
-  if arrival.day_number() + @quarantine_days - 1 > end_of_calendar { return none }
+  if not fits_calendar(arrival, @quarantine_days) { return none }
   Animal { ..self, arrival }
 }
 

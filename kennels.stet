@@ -195,7 +195,9 @@ pub fn new_animal(
     none => none
   }
 
-  days = Size.of(quarantine_days) else fail :negative_quarantine(own_name)
+  if quarantine_days < 0 { fail :negative_quarantine(own_name) }
+  days = Size.of(quarantine_days) else fail :quarantine_past_calendar(own_name)
+  if not animal.fits_calendar(arrival, days) { fail :quarantine_past_calendar(own_name) }
   Animal { name: own_name, species, arrival, quarantine_days: days, litter: litter_name, leaves_on }
 }
 
