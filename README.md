@@ -139,10 +139,10 @@ is the new one.
   the one being left, and gives a reason against every other. `plan.unmoved()` names those that it found
   none for, and they stay put.
 - **An animal whose quarantine is over may be moved today,** if today it shares its air with nobody but
-  littermates. It's offered the same kennels as any other, and has an entry in `plan.moves` only if a
-  waiting animal would otherwise have no kennel. `accept` makes that move at once, which ends any approval.
-  `moves()` and `advance_to` never list it, so tell staff from the plan. An animal that never needed
-  quarantine isn't moved.
+  littermates. It's offered the same kennels as any other, and has an entry in `plan.moves` only if the
+  search finds no other way to house a waiting animal. `accept` makes that move at once, which ends any
+  approval. `moves()` and `advance_to` never list it, so tell staff from the plan. An animal that never
+  needed quarantine isn't moved.
 - **Waiting animals come first.** One can get a room that a proposed move frees, or that's safe only with
   its own move. Unless the search gives up, a proposed move only keeps a waiting animal out if one whose
   turn is earlier depends on it. Here `:no_room` means that no choice of kennels and offered moves would

@@ -923,6 +923,7 @@ fn Shelter.move_the_housed(edit self, proposed: Plan) fails Refusal {
 
     prove (old @stays).has(stay)
     prove entries(old @stays, old @waiting, stay.animal.name) > 0
+    prove at_once.has(stay) == (old self).is_free_to_move(stay.animal.name)
     @place(
       if at_once.has(stay) {
         @moved_today(stay, proposed)
@@ -1539,7 +1540,9 @@ spec fn Shelter.is_free_to_move(self, name: Str) -> Bool {
   0 < own.animal.quarantine_days <= time.days_between(own.animal.arrival, @today)
     and every other in @stays {
       if other.animal.name != name and rules.share_air(own, other, @today.day_number()) {
-        other.animal.is_littermate_of(own.animal)
+        own.animal.litter is not none
+          and other.animal.litter == own.animal.litter
+          and other.animal.species == own.animal.species
       }
     }
 }
