@@ -1,35 +1,27 @@
 # Notes
 
-## Open questions
-1. **Should a plan move an animal today just to give a quarantine a smaller airflow group?** The ticket
-   allows the move only if a waiting animal depends on it, and that's taken to mean that one would
-   otherwise have no kennel. So a quarantine closes an empty ward while a finished animal keeps the
-   isolation room, though a day earlier the plan would have booked that animal's move and used the room.
-
 ## Rules that must always hold
-1. On no day of its quarantine does an animal share a kennel, unless it's with littermates that
-   arrived with it, and the marked call recorded who allowed that.
+The first four hold on every day, with booked moves counted.
+
+1. An animal in quarantine shares its kennel and its air with nobody, except littermates in that kennel
+   that arrived with it, if the marked call recorded who allowed that. So a ward on one air supply
+   quarantines one animal or one litter at a time.
 2. An animal in quarantine never shares air with one that has finished quarantine or never needed
    it, even a littermate.
-3. An animal in quarantine never shares air with another in quarantine, apart from those littermates.
-   So a ward on one air supply quarantines one animal or one litter at a time.
-4. No kennel holds more animals than its capacity on any day.
+3. No kennel holds more animals than its capacity.
+4. A dog and a cat never share a kennel. They may share air, and any kennel takes either.
 5. A quarantine of N days covers the arrival day and the N - 1 days after it. Its last day is inside.
-6. A dog and a cat never share a kennel. They may share air, and any kennel takes either.
-7. No animal is lost: each is in one kennel or on the waiting list, and goes off the books only when
-   today moves past its last day in the shelter, or by `remove`.
-8. No animal finishes its quarantine by waiting for a kennel.
-9. No shelter has two airflow groups whose names differ only in letter case or outer white space.
-10. Every housing rule holds on every day, with booked moves counted.
-11. A booked move never falls on a day of its animal's quarantine. Its day is the first day out.
-12. No booked move is lost in silence: it's made, or the call that drops it was given that animal or
-    names it in its result.
-13. Changing an arrival never changes how many days of quarantine an animal has to serve.
-14. A refused change leaves the shelter as it was.
-15. After an extension, each littermate that arrived and was approved with the animal either finishes
+6. No animal is let off a day of quarantine by waiting for a kennel, and a new arrival day never changes
+   how many it has to serve.
+7. No booking or plan moves an animal on a day of its quarantine. A booked move is on its first day out.
+8. No animal is lost: each is in one kennel or on the waiting list. It goes off the books only by
+   `remove`, or when today moves past its last day, and then it's named if it has quarantine unserved.
+9. No booked move is lost in silence: it's made, or the call that drops it was given that animal or
+   names it in its result.
+10. After an extension, each littermate that arrived and was approved with the animal either finishes
     quarantine no sooner than it does, or is named.
-16. Moving on never takes an animal off the books with quarantine unserved without naming it.
-17. No plan moves an animal on a day of its quarantine.
+11. No shelter has two airflow groups whose names differ only in letter case or outer white space.
+12. A refused change leaves the shelter as it was.
 
 ## Other rules
 - Whether a day of quarantine counts depends on where the animal is when today moves past it. So one
@@ -93,9 +85,10 @@
   moves on later days can free as well as the empty ones, and any other animal has a move made for it only
   if it has no other kennel. The moves then choose by day and then name, but leave a kennel for each move
   that a waiting animal depends on. If the search for that gives up, those that are depended on choose first.
-- A move for today is proposed only if no choice of kennels and later moves, along with the plan's other
-  moves for today, would house the same animals. If the search for that gives up, the move is still one
-  that the plan's kennels need. Where either of two animals could be the one to move, no rule says which.
+- An animal is moved today only if a waiting one would otherwise have no kennel, so a quarantine closes an
+  empty ward first. That is, no choice of kennels and later moves, along with the plan's other moves for
+  today, would house the same animals. If the search for that gives up, the move is still one that the
+  plan's kennels need. Where either of two animals could be the one to move, no rule says which.
 - Whether an animal may be moved today goes by who has a kennel in its air today, before the plan. Its
   littermates there needn't have arrived with it or been approved, and each moves or stays by itself.
 - The order of turns decides in a plan with moves too. So a move that an earlier animal depends on may
