@@ -1,7 +1,7 @@
 // Building an animal from what someone typed.
 
 import kennels { Animal, new_animal }
-import ../fixtures { dog, leaving, march, puppy }
+import ../fixtures { dog, leaving, march, puppy, roomy_shelter }
 
 // The last day of quarantine of a dog that arrives on March 1, or why it's refused.
 fn outcome(name: Str, litter: Str?, days: Int) -> Text {
@@ -28,4 +28,16 @@ test "an animal has just the details that it was given" {
   expect new_animal("Ada", :dog, march(1), 10) == dog("Ada", 1, 10)
   expect new_animal(" Ant", :cat, march(2), 3, litter: "spring", leaves_on: march(9))
     == Animal { ..leaving(puppy(" Ant", 2, 3), 9), species: :cat }
+}
+
+test "the first reason is given, in the order name, litter, length" {
+  expect outcome(" ", " ", -1) == "an animal's name can't be blank"
+  expect outcome("Ada", " ", -1) == "the name of Ada's litter can't be blank"
+}
+
+test "a departure isn't checked until the animal is added" {
+  var shelter = roomy_shelter()
+  ada = new_animal("Ada", :dog, march(5), 0, leaves_on: march(4))
+  expect shelter.add_newcomer(ada) fails refusal
+    and "{refusal}" == "Ada leaves before today, or before it arrives"
 }

@@ -1,6 +1,6 @@
 // Plans that propose moves too.
 
-import kennels { Move, Plan, Shelter }
+import kennels { Extension, Move, Plan, Shelter }
 import ../fixtures {
   ant_and_bee, cat, dog, kennel, leaving, march, puppy, rex_and_tom, rex_only, roomy_shelter,
 }
@@ -257,4 +257,55 @@ test "of two littermates, only one is moved today if one place is enough" {
   for name in ["Ant", "Bee"] { _ = shelter.set_departure(name, march(19)) }
   shelter.add_newcomer(dog("Ed", 11, 0))
   expect planned(shelter) == "Ed: Iso, Bee to Run 1 on 11"
+}
+
+// Today is March 11, and a plan has just moved Tom to Run 2 and given Ada Iso.
+fn tom_has_moved() -> Shelter {
+  var shelter = tom_stays_on()
+  shelter.accept(shelter.plan(with_moves: true))
+  shelter
+}
+
+const adas_move = Move { animal: "Ada", day: march(21), from: "Iso", to: "Run 1" }
+
+test "a plan with a move for today can't be accepted twice" {
+  var shelter = tom_stays_on()
+  proposed = shelter.plan(with_moves: true)
+  shelter.accept(proposed)
+  expect shelter.accept(proposed) fails refusal
+    and "{refusal}" == "Ada already has a move, so the plan is out of date"
+  expect shelter.kennel_of("Tom") == "Run 2" and shelter.kennel_of("Ada") == "Iso"
+  expect shelter.moves() == [adas_move]
+}
+
+test "an animal that was moved today can be extended today, and then gives way" {
+  var shelter = tom_has_moved(), too_late = tom_has_moved()
+  expect shelter.extend_quarantine("Tom", march(13))
+    == Extension { extended: ["Tom"], displaced: ["Tom"], leaving_early: [], dropped_moves: [] }
+  expect shelter.kennel_of("Rex") == "Run 1" and shelter.kennel_of("Ada") == "Iso"
+  expect shelter.moves() == [adas_move]
+
+  _ = too_late.advance_to(march(12))
+  expect too_late.extend_quarantine("Tom", march(13)) fails refusal
+    and "{refusal}" == "Tom has no quarantine left to extend"
+}
+
+test "a move for today is proposed only if the room is then free for the whole quarantine" {
+  var shelter = tom_stays_on(), sooner = tom_stays_on()
+  shelter.add_resident(cat("Kit", 21, 0), "Iso")
+  expect planned(shelter) == "Ada: Iso, Tom to Run 2 on 11, Ada to Run 1 on 21"
+  sooner.add_resident(cat("Kit", 20, 0), "Iso")
+  expect planned(sooner) == no_room_for_ada
+}
+
+test "a plan moves nobody out of a room with as many places as the largest ward" {
+  var shelter =
+    Shelter.new(march(1), [kennel("Iso", 4, "isolation")] + roomy_shelter().kennels[1..])
+  shelter.add_resident(dog("Rex", 1, 0), "Run 1")
+  shelter.add_resident(cat("Tom", 1, 10), "Iso")
+  shelter.add_newcomer(dog("Ada", 11, 10))
+  _ = shelter.advance_to(march(11))
+  expect planned(shelter) == no_room_for_ada
+  shelter.house("Tom", "Run 2")
+  expect choices(shelter.plan()) == "Ada: Iso"
 }

@@ -1,7 +1,7 @@
 // Types the names of airflow groups in many ways, and knows which group each was meant for.
 
 import kennels { Shelter }
-import ../fixtures { kennel, march }
+import ../fixtures { dog, kennel, march }
 
 // The last three differ from the first in other ways than case, so they're other groups.
 table Group | lower: Str | title: Str | upper: Str {
@@ -47,4 +47,11 @@ test "kennels are refused just when a group is spelled in two ways" (spellings: 
   } else {
     expect Shelter.new(march(1), all).kennels == all
   }
+}
+
+test "names of kennels and animals that differ only in letter case are different names" {
+  var shelter = Shelter.new(march(1), [kennel("Run1", 1, "main"), kennel("run1", 1, "main")])
+  for name in ["Rex", "rex"] { shelter.add_newcomer(dog(name, 1, 0)) }
+  shelter.accept(shelter.plan())
+  expect shelter.kennel_of("Rex") == "Run1" and shelter.kennel_of("rex") == "run1"
 }

@@ -126,3 +126,28 @@ test "a waiting animal is named however long it stayed, unless it had finished a
   shelter.add_newcomer(leaving(dog("Di", -9, 10), 30))
   expect shelter.advance_to(march(40)).left_in_quarantine == ["Bo"]
 }
+
+test "those extended are in the order of the waiting list, and those that left in order of name" {
+  var shelter = roomy_shelter()
+  names: List<kennels.Name> = ["ada", "Zed", "Bo"]
+  for name in names { shelter.add_newcomer(leaving(dog(name, 1, 5), 2)) }
+  expect shelter.advance_to(march(2)) == Advance { extended: names, leaving_early: names }
+  expect shelter.advance_to(march(3)).left_in_quarantine == ["Bo", "Zed", "ada"]
+}
+
+test "a displaced animal leaves in quarantine only if it waits too long" {
+  var shelter = roomy_shelter()
+  shelter.add_resident(leaving(dog("Gus", -4, 5), 6), "Run 2")
+  expect shelter.extend_quarantine("Gus", march(4))
+    == Extension { extended: ["Gus"], displaced: ["Gus"], leaving_early: [] }
+
+  var longer = copy shelter
+  expect shelter.advance_to(march(3)).leaving_early.is_empty()
+  shelter.house("Gus", "Iso")
+  expect shelter.animal("Gus")?.last_quarantine_day() == march(6)
+  expect shelter.advance_to(march(7)) == Advance { extended: [], leaving_early: [] }
+
+  expect longer.advance_to(march(4)).leaving_early == ["Gus"]
+  longer.house("Gus", "Iso")
+  expect longer.advance_to(march(7)).left_in_quarantine == ["Gus"]
+}
