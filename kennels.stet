@@ -169,9 +169,7 @@ pub fn Shelter.add_newcomer(edit self, newcomer: Animal) fails Refusal {
 
   claim fails == ((old self).has(newcomer.name) or newcomer.is_gone_by(old @today))
   claim if succeeds { @animal(newcomer.name) == newcomer }
-  claim every other: Text {
-    other == newcomer.name or @animal(other) == (old self).animal(other)
-  }
+  claim keeps_other_animals(old self, self, newcomer.name)
 
   @check_is_new(newcomer)
   @waiting.push(newcomer)
@@ -190,10 +188,7 @@ pub fn Shelter.add_resident(edit self, resident: Animal, kennel: Str) fails Refu
       and not resident.is_gone_by(old @today)
       and (old self).is_safe_for(resident, kennel))
   claim if succeeds { @animal(resident.name) == resident }
-  claim every other: Text {
-    other == resident.name or @animal(other) == (old self).animal(other)
-  }
-
+  claim keeps_other_animals(old self, self, resident.name)
   claim every stay in old @stays { @stays.has(stay) }
 
   @check_is_new(resident)
@@ -227,7 +222,6 @@ pub fn Shelter.plan(self, max_tries: Size = 100_000, with_moves: Bool = false) -
 // is either safe or refused as a whole.
 pub fn Shelter.accept(edit self, proposed: Plan) fails Refusal {
   claim if fails { self == old self }
-  claim every other: Text { @has(other) == (old self).has(other) }
 
   // Each animal gets the kennel and the move that were proposed. Nobody else gets one.
   claim if succeeds { has_followed(self, proposed.proposals) }
@@ -287,11 +281,7 @@ pub fn Shelter.house(edit self, name: Str, kennel: Str) fails Refusal {
     @stay_of(name) is some(stay) and stay.approval is none and stay.moves_to is none
   }
 
-  claim every other: Text {
-    other == name or @stay_of(other) == (old self).stay_of(other)
-  }
-
-  claim every other: Text { @has(other) == (old self).has(other) }
+  claim keeps_other_stays(old self, self, name)
 
   @place(Stay { animal: @find_animal(name), kennel: @find_kennel(kennel) })
 }
@@ -333,8 +323,6 @@ pub restricted fn Shelter.house_littermates_together(
     names.has(other) or @stay_of(other) == (old self).stay_of(other)
   }
 
-  claim every other: Text { @has(other) == (old self).has(other) }
-
   approver = Name.of(allowed_by) else fail :no_approver
   litter = @find_litter(names)
   shared_kennel = @find_kennel(kennel)
@@ -367,9 +355,7 @@ pub fn Shelter.book_move(edit self, name: Str, kennel: Str) fails Refusal {
   claim succeeds == (old self).can_book(name, kennel)
   claim if succeeds { @destination_of(name) == kennel }
   claim is_same_place((old self).stay_of(name), @stay_of(name))
-  claim every other: Text {
-    other == name or @stay_of(other) == (old self).stay_of(other)
-  }
+  claim keeps_other_stays(old self, self, name)
 
   @place(@with_move(@find_stay(name), kennel))
 }
@@ -483,7 +469,7 @@ pub fn Shelter.set_arrival(edit self, name: Str, day: Date) -> ArrivalChange fai
     == ((old self).animal(name) is some(before) and can_be_due(before, day, old @today))
   claim if fails { self == old self }
   claim if (old self).animal(name)?.arrival == day { self == old self }
-  claim every other: Text { other == name or @animal(other) == (old self).animal(other) }
+  claim keeps_other_animals(old self, self, name)
   claim if succeeds and (old self).animal(name) is some(before) {
     @animal(name) == Animal { ..before, arrival: day }
   }
@@ -528,7 +514,7 @@ pub fn Shelter.set_departure(edit self, name: Str, last_day: Date?) -> Departure
       and (last_day is not some(last)
         or time.days_between(@today, last) >= 0 and time.days_between(before.arrival, last) >= 0))
   claim if fails { self == old self }
-  claim every other: Text { other == name or @animal(other) == (old self).animal(other) }
+  claim keeps_other_animals(old self, self, name)
   claim if succeeds and (old self).animal(name) is some(before) {
     @animal(name) == Animal { ..before, leaves_on: last_day }
   }

@@ -12,15 +12,9 @@ fn Shelter.place(edit self, stay: Stay) fails Refusal {
   claim if fails { self == old self }
   claim succeeds == (old self).can_take(stay)
   claim if succeeds { @stay_of(stay.animal.name) == stay }
-  claim every other: Text {
-    other == stay.animal.name or @stay_of(other) == (old self).stay_of(other)
-  }
-
+  claim keeps_other_stays(old self, self, stay.animal.name)
   claim if succeeds { @animal(stay.animal.name) == stay.animal }
-  claim every other: Text {
-    other == stay.animal.name or @animal(other) == (old self).animal(other)
-  }
-
+  claim keeps_other_animals(old self, self, stay.animal.name)
   claim keeps_books(old self, self)
 
   if @stays.any(other => other.animal.name == stay.animal.name) {

@@ -55,6 +55,18 @@ spec fn keeps_animals(before: Shelter, after: Shelter) -> Bool {
   every name: Text { after.animal(name) == before.animal(name) }
 }
 
+// The same, for every animal but one.
+spec fn keeps_other_animals(before: Shelter, after: Shelter, name: Str) -> Bool {
+  every other: Text { other == name or after.animal(other) == before.animal(other) }
+}
+
+// Whether every animal but one has the kennel, the approval and the move that it had.
+spec fn keeps_other_stays(before: Shelter, after: Shelter, name: Str) -> Bool {
+  every other: Text {
+    other == name or after.stay_of(other) == before.stay_of(other)
+  }
+}
+
 // Whether each animal is still on the books, unless today has just moved past its last day.
 spec fn drops_only_the_departed(before: Shelter, after: Shelter) -> Bool {
   every name: Text {
