@@ -22,7 +22,7 @@ part kennels/refusals, kennels/results
 part kennels/lookups, kennels/housing, kennels/moves, kennels/changes, kennels/days
 
 // The terms that their claims use, and the lemmas that prove those.
-part specs/books, specs/quarantines, specs/moves, proofs/kennels
+part specs/books, specs/quarantines, specs/moves, specs/days, proofs/kennels
 
 pub type Animal = animal.Animal
 pub type Name = animal.Name
@@ -416,20 +416,9 @@ pub fn Shelter.extend_quarantine(edit self, name: Str, last_day: Date) -> Extens
 
   claim if succeeds { only_displaces(old self, self, result.displaced) }
   claim if succeeds { only_drops(old self, self, result.dropped_moves) }
+  claim if succeeds { lists_the_extended(result.extended, old self, self) }
   claim if succeeds {
-    every other: Text {
-      result.extended.any(each => each == other) == (@animal(other) != (old self).animal(other))
-    }
-  }
-
-  // Nobody is extended past its departure without being named.
-  claim if succeeds {
-    every other: Text {
-      result.leaving_early.any(each => each == other)
-        == (@animal(other) != (old self).animal(other)
-          and @animal(other) is some(now)
-          and leaves_early(now))
-    }
+    lists_those_leaving_early(result.leaving_early, old self, self)
   }
 
   // No littermate that may have been exposed gets out of quarantine sooner without being named,
@@ -449,8 +438,8 @@ pub fn Shelter.extend_quarantine(edit self, name: Str, last_day: Date) -> Extens
   )
   proof extends_those_covered(self, name, last_day, revised)
   disruption = @apply(Change { animal: patient.name, revised })
-  leaving = revised.filter(mate => mate.has_left(last_day.day_number()))
-  proof names_those_leaving(old self, self, revised, last_day)
+  leaving = revised.filter(mate => mate.leaves_in_quarantine())
+  proof names_those_extended(old self, self, revised)
   Extension {
     extended: revised.map(mate => mate.name),
     displaced: disruption.displaced,
@@ -556,90 +545,29 @@ pub fn Shelter.remove(edit self, name: Str) fails Refusal {
 // then. A day of quarantine doesn't count for an animal that spent it waiting, so its quarantine
 // gets a day longer. Those that leave with any of it unserved are named.
 pub fn Shelter.advance_to(edit self, date: Date) -> Advance fails Refusal {
-  spec still_housed = (old @stays).filter(stay => not stay.animal.is_gone_by(date))
-  spec still_waiting = (old @waiting).filter(other => not other.is_gone_by(date))
-
   claim fails == (time.days_between(old @today, date) < 0)
-  claim if succeeds { @today == date } else { self == old self }
+  claim if succeeds { has_advanced(old self, self, date) } else { self == old self }
+  claim if succeeds { lists_moves_made(result.moves, old @stays, date) }
+  claim if succeeds { lists_the_extended(result.extended, old self, self) }
   claim if succeeds {
-    @stays == still_housed.map(stay => stay.as_of(date.day_number()))
-      and @waiting == still_waiting.map(other => other.after_waiting(old @today, date))
+    lists_those_leaving_early(result.leaving_early, old self, self)
   }
 
-  claim if succeeds { have_days_passed(old self, self) }
+  // Nobody goes off the books with quarantine unserved without being named. Anyone else who was
+  // going to leave that way still is, and will be named then.
   claim if succeeds {
-    @stays.size == still_housed.size
-      and every at, before in still_housed { has_moved_on(before, @stays[at], date) }
+    lists_the_unserved(result.left_in_quarantine, old self, self)
   }
 
-  claim if succeeds {
-    lists_moves(result.moves, still_housed.filter(stay => is_due(stay, date)))
-  }
-
-  claim if succeeds {
-    @waiting.size == still_waiting.size
-      and every at, before in still_waiting { has_waited(before, @waiting[at], old @today, date) }
-  }
-
-  claim if succeeds {
-    every name: Text {
-      @has(name) == ((old self).animal(name) is some(before) and not before.is_gone_by(date))
-    }
-  }
-
-  claim if succeeds {
-    every name: Text {
-      result.extended.any(each => each == name)
-        == (@has(name) and @animal(name) != (old self).animal(name))
-    }
-  }
-
-  // Waiting takes nobody's quarantine past its departure without a word.
-  claim if succeeds {
-    every name: Text {
-      result.leaving_early.any(each => each == name)
-        == (@animal(name) != (old self).animal(name)
-          and @animal(name) is some(now)
-          and leaves_early(now))
-    }
-  }
-
-  // Nobody goes off the books with quarantine unserved without being named.
-  claim if succeeds {
-    every name: Text {
-      result.left_in_quarantine.any(each => each == name)
-        == (not @has(name) and (old self).leaves_unserved(name))
-    }
-  }
-
-  // Anyone else who was going to leave that way still is, and will be named then.
-  claim every name: Text {
-    not @has(name) or @leaves_unserved(name) == (old self).leaves_unserved(name)
-  }
+  claim keeps_the_unserved(old self, self)
 
   if date.day_number() < @today.day_number() { fail :date_in_past(date) }
-  today = @today
   left_in_quarantine = @leaving_in_quarantine_before(date)
-  remaining = @waiting.filter(other => not other.is_gone_by(date))
-  @stays = rules.without(@stays, other => other.is_gone_by(date))
-  moves = make_moves(edit @stays, date)
-  @waiting = remaining.map(other => other.after_waiting(today, date))
-  @today = date
-  proof moving_on(old self, date)
-  prove every name: Text {
-    entries(@stays, @waiting, name) <= entries(old @stays, old @waiting, name)
-  } by {
-    dropping_adds_no_entry(old @stays, old @waiting, date, name)
-    moving_keeps_entries(still_housed, date, name)
-    waiting_keeps_entries(remaining, today, date, name)
-  }
-
-  set_back = remaining.filter(other => other.after_waiting(today, date) != other)
-  leaving = set_back.filter(other => other.after_waiting(today, date).leaves_in_quarantine())
-  proof passing_days(old self, self)
+  set_back = @set_back_by(date)
+  moves = @pass_days(date)
+  leaving = set_back.filter(other => other.leaves_in_quarantine())
   proof passing_days_keeps_the_rules(old self, self)
-  proof keeps_those_unserved(old self, self)
-  proof names_those_set_back(old self, self, set_back, leaving)
+  proof names_those_extended(old self, self, set_back)
   Advance {
     extended: set_back.map(other => other.name),
     leaving_early: leaving.map(other => other.name),

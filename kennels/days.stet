@@ -2,6 +2,40 @@ part of kennels
 
 // Moves today forward.
 
+// Makes `date` today, and returns the moves that were made on the way.
+fn Shelter.pass_days(edit self, date: Date) -> List<Move> {
+  spec still_housed = (old @stays).filter(stay => not stay.animal.is_gone_by(date))
+
+  proved require time.days_between(@today, date) >= 0
+
+  claim @today == date and @kennels == old @kennels and @approvals == old @approvals
+  claim @stays == still_housed.map(stay => stay.as_of(date.day_number()))
+  claim @waiting == (old @waiting)
+    .filter(other => not other.is_gone_by(date))
+    .map(other => other.after_waiting(old @today, date))
+  claim have_days_passed(old self, self) and keeps_the_unserved(old self, self)
+  claim lists_moves_made(result, old @stays, date)
+
+  today = @today
+  remaining = @waiting.filter(other => not other.is_gone_by(date))
+  @stays = rules.without(@stays, other => other.is_gone_by(date))
+  moves = make_moves(edit @stays, date)
+  @waiting = remaining.map(other => other.after_waiting(today, date))
+  @today = date
+  proof moving_on(old self, date)
+  prove every name: Text {
+    entries(@stays, @waiting, name) <= entries(old @stays, old @waiting, name)
+  } by {
+    dropping_adds_no_entry(old @stays, old @waiting, date, name)
+    moving_keeps_entries(still_housed, date, name)
+    waiting_keeps_entries(remaining, today, date, name)
+  }
+
+  proof passing_days(old self, self)
+  proof keeps_those_unserved(old self, self)
+  moves
+}
+
 // Makes the moves that are due by `date`, and returns them.
 fn make_moves(edit stays: List<Stay>, date: Date) -> List<Move> {
   claim stays == (old stays).map(stay => stay.as_of(date.day_number()))
@@ -14,6 +48,27 @@ fn make_moves(edit stays: List<Stay>, date: Date) -> List<Move> {
   }
 
   moves
+}
+
+// The waiting animals whose quarantines will be longer by `date`, as they'll be then.
+fn Shelter.set_back_by(self, date: Date) -> List<Animal> {
+  claim every now in result {
+    @stay_of(now.name) is none
+      and @animal(now.name) is some(was)
+      and not was.is_gone_by(date)
+      and now == was.after_waiting(@today, date)
+      and now != was
+  }
+
+  claim every was in @waiting {
+    now = was.after_waiting(@today, date)
+    was.is_gone_by(date) or now == was or result.has(now)
+  }
+
+  prove every was in @waiting { @stay_of(was.name) is none and @animal(was.name) == was }
+  @waiting
+    .filter(other => not other.is_gone_by(date) and other.after_waiting(@today, date) != other)
+    .map(other => other.after_waiting(@today, date))
 }
 
 // The animals that will be gone by `date` with days of quarantine unserved, by name.

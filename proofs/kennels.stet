@@ -96,71 +96,27 @@ proof fn keeps_those_unserved(before: Shelter, after: Shelter) {
     not after.has(name) or (after.stay_of(name) is none) == (before.stay_of(name) is none)
   }
 
-  claim every name: Text {
-    not after.has(name) or after.leaves_unserved(name) == before.leaves_unserved(name)
-  }
+  claim keeps_the_unserved(before, after)
 }
 
-proof fn names_those_set_back(
-  before: Shelter,
-  after: Shelter,
-  set_back: [Animal],
-  leaving: [Animal],
-) {
-  require have_days_passed(before, after)
-  require set_back == before.waiting
-    .filter(other => not other.is_gone_by(after.today))
-    .filter(other => other.after_waiting(before.today, after.today) != other)
-  require leaving == set_back.filter(
-    other => other.after_waiting(before.today, after.today).leaves_in_quarantine()
-  )
-  claim every name: Text {
-    set_back.map(other => other.name).any(each => each == name)
-      == (after.has(name) and after.animal(name) != before.animal(name))
-  }
+// If `extended` has just the animals that changed, as they are now, both lists of names are right.
+proof fn names_those_extended(before: Shelter, after: Shelter, extended: [Animal]) {
+  spec leaving = extended.filter(other => other.leaves_in_quarantine())
 
-  claim every name: Text {
-    leaving.map(other => other.name).any(each => each == name)
-      == (after.animal(name) != before.animal(name)
-        and after.animal(name) is some(now)
-        and leaves_early(now))
-  }
-
-  prove every was in set_back { before.waiting.has(was) and before.stay_of(was.name) is none }
-  prove every was in set_back {
-    before.animal(was.name) == was
-      and after.animal(was.name) == was.after_waiting(before.today, after.today)
-  }
-
-  names_those_changed(before, after, set_back)
-  prove every was in leaving {
-    set_back.has(was) and was.after_waiting(before.today, after.today).leaves_in_quarantine()
-  }
-
-  prove every was in leaving { after.animal(was.name) is some(now) and leaves_early(now) }
-  prove every name in leaving.map(other => other.name) {
-    after.animal(name) != before.animal(name)
-      and after.animal(name) is some(now)
-      and leaves_early(now)
-  }
-}
-
-proof fn names_those_changed(before: Shelter, after: Shelter, changed: [Animal]) {
-  require every was in changed {
-    after.has(was.name) and after.animal(was.name) != before.animal(was.name)
+  require every now in extended {
+    after.animal(now.name) == now and before.animal(now.name) != now
   }
 
   require every name: Text {
-    if before.animal(name) is some(was) {
-      not after.has(name) or after.animal(name) == was or changed.has(was)
-    } else {
-      not after.has(name)
-    }
+    after.animal(name) is not some(now) or before.animal(name) == now or extended.has(now)
   }
 
-  claim every name: Text {
-    changed.map(other => other.name).any(each => each == name)
-      == (after.has(name) and after.animal(name) != before.animal(name))
+  claim lists_the_extended(extended.map(other => other.name), before, after)
+  claim lists_those_leaving_early(leaving.map(other => other.name), before, after)
+
+  prove every now in extended { leaves_early(now) == now.leaves_in_quarantine() }
+  prove every now in extended {
+    not leaves_early(now) or leaving.map(other => other.name).any(each => each == now.name)
   }
 }
 
@@ -219,43 +175,6 @@ proof fn extends_those_covered(shelter: Shelter, name: Str, last_day: Date, revi
       latest(before, revised)
         == if shelter.is_extended_with(name, other) { lengthened(before, last_day) } else { before }
     }
-  }
-
-  claim every other: Text {
-    revised.map(mate => mate.name).any(each => each == other)
-      == (shelter.animal(other) is some(before) and latest(before, revised) != before)
-  }
-}
-
-proof fn names_those_leaving(before: Shelter, after: Shelter, revised: [Animal], last_day: Date) {
-  require is_revised(before, after, revised)
-  require every mate in revised {
-    before.animal(mate.name) is some(was) and was.extended_through(last_day) == mate
-  }
-
-  claim every other: Text {
-    revised
-        .filter(mate => mate.has_left(last_day.day_number()))
-        .map(mate => mate.name)
-        .any(each => each == other)
-      == (after.animal(other) != before.animal(other)
-        and after.animal(other) is some(now)
-        and leaves_early(now))
-  }
-
-  prove every mate in revised {
-    after.animal(mate.name) == mate
-      and before.animal(mate.name) != mate
-      and leaves_early(mate) == mate.has_left(last_day.day_number())
-  }
-
-  prove every other: Text {
-    after.animal(other) == before.animal(other) or any mate in revised { mate.name == other }
-  }
-
-  names = revised.filter(mate => mate.has_left(last_day.day_number())).map(mate => mate.name)
-  prove every mate in revised {
-    not leaves_early(mate) or names.any(each => each == mate.name)
   }
 }
 

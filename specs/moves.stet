@@ -45,21 +45,6 @@ spec fn is_move_of(move: Move, stay: Stay) -> Bool {
     and move.to == next.name
 }
 
-// Whether it has a move, and its quarantine is over by `date`.
-spec fn is_due(stay: Stay, date: Date) -> Bool {
-  stay.moves_to is not none
-    and time.days_between(stay.animal.arrival, date) >= stay.animal.quarantine_days
-}
-
-// Whether `now` is `was` with its move made if that's due, which ends any approval.
-spec fn has_moved_on(was: Stay, now: Stay, date: Date) -> Bool {
-  if not is_due(was, date) { return now == was }
-  now.animal == was.animal
-    and was.moves_to == now.kennel
-    and now.moves_to is none
-    and now.approval is none
-}
-
 spec fn keeps_moves(before: Shelter, after: Shelter) -> Bool {
   every name: Text {
     before.destination_of(name) is none or after.stay_of(name) == before.stay_of(name)

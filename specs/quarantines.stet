@@ -20,14 +20,6 @@ spec fn leaves_early(animal: Animal) -> Bool {
     and time.days_between(animal.arrival, last) + 1 < animal.quarantine_days
 }
 
-// Whether an animal that's to leave has more days of quarantine ahead of it than days in a kennel.
-internal spec fn Shelter.leaves_unserved(self, name: Str) -> Bool {
-  own = @animal(name) else return false
-  last = own.leaves_on else return false
-  days_left = min(time.days_between(@today, last), time.days_between(own.arrival, last)) + 1
-  days_to_serve(own, @today) > if @stay_of(name) is none { 0 } else { days_left }
-}
-
 // Whether every day of quarantine is still one, and no day that had passed has become one.
 spec fn keeps_quarantines(before: Shelter, after: Shelter) -> Bool {
   every name: Text {
@@ -65,16 +57,6 @@ spec fn waiting_serves_nothing(before: Shelter, after: Shelter) -> Bool {
       days_to_serve(now, after.today) >= days_to_serve(was, before.today) or never_finishes(now)
     }
   }
-}
-
-// Whether `now` is `was` with just the days of quarantine that it had ahead of it before it waited,
-// or as many of them as the calendar has room for.
-spec fn has_waited(was: Animal, now: Animal, today: Date, date: Date) -> Bool {
-  owed = days_to_serve(was, today)
-  if owed == 0 { return now == was }
-  now == Animal { ..was, quarantine_days: now.quarantine_days }
-    and (days_to_serve(now, date) == owed
-      or days_to_serve(now, date) < owed and never_finishes(now))
 }
 
 // Whether its arrival hasn't passed, and `day` is from today to its departure and leaves room in
@@ -124,4 +106,22 @@ spec fn Shelter.finishes_before_its_mate(self, name: Str, patient: Str) -> Bool 
     and any approval in @approvals {
       approval.littermates.has(own.name) and approval.littermates.has(mate.name)
     }
+}
+
+// Whether `names` has just the animals on the books whose details have changed.
+spec fn lists_the_extended(names: [Name], before: Shelter, after: Shelter) -> Bool {
+  every name: Text {
+    names.any(each => each == name)
+      == (after.has(name) and after.animal(name) != before.animal(name))
+  }
+}
+
+// Whether `names` has just those of them that now leave before their last day of quarantine.
+spec fn lists_those_leaving_early(names: [Name], before: Shelter, after: Shelter) -> Bool {
+  every name: Text {
+    names.any(each => each == name)
+      == (after.animal(name) != before.animal(name)
+        and after.animal(name) is some(now)
+        and leaves_early(now))
+  }
 }
