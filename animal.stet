@@ -119,14 +119,9 @@ internal fn Animal.until_clear(self) -> Animal {
   Animal { ..self, leaves_on: @last_quarantine_day() }
 }
 
-// The rest of its days, as an animal that arrives then and needs no quarantine.
-internal fn Animal.once_clear(self) -> Animal {
-  Animal { ..self, arrival: Date.from_day_number(@clear_day()), quarantine_days: 0 }
-}
-
-// The same, for an animal that has finished, without the days before `today`.
-internal fn Animal.clear_from(self, today: time.DayNumber) -> Animal {
-  Animal { ..self, arrival: Date.from_day_number(today), quarantine_days: 0 }
+// The rest of its days from `today` on, as an animal that arrives then and needs no quarantine.
+internal fn Animal.once_clear(self, today: Int) -> Animal {
+  Animal { ..self, arrival: Date.from_day_number(max(@clear_day(), today)), quarantine_days: 0 }
 }
 
 // Whether it leaves before its last day of quarantine.

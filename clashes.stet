@@ -70,7 +70,7 @@ fn Change.first_to_give_way(self, stays: [Stay], today: DayNumber) -> Name? {
   changed = @neighbors(stays).map(stay => @applied_to(stay, today))
   arrivals = changed.map(stay => (stay.before_move(), false))
   moves = changed
-    .filter_map(stay => stay.after_move())
+    .filter_map(stay => stay.after_move(today))
     .sorted_by(stay => stay.animal.name[..])
     .map(stay => (stay, true))
   in_turn = (arrivals + moves).sorted_by(((stay, is_move)) => {

@@ -484,12 +484,7 @@ pub fn Shelter.set_arrival(edit self, name: Str, day: Date) -> ArrivalChange fai
     return ArrivalChange { leaves_early: due.leaves_in_quarantine() }
   }
 
-  disruption = @apply(Change { animal: revised.name, revised: [revised] })
-  ArrivalChange {
-    leaves_early: revised.leaves_in_quarantine(),
-    displaced: disruption.displaced,
-    dropped_moves: disruption.dropped_moves,
-  }
+  @change_dates(revised)
 }
 
 // Records an animal's last day in the shelter, or with none, that it's no longer leaving. A day
@@ -518,12 +513,8 @@ pub fn Shelter.set_departure(edit self, name: Str, last_day: Date?) -> Departure
 
   revised = Animal { ..@find_animal(name), leaves_on: last_day }
   if revised.is_gone_by(@today) { fail :already_left(revised.name) }
-  disruption = @apply(Change { animal: revised.name, revised: [revised] })
-  DepartureChange {
-    leaves_early: revised.leaves_in_quarantine(),
-    displaced: disruption.displaced,
-    dropped_moves: disruption.dropped_moves,
-  }
+  ArrivalChange { leaves_early, displaced, dropped_moves } = @change_dates(revised)
+  DepartureChange { leaves_early, displaced, dropped_moves }
 }
 
 // Takes an animal off the books at once, because it has left, never came or was entered by mistake.
@@ -562,7 +553,7 @@ pub fn Shelter.advance_to(edit self, date: Date) -> Advance fails Refusal {
   claim keeps_the_unserved(old self, self)
 
   if date.day_number() < @today.day_number() { fail :date_in_past(date) }
-  left_in_quarantine = @leaving_in_quarantine_before(date)
+  left_in_quarantine = @leaving_unserved_by(date)
   set_back = @set_back_by(date)
   moves = @pass_days(date)
   leaving = set_back.filter(other => other.leaves_in_quarantine())
@@ -580,7 +571,7 @@ pub fn Shelter.advance_to(edit self, date: Date) -> Advance fails Refusal {
 pub fn Shelter.kennel_of(self, name: Str) -> Name? {
   claim result == @stay_of(name)?.kennel.name
 
-  @stays.first_where(stay => stay.animal.name == name)?.kennel.name
+  @stay_named(name)?.kennel.name
 }
 
 // Finds an animal, whether it has a kennel or is waiting.
@@ -590,12 +581,12 @@ pub fn Shelter.animal(self, name: Str) -> Animal? {
   claim every stay in @stays { stay.animal.name != name or result == stay.animal }
   claim every other in @waiting { other.name != name or result == other }
 
-  if @stays.first_where(stay => stay.animal.name == name) is some(stay) { return stay.animal }
+  if @stay_named(name) is some(stay) { return stay.animal }
   try @waiting.first_where(other => other.name == name)
 }
 
 pub fn Shelter.has(self, name: Str) -> Bool {
   claim result == (entries(@stays, @waiting, name) > 0)
 
-  @stays.any(stay => stay.animal.name == name) or @waiting.any(other => other.name == name)
+  @stay_named(name) is not none or @waiting.any(other => other.name == name)
 }

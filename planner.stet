@@ -79,7 +79,8 @@ fn Board.new(today: DayNumber, kennels: [Kennel], stays: [Stay]) -> Board {
     group_of.push(index)
   }
 
-  for stay in stays.map(each => each.before_move()) + stays.filter_map(each => each.after_move()) {
+  for stay in stays.map(each => each.before_move())
+      + stays.filter_map(each => each.after_move(today)) {
     index = indexes.get(stay.kennel.airflow_group) else panic("a stay is in one of the kennels")
     groups[index].stays.push(stay)
     groups[index].resident_count += 1

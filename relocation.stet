@@ -116,7 +116,7 @@ fn Board.split(edit self, housed: [Stay], in_turn: [Animal]) -> List<Newcomer> {
   for stay in housed {
     from = @kennels.find(stay.kennel) else panic("a stay is in one of the kennels")
     is_finished = stay.animal.has_finished_quarantine(@today)
-    animal = if is_finished { stay.animal.clear_from(@today) } else { stay.animal.once_clear() }
+    animal = stay.animal.once_clear(@today)
     options = @options_for(animal).filter(kennel => @may_follow(from, kennel))
     leg: Leg = if is_finished { :finished_in(from) } else { :after_staying_in(from) }
     legs.push(Newcomer { animal, options, leg })
@@ -128,10 +128,14 @@ fn Board.split(edit self, housed: [Stay], in_turn: [Animal]) -> List<Newcomer> {
       continue
     }
 
-    exits = @options_for(animal.once_clear())
+    exits = @options_for(animal.once_clear(@today))
     options = @options_for(animal.until_clear()).filter(kennel => @has_exit(kennel, exits))
     legs.push(Newcomer { animal: animal.until_clear(), options, leg: :quarantine })
-    legs.push(Newcomer { animal: animal.once_clear(), options: exits, leg: :after_quarantine })
+    legs.push(Newcomer {
+      animal: animal.once_clear(@today),
+      options: exits,
+      leg: :after_quarantine,
+    })
   }
 
   for edit newcomer in legs {

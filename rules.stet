@@ -53,9 +53,9 @@ internal fn Stay.before_move(self) -> Stay {
   Stay { animal: @animal.until_clear(), kennel: @kennel, approval: @approval }
 }
 
-internal fn Stay.after_move(self) -> Stay? {
+internal fn Stay.after_move(self, today: Int) -> Stay? {
   kennel = try @moves_to
-  Stay { animal: @animal.once_clear(), kennel }
+  Stay { animal: @animal.once_clear(today), kennel }
 }
 
 // Whether a plan may move it at once. It has finished a quarantine, and shares its air today with

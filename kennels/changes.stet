@@ -2,6 +2,18 @@ part of kennels
 
 // Changes an animal's dates or cancels its move, and settles the clashes that follow.
 
+// Gives one animal a new arrival or departure. A DepartureChange has the same fields as the result.
+fn Shelter.change_dates(edit self, revised: Animal) -> ArrivalChange {
+  proved require not revised.is_gone_by(@today)
+
+  disruption = @apply(Change { animal: revised.name, revised: [revised] })
+  ArrivalChange {
+    leaves_early: revised.leaves_in_quarantine(),
+    displaced: disruption.displaced,
+    dropped_moves: disruption.dropped_moves,
+  }
+}
+
 // Makes a change, and settles the clashes that it causes.
 fn Shelter.apply(edit self, asked: Change) -> Disruption {
   proved require every other in asked.revised { not other.is_gone_by(@today) }
@@ -106,7 +118,7 @@ fn Shelter.extendable_mates_of(self, name: Str) -> List<Animal> {
     other == name or not @is_extended_with(name, other) or any mate in result { mate.name == other }
   }
 
-  own = @stays.first_where(stay => stay.animal.name == name) else return []
+  own = @stay_named(name) else return []
   @stays
     .filter(
       stay => stay.animal.name != name

@@ -72,7 +72,7 @@ fn Shelter.set_back_by(self, date: Date) -> List<Animal> {
 }
 
 // The animals that will be gone by `date` with days of quarantine unserved, by name.
-fn Shelter.leaving_in_quarantine_before(self, date: Date) -> List<Name> {
+fn Shelter.leaving_unserved_by(self, date: Date) -> List<Name> {
   claim every name: Text {
     result.any(each => each == name)
       == (@animal(name) is some(found) and found.is_gone_by(date) and @leaves_unserved(name))
@@ -90,6 +90,6 @@ fn Shelter.will_finish_quarantine(self, own: Animal) -> Bool {
     result == not @leaves_unserved(own.name)
   }
 
-  if @kennel_of(own.name) is none { return not own.needs_isolation(@today.day_number()) }
+  if @stay_named(own.name) is none { return not own.needs_isolation(@today.day_number()) }
   not own.leaves_in_quarantine()
 }

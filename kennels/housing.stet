@@ -17,7 +17,7 @@ fn Shelter.place(edit self, stay: Stay) fails Refusal {
   claim keeps_other_animals(old self, self, stay.animal.name)
   claim keeps_books(old self, self)
 
-  if @stays.any(other => other.animal.name == stay.animal.name) {
+  if @stay_named(stay.animal.name) is not none {
     var stays = rules.without(@stays, other => other.name == stay.animal.name)
     add_stay(edit stays, stay, @today)
     @stays = stays
@@ -39,7 +39,7 @@ fn Shelter.unhouse(edit self, name: Str) {
   claim keeps_animals(old self, self)
   claim keeps_books(old self, self)
 
-  stay = @stays.first_where(each => each.animal.name == name) else return
+  stay = @stay_named(name) else return
   @waiting.push(stay.animal)
   @stays = rules.without(@stays, other => other.name == name)
 }

@@ -2,6 +2,13 @@ part of kennels
 
 // Finds what a call was given by name, and refuses names that won't do.
 
+// Returns none if the animal is waiting, or isn't known.
+fn Shelter.stay_named(self, name: Str) -> read Stay? {
+  claim result == @stay_of(name)
+
+  @stays.first_where(stay => stay.animal.name == name)
+}
+
 // Every animal on the books.
 fn Shelter.animals(self) -> List<Animal> {
   claim every each in result { @animal(each.name) == each }
@@ -22,8 +29,7 @@ fn Shelter.find_stay(self, name: Str) -> Stay fails Refusal {
   claim succeeds == (@stay_of(name) is not none)
   claim if succeeds { @stay_of(name) == result }
 
-  @stays.first_where(stay => stay.animal.name == name)
-    else fail :still_waiting(@find_animal(name).name)
+  @stay_named(name) else fail :still_waiting(@find_animal(name).name)
 }
 
 fn Shelter.find_litter(self, names: [Str]) -> List<Animal> fails Refusal {

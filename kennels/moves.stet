@@ -5,7 +5,7 @@ part of kennels
 fn Shelter.has_move(self, name: Str) -> Bool {
   claim result == (@destination_of(name) is not none)
 
-  @stays.any(stay => stay.animal.name == name and stay.moves_to is not none)
+  @stay_named(name) is some(stay) and stay.moves_to is not none
 }
 
 fn moves_of(stays: [Stay]) -> List<Move> {
