@@ -104,7 +104,7 @@ internal fn Animal.has_finished_quarantine(self, today: Int) -> Bool {
 }
 
 // Whether its first day out of quarantine is still to come, and it will be in the shelter then.
-internal fn Animal.can_move(self, today: Int) -> Bool {
+internal fn Animal.can_be_booked_a_move(self, today: Int) -> Bool {
   spec first_out = @arrival.day_number() + @quarantine_days
 
   claim result

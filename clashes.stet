@@ -24,7 +24,7 @@ pub fn latest(original: Animal, revised: [Animal]) -> Animal {
 // The stay as it is after the change, if it keeps its kennel.
 pub fn Change.applied_to(self, stay: Stay, today: DayNumber) -> Stay {
   animal = latest(stay.animal, @revised)
-  keeps_move = animal.can_move(today) and not @staying_put.has(animal.name)
+  keeps_move = animal.can_be_booked_a_move(today) and not @staying_put.has(animal.name)
   Stay { ..stay, animal, moves_to: if keeps_move { stay.moves_to } else { none } }
 }
 

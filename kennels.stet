@@ -19,10 +19,10 @@ import ./rules
 part kennels/refusals, kennels/results
 
 // Their private steps.
-part kennels/lookups, kennels/housing, kennels/moves, kennels/changes, kennels/days
+part kennels/lookups, kennels/housing, kennels/moves, kennels/plans, kennels/changes, kennels/days
 
 // The terms that their claims use, and the lemmas that prove those.
-part specs/books, specs/quarantines, specs/moves, specs/days, proofs/kennels
+part specs/books, specs/quarantines, specs/moves, specs/plans, specs/days, proofs/kennels
 
 pub type Animal = animal.Animal
 pub type Name = animal.Name
@@ -226,12 +226,10 @@ pub fn Shelter.accept(edit self, proposed: Plan) fails Refusal {
   // Each animal gets the kennel and the move that were proposed. Nobody else gets one.
   claim if succeeds { has_followed(self, proposed.proposals) }
   claim if succeeds {
-    every move in proposed.moves {
-      move.to is none or has_got_move(old self, self, move.animal, move.to)
-    }
+    every move in proposed.moves { (old self).can_follow(move, proposed) }
   }
 
-  claim only_follows(old self, self, proposed)
+  claim if succeeds { is_as_planned(old self, self, proposed) }
 
   // No plan moves an animal on a day of its quarantine, or before it, or one that never had one.
   claim every name: Text {
@@ -240,23 +238,12 @@ pub fn Shelter.accept(edit self, proposed: Plan) fails Refusal {
     }
   }
 
-  for at, move in proposed.moves {
-    invariant every seen in proposed.moves[..at] { @is_bookable(seen, proposed) }
-
-    @check_is_bookable(move, proposed)
-  }
-
-  var next = copy self
-  next.move_the_housed(proposed)
+  @check_can_follow(proposed)
+  var next = @with_housed_moved(proposed)
   for at, proposal in proposed.proposals {
-    invariant keeps_animals(self, next)
+    invariant keeps_books(self, next) and keeps_animals(self, next)
     invariant has_followed(next, proposed.proposals[..at])
-    invariant only_follows(self, next, proposed)
-    invariant every name: Text {
-      next.stay_of(name) is none
-        or proposed.destination_of(name) is none
-        or has_got_move(self, next, name, proposed.destination_of(name))
-    }
+    invariant is_as_planned(self, next, proposed)
 
     :kennel(kennel) = proposal.outcome else continue
     if not next.waiting.any(other => other.name == proposal.animal) {
@@ -264,7 +251,7 @@ pub fn Shelter.accept(edit self, proposed: Plan) fails Refusal {
     }
 
     stay = Stay { animal: next.find_animal(proposal.animal), kennel: next.find_kennel(kennel) }
-    next.place(next.with_planned_move(stay, proposed))
+    next.place(@with_planned_move(stay, proposed))
   }
 
   self = next
@@ -357,7 +344,7 @@ pub fn Shelter.book_move(edit self, name: Str, kennel: Str) fails Refusal {
   claim is_same_place((old self).stay_of(name), @stay_of(name))
   claim keeps_other_stays(old self, self, name)
 
-  @place(@with_move(@find_stay(name), kennel))
+  @place(@with_booked_move(@find_stay(name), kennel))
 }
 
 // Cancels an animal's move. It stays where it is, so whoever was to follow it may lose their kennel

@@ -23,7 +23,7 @@ pub fn propose_with_moves(
   max_tries: Size,
 ) -> Plan {
   in_turn = turns_of(waiting, today)
-  seeking = stays.filter(stay => stay.moves_to is none and stay.animal.can_move(today))
+  seeking = stays.filter(stay => stay.moves_to is none and stay.animal.can_be_booked_a_move(today))
   var (board, legs) = arrange(today, kennels, stays, seeking, in_turn, max_tries)
 
   // Moves for today are a last resort, so they're only tried if that leaves an animal out.
@@ -123,7 +123,7 @@ fn Board.split(edit self, housed: [Stay], in_turn: [Animal]) -> List<Newcomer> {
   }
 
   for animal in in_turn {
-    if not animal.can_move(@today) {
+    if not animal.can_be_booked_a_move(@today) {
       legs.push(Newcomer { animal, options: @options_for(animal) })
       continue
     }
