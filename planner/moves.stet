@@ -4,17 +4,6 @@ part of planner
 // after that, and the planner places each as it would a newcomer. The second always needs a kennel
 // too: it's a move if that's another one, and otherwise the animal stays put.
 
-type Leg =
-  // An animal that won't move.
-  | whole
-  // A waiting animal's quarantine. The next newcomer in the list is the rest of its stay.
-  | quarantine
-  | after_quarantine
-  // The rest of the stay of an animal that already has this kennel for its quarantine.
-  | after_staying_in(Int)
-  // The days from today of an animal that has finished its quarantine, and has this kennel.
-  | finished_in(Int)
-
 pub fn propose_with_moves(
   today: DayNumber,
   kennels: [Kennel],
@@ -145,11 +134,6 @@ fn Board.split(edit self, housed: [Stay], in_turn: [Animal]) -> List<Newcomer> {
   legs
 }
 
-// The position of each waiting animal's first leg, in turn.
-fn first_legs(legs: [Newcomer]) -> List<Int> {
-  positions(legs).filter(at => legs[at].leg is :whole | :quarantine)
-}
-
 // The positions of the legs that the plan seeks a move for, by day and then name. It seeks none for
 // an animal that has finished its quarantine and is staying put.
 fn movers(legs: [Newcomer]) -> List<Int> {
@@ -162,48 +146,7 @@ fn possible_movers(legs: [Newcomer]) -> List<Int> {
   positions(legs).filter(at => origin(legs, at) is not none).sorted_by(at => legs[at].move_turn())
 }
 
-fn positions(legs: [Newcomer]) -> List<Int> { List.filled_by(legs.size, at => at) }
-
 fn Newcomer.move_turn(self) -> (Int, Str) { (@animal.first_day(), @animal.name) }
-
-fn Newcomer.is_moving_today(self) -> Bool {
-  @leg is :finished_in(from) and @kennel is some(to) and to != from
-}
-
-fn Newcomer.has_to_stay(self) -> Bool { @leg is :finished_in(from) and @options == [from] }
-
-// Whether a leg has no kennel, and any quarantine before it has one.
-fn is_next_to_place(legs: [Newcomer], at: Int) -> Bool {
-  legs[at].kennel is none
-    and (legs[at].leg is not :after_quarantine or legs[at - 1].kennel is not none)
-}
-
-// The kennel that a leg would move from, if it comes after a quarantine that has one.
-fn origin(legs: [Newcomer], at: Int) -> Int? {
-  match legs[at].leg {
-    :whole | :quarantine => none
-    :after_quarantine => legs[at - 1].kennel
-    :after_staying_in(kennel) | :finished_in(kennel) => kennel
-  }
-}
-
-// A move is only offered to an airflow group with more places.
-fn Board.is_offered(self, from: Int, to: Int) -> Bool {
-  @groups[@group_of[to]].places > @groups[@group_of[from]].places
-}
-
-fn Board.may_follow(self, from: Int, to: Int) -> Bool { to == from or @is_offered(from, to) }
-
-fn Board.has_exit(self, from: Int, exits: [Int]) -> Bool { exits.any(to => @may_follow(from, to)) }
-
-// The options that are still safe for a newcomer that's off the board.
-fn Board.free_options(self, newcomer: Newcomer) -> List<Int> {
-  newcomer.options.filter(kennel => @fits(newcomer.animal, kennel))
-}
-
-fn Board.best_move(self, newcomer: Newcomer, from: Int) -> Int? {
-  try newcomer.options.first_where(to => @is_offered(from, to) and @fits(newcomer.animal, to))
-}
 
 // Gives each waiting animal its turn. Between turns, the only moves on the board are those that one
 // of them depends on, so that no other takes a place from an animal whose turn is later.
@@ -310,10 +253,6 @@ fn Board.follow(edit self, edit legs: List<Newcomer>, ordinary: [Newcomer]) {
   }
 }
 
-fn last_leg(legs: [Newcomer], at: Int) -> Int {
-  if legs[at].leg is :quarantine { at + 1 } else { at }
-}
-
 // Chooses every move again, earliest first, around the kennels that the waiting animals have. A
 // mover only goes without its best choice to leave a kennel for a later one that can't stay put.
 fn Board.choose_moves(edit self, edit legs: List<Newcomer>, max_tries: Size) {
@@ -366,35 +305,5 @@ fn Board.withdraw_spare_moves(edit self, edit legs: List<Newcomer>) {
   // Whoever has moved into an animal's group came from a smaller one, and so goes back first.
   for (at, from) in moving.sorted_by(((_, kennel)) => @groups[@group_of[kennel]].places) {
     if @fits(legs[at].animal, from) { @put(edit legs[at], from) }
-  }
-}
-
-fn Board.explain_move(edit self, legs: [Newcomer], at: Int) -> MoveProposal {
-  mover = legs[at]
-  from = origin(legs, at) else panic("it's a mover")
-  chosen = mover.kennel else panic("a mover has a kennel")
-
-  @remove(mover.animal, chosen)
-  var rejected = List<Rejection>()
-  for index, kennel in @kennels {
-    if index == chosen and chosen != from { continue }
-    reason: Reason = if index == from {
-      :present_kennel
-    } else if @is_offered(from, index) or not @fits(mover.animal, index) {
-      @reason_against(index, mover)
-    } else {
-      :no_more_places
-    }
-
-    rejected.push(Rejection { kennel: kennel.name, reason })
-  }
-
-  @add(mover.animal, chosen)
-  MoveProposal {
-    animal: mover.animal.name,
-    day: mover.animal.arrival,
-    from: @kennels[from].name,
-    to: if chosen == from { none } else { @kennels[chosen].name },
-    rejected,
   }
 }

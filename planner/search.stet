@@ -1,0 +1,190 @@
+part of planner
+
+// Makes room for an animal that has no kennel left, by choosing again for the others.
+
+type Search = found(List<Int>) | impossible | cut_short
+
+// A reshuffle compares from one to this many kennels for an animal that's stuck. Comparing them all
+// would always pick the least upheaval, and so never swap two full kennels.
+const most_compared = 12
+
+// Tries to fit in the newcomer at `at` by choosing again for all that have been placed. None of
+// those ends up without a kennel.
+fn Board.make_room(edit self, edit newcomers: List<Newcomer>, at: Int, max_tries: Size) {
+  if newcomers[at].options.is_empty() { return }
+  last = last_leg(newcomers, at)
+  var order = List<Int>()
+  for index, newcomer in newcomers {
+    if at <= index <= last or newcomer.kennel is not none { order.push(index) }
+  }
+
+  // Quarantines are the hardest to fit, so a search that starts with them fails soonest. Those that
+  // have to stay where they are leave nothing to choose, and go ahead even of them.
+  order.sort_by(
+    index => (
+      not newcomers[index].has_to_stay(),
+      not newcomers[index].animal.needs_isolation(@today),
+    )
+  )
+
+  // The others all fit, so any shortage is during this animal's stay.
+  for day in newcomers[at..last + 1].flat_map(leg => first_and_last_days(leg.animal, @today)) {
+    present = order.filter(index => newcomers[index].animal.is_present(day))
+    if @is_short_of_air(newcomers, present) or @is_short_of_places(newcomers, present, day) {
+      return
+    }
+  }
+
+  var trial = copy self
+  for edit group in trial.groups { group.stays.truncate(group.resident_count) }
+  match trial.search(newcomers, order, max_tries) {
+    :found(kennels) => {
+      for position, index in order { newcomers[index].kennel = kennels[position] }
+      self = trial
+    }
+    :impossible => {}
+    :cut_short => {
+      newcomers[at].was_cut_short = true
+      @reshuffle(edit newcomers, at, max_tries)
+    }
+  }
+}
+
+fn first_and_last_days(animal: Animal, today: DayNumber) -> List<Int> {
+  last_day: Int = animal.leaves_on?.day_number() else Int.max_value()
+  [max(animal.first_day(), today), last_day]
+}
+
+// `present` has newcomers that are all in the shelter on one day. No two of them that need
+// isolation can have the same airflow group, since the later one would be in quarantine when they
+// met. Running out of groups is the usual way to be full, and a search would try every order of
+// them to find that out.
+fn Board.is_short_of_air(self, newcomers: [Newcomer], present: [Int]) -> Bool {
+  var needed = 0, available = Set<Int>()
+  for index in present {
+    newcomer = newcomers[index]
+    if newcomer.animal.needs_isolation(@today) {
+      needed += 1
+      for kennel in newcomer.options { available.add(@group_of[kennel]) }
+    }
+  }
+
+  needed > available.size
+}
+
+// The same shortcut for a shelter that's simply full, since each needs a place of its own that day.
+fn Board.is_short_of_places(self, newcomers: [Newcomer], present: [Int], day: Int) -> Bool {
+  var available = Set<Int>()
+  for index in present { available.extend(newcomers[index].options) }
+
+  var free: i128 = 0
+  for index in available {
+    kennel = @kennels[index]
+    free += kennel.capacity - @groups[@group_of[index]].residents()
+      .count(stay => stay.kennel == kennel and stay.animal.is_present(day))
+  }
+
+  present.size > free
+}
+
+// Places the newcomers in `order`, each in its best option, and backtracks at a dead end. A try is
+// one check of an animal against a kennel.
+fn Board.search(edit self, newcomers: [Newcomer], order: [Int], max_tries: Int) -> Search {
+  // For each animal that's placed, its kennel and the first of its options that it hasn't tried.
+  var kennels = List<Int>(), untried = List<Int>()
+  var next_option = 0, tries_left = max_tries
+
+  // The latest choice for each newcomer. A quarantine is ahead of the leg that follows it.
+  var chosen = List.filled(newcomers.size, 0)
+  while kennels.size < order.size {
+    decreases 2 * tries_left + kennels.size
+
+    at = order[kennels.size]
+    newcomer = newcomers[at]
+    if next_option == newcomer.options.size {
+      undone = kennels.pop() else return :impossible
+      @remove(newcomers[order[kennels.size]].animal, undone)
+      next_option = untried.pop() else panic("the two lists are the same size")
+      continue
+    }
+
+    if tries_left <= 0 { return :cut_short }
+    tries_left -= 1
+    kennel = newcomer.options[next_option]
+    next_option += 1
+    if newcomer.leg is :after_quarantine and not @may_follow(chosen[at - 1], kennel) { continue }
+    if @fits(newcomer.animal, kennel) {
+      @add(newcomer.animal, kennel)
+      chosen[at] = kennel
+      kennels.push(kennel)
+      untried.push(next_option)
+      next_option = 0
+    }
+  }
+
+  :found(kennels)
+}
+
+// `search` undoes its latest choices first, so it seldom gets back to an early mistake. This goes
+// straight to the newcomers that are in the way: it gives their kennel to the one that's stuck, and
+// then houses them likewise. It changes nothing unless they all end up with a kennel.
+fn Board.reshuffle(edit self, edit newcomers: List<Newcomer>, at: Int, max_tries: Size) {
+  var board = copy self, shuffled = copy newcomers
+  var unhoused = Deque<Int>(), times_stuck = Map<Text, Int>(), tries_left = max_tries
+  unhoused.push_back(at)
+
+  // The seed is fixed, so that the same shelter always gets the same plan.
+  var rng = random.new(0)
+  while unhoused.pop_front() is some(index) {
+    decreases tries_left
+
+    tries = max(shuffled[index].options.size, 1)
+    if tries > tries_left { return }
+    tries_left -= tries
+    if not is_next_to_place(shuffled, index) or board.place(edit shuffled, index) { continue }
+
+    // An animal that's often stuck is hard to house, so it's the last to be turned out again.
+    animal = copy shuffled[index].animal
+    times_stuck.increment(animal.name)
+    from = origin(shuffled, index)
+    options =
+      shuffled[index].options.filter(to => from is not some(its) or board.may_follow(its, to))
+    compared = rng.sample(options, 1 + rng.below(most_compared))
+    kennel = compared.min_by(
+      option => board.in_the_way(animal, option)
+        .sum(other => 1 + (times_stuck.get(other.name) else 0))
+    ) else panic("only an animal that has options gets here")
+
+    turned_out = board.in_the_way(animal, kennel)
+    for other in 0..shuffled.size {
+      if not turned_out.has(shuffled[other].animal) { continue }
+      for leg in other..=last_leg(shuffled, other) { board.lift(edit shuffled[leg]) }
+      unhoused.push_back(other)
+    }
+
+    board.put(edit shuffled[index], kennel)
+    if shuffled[index].leg is :quarantine { unhoused.push_back(index + 1) }
+  }
+
+  self = board
+  newcomers = shuffled
+}
+
+// The newcomers that have to go for an animal to have one of its options. Where either of two could
+// stay, the one that was added later does, so that two animals don't keep turning each other out.
+fn Board.in_the_way(self, animal: Animal, kennel: Int) -> List<Animal> {
+  group = @groups[@group_of[kennel]]
+  var kept = group.residents().filter(stay => stay.kennel == @kennels[kennel])
+  kept.push(Stay { animal, kennel: @kennels[kennel] })
+
+  var animals = List<Animal>()
+  for stay in reverse group.stays[group.resident_count..] {
+    if rules.find_conflict(stay, kept, @today) is not none {
+      animals.push(stay.animal)
+    } else if stay.kennel == @kennels[kennel] {
+      kept.push(stay)
+    }
+  }
+
+  animals
+}
