@@ -208,12 +208,15 @@ pub fn Shelter.add_resident(edit self, resident: Animal, kennel: Str) fails Refu
 // gives waiting animals the rooms that those moves free. If one would still be left out, it may
 // also move an animal today whose quarantine is over, and that has only littermates in its air.
 pub fn Shelter.plan(self, max_tries: Size = 100_000, with_moves: Bool = false) -> Plan {
-  today = @today.day_number()
-  if with_moves {
-    return planner.propose_with_moves(today, @kennels, @stays, @waiting, max_tries)
+  request = planner.Request {
+    today: @today.day_number(),
+    kennels: @kennels,
+    stays: @stays,
+    waiting: @waiting,
+    max_tries,
   }
 
-  planner.propose(today, @kennels, @stays, @waiting, max_tries)
+  if with_moves { planner.propose_with_moves(request) } else { planner.propose(request) }
 }
 
 // Houses every animal that the plan has a kennel for, and books its moves. The rest go on waiting.

@@ -13,31 +13,35 @@ part planner/board, planner/legs, planner/search, planner/reasons
 // What only a plan with moves uses.
 part planner/moves
 
-pub fn propose(
+// The shelter to plan for, and how long each search may go on.
+pub data Request {
   today: DayNumber,
   kennels: [Kennel],
   stays: [Stay],
   waiting: [Animal],
   max_tries: Size,
-) -> Plan {
-  var board = Board.new(today, kennels, stays)
-  newcomers = board.house_all(turns_of(waiting, today), max_tries)
-
-  var proposals = List<Proposal>()
-  for at in 0..newcomers.size { proposals.push(board.explain(newcomers, at)) }
-  Plan { proposals }
 }
 
-fn turns_of(waiting: [Animal], today: DayNumber) -> List<Animal> {
-  waiting.sorted_by(animal => (max(animal.first_day(), today), not animal.needs_isolation(today)))
+pub fn propose(request: Request) -> Plan {
+  var draft = Draft.ordinary(request)
+  Plan { proposals: draft.proposals() }
 }
 
-fn Board.house_all(edit self, in_turn: [Animal], max_tries: Size) -> List<Newcomer> {
-  var newcomers = in_turn.map(animal => Newcomer { animal, options: @options_for(animal) })
-  for at in 0..newcomers.size {
-    if not @place(edit newcomers, at) { @make_room(edit newcomers, at, max_tries) }
+// The waiting animals, in the order that they take their turns.
+fn Request.in_turn(self) -> List<Animal> {
+  @waiting.sorted_by(
+    animal => (max(animal.first_day(), @today), not animal.needs_isolation(@today))
+  )
+}
+
+// Gives each waiting animal a kennel for its whole stay, and moves nobody.
+fn Draft.ordinary(request: Request) -> Draft {
+  var draft = Draft.new(request, request.stays)
+  for animal in request.in_turn() { draft.add_whole_stay(animal) }
+  for at in copy draft.turns {
+    if not draft.place(at) { draft.make_room(at) }
   }
 
-  if newcomers.any(newcomer => newcomer.was_cut_short) { _ = @settle(edit newcomers) }
-  newcomers
+  draft.settle_if_cut_short()
+  draft
 }

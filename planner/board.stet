@@ -7,7 +7,7 @@ type Board { today: DayNumber, kennels: List<Kennel>, group_of: List<Int>, group
 
 // No rule reaches from one airflow group to another, so each is checked by itself.
 type Group {
-  // Those that had their kennels before the planning began, and then newcomers in the order added.
+  // Those that had their kennels before the planning began, and then legs in the order added.
   stays: List<Stay> = [],
   resident_count: Int = 0,
   // The total capacity of its kennels.
@@ -73,10 +73,11 @@ fn Board.remove(edit self, animal: Animal, kennel: Int) {
   @groups[@group_of[kennel]].stays.retain(stay => stay.animal != animal)
 }
 
+// The places in a kennel's whole airflow group.
+fn Board.places_around(self, kennel: Int) -> i128 { @groups[@group_of[kennel]].places }
+
 // A move is only offered to an airflow group with more places.
-fn Board.is_offered(self, from: Int, to: Int) -> Bool {
-  @groups[@group_of[to]].places > @groups[@group_of[from]].places
-}
+fn Board.is_offered(self, from: Int, to: Int) -> Bool { @places_around(to) > @places_around(from) }
 
 fn Board.may_follow(self, from: Int, to: Int) -> Bool { to == from or @is_offered(from, to) }
 

@@ -2,114 +2,130 @@ part of planner
 
 // What the planner places, and how it gives each the best kennel that's left.
 
-type Newcomer {
-  // In a plan with moves, its dates may be those of one leg of its stay.
+// A stretch of one animal's stay that's spent in one kennel. In an ordinary plan, it's all of it.
+type Leg {
+  // The animal, with the dates of just this leg.
   animal: Animal,
-  leg: Leg = :whole,
-  // The kennels that it could have if it were the only newcomer, best first.
+  kind: LegKind = :whole,
+  // The kennels that it could have if it were the only leg, best first.
   options: List<Int>,
   kennel: Int? = none,
+  // Whether the search for its kennel ran out of tries.
   was_cut_short: Bool = false,
 }
 
-type Leg =
-  // An animal that won't move.
+// A leg that comes after a quarantine is a move if it has another kennel, and otherwise its animal
+// stays put. The two legs of a waiting animal each hold the other's position.
+type LegKind =
+  // The stay of a waiting animal that won't move.
   | whole
-  // A waiting animal's quarantine. The next newcomer in the list is the rest of its stay.
-  | quarantine
-  | after_quarantine
+  | quarantine(rest: Int)
+  | after_quarantine(quarantine: Int)
   // The rest of the stay of an animal that already has this kennel for its quarantine.
-  | after_staying_in(Int)
+  | after_staying_in(kennel: Int)
   // The days from today of an animal that has finished its quarantine, and has this kennel.
-  | finished_in(Int)
+  | finished_in(kennel: Int)
 
-// The position of each waiting animal's first leg, in turn.
-fn first_legs(legs: [Newcomer]) -> List<Int> {
-  positions(legs).filter(at => legs[at].leg is :whole | :quarantine)
+// A plan in the making. A leg is known by its position, and is on the board if it has a kennel.
+type Draft {
+  board: Board,
+  legs: List<Leg> = [],
+  // The position of each waiting animal's first leg, in the order of their turns.
+  turns: List<Int> = [],
+  max_tries: Size,
 }
 
-fn positions(legs: [Newcomer]) -> List<Int> { List.filled_by(legs.size, at => at) }
+// The planner works around the `fixed` stays, and never changes them.
+fn Draft.new(request: Request, fixed: [Stay]) -> Draft {
+  Draft { board: Board.new(request.today, request.kennels, fixed), max_tries: request.max_tries }
+}
 
-fn last_leg(legs: [Newcomer], at: Int) -> Int {
-  if legs[at].leg is :quarantine { at + 1 } else { at }
+fn Draft.add_whole_stay(edit self, animal: Animal) {
+  @turns.push(@legs.size)
+  @legs.push(Leg { animal, options: @board.options_for(animal) })
+}
+
+fn Draft.positions(self) -> List<Int> { List.filled_by(@legs.size, at => at) }
+
+// A leg, and any that follows it in the same stay.
+fn Draft.legs_from(self, at: Int) -> List<Int> {
+  if @legs[at].kind is :quarantine(rest) { [at, rest] } else { [at] }
 }
 
 // The kennel that a leg would move from, if it comes after a quarantine that has one.
-fn origin(legs: [Newcomer], at: Int) -> Int? {
-  match legs[at].leg {
-    :whole | :quarantine => none
-    :after_quarantine => legs[at - 1].kennel
+fn Draft.origin(self, at: Int) -> Int? {
+  match @legs[at].kind {
+    :whole | :quarantine(_) => none
+    :after_quarantine(quarantine) => @legs[quarantine].kennel
     :after_staying_in(kennel) | :finished_in(kennel) => kennel
   }
 }
 
-// Whether a leg has no kennel, and any quarantine before it has one.
-fn is_next_to_place(legs: [Newcomer], at: Int) -> Bool {
-  legs[at].kennel is none
-    and (legs[at].leg is not :after_quarantine or legs[at - 1].kennel is not none)
+fn Leg.is_moving_today(self) -> Bool {
+  @kind is :finished_in(from) and @kennel is some(to) and to != from
 }
 
-fn Newcomer.is_moving_today(self) -> Bool {
-  @leg is :finished_in(from) and @kennel is some(to) and to != from
+fn Leg.has_to_stay(self) -> Bool { @kind is :finished_in(from) and @options == [from] }
+
+fn Draft.lift(edit self, at: Int) {
+  if @legs[at].kennel.take() is some(kennel) { @board.remove(@legs[at].animal, kennel) }
 }
 
-fn Newcomer.has_to_stay(self) -> Bool { @leg is :finished_in(from) and @options == [from] }
-
-fn Board.lift(edit self, edit newcomer: Newcomer) {
-  if newcomer.kennel.take() is some(kennel) { @remove(newcomer.animal, kennel) }
+fn Draft.put(edit self, at: Int, kennel: Int) {
+  @lift(at)
+  @board.add(@legs[at].animal, kennel)
+  @legs[at].kennel = kennel
 }
 
-fn Board.put(edit self, edit newcomer: Newcomer, kennel: Int) {
-  @lift(edit newcomer)
-  @add(newcomer.animal, kennel)
-  newcomer.kennel = kennel
-}
-
-// Gives a newcomer the best kennel that's left, or returns false if there's none. A quarantine is
-// placed along with the leg after it, which stays put if it can.
-fn Board.place(edit self, edit newcomers: List<Newcomer>, at: Int) -> Bool {
-  for index in at..=last_leg(newcomers, at) {
-    kennel = @best_kennel(newcomers, index) else return false
-    @put(edit newcomers[index], kennel)
+// Gives a leg the best kennel that's left, or returns false if there's none. A quarantine is placed
+// along with the leg after it, which stays put if it can.
+fn Draft.place(edit self, at: Int) -> Bool {
+  for leg in @legs_from(at) {
+    kennel = @best_kennel(leg) else return false
+    @put(leg, kennel)
   }
 
   true
 }
 
-fn Board.best_kennel(self, newcomers: [Newcomer], at: Int) -> Int? {
-  newcomer = newcomers[at]
-  if origin(newcomers, at) is some(from) {
-    return if @fits(newcomer.animal, from) { from } else { @best_move(newcomer, from) }
+fn Draft.best_kennel(self, at: Int) -> Int? {
+  leg = @legs[at]
+  if @origin(at) is some(from) {
+    return if @board.fits(leg.animal, from) { from } else { @best_move(at, from) }
   }
 
-  if newcomer.leg is :whole {
-    return try newcomer.options.first_where(option => @fits(newcomer.animal, option))
-  }
-
-  exits = @free_options(newcomers[at + 1])
-  try newcomer.options.first_where(
-    option => @fits(newcomer.animal, option) and @has_exit(option, exits)
+  :quarantine(rest) =
+    leg.kind else return try leg.options.first_where(option => @board.fits(leg.animal, option))
+  exits = @free_options(rest)
+  try leg.options.first_where(
+    option => @board.fits(leg.animal, option) and @board.has_exit(option, exits)
   )
 }
 
-fn Board.best_move(self, newcomer: Newcomer, from: Int) -> Int? {
-  try newcomer.options.first_where(to => @is_offered(from, to) and @fits(newcomer.animal, to))
+fn Draft.best_move(self, at: Int, from: Int) -> Int? {
+  leg = @legs[at]
+  try leg.options.first_where(to => @board.is_offered(from, to) and @board.fits(leg.animal, to))
 }
 
-// The options that are still safe for a newcomer that's off the board.
-fn Board.free_options(self, newcomer: Newcomer) -> List<Int> {
-  newcomer.options.filter(kennel => @fits(newcomer.animal, kennel))
+// The options that are still safe for a leg that's off the board.
+fn Draft.free_options(self, at: Int) -> List<Int> {
+  @legs[at].options.filter(kennel => @board.fits(@legs[at].animal, kennel))
 }
 
-// Gives each newcomer the best kennel that the others leave it, as the plan's reasons say it has.
-// A reshuffle doesn't see to that, and any rearrangement may leave room for an animal whose own
-// search was cut short. Returns whether anyone's kennel changed.
-fn Board.settle(edit self, edit newcomers: List<Newcomer>) -> Bool {
+// A reshuffle doesn't give each animal its best kennel, and any rearrangement may leave room for
+// one whose own search was cut short.
+fn Draft.settle_if_cut_short(edit self) {
+  if @legs.any(leg => leg.was_cut_short) { _ = @settle() }
+}
+
+// Gives each waiting animal the best kennel that the others leave it, as the plan's reasons say it
+// has. Returns whether anyone's kennel changed.
+fn Draft.settle(edit self) -> Bool {
   // An animal only ever moves to a better option, so there can't be more moves than options.
-  for pass in 0..=newcomers.sum(newcomer => newcomer.options.size) {
+  for pass in 0..=@legs.sum(leg => leg.options.size) {
     var has_moved = false
-    for at in first_legs(newcomers) {
-      if @place_again(edit newcomers, at) { has_moved = true }
+    for at in copy @turns {
+      if @place_again(at) { has_moved = true }
     }
 
     if not has_moved { return pass > 0 }
@@ -118,13 +134,12 @@ fn Board.settle(edit self, edit newcomers: List<Newcomer>) -> Bool {
   true
 }
 
-// Returns whether the newcomer got a better kennel. If it didn't, it keeps any move that it had.
-fn Board.place_again(edit self, edit newcomers: List<Newcomer>, at: Int) -> Bool {
-  last = last_leg(newcomers, at)
-  before = newcomers[at].kennel
-  last_before = newcomers[last].kennel
-  for index in at..=last { @lift(edit newcomers[index]) }
-  if @place(edit newcomers, at) and newcomers[at].kennel != before { return true }
-  if last != at and last_before is some(kennel) { @put(edit newcomers[last], kennel) }
+// Returns whether the animal got a better kennel. If it didn't, it keeps any move that it had.
+fn Draft.place_again(edit self, at: Int) -> Bool {
+  before = @legs[at].kennel
+  rest_before = if @legs[at].kind is :quarantine(rest) { @legs[rest].kennel } else { none }
+  for leg in @legs_from(at) { @lift(leg) }
+  if @place(at) and @legs[at].kennel != before { return true }
+  if @legs[at].kind is :quarantine(rest) and rest_before is some(kennel) { @put(rest, kennel) }
   false
 }

@@ -2,53 +2,68 @@ part of planner
 
 // Words the choices as proposals, with a reason against every other kennel.
 
-fn Board.explain(edit self, newcomers: [Newcomer], at: Int) -> Proposal {
-  newcomer = newcomers[at]
-  legs = newcomers[at..last_leg(newcomers, at) + 1]
+fn Draft.proposals(edit self) -> List<Proposal> {
+  var proposals = List<Proposal>()
+  for at in copy @turns { proposals.push(@explain(at)) }
+  proposals
+}
 
-  // It's lifted off the board meanwhile, so that it isn't found to be in its own way.
-  for leg in legs {
-    if leg.kennel is some(chosen) { @remove(leg.animal, chosen) }
+fn Draft.explain(edit self, at: Int) -> Proposal {
+  // It's taken off the board meanwhile, so that it isn't found to be in its own way.
+  for index in @legs_from(at) {
+    if @legs[index].kennel is some(chosen) { @board.remove(@legs[index].animal, chosen) }
   }
 
-  exits: List<Int> = if legs is [_, rest] { @free_options(rest) } else { [] }
+  rejected = @rejections(at)
+  for index in @legs_from(at) {
+    if @legs[index].kennel is some(chosen) { @board.add(@legs[index].animal, chosen) }
+  }
+
+  outcome: Outcome = match @legs[at].kennel {
+    some(chosen) => :kennel(@board.kennels[chosen].name)
+    none => if @legs[at].was_cut_short { :none_found } else { :no_room }
+  }
+
+  Proposal { animal: @legs[at].animal.name, outcome, rejected }
+}
+
+// The reasons against the kennels that a waiting animal wasn't given. It has to be off the board.
+fn Draft.rejections(self, at: Int) -> List<Rejection> {
+  leg = @legs[at]
+  exits: List<Int> = if leg.kind is :quarantine(rest) { @free_options(rest) } else { [] }
   var rejected = List<Rejection>()
-  rejected.reserve(@kennels.size)
-  for index, kennel in @kennels {
-    if newcomer.kennel == index { continue }
+  rejected.reserve(@board.kennels.size)
+  for index, kennel in @board.kennels {
+    if leg.kennel == index { continue }
 
     // A kennel that would do for the quarantine is no use if the animal can neither stay on nor
     // move.
-    is_dead_end = legs.size == 2 and @fits(newcomer.animal, index) and not @has_exit(index, exits)
-    reason = @reason_against(index, if is_dead_end { legs[1] } else { newcomer })
+    at_fault = match leg.kind {
+      :quarantine(rest) if @board.fits(leg.animal, index) and not @board.has_exit(index, exits) =>
+        rest
+      else => at
+    }
+
+    reason = @board.reason_against(index, @legs[at_fault])
     rejected.push(Rejection { kennel: kennel.name, reason })
   }
 
-  for leg in legs {
-    if leg.kennel is some(chosen) { @add(leg.animal, chosen) }
-  }
-
-  outcome: Outcome = match newcomer.kennel {
-    some(chosen) => :kennel(@kennels[chosen].name)
-    none => if newcomer.was_cut_short { :none_found } else { :no_room }
-  }
-
-  Proposal { animal: newcomer.animal.name, outcome, rejected }
+  rejected
 }
 
-fn Board.explain_move(edit self, legs: [Newcomer], at: Int) -> MoveProposal {
-  mover = legs[at]
-  from = origin(legs, at) else panic("it's a mover")
+fn Draft.explain_move(edit self, at: Int) -> MoveProposal {
+  mover = @legs[at]
+  from = @origin(at) else panic("it's a mover")
   chosen = mover.kennel else panic("a mover has a kennel")
 
-  @remove(mover.animal, chosen)
+  @board.remove(mover.animal, chosen)
   var rejected = List<Rejection>()
-  for index, kennel in @kennels {
+  for index, kennel in @board.kennels {
     if index == chosen and chosen != from { continue }
     reason: Reason = if index == from {
       :present_kennel
-    } else if @is_offered(from, index) or not @fits(mover.animal, index) {
-      @reason_against(index, mover)
+    } else if @board.is_offered(from, index) or not @board.fits(mover.animal, index) {
+      @board.reason_against(index, mover)
     } else {
       :no_more_places
     }
@@ -56,21 +71,21 @@ fn Board.explain_move(edit self, legs: [Newcomer], at: Int) -> MoveProposal {
     rejected.push(Rejection { kennel: kennel.name, reason })
   }
 
-  @add(mover.animal, chosen)
+  @board.add(mover.animal, chosen)
   MoveProposal {
     animal: mover.animal.name,
     day: mover.animal.arrival,
-    from: @kennels[from].name,
-    to: if chosen == from { none } else { @kennels[chosen].name },
+    from: @board.kennels[from].name,
+    to: if chosen == from { none } else { @board.kennels[chosen].name },
     rejected,
   }
 }
 
-fn Board.reason_against(self, kennel: Int, newcomer: Newcomer) -> Reason {
-  animal = newcomer.animal
+fn Board.reason_against(self, kennel: Int, leg: Leg) -> Reason {
+  animal = leg.animal
   if @conflict(animal, kennel) is some(conflict) { return :conflict(conflict) }
 
-  chosen = newcomer.kennel else panic("an animal is only left out if no kennel is safe for it")
+  chosen = leg.kennel else panic("an animal is only left out if no kennel is safe for it")
   if @cost(animal, kennel) == @cost(animal, chosen) { return :listed_later }
   if animal.needs_isolation(@today) { :closes_larger_group } else { :better_for_quarantine }
 }

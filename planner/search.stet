@@ -8,44 +8,40 @@ type Search = found(List<Int>) | impossible | cut_short
 // would always pick the least upheaval, and so never swap two full kennels.
 const most_compared = 12
 
-// Tries to fit in the newcomer at `at` by choosing again for all that have been placed. None of
-// those ends up without a kennel.
-fn Board.make_room(edit self, edit newcomers: List<Newcomer>, at: Int, max_tries: Size) {
-  if newcomers[at].options.is_empty() { return }
-  last = last_leg(newcomers, at)
-  var order = List<Int>()
-  for index, newcomer in newcomers {
-    if at <= index <= last or newcomer.kennel is not none { order.push(index) }
-  }
+// Tries to fit in the leg at `at` by choosing again for all that have been placed. None of those
+// ends up without a kennel.
+fn Draft.make_room(edit self, at: Int) {
+  if @legs[at].options.is_empty() { return }
+  today = @board.today
+  own = @legs_from(at)
 
   // Quarantines are the hardest to fit, so a search that starts with them fails soonest. Those that
   // have to stay where they are leave nothing to choose, and go ahead even of them.
-  order.sort_by(
-    index => (
-      not newcomers[index].has_to_stay(),
-      not newcomers[index].animal.needs_isolation(@today),
+  order = @positions()
+    .filter(index => own.has(index) or @legs[index].kennel is not none)
+    .sorted_by(
+      index => (not @legs[index].has_to_stay(), not @legs[index].animal.needs_isolation(today))
     )
-  )
 
   // The others all fit, so any shortage is during this animal's stay.
-  for day in newcomers[at..last + 1].flat_map(leg => first_and_last_days(leg.animal, @today)) {
-    present = order.filter(index => newcomers[index].animal.is_present(day))
-    if @is_short_of_air(newcomers, present) or @is_short_of_places(newcomers, present, day) {
+  for day in own.flat_map(index => first_and_last_days(@legs[index].animal, today)) {
+    present = order.filter(index => @legs[index].animal.is_present(day))
+    if @board.is_short_of_air(@legs, present) or @board.is_short_of_places(@legs, present, day) {
       return
     }
   }
 
-  var trial = copy self
+  var trial = copy @board
   for edit group in trial.groups { group.stays.truncate(group.resident_count) }
-  match trial.search(newcomers, order, max_tries) {
+  match trial.search(@legs, order, @max_tries) {
     :found(kennels) => {
-      for position, index in order { newcomers[index].kennel = kennels[position] }
-      self = trial
+      for position, index in order { @legs[index].kennel = kennels[position] }
+      @board = trial
     }
     :impossible => {}
     :cut_short => {
-      newcomers[at].was_cut_short = true
-      @reshuffle(edit newcomers, at, max_tries)
+      @legs[at].was_cut_short = true
+      @reshuffle(at)
     }
   }
 }
@@ -55,17 +51,17 @@ fn first_and_last_days(animal: Animal, today: DayNumber) -> List<Int> {
   [max(animal.first_day(), today), last_day]
 }
 
-// `present` has newcomers that are all in the shelter on one day. No two of them that need
+// `present` has legs that are all in the shelter on one day. No two of them that need
 // isolation can have the same airflow group, since the later one would be in quarantine when they
 // met. Running out of groups is the usual way to be full, and a search would try every order of
 // them to find that out.
-fn Board.is_short_of_air(self, newcomers: [Newcomer], present: [Int]) -> Bool {
+fn Board.is_short_of_air(self, legs: [Leg], present: [Int]) -> Bool {
   var needed = 0, available = Set<Int>()
   for index in present {
-    newcomer = newcomers[index]
-    if newcomer.animal.needs_isolation(@today) {
+    leg = legs[index]
+    if leg.animal.needs_isolation(@today) {
       needed += 1
-      for kennel in newcomer.options { available.add(@group_of[kennel]) }
+      for kennel in leg.options { available.add(@group_of[kennel]) }
     }
   }
 
@@ -73,9 +69,9 @@ fn Board.is_short_of_air(self, newcomers: [Newcomer], present: [Int]) -> Bool {
 }
 
 // The same shortcut for a shelter that's simply full, since each needs a place of its own that day.
-fn Board.is_short_of_places(self, newcomers: [Newcomer], present: [Int], day: Int) -> Bool {
+fn Board.is_short_of_places(self, legs: [Leg], present: [Int], day: Int) -> Bool {
   var available = Set<Int>()
-  for index in present { available.extend(newcomers[index].options) }
+  for index in present { available.extend(legs[index].options) }
 
   var free: i128 = 0
   for index in available {
@@ -87,34 +83,37 @@ fn Board.is_short_of_places(self, newcomers: [Newcomer], present: [Int], day: In
   present.size > free
 }
 
-// Places the newcomers in `order`, each in its best option, and backtracks at a dead end. A try is
+// Places the legs in `order`, each in its best option, and backtracks at a dead end. A try is
 // one check of an animal against a kennel.
-fn Board.search(edit self, newcomers: [Newcomer], order: [Int], max_tries: Int) -> Search {
+fn Board.search(edit self, legs: [Leg], order: [Int], max_tries: Int) -> Search {
   // For each animal that's placed, its kennel and the first of its options that it hasn't tried.
   var kennels = List<Int>(), untried = List<Int>()
   var next_option = 0, tries_left = max_tries
 
-  // The latest choice for each newcomer. A quarantine is ahead of the leg that follows it.
-  var chosen = List.filled(newcomers.size, 0)
+  // The latest choice for each leg. A quarantine is ahead of the rest of its stay.
+  var chosen = List.filled(legs.size, 0)
   while kennels.size < order.size {
     decreases 2 * tries_left + kennels.size
 
     at = order[kennels.size]
-    newcomer = newcomers[at]
-    if next_option == newcomer.options.size {
+    leg = legs[at]
+    if next_option == leg.options.size {
       undone = kennels.pop() else return :impossible
-      @remove(newcomers[order[kennels.size]].animal, undone)
+      @remove(legs[order[kennels.size]].animal, undone)
       next_option = untried.pop() else panic("the two lists are the same size")
       continue
     }
 
     if tries_left <= 0 { return :cut_short }
     tries_left -= 1
-    kennel = newcomer.options[next_option]
+    kennel = leg.options[next_option]
     next_option += 1
-    if newcomer.leg is :after_quarantine and not @may_follow(chosen[at - 1], kennel) { continue }
-    if @fits(newcomer.animal, kennel) {
-      @add(newcomer.animal, kennel)
+    if leg.kind is :after_quarantine(quarantine) and not @may_follow(chosen[quarantine], kennel) {
+      continue
+    }
+
+    if @fits(leg.animal, kennel) {
+      @add(leg.animal, kennel)
       chosen[at] = kennel
       kennels.push(kennel)
       untried.push(next_option)
@@ -126,11 +125,11 @@ fn Board.search(edit self, newcomers: [Newcomer], order: [Int], max_tries: Int) 
 }
 
 // `search` undoes its latest choices first, so it seldom gets back to an early mistake. This goes
-// straight to the newcomers that are in the way: it gives their kennel to the one that's stuck, and
-// then houses them likewise. It changes nothing unless they all end up with a kennel.
-fn Board.reshuffle(edit self, edit newcomers: List<Newcomer>, at: Int, max_tries: Size) {
-  var board = copy self, shuffled = copy newcomers
-  var unhoused = Deque<Int>(), times_stuck = Map<Text, Int>(), tries_left = max_tries
+// straight to the legs that are in the way: it gives their kennel to the one that's stuck, and then
+// places them likewise. It changes nothing unless they all end up with a kennel.
+fn Draft.reshuffle(edit self, at: Int) {
+  var trial = copy self
+  var unhoused = Deque<Int>(), times_stuck = Map<Text, Int>(), tries_left = @max_tries
   unhoused.push_back(at)
 
   // The seed is fixed, so that the same shelter always gets the same plan.
@@ -138,39 +137,45 @@ fn Board.reshuffle(edit self, edit newcomers: List<Newcomer>, at: Int, max_tries
   while unhoused.pop_front() is some(index) {
     decreases tries_left
 
-    tries = max(shuffled[index].options.size, 1)
+    tries = max(trial.legs[index].options.size, 1)
     if tries > tries_left { return }
     tries_left -= tries
-    if not is_next_to_place(shuffled, index) or board.place(edit shuffled, index) { continue }
+    if not trial.is_next_to_place(index) or trial.place(index) { continue }
 
     // An animal that's often stuck is hard to house, so it's the last to be turned out again.
-    animal = copy shuffled[index].animal
+    animal = copy trial.legs[index].animal
     times_stuck.increment(animal.name)
-    from = origin(shuffled, index)
-    options =
-      shuffled[index].options.filter(to => from is not some(its) or board.may_follow(its, to))
+    from = trial.origin(index)
+    options = trial.legs[index].options.filter(
+      to => from is not some(its) or trial.board.may_follow(its, to)
+    )
     compared = rng.sample(options, 1 + rng.below(most_compared))
     kennel = compared.min_by(
-      option => board.in_the_way(animal, option)
+      option => trial.board.in_the_way(animal, option)
         .sum(other => 1 + (times_stuck.get(other.name) else 0))
     ) else panic("only an animal that has options gets here")
 
-    turned_out = board.in_the_way(animal, kennel)
-    for other in 0..shuffled.size {
-      if not turned_out.has(shuffled[other].animal) { continue }
-      for leg in other..=last_leg(shuffled, other) { board.lift(edit shuffled[leg]) }
+    turned_out = trial.board.in_the_way(animal, kennel)
+    for other in 0..trial.legs.size {
+      if not turned_out.has(trial.legs[other].animal) { continue }
+      for leg in trial.legs_from(other) { trial.lift(leg) }
       unhoused.push_back(other)
     }
 
-    board.put(edit shuffled[index], kennel)
-    if shuffled[index].leg is :quarantine { unhoused.push_back(index + 1) }
+    trial.put(index, kennel)
+    if trial.legs[index].kind is :quarantine(rest) { unhoused.push_back(rest) }
   }
 
-  self = board
-  newcomers = shuffled
+  self = trial
 }
 
-// The newcomers that have to go for an animal to have one of its options. Where either of two could
+// Whether a leg has no kennel, and any quarantine before it has one.
+fn Draft.is_next_to_place(self, at: Int) -> Bool {
+  @legs[at].kennel is none
+    and (@legs[at].kind is not :after_quarantine(_) or @origin(at) is not none)
+}
+
+// The legs that have to go for an animal to have one of its options. Where either of two could
 // stay, the one that was added later does, so that two animals don't keep turning each other out.
 fn Board.in_the_way(self, animal: Animal, kennel: Int) -> List<Animal> {
   group = @groups[@group_of[kennel]]
