@@ -24,7 +24,7 @@ pub data Request {
 
 pub fn propose(request: Request) -> Plan {
   var draft = Draft.ordinary(request)
-  Plan { proposals: draft.proposals() }
+  Plan { proposals: draft.proposals(draft.may_have_room()) }
 }
 
 // The waiting animals, in the order that they take their turns.

@@ -33,6 +33,8 @@ type Draft {
   // The position of each waiting animal's first leg, in the order of their turns.
   turns: List<Int> = [],
   max_tries: Size,
+  // Whether its kennels came from another draft, and so not from its own searches.
+  is_taken_over: Bool = false,
 }
 
 // The planner works around the `fixed` stays, and never changes them.
@@ -46,6 +48,14 @@ fn Draft.add_whole_stay(edit self, animal: Animal) {
 }
 
 fn Draft.positions(self) -> List<Int> { List.filled_by(@legs.size, at => at) }
+
+// For each waiting animal, in turn, whether there may be room for it even if it has no kennel.
+// Otherwise it has no option at all, or its search here tried every way.
+fn Draft.may_have_room(self) -> List<Bool> {
+  if @is_taken_over { @who_has_options() } else { @turns.map(at => @legs[at].was_cut_short) }
+}
+
+fn Draft.who_has_options(self) -> List<Bool> { @turns.map(at => not @legs[at].options.is_empty()) }
 
 // A leg, and any that follows it in the same stay.
 fn Draft.legs_from(self, at: Int) -> List<Int> {

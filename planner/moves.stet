@@ -8,21 +8,27 @@ pub fn propose_with_moves(request: Request) -> Plan {
   stays = request.stays
   seeking = stays.filter(stay => stay.moves_to is none and stay.animal.can_be_booked_a_move(today))
   var draft = Draft.with_moves(request, seeking)
+  housed = draft.who_is_housed()
 
   // Moves for today are a last resort, so they're only tried if that leaves an animal out.
   finished = stays.filter(stay => stay.can_move_today(stays, today))
-  if draft.who_is_housed().has(false) and not finished.is_empty() {
-    other = Draft.with_moves(request, seeking + finished)
-    if other.who_is_housed() > draft.who_is_housed() {
-      draft = other
-    } else {
-      draft.take_verdicts(other)
-    }
+  if not housed.has(false) or finished.is_empty() {
+    return draft.plan_with_moves(draft.may_have_room())
   }
 
-  proposals = draft.proposals()
+  var wider = Draft.with_moves(request, seeking + finished)
+  if wider.who_is_housed() > housed { return wider.plan_with_moves(wider.may_have_room()) }
+
+  // Only the draft that had every move to choose from can tell that there's no room, and its
+  // searches only tell if it housed the same animals.
+  is_same = wider.who_is_housed() == housed
+  draft.plan_with_moves(if is_same { wider.may_have_room() } else { wider.who_has_options() })
+}
+
+fn Draft.plan_with_moves(edit self, may_have_room: [Bool]) -> Plan {
+  proposals = @proposals(may_have_room)
   var moves = List<MoveProposal>()
-  for at in draft.movers() { moves.push(draft.explain_move(at)) }
+  for at in @movers() { moves.push(@explain_move(at)) }
   Plan { proposals, moves }
 }
 
@@ -34,7 +40,7 @@ fn Draft.with_moves(request: Request, movable: [Stay]) -> Draft {
   // A search that gave up may have been kept from a kennel by the moves of earlier animals.
   if draft.turns.any(at => draft.legs[at].kennel is none and draft.legs[at].was_cut_short) {
     ordinary = Draft.ordinary(request)
-    if ordinary.who_is_housed() > draft.who_is_housed() { draft.follow(ordinary) }
+    if ordinary.who_is_housed() > draft.who_is_housed() { draft.take_over(ordinary) }
   }
 
   // A search takes the first way that it finds, which may move more animals today than it has to.
@@ -112,20 +118,6 @@ fn Draft.start_over(edit self) {
 // first animal that only one of them does.
 fn Draft.who_is_housed(self) -> List<Bool> { @turns.map(at => @legs[at].kennel is not none) }
 
-// Only the search that had every move to choose from can tell that there's no room, and only if it
-// housed the same animals.
-fn Draft.take_verdicts(edit self, with_every_move: Draft) {
-  is_same = @who_is_housed() == with_every_move.who_is_housed()
-  for turn, at in copy @turns {
-    other = with_every_move.legs[with_every_move.turns[turn]]
-    @legs[at].was_cut_short = if is_same {
-      other.was_cut_short
-    } else {
-      not other.options.is_empty()
-    }
-  }
-}
-
 // The legs that the plan seeks a move for, by day and then name. It seeks none for an animal that
 // has finished its quarantine and is staying put.
 fn Draft.movers(self) -> List<Int> {
@@ -183,12 +175,11 @@ fn Draft.place_after_moves(edit self, at: Int, in_turn: [Int]) -> Bool {
   is_placed or @place(at)
 }
 
-// Takes over the choices of an ordinary plan, in which everyone stays put.
-fn Draft.follow(edit self, ordinary: Draft) {
+// Takes over the choices of an ordinary draft, in which everyone stays put.
+fn Draft.take_over(edit self, ordinary: Draft) {
   @start_over()
+  @is_taken_over = true
   for turn, at in copy @turns {
-    // That plan can't tell whether there's room with moves.
-    @legs[at].was_cut_short = not @legs[at].options.is_empty()
     kennel = ordinary.legs[ordinary.turns[turn]].kennel else continue
     for leg in @legs_from(at) { @put(leg, kennel) }
   }
@@ -209,15 +200,14 @@ fn Draft.try_staying_put(edit self, at: Int) {
   @board = take trial.board
 }
 
-// Houses those whose searches gave up, if only spare moves are in their way. Returns whether it
+// Houses those that there may be room for, if only spare moves are in their way. Returns whether it
 // housed any, and otherwise changes nothing.
 fn Draft.house_in_place_of_moves(edit self) -> Bool {
   var trial = copy self, has_housed = false
   trial.withdraw_spare_moves()
-  for at in @turns {
-    if @legs[at].was_cut_short and @legs[at].kennel is none and trial.place(at) {
-      has_housed = true
-    }
+  may_have_room = @may_have_room()
+  for turn, at in @turns {
+    if may_have_room[turn] and @legs[at].kennel is none and trial.place(at) { has_housed = true }
   }
 
   if has_housed { self = trial }

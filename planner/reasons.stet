@@ -2,13 +2,14 @@ part of planner
 
 // Words the choices as proposals, with a reason against every other kennel.
 
-fn Draft.proposals(edit self) -> List<Proposal> {
+// `may_have_room` says, in turn, which animals mustn't be told that there's no room.
+fn Draft.proposals(edit self, may_have_room: [Bool]) -> List<Proposal> {
   var proposals = List<Proposal>()
-  for at in copy @turns { proposals.push(@explain(at)) }
+  for turn, at in copy @turns { proposals.push(@explain(at, may_have_room[turn])) }
   proposals
 }
 
-fn Draft.explain(edit self, at: Int) -> Proposal {
+fn Draft.explain(edit self, at: Int, may_have_room: Bool) -> Proposal {
   // It's taken off the board meanwhile, so that it isn't found to be in its own way.
   for index in @legs_from(at) {
     if @legs[index].kennel is some(chosen) { @board.remove(@legs[index].animal, chosen) }
@@ -21,7 +22,7 @@ fn Draft.explain(edit self, at: Int) -> Proposal {
 
   outcome: Outcome = match @legs[at].kennel {
     some(chosen) => :kennel(@board.kennels[chosen].name)
-    none => if @legs[at].was_cut_short { :none_found } else { :no_room }
+    none => if may_have_room { :none_found } else { :no_room }
   }
 
   Proposal { animal: @legs[at].animal.name, outcome, rejected }
