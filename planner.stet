@@ -11,7 +11,7 @@ import ./rules { Conflict, Kennel, Stay }
 part planner/board, planner/legs, planner/search, planner/reasons
 
 // What only a plan with moves uses.
-part planner/moves
+part planner/moves, planner/stages
 
 // The shelter to plan for, and how long each search may go on.
 pub data Request {

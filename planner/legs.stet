@@ -21,10 +21,9 @@ type LegKind =
   | whole
   | quarantine(rest: Int)
   | after_quarantine(quarantine: Int)
-  // The rest of the stay of an animal that already has this kennel for its quarantine.
+  // The rest of the stay of an animal that already has this kennel. It starts on the first day out
+  // of quarantine, or today if that has passed.
   | after_staying_in(kennel: Int)
-  // The days from today of an animal that has finished its quarantine, and has this kennel.
-  | finished_in(kennel: Int)
 
 // A plan in the making. A leg is known by its position, and is on the board if it has a kennel.
 type Draft {
@@ -67,15 +66,14 @@ fn Draft.origin(self, at: Int) -> Int? {
   match @legs[at].kind {
     :whole | :quarantine(_) => none
     :after_quarantine(quarantine) => @legs[quarantine].kennel
-    :after_staying_in(kennel) | :finished_in(kennel) => kennel
+    :after_staying_in(kennel) => kennel
   }
 }
 
-fn Leg.is_moving_today(self) -> Bool {
-  @kind is :finished_in(from) and @kennel is some(to) and to != from
+// Whether the leg follows a quarantine that's over, so that its move would be made today.
+fn Draft.would_move_today(self, at: Int) -> Bool {
+  @legs[at].kind is :after_staying_in(_) and @legs[at].animal.first_day() == @board.today
 }
-
-fn Leg.has_to_stay(self) -> Bool { @kind is :finished_in(from) and @options == [from] }
 
 fn Draft.lift(edit self, at: Int) {
   if @legs[at].kennel.take() is some(kennel) { @board.remove(@legs[at].animal, kennel) }

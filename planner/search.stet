@@ -12,19 +12,13 @@ const most_compared = 12
 // ends up without a kennel.
 fn Draft.make_room(edit self, at: Int) {
   if @legs[at].options.is_empty() { return }
-  today = @board.today
   own = @legs_from(at)
-
-  // Quarantines are the hardest to fit, so a search that starts with them fails soonest. Those that
-  // have to stay where they are leave nothing to choose, and go ahead even of them.
   order = @positions()
     .filter(index => own.has(index) or @legs[index].kennel is not none)
-    .sorted_by(
-      index => (not @legs[index].has_to_stay(), not @legs[index].animal.needs_isolation(today))
-    )
+    .sorted_by(index => @search_rank(index))
 
   // The others all fit, so any shortage is during this animal's stay.
-  for day in own.flat_map(index => first_and_last_days(@legs[index].animal, today)) {
+  for day in own.flat_map(index => first_and_last_days(@legs[index].animal, @board.today)) {
     present = order.filter(index => @legs[index].animal.is_present(day))
     if @board.is_short_of_air(@legs, present) or @board.is_short_of_places(@legs, present, day) {
       return
@@ -44,6 +38,13 @@ fn Draft.make_room(edit self, at: Int) {
       @reshuffle(at)
     }
   }
+}
+
+// A search fails soonest if it starts with the legs that are hardest to fit. First come those that
+// could move today but have nowhere else to go, and then the quarantines.
+fn Draft.search_rank(self, at: Int) -> Int {
+  if @would_move_today(at) and @legs[at].options.size == 1 { return 0 }
+  if @legs[at].animal.needs_isolation(@board.today) { 1 } else { 2 }
 }
 
 fn first_and_last_days(animal: Animal, today: DayNumber) -> List<Int> {
