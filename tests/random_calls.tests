@@ -4,12 +4,23 @@ import ./model/calls { Intake, Pick, Run, Sibling, Step, own_dates }
 import ./model/shelters { busy_shelter }
 import ./model/state { Few, Room }
 
-test "any run of calls agrees with the model" (rooms: [Room; 4], steps: List<Step>) {
-  var run = Run.new(rooms)
+fn check_each_step(edit run: Run, steps: [Step]) {
   for step in steps {
     run.take_step(step)
     run.expect_same()
   }
+}
+
+// Leaves the run as it was, so that each change starts from the same shelter.
+fn check_on_a_copy(run: Run, change: fn(edit Run)) {
+  var changed = copy run
+  change(edit changed)
+  changed.expect_same()
+}
+
+test "any run of calls agrees with the model" (rooms: [Room; 4], steps: List<Step>) {
+  var run = Run.new(rooms)
+  check_each_step(edit run, steps)
 }
 
 // Few of those runs have a litter and the room for it, so these start with both.
@@ -22,10 +33,7 @@ test "any run of calls on a litter agrees with the model" (
   var run = Run.new(rooms)
   litter = run.admit_litter(intake, siblings)
   run.approve(litter.first_items(2), 0)
-  for step in steps {
-    run.take_step(step)
-    run.expect_same()
-  }
+  check_each_step(edit run, steps)
 }
 
 // What an extension does depends on who has finished by then, which random runs seldom line up.
@@ -65,9 +73,7 @@ test "when a change makes stays clash, the right pets give way" (
   for _ in 0..days_passed { run.take_step(:next_day) }
   for at in 0..run.model.pets.size {
     for change in [Step.extend(at, 1), :extend(at, 4), :leave(at, 6), :leave(at, none)] {
-      var changed = copy run
-      changed.take_step(change)
-      changed.expect_same()
+      check_on_a_copy(run, changed => changed.take_step(change))
     }
   }
 }
@@ -84,9 +90,7 @@ test "when a change makes moves clash, the right ones give way" {
       :leave(at, none),
       :cancel(at),
     ] {
-      var changed = copy run
-      changed.take_step(change)
-      changed.expect_same()
+      check_on_a_copy(run, changed => changed.take_step(change))
     }
   }
 }
@@ -95,11 +99,7 @@ test "when a new arrival day makes stays and moves clash, the right ones give wa
   set_time_limit(120s)
   run = busy_shelter(each(0..200))
   for at in 0..run.model.pets.size {
-    for day in 1..=9 {
-      var changed = copy run
-      changed.reschedule(at, day)
-      changed.expect_same()
-    }
+    for day in 1..=9 { check_on_a_copy(run, changed => changed.reschedule(at, day)) }
   }
 }
 
@@ -119,14 +119,11 @@ test "a pair whose arrivals are changed in turn, and is then extended, agrees wi
   pair = run.admit_litter(intake, [Sibling { kind: 0, quarantine: 0, stays_for: none }])
   run.approve(pair, 0)
   for at in pair.first_items(each(0..=2)) { run.book(at, 1) }
-  for step in [
+  check_each_step(edit run, [
     Step.reschedule(0, each(1..=6)),
     :reschedule(1, each(1..=6)),
     :extend(each(0, 1), 2),
-  ] {
-    run.take_step(step)
-    run.expect_same()
-  }
+  ])
 }
 
 test "any run of calls on a shelter full of moves agrees with the model" (
@@ -134,8 +131,5 @@ test "any run of calls on a shelter full of moves agrees with the model" (
   steps: List<Step>,
 ) {
   var run = busy_shelter(seed)
-  for step in steps {
-    run.take_step(step)
-    run.expect_same()
-  }
+  check_each_step(edit run, steps)
 }

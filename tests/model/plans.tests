@@ -1,6 +1,6 @@
 // Checks a plan against a search of every possibility, and then accepts it.
 
-import kennels { Shelter }
+import kennels { Plan, Shelter }
 import ../../fixtures { march }
 import ./state { Model, Pet, horizon, room_number }
 
@@ -49,21 +49,8 @@ fn Model.with_first_choices(self) -> Model {
 // With `max_tries`, the search may give up on a pet.
 pub fn check_and_accept_plan(edit model: Model, edit shelter: Shelter, max_tries: Size? = none) {
   proposed = if max_tries is some(tries) { shelter.plan(tries) } else { shelter.plan() }
-  expect proposed.proposals.map(proposal => model.position(proposal.animal)) == model.turns()
-
   before = copy model
-  var placed = List<Int>()
-  for proposal in proposed.proposals {
-    at = model.position(proposal.animal)
-    match proposal.outcome {
-      :kennel(name) => {
-        model = model.with_pet_in(at, room_number(name))
-        placed.push(at)
-      }
-      :no_room => { expect not before.can_house(placed + [at]) }
-      :none_found => { expect max_tries is not none }
-    }
-  }
+  _ = model.take_kennels(proposed, with_moves: false, may_give_up: max_tries is not none)
 
   // The preferences only yield to fit another pet in.
   preferred = before.with_first_choices().pets.map(pet => pet.room)
@@ -74,6 +61,40 @@ pub fn check_and_accept_plan(edit model: Model, edit shelter: Shelter, max_tries
 
   for proposal in proposed.proposals { model.check_reasons(proposal, before, with_moves: false) }
   shelter.accept(proposed)
+}
+
+// Gives each pet in turn the room that's proposed for it, and checks the outcome of each that has
+// none. Returns the positions of those that were placed.
+fn Model.take_kennels(edit self, proposed: Plan, with_moves: Bool, may_give_up: Bool) -> List<Int> {
+  expect proposed.proposals.map(proposal => @position(proposal.animal)) == @turns()
+
+  before = copy self
+  var placed = List<Int>()
+  for proposal in proposed.proposals {
+    at = @position(proposal.animal)
+    match proposal.outcome {
+      :kennel(name) => {
+        self = @with_pet_in(at, room_number(name))
+        placed.push(at)
+      }
+      :no_room if with_moves => { expect not before.can_house_with_moves(placed + [at]) }
+      :no_room => { expect not before.can_house(placed + [at]) }
+      :none_found => { expect may_give_up }
+    }
+  }
+
+  placed
+}
+
+// Whether the pets at these positions can all be housed, by trying every way.
+fn Model.can_house(self, positions: [Int]) -> Bool {
+  at = positions.first() else return true
+  for room in 0..@rooms.size {
+    next = @with_pet_in(at, room)
+    if next.is_valid() and next.can_house(positions[1..]) { return true }
+  }
+
+  false
 }
 
 // This model has followed the whole plan, and `before` has followed none of it.
@@ -174,7 +195,6 @@ fn Model.with_best_moves(self, movers: [Int], before: Model) -> Model? {
 pub fn check_and_accept_moves(edit model: Model, edit shelter: Shelter, max_tries: Size? = none) {
   tries = max_tries else 10_000_000
   proposed = shelter.plan(tries, with_moves: true)
-  expect proposed.proposals.map(proposal => model.position(proposal.animal)) == model.turns()
 
   // However soon it gives up, it only leaves out a pet that an ordinary plan houses for an earlier
   // one.
@@ -182,18 +202,7 @@ pub fn check_and_accept_moves(edit model: Model, edit shelter: Shelter, max_trie
 
   model.free_to_move = model.pets.filter(pet => model.could_move_today(pet)).map(pet => pet.name)
   before = copy model
-  var placed = List<Int>()
-  for proposal in proposed.proposals {
-    at = model.position(proposal.animal)
-    match proposal.outcome {
-      :kennel(name) => {
-        model = model.with_pet_in(at, room_number(name))
-        placed.push(at)
-      }
-      :no_room => { expect not before.can_house_with_moves(placed + [at]) }
-      :none_found => { expect max_tries is not none }
-    }
-  }
+  placed = model.take_kennels(proposed, with_moves: true, may_give_up: max_tries is not none)
 
   // A pet that could be moved today is only mentioned if it is.
   model.free_to_move.retain(
@@ -239,7 +248,7 @@ pub fn check_and_accept_moves(edit model: Model, edit shelter: Shelter, max_trie
   shelter.accept(proposed)
 }
 
-fn who_is_housed(proposed: kennels.Plan) -> List<Bool> {
+fn who_is_housed(proposed: Plan) -> List<Bool> {
   proposed.proposals.map(proposal => proposal.outcome is :kennel(_))
 }
 
@@ -281,15 +290,4 @@ fn Model.room_numbers(self) -> List<Int> { List.filled_by(@rooms.size, room => r
 // The capacity of a room's whole airflow group.
 fn Model.places(self, room: Int) -> Int {
   @rooms.filter(other => other.air == @rooms[room].air).sum(other => other.capacity)
-}
-
-// Whether the pets at these positions can all be housed, by trying every way.
-fn Model.can_house(self, positions: [Int]) -> Bool {
-  at = positions.first() else return true
-  for room in 0..@rooms.size {
-    next = @with_pet_in(at, room)
-    if next.is_valid() and next.can_house(positions[1..]) { return true }
-  }
-
-  false
 }
