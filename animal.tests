@@ -1,4 +1,4 @@
-import ./fixtures { dog, march }
+import ./fixtures { dog, last_december, march }
 
 test "a quarantine covers the arrival day and its last day, and nothing beyond them" {
   rex = dog("Rex", arrives: 5, quarantine: 10)
@@ -18,21 +18,18 @@ test "an animal that needs no quarantine is never in it" {
 }
 
 test "a quarantine counts a leap day" {
-  rex = Animal { ..dog("Rex", arrives: 1, quarantine: 3), arrival: date(2028, 2, 28) }
-  expect rex.last_quarantine_day() == date(2028, 3, 1)
+  arrival = Date.of(2028, 2, 28) else panic("that's a date")
+  rex = Animal { ..dog("Rex", arrives: 1, quarantine: 3), arrival }
+  expect rex.last_quarantine_day() == Date.of(2028, 3, 1)
 }
 
 test "a quarantine can end on the last day of the calendar" {
-  rex = Animal { ..dog("Rex", arrives: 1, quarantine: 2), arrival: date(9999, 12, 30) }
-  expect rex.last_quarantine_day() == date(9999, 12, 31)
+  rex = Animal { ..dog("Rex", arrives: 1, quarantine: 2), arrival: last_december(30) }
+  expect rex.last_quarantine_day() == last_december(31)
 }
 
 test "an animal is present from its arrival through the day that it leaves" {
   rex = Animal { ..dog("Rex", arrives: 5, quarantine: 0), leaves_on: march(8) }
   day = each(1..=12)
   expect rex.is_present_on(march(day)) == (5 <= day <= 8)
-}
-
-fn date(year: Int, month: Int, day: Int) -> Date {
-  Date.of(year, month, day) else panic("that's a date")
 }

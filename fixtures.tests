@@ -2,13 +2,18 @@
 
 import time { Date }
 import ./animal { Animal }
-import ./kennels { Shelter }
+import ./kennels { Plan, Refusal, Shelter }
 import ./rules { Kennel }
 
 // Day 1 is March 1, 2027.
 pub fn march(day: Int) -> Date {
   first = Date.of(2027, 3, 1) else panic("that's a date")
   first.plus_days(day - 1) else panic("a test's days are inside the calendar")
+}
+
+// A day of the calendar's last month.
+pub fn last_december(day: Int) -> Date {
+  Date.of(9999, 12, day) else panic("December has that day")
 }
 
 pub fn dog(name: Str, arrives: Int, quarantine: Size) -> Animal {
@@ -40,41 +45,56 @@ pub fn small_shelter() -> Shelter {
   ])
 }
 
-// One isolation room, and a main ward of two runs. The dog Rex is in Run 1. Today is March 1.
-pub fn rex_only(places_in_iso: Size = 1) -> Shelter {
-  var shelter = Shelter.new(march(1), [
-    kennel("Iso", places_in_iso, "isolation"),
-    kennel("Run 1", 2, "main"),
-    kennel("Run 2", 1, "main"),
-  ])
-
+// One isolation room, and a main ward whose Run 2 has one place. The dog Rex is in Run 1. Today is
+// March 1.
+pub fn rex_only(
+  places_in_iso: Size = 1,
+  places_in_run_1: Size = 2,
+  more: List<Kennel> = [],
+) -> Shelter {
+  runs = [kennel("Run 1", places_in_run_1, "main"), kennel("Run 2", 1, "main")]
+  var shelter = Shelter.new(march(1), [kennel("Iso", places_in_iso, "isolation")] + runs + more)
   shelter.add_resident(dog("Rex", 1, 0), "Run 1")
   shelter
 }
 
-// The same, with the cat Tom in Iso. His last day of quarantine is March 10.
+// The same, with two places in Iso and three in Run 1.
+pub fn roomy_shelter(more: List<Kennel> = []) -> Shelter { rex_only(2, 3, more) }
+
+// As `rex_only`, with the cat Tom in Iso. His last day of quarantine is March 10.
 pub fn rex_and_tom() -> Shelter {
   var shelter = rex_only()
   shelter.add_resident(cat("Tom", 1, 10), "Iso")
   shelter
 }
 
-// Iso has two places, and the main ward has three in Run 1 and one in Run 2. The dog Rex is in
-// Run 1. Today is March 1.
-pub fn roomy_shelter(more: List<Kennel> = []) -> Shelter {
-  var shelter = Shelter.new(
-    march(1),
-    [kennel("Iso", 2, "isolation"), kennel("Run 1", 3, "main"), kennel("Run 2", 1, "main")] + more,
-  )
-
-  shelter.add_resident(dog("Rex", 1, 0), "Run 1")
+// Adds these littermates to a shelter, and approves them to share Iso.
+pub fn sharing_iso(take shelter: Shelter, litter: [Animal]) -> Shelter {
+  for mate in litter { shelter.add_newcomer(mate) }
+  shelter.house_littermates_together(litter.map(mate => mate.name[..]), "Iso", "Dr. Osei")
   shelter
 }
 
-// The same, with the littermates Ant and Bee approved to share Iso through March 10.
+// The littermates Ant and Bee share Iso in the roomy shelter through March 10.
 pub fn ant_and_bee(more: List<Kennel> = []) -> Shelter {
-  var shelter = roomy_shelter(more)
-  for name in ["Ant", "Bee"] { shelter.add_newcomer(puppy(name, 1, 10)) }
-  shelter.house_littermates_together(["Ant", "Bee"], "Iso", "Dr. Osei")
-  shelter
+  sharing_iso(roomy_shelter(more), [puppy("Ant", 1, 10), puppy("Bee", 1, 10)])
 }
+
+// What a call says when it's refused.
+pub fn refusal_of(call: fn() fails Refusal) -> Text? {
+  call() catch refusal { return "{refusal}" }
+  none
+}
+
+// The plan's choices, as in "Ada: Iso, Tom to Run 2 on 11, Bo stays".
+pub fn choices(proposed: Plan) -> Text {
+  housed = proposed.proposals.map(proposal => "{proposal.animal}: {proposal.outcome}")
+  moved = proposed.moves.map(move => match move.to {
+    some(to) => "{move.animal} to {to} on {move.day.day}"
+    none => "{move.animal} stays"
+  })
+
+  (housed + moved).join(", ")
+}
+
+pub fn choices_with_moves(shelter: Shelter) -> Text { choices(shelter.plan(with_moves: true)) }

@@ -1,9 +1,5 @@
-import ./fixtures { cat, dog, kennel, leaving, march, puppy, small_shelter }
-
-// What a call says when it's refused.
-fn refusal_of(call: fn() fails Refusal) -> Text? {
-  call() catch refusal { return "{refusal}" }
-  none
+import ./fixtures {
+  cat, dog, kennel, leaving, last_december, march, puppy, refusal_of, sharing_iso, small_shelter,
 }
 
 test "two kennels can't have one name" {
@@ -367,10 +363,10 @@ test "a displaced animal serves no quarantine until it's housed again" {
 }
 
 test "waiting lengthens a quarantine to the end of the calendar at most" {
-  end = Date.of(9999, 12, 31) else panic("that's a date")
+  end = last_december(31)
   var shelter = iso_and_run()
   shelter.add_newcomer(dog("Ada", 1, 10))
-  expect shelter.advance_to(Date.from_day_number(end.day_number() - 3)).extended == ["Ada"]
+  expect shelter.advance_to(last_december(28)).extended == ["Ada"]
   expect shelter.animal("Ada")?.last_quarantine_day() == end
   expect shelter.advance_to(end).extended.is_empty()
   expect shelter.animal("Ada")?.last_quarantine_day() == end
@@ -397,11 +393,8 @@ test "a refusal shows both spellings of a group, in quotes so that a space can b
 
 // Ant and Bee share Iso for ten days of quarantine. Ant leaves on March 12, and Bee on March 14.
 fn shelter_with_pair_leaving() -> Shelter {
-  var shelter = iso_and_run(places_in_iso: 2)
-  shelter.add_newcomer(leaving(puppy("Ant", 1, 10), 12))
-  shelter.add_newcomer(leaving(puppy("Bee", 1, 10), 14))
-  shelter.house_littermates_together(["Ant", "Bee"], "Iso", "Dr. Osei")
-  shelter
+  pair = [leaving(puppy("Ant", 1, 10), 12), leaving(puppy("Bee", 1, 10), 14)]
+  sharing_iso(iso_and_run(places_in_iso: 2), pair)
 }
 
 test "an extension's result tells when it runs past a departure" {

@@ -1,10 +1,5 @@
-import ./fixtures { cat, dog, kennel, leaving, march, puppy, rex_and_tom, small_shelter }
+import ./fixtures { cat, choices, dog, kennel, leaving, march, puppy, rex_and_tom, small_shelter }
 import ./kennels { Shelter }
-
-// The plan's choices, as in "Rex: Iso 1, Bo: Run 1".
-fn choices(proposed: Plan) -> Text {
-  proposed.proposals.map(proposal => "{proposal.animal}: {proposal.outcome}").join(", ")
-}
 
 test "a plan places each newcomer, and explains every other kennel" {
   var shelter = small_shelter()

@@ -2,7 +2,9 @@
 
 import kennels { Animal, ArrivalChange, Move, Shelter }
 import time { Date }
-import ../fixtures { cat, dog, leaving, march, puppy, rex_only }
+import ../fixtures {
+  cat, choices, dog, last_december, leaving, march, puppy, refusal_of, rex_only, sharing_iso,
+}
 
 const no_trouble = ArrivalChange { leaves_early: false, displaced: [], dropped_moves: [] }
 
@@ -20,14 +22,6 @@ fn adas_move(day: Int) -> Move {
 
 fn last_quarantine_day(shelter: Shelter) -> Date? {
   (try shelter.animal("Ada")).last_quarantine_day()
-}
-
-// A day of the calendar's last month.
-fn last_december(day: Int) -> Date { Date.of(9999, 12, day) else panic("December has that day") }
-
-// Who a plan would house, and where.
-fn planned(shelter: Shelter) -> List<Text> {
-  shelter.plan().proposals.map(proposal => "{proposal.animal}: {proposal.outcome}")
 }
 
 test "the quarantine, the kennel and the move follow an arrival that's later or earlier" {
@@ -56,7 +50,7 @@ test "the days that come free are left for the next plan" {
   shelter.add_newcomer(tom)
   expect shelter.plan().unplaced() == ["Tom"]
   expect shelter.set_arrival("Ada", march(8)) == no_trouble
-  expect shelter.waiting == [tom] and planned(shelter) == ["Tom: Iso"]
+  expect shelter.waiting == [tom] and choices(shelter.plan()) == "Tom: Iso"
 }
 
 test "an arrival can be changed on its day, but not once that has passed" {
@@ -73,19 +67,16 @@ test "an arrival can be changed on its day, but not once that has passed" {
 }
 
 // What a change says when it's refused, which has to leave the shelter as it was.
-fn refusal_of(name: Str, day: Date, leaves_on: Date?) -> Text? {
+fn arrival_refusal(name: Str, day: Date, leaves_on: Date?) -> Text? {
   var shelter = ada_is_due()
   _ = shelter.set_departure("Ada", leaves_on)
   before = copy shelter
-  _ = shelter.set_arrival(name, day) catch refusal {
-    expect shelter == before
-    return "{refusal}"
-  }
-
-  none
+  refusal = refusal_of(() => { _ = shelter.set_arrival(name, day) })
+  expect refusal is none or shelter == before
+  refusal
 }
 
-test refusal_of {
+test arrival_refusal {
   "Zed", march(8), none          => "there's no animal named Zed"
   "Ada", march(0), none          => "2027-02-28 is before today"
   "Ada", last_december(25), none => "Ada's quarantine would run past the end of the calendar"
@@ -100,11 +91,11 @@ test "a waiting animal keeps its place on the list, and takes its turn by the ne
   shelter.remove("Ada")
   shelter.add_newcomer(dog("Bo", 3, 10))
   shelter.add_newcomer(dog("Di", 4, 10))
-  expect planned(shelter)[0] == "Bo: Iso" and shelter.plan().unplaced() == ["Di"]
+  expect choices(shelter.plan()) == "Bo: Iso, Di: NO KENNEL, as there's no safe room"
 
   expect shelter.set_arrival("Bo", march(6)) == no_trouble
   expect shelter.waiting == [dog("Bo", 6, 10), dog("Di", 4, 10)]
-  expect planned(shelter)[0] == "Di: Iso" and shelter.plan().unplaced() == ["Bo"]
+  expect choices(shelter.plan()) == "Di: Iso, Bo: NO KENNEL, as there's no safe room"
 }
 
 test "the result says whether the animal leaves before its last day of quarantine" {
@@ -202,9 +193,7 @@ test "an animal that needs no quarantine never leaves early, and can come on the
 // The littermates Ant and Bee are due on March 5, and are approved to share Iso for ten days. Bee
 // is booked to move to Run 2.
 fn pair_is_due() -> Shelter {
-  var shelter = rex_only(places_in_iso: 2)
-  for name in ["Ant", "Bee"] { shelter.add_newcomer(puppy(name, 5, 10)) }
-  shelter.house_littermates_together(["Ant", "Bee"], "Iso", "Dr. Osei")
+  var shelter = sharing_iso(rex_only(places_in_iso: 2), [puppy("Ant", 5, 10), puppy("Bee", 5, 10)])
   shelter.book_move("Bee", "Run 2")
   shelter
 }

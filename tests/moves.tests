@@ -3,8 +3,10 @@
 import kennels {
   Advance, DepartureChange, Disruption, Extension, Move, MoveProposal, Plan, Proposal, Shelter,
 }
-import time { Date }
-import ../fixtures { cat, dog, kennel, leaving, march, puppy, rex_and_tom, rex_only }
+import ../fixtures {
+  cat, dog, kennel, last_december, leaving, march, puppy, refusal_of, rex_and_tom, rex_only,
+  sharing_iso,
+}
 
 const ada = dog("Ada", 11, 10)
 
@@ -22,9 +24,7 @@ fn ada_follows_tom() -> Shelter {
 
 // The littermates Ant and Bee share Iso for ten days. Ant is booked to Run 1, and Bee to Run 2.
 fn booked_pair() -> Shelter {
-  var shelter = rex_only(places_in_iso: 2)
-  for name in ["Bee", "Ant"] { shelter.add_newcomer(puppy(name, 1, 10)) }
-  shelter.house_littermates_together(["Bee", "Ant"], "Iso", "Dr. Osei")
+  var shelter = sharing_iso(rex_only(places_in_iso: 2), [puppy("Bee", 1, 10), puppy("Ant", 1, 10)])
   shelter.book_move("Bee", "Run 2")
   shelter.book_move("Ant", "Run 1")
   shelter
@@ -42,23 +42,22 @@ test "a move is booked for the first day out of quarantine, and frees the room f
 }
 
 // What a booking says when it's refused.
-fn refusal_of(name: Str, kennel: Str) -> Text? {
-  end = Date.of(9999, 12, 31) else panic("that's a date")
-  var shelter = Shelter.new(march(1), rex_and_tom().kennels + rooms(["A", "B", "C", "D"]))
-  for stay in rex_and_tom().stays { shelter.add_resident(stay.animal, stay.kennel.name) }
+fn booking_refusal(name: Str, kennel: Str) -> Text? {
+  end = last_december(31)
+  var shelter = rex_only(more: rooms(["A", "B", "C", "D"]))
+  shelter.add_resident(cat("Tom", 1, 10), "Iso")
   shelter.add_newcomer(ada)
   shelter.add_resident(dog("Done", -9, 10), "A")
   shelter.add_resident(dog("Later", 5, 0), "B")
   shelter.add_resident(leaving(dog("Short", 1, 10), 10), "C")
   shelter.add_resident(dog("Endless", 1, end.day_number() - march(0).day_number()), "D")
-  shelter.book_move(name, kennel) catch refusal { return "{refusal}" }
-  none
+  refusal_of(() => shelter.book_move(name, kennel))
 }
 
 // Single kennels that each have their own air.
 fn rooms(names: [Str]) -> List<kennels.Kennel> { names.map(name => kennel(name, 1, name)) }
 
-test refusal_of {
+test booking_refusal {
   "Tom", "Run 2"     => none
   "Max", "Run 2"     => "there's no animal named Max"
   "Tom", "Run 9"     => "there's no kennel named Run 9"
@@ -165,10 +164,10 @@ test "a move is dropped if its animal will now leave before it" {
 }
 
 test "an extension to the end of the calendar drops the move" {
-  end = Date.of(9999, 12, 31) else panic("that's a date")
+  end = last_december(31)
   var shelter = rex_and_tom()
   shelter.book_move("Tom", "Run 2")
-  _ = shelter.extend_quarantine("Tom", Date.from_day_number(end.day_number() - 1))
+  _ = shelter.extend_quarantine("Tom", last_december(30))
   expect shelter.moves().map(booked => booked.day) == [end]
   expect shelter.extend_quarantine("Tom", end).dropped_moves == ["Tom"]
 }

@@ -2,21 +2,9 @@
 
 import kennels { Extension, Move, Plan, Shelter }
 import ../fixtures {
-  ant_and_bee, cat, dog, kennel, leaving, march, puppy, rex_and_tom, rex_only, roomy_shelter,
+  ant_and_bee, cat, choices, choices_with_moves, dog, kennel, leaving, march, puppy, rex_and_tom,
+  rex_only, roomy_shelter, sharing_iso,
 }
-
-// The plan's choices, as in "Ada: Iso, Tom to Run 2 on 11, Bo stays".
-fn choices(proposed: Plan) -> Text {
-  housed = proposed.proposals.map(proposal => "{proposal.animal}: {proposal.outcome}")
-  moved = proposed.moves.map(move => match move.to {
-    some(to) => "{move.animal} to {to} on {move.day.day}"
-    none => "{move.animal} stays"
-  })
-
-  (housed + moved).join(", ")
-}
-
-fn planned(shelter: Shelter) -> Text { choices(shelter.plan(with_moves: true)) }
 
 test "a plan proposes moves only if it's asked to, and explains every other kennel" {
   var shelter = Shelter.new(march(1), [
@@ -44,19 +32,18 @@ test "a plan proposes moves only if it's asked to, and explains every other kenn
 test "a waiting animal comes before a move" {
   var shelter = rex_and_tom()
   shelter.add_newcomer(cat("Cleo", each(1, 11, 20), 0))
-  expect planned(shelter) == "Cleo: Run 2, Tom stays"
+  expect choices_with_moves(shelter) == "Cleo: Run 2, Tom stays"
   expect shelter.plan(with_moves: true).unmoved() == ["Tom"]
 }
 
 test "a move can follow an animal that the plan places" {
   var shelter = rex_and_tom()
   shelter.add_newcomer(leaving(cat("Cleo", 1, 0), 10))
-  expect planned(shelter) == "Cleo: Run 2, Tom to Run 2 on 11"
+  expect choices_with_moves(shelter) == "Cleo: Run 2, Tom to Run 2 on 11"
 }
 
 test "a plan offers no move to a group that's no larger, though one can be booked" {
-  var shelter = Shelter.new(march(1), rex_only().kennels + [kennel("Iso 2", 1, "isolation 2")])
-  shelter.add_resident(dog("Rex", 1, 0), "Run 1")
+  var shelter = rex_only(more: [kennel("Iso 2", 1, "isolation 2")])
   shelter.add_resident(cat("Tom", 1, 10), "Iso")
   shelter.add_resident(cat("Cleo", 1, 0), "Run 2")
   expect "{shelter.plan(with_moves: true)}".lines()[0] == "Tom on 2027-03-11: NO MOVE from Iso"
@@ -64,7 +51,7 @@ test "a plan offers no move to a group that's no larger, though one can be booke
 
   // It then leaves that move alone.
   shelter.remove("Cleo")
-  expect planned(shelter) == ""
+  expect choices_with_moves(shelter) == ""
 }
 
 test "no move is sought for an animal that's left out, or couldn't be booked one" {
@@ -76,16 +63,14 @@ test "no move is sought for an animal that's left out, or couldn't be booked one
 }
 
 test "moves choose by day, and then by name" {
-  var pair = rex_only(places_in_iso: 2)
-  for name in ["Bee", "Ant"] { pair.add_newcomer(puppy(name, 1, 10)) }
-  pair.house_littermates_together(["Bee", "Ant"], "Iso", "Dr. Osei")
-  expect planned(pair) == "Ant to Run 1 on 11, Bee to Run 2 on 11"
+  pair = sharing_iso(rex_only(places_in_iso: 2), [puppy("Bee", 1, 10), puppy("Ant", 1, 10)])
+  expect choices_with_moves(pair) == "Ant to Run 1 on 11, Bee to Run 2 on 11"
 
   var shelter = rex_only()
   shelter.add_resident(dog("Ada", 15, 10), "Iso")
   shelter.add_newcomer(leaving(dog("Di", 1, 10), 14))
   shelter.add_newcomer(dog("Bo", 1, 0))
-  expect planned(shelter) == "Di: Iso, Bo: Run 1, Di to Run 2 on 11, Ada to Run 2 on 25"
+  expect choices_with_moves(shelter) == "Di: Iso, Bo: Run 1, Di to Run 2 on 11, Ada to Run 2 on 25"
 }
 
 test "each move frees a room for the next arrival, once the plan is accepted" {
@@ -111,11 +96,11 @@ test "a waiting animal gets a room that's safe only with its own move" {
   shelter.add_resident(dog("Ada", 11, 10), "Iso")
   shelter.add_newcomer(dog("Di", 1, 10))
   expect shelter.plan().unplaced() == ["Di"]
-  expect planned(shelter) == "Di: Iso, Di to Run 1 on 11, Ada to Run 2 on 21"
+  expect choices_with_moves(shelter) == "Di: Iso, Di to Run 1 on 11, Ada to Run 2 on 21"
 
   longer.add_resident(dog("Ada", 11, 10), "Iso")
   longer.add_newcomer(dog("Di", 1, 11))
-  expect planned(longer) == "Di: NO KENNEL, as there's no safe room, Ada to Run 1 on 21"
+  expect choices_with_moves(longer) == "Di: NO KENNEL, as there's no safe room, Ada to Run 1 on 21"
 }
 
 test "a room is no use if the animal could neither stay on nor move" {
@@ -134,7 +119,7 @@ test "a quarantine takes a room that a move frees, sooner than close a ward" {
   shelter.remove("Rex")
   shelter.add_newcomer(leaving(dog("Ada", 11, 10), 20))
   expect choices(shelter.plan()) == "Ada: Run 1"
-  expect planned(shelter) == "Ada: Iso, Tom to Run 1 on 11"
+  expect choices_with_moves(shelter) == "Ada: Iso, Tom to Run 1 on 11"
 }
 
 // Kit has Iso 1 through March 12, and Tom has Iso 2 through March 10. Only one of them can move.
@@ -155,7 +140,7 @@ fn two_cats_for_one_run() -> Shelter {
 test "the earlier move gets the last run, if either would free a room" {
   var shelter = two_cats_for_one_run()
   shelter.add_newcomer(leaving(dog("Ada", 15, 10), 24))
-  expect planned(shelter) == "Ada: Iso 2, Tom to Run 2 on 11, Kit stays"
+  expect choices_with_moves(shelter) == "Ada: Iso 2, Tom to Run 2 on 11, Kit stays"
 }
 
 test "the later move gets the last run, if a waiting animal depends on it" {
@@ -163,7 +148,7 @@ test "the later move gets the last run, if a waiting animal depends on it" {
   shelter.remove("Kit")
   shelter.add_resident(cat("Zoe", 20, 10), "Iso 1")
   shelter.add_newcomer(dog("Di", 1, 12))
-  expect planned(shelter) == "Di: Iso 1, Tom stays, Di to Run 2 on 13, Zoe stays"
+  expect choices_with_moves(shelter) == "Di: Iso 1, Tom stays, Di to Run 2 on 13, Zoe stays"
 }
 
 test "of two waiting animals, the one whose turn is earlier is housed, even by a move" {
@@ -202,8 +187,8 @@ test "an animal whose quarantine is over is moved today, to make room" {
 test "nobody is moved today unless a waiting animal depends on it" {
   var shelter = tom_stays_on()
   shelter.remove("Ada")
-  expect planned(shelter) == ""
-  expect planned(tom_stays_on(more: [kennel("Iso 2", 2, "iso 2")]))
+  expect choices_with_moves(shelter) == ""
+  expect choices_with_moves(tom_stays_on(more: [kennel("Iso 2", 2, "iso 2")]))
     == "Ada: Iso 2, Ada to Run 1 on 21"
 }
 
@@ -214,11 +199,11 @@ test "a move for today is refused along with the rest, if its kennel has been ta
   before = copy shelter
   expect shelter.accept(proposed) fails :conflict(_)
   expect shelter == before and shelter.kennel_of("Tom") == "Iso" and shelter.moves().is_empty()
-  expect planned(shelter) == no_room_for_ada
+  expect choices_with_moves(shelter) == no_room_for_ada
 }
 
 test "an animal that never needed quarantine isn't moved" {
-  expect planned(tom_stays_on(days_for_tom: 0)) == no_room_for_ada
+  expect choices_with_moves(tom_stays_on(days_for_tom: 0)) == no_room_for_ada
 }
 
 test "littermates whose quarantine is over are moved today, which ends their approval" {
@@ -236,17 +221,17 @@ test "an animal that shares its air with anyone but littermates isn't moved" {
   for name in ["Bo", "Di"] { shelter.add_resident(dog(name, -27, 10), "Iso") }
   shelter.add_newcomer(dog("Ada", 14, 10))
   _ = shelter.advance_to(march(13))
-  expect planned(shelter) == no_room_for_ada
+  expect choices_with_moves(shelter) == no_room_for_ada
 }
 
 test "a quarantine closes an empty ward, sooner than have an animal moved today" {
   var shelter = tom_stays_on()
   shelter.remove("Rex")
-  expect planned(shelter) == "Ada: Run 1, Ada stays"
+  expect choices_with_moves(shelter) == "Ada: Run 1, Ada stays"
 
   // With a healthy dog to come, there's no other way to house both.
   shelter.add_newcomer(dog("Bo", 12, 0))
-  expect planned(shelter) == "Ada: Iso, Bo: Run 2, Tom to Run 1 on 11, Ada stays"
+  expect choices_with_moves(shelter) == "Ada: Iso, Bo: Run 2, Tom to Run 1 on 11, Ada stays"
 }
 
 test "of two littermates, only one is moved today if one place is enough" {
@@ -256,7 +241,7 @@ test "of two littermates, only one is moved today if one place is enough" {
   shelter.add_resident(cat("Kit", 11, 0), "Run 2")
   for name in ["Ant", "Bee"] { _ = shelter.set_departure(name, march(19)) }
   shelter.add_newcomer(dog("Ed", 11, 0))
-  expect planned(shelter) == "Ed: Iso, Bee to Run 1 on 11"
+  expect choices_with_moves(shelter) == "Ed: Iso, Bee to Run 1 on 11"
 }
 
 // Today is March 11, and a plan has just moved Tom to Run 2 and given Ada Iso.
@@ -293,19 +278,17 @@ test "an animal that was moved today can be extended today, and then gives way" 
 test "a move for today is proposed only if the room is then free for the whole quarantine" {
   var shelter = tom_stays_on(), sooner = tom_stays_on()
   shelter.add_resident(cat("Kit", 21, 0), "Iso")
-  expect planned(shelter) == "Ada: Iso, Tom to Run 2 on 11, Ada to Run 1 on 21"
+  expect choices_with_moves(shelter) == "Ada: Iso, Tom to Run 2 on 11, Ada to Run 1 on 21"
   sooner.add_resident(cat("Kit", 20, 0), "Iso")
-  expect planned(sooner) == no_room_for_ada
+  expect choices_with_moves(sooner) == no_room_for_ada
 }
 
 test "a plan moves nobody out of a room with as many places as the largest ward" {
-  var shelter =
-    Shelter.new(march(1), [kennel("Iso", 4, "isolation")] + roomy_shelter().kennels[1..])
-  shelter.add_resident(dog("Rex", 1, 0), "Run 1")
+  var shelter = rex_only(places_in_iso: 4, places_in_run_1: 3)
   shelter.add_resident(cat("Tom", 1, 10), "Iso")
   shelter.add_newcomer(dog("Ada", 11, 10))
   _ = shelter.advance_to(march(11))
-  expect planned(shelter) == no_room_for_ada
+  expect choices_with_moves(shelter) == no_room_for_ada
   shelter.house("Tom", "Run 2")
   expect choices(shelter.plan()) == "Ada: Iso"
 }
