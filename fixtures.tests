@@ -2,7 +2,7 @@
 
 import time { Date }
 import ./animal { Animal }
-import ./kennels { Plan, Refusal, Shelter }
+import ./kennels { Move, Plan, Refusal, Shelter }
 import ./rules { Kennel }
 
 // Day 1 is March 1, 2027.
@@ -35,6 +35,13 @@ pub fn kennel(name: Str, capacity: Size, airflow_group: Str) -> Kennel {
   Kennel { name, capacity, airflow_group }
 }
 
+// Single kennels that each have their own air.
+pub fn rooms(names: [Str]) -> List<Kennel> { names.map(name => kennel(name, 1, name)) }
+
+pub fn move(animal: Str, day: Int, from: Str, to: Str) -> Move {
+  Move { animal, day: march(day), from, to }
+}
+
 // Two isolation rooms, and a main ward whose two runs share their air. Today is March 1.
 pub fn small_shelter() -> Shelter {
   Shelter.new(march(1), [
@@ -43,6 +50,11 @@ pub fn small_shelter() -> Shelter {
     kennel("Run 1", 2, "main"),
     kennel("Run 2", 2, "main"),
   ])
+}
+
+// One isolation room, and a run with other air. Today is March 1.
+pub fn iso_and_run(places_in_iso: Size = 1) -> Shelter {
+  Shelter.new(march(1), [kennel("Iso", places_in_iso, "isolation"), kennel("Run", 2, "main")])
 }
 
 // One isolation room, and a main ward whose Run 2 has one place. The dog Rex is in Run 1. Today is
@@ -68,6 +80,14 @@ pub fn rex_and_tom() -> Shelter {
   shelter
 }
 
+// Tom is booked to Run 2, and Ada has Iso after him.
+pub fn ada_follows_tom() -> Shelter {
+  var shelter = rex_and_tom()
+  shelter.book_move("Tom", "Run 2")
+  shelter.add_resident(dog("Ada", 11, 10), "Iso")
+  shelter
+}
+
 // Adds these littermates to a shelter, and approves them to share Iso.
 pub fn sharing_iso(take shelter: Shelter, litter: [Animal]) -> Shelter {
   for mate in litter { shelter.add_newcomer(mate) }
@@ -78,6 +98,27 @@ pub fn sharing_iso(take shelter: Shelter, litter: [Animal]) -> Shelter {
 // The littermates Ant and Bee share Iso in the roomy shelter through March 10.
 pub fn ant_and_bee(more: List<Kennel> = []) -> Shelter {
   sharing_iso(roomy_shelter(more), [puppy("Ant", 1, 10), puppy("Bee", 1, 10)])
+}
+
+// The littermates Ant and Bee share Iso for ten days. Ant is booked to Run 1, and Bee to Run 2.
+pub fn booked_pair() -> Shelter {
+  var shelter = sharing_iso(rex_only(places_in_iso: 2), [puppy("Bee", 1, 10), puppy("Ant", 1, 10)])
+  shelter.book_move("Bee", "Run 2")
+  shelter.book_move("Ant", "Run 1")
+  shelter
+}
+
+// Ant and Bee share Iso for ten days of quarantine. Ant leaves on March 12, and Bee on March 14.
+pub fn leaving_pair() -> Shelter {
+  pair = [leaving(puppy("Ant", 1, 10), 12), leaving(puppy("Bee", 1, 10), 14)]
+  sharing_iso(iso_and_run(places_in_iso: 2), pair)
+}
+
+// Ant, Bee and Cub are littermates that arrive today for ten days of quarantine.
+pub fn shelter_with_litter() -> Shelter {
+  var shelter = small_shelter()
+  for name in ["Ant", "Bee", "Cub"] { shelter.add_newcomer(puppy(name, 1, 10)) }
+  shelter
 }
 
 // What a call says when it's refused.

@@ -3,7 +3,7 @@
 import kennels { Animal, ArrivalChange, Move, Shelter }
 import time { Date }
 import ../fixtures {
-  cat, choices, dog, last_december, leaving, march, puppy, refusal_of, rex_only, sharing_iso,
+  cat, choices, dog, last_december, leaving, march, move, puppy, refusal_of, rex_only, sharing_iso,
 }
 
 const no_trouble = ArrivalChange { leaves_early: false, displaced: [], dropped_moves: [] }
@@ -16,9 +16,7 @@ fn ada_is_due() -> Shelter {
   shelter
 }
 
-fn adas_move(day: Int) -> Move {
-  Move { animal: "Ada", day: march(day), from: "Iso", to: "Run 1" }
-}
+fn adas_move(day: Int) -> Move { move("Ada", day, "Iso", "Run 1") }
 
 fn last_quarantine_day(shelter: Shelter) -> Date? {
   (try shelter.animal("Ada")).last_quarantine_day()

@@ -1,7 +1,7 @@
-// Building an animal from what someone typed.
+// Building an animal from what someone typed, and putting it on the books.
 
 import kennels { Animal, new_animal }
-import ../fixtures { dog, leaving, march, puppy, roomy_shelter }
+import ../fixtures { cat, dog, leaving, march, puppy, refusal_of, roomy_shelter, small_shelter }
 
 // The last day of quarantine of a dog that arrives on March 1, or why it's refused.
 fn outcome(name: Str, litter: Str?, days: Int) -> Text {
@@ -40,4 +40,30 @@ test "a departure isn't checked until the animal is added" {
   ada = new_animal("Ada", :dog, march(5), 0, leaves_on: march(4))
   expect shelter.add_newcomer(ada) fails refusal
     and "{refusal}" == "Ada leaves before today, or before it arrives"
+}
+
+test "a resident that breaks a rule isn't loaded" {
+  var shelter = small_shelter()
+  shelter.add_resident(dog("Rex", -20, 0), "Run 1")
+  expect refusal_of(() => shelter.add_resident(cat("Tom", -2, 10), "Run 2"))
+    == "Tom can't have Run 2: it shares air with Rex on 2027-03-01, when only one of the two is in quarantine"
+  expect not shelter.has("Tom")
+}
+
+test "names have to be known, or new" {
+  var shelter = small_shelter()
+  shelter.add_newcomer(dog("Rex", 1, 0))
+  shelter.add_resident(dog("Bo", 1, 0), "Run 1")
+  taken = each("Rex", "Bo")
+  expect shelter.add_newcomer(cat(taken, 1, 0)) fails :duplicate_animal(_)
+  expect shelter.add_resident(cat(taken, 1, 0), "Run 2") fails :duplicate_animal(_)
+  expect shelter.house("Max", "Run 1") fails :unknown_animal("Max")
+  expect shelter.house("Rex", "Run 9") fails :unknown_kennel("Run 9")
+}
+
+test "an animal with no day left in the shelter isn't added" {
+  var shelter = small_shelter()
+  expect shelter.add_newcomer(leaving(dog("Rex", -5, 0), 0)) fails :already_left("Rex")
+  expect shelter.add_newcomer(leaving(dog("Rex", 5, 0), 4)) fails :already_left("Rex")
+  shelter.add_newcomer(leaving(dog("Rex", -5, 0), 1))
 }
