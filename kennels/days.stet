@@ -65,7 +65,7 @@ fn Shelter.set_back_by(self, date: Date) -> List<Animal> {
     was.is_gone_by(date) or now == was or result.has(now)
   }
 
-  prove every was in @waiting { @stay_of(was.name) is none and @animal(was.name) == was }
+  proof the_waiting_have_no_stay(self)
   @waiting
     .filter(other => not other.is_gone_by(date) and other.after_waiting(@today, date) != other)
     .map(other => other.after_waiting(@today, date))

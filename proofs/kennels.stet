@@ -19,7 +19,7 @@ proof fn moving_keeps_entries(stays: [Stay], date: Date, name: Str) {
     == stays.count(stay => stay.animal.name == name)
 }
 
-// The stays that `advance_to` leaves meet a Shelter's claims.
+// The stays that `pass_days` leaves meet a Shelter's claims.
 proof fn moving_on(before: Shelter, date: Date) {
   spec housed = before.stays.filter(stay => not stay.animal.is_gone_by(date))
   spec moved = housed.map(stay => stay.as_of(date.day_number()))
@@ -38,7 +38,7 @@ proof fn moving_on(before: Shelter, date: Date) {
   rules.moving_on_is_safe(housed, before.today.day_number(), date.day_number())
 }
 
-// What `advance_to` does to the two lists, said of each name.
+// What `pass_days` does to the two lists, said of each name.
 proof fn passing_days(before: Shelter, after: Shelter) {
   require after.stays == before.stays
     .filter(stay => not stay.animal.is_gone_by(after.today))
@@ -73,16 +73,23 @@ spec fn have_days_passed(before: Shelter, after: Shelter) -> Bool {
   }
 }
 
+proof fn the_waiting_have_no_stay(shelter: Shelter) {
+  claim every was in shelter.waiting {
+    shelter.animal(was.name) == was and shelter.stay_of(was.name) is none
+  } by {
+    prove shelter.waiting.count(other => other.name == was.name) >= 1
+    prove entries(shelter.stays, shelter.waiting, was.name) <= 1
+    prove shelter.stays.count(stay => stay.animal.name == was.name) == 0
+  }
+}
+
 proof fn passing_days_keeps_the_rules(before: Shelter, after: Shelter) {
   require time.days_between(before.today, after.today) >= 0 and have_days_passed(before, after)
   claim keeps_quarantines(before, after)
   claim waiting_serves_nothing(before, after)
   claim drops_only_the_departed(before, after)
 
-  prove every was in before.waiting {
-    before.animal(was.name) == was and before.stay_of(was.name) is none
-  }
-
+  the_waiting_have_no_stay(before)
   prove every was in before.waiting {
     has_waited(was, was.after_waiting(before.today, after.today), before.today, after.today)
   } by {
