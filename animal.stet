@@ -82,8 +82,9 @@ internal fn Animal.arriving_on(self, arrival: Date) -> Animal? {
 }
 
 // The animal as it is on `date`, if it has had no kennel since `today`. Once a day of quarantine is
-// missed, the end moves on as fast as today does, so every later day is missed too.
-internal fn Animal.after_waiting(self, today: Date, date: Date) -> Animal {
+// missed, the end moves on as fast as today does, so every later day is missed too. It's inline
+// since `advance_to` spends most of its time here.
+internal inline fn Animal.after_waiting(self, today: Date, date: Date) -> Animal {
   start = max(today.day_number(), @first_day())
   missed = date.day_number() - start
   if missed <= 0 or not @is_quarantined(start) { return self }

@@ -5,22 +5,21 @@ part of kennels
 // Makes `date` today, and returns the moves that were made on the way.
 fn Shelter.pass_days(edit self, date: Date) -> List<Move> {
   spec still_housed = (old @stays).filter(stay => not stay.animal.is_gone_by(date))
+  spec still_waiting = (old @waiting).filter(other => not other.is_gone_by(date))
 
   proved require time.days_between(@today, date) >= 0
 
   claim @today == date and @kennels == old @kennels and @approvals == old @approvals
   claim @stays == still_housed.map(stay => stay.as_of(date.day_number()))
-  claim @waiting == (old @waiting)
-    .filter(other => not other.is_gone_by(date))
-    .map(other => other.after_waiting(old @today, date))
+  claim @waiting == still_waiting.map(other => other.after_waiting(old @today, date))
   claim have_days_passed(old self, self) and keeps_the_unserved(old self, self)
   claim lists_moves_made(result, old @stays, date)
 
   today = @today
-  remaining = @waiting.filter(other => not other.is_gone_by(date))
   @stays = rules.without(@stays, other => other.is_gone_by(date))
   moves = make_moves(edit @stays, date)
-  @waiting = remaining.map(other => other.after_waiting(today, date))
+  @waiting.retain(other => not other.is_gone_by(date))
+  @waiting = @waiting.map(other => other.after_waiting(today, date))
   @today = date
   proof moving_on(old self, date)
   prove every name: Text {
@@ -28,7 +27,7 @@ fn Shelter.pass_days(edit self, date: Date) -> List<Move> {
   } by {
     dropping_adds_no_entry(old @stays, old @waiting, date, name)
     moving_keeps_entries(still_housed, date, name)
-    waiting_keeps_entries(remaining, today, date, name)
+    waiting_keeps_entries(still_waiting, today, date, name)
   }
 
   proof passing_days(old self, self)
@@ -66,9 +65,10 @@ fn Shelter.set_back_by(self, date: Date) -> List<Animal> {
   }
 
   proof the_waiting_have_no_stay(self)
-  @waiting
-    .filter(other => not other.is_gone_by(date) and other.after_waiting(@today, date) != other)
-    .map(other => other.after_waiting(@today, date))
+  @waiting.filter_map(was => {
+    now = was.after_waiting(@today, date)
+    if now.quarantine_days == was.quarantine_days or was.is_gone_by(date) { none } else { now }
+  })
 }
 
 // The animals that will be gone by `date` with days of quarantine unserved, by name.
