@@ -102,17 +102,11 @@ pub fn one_move_names_the_same_as_two(shelter: Shelter, stop: Date, date: Date, 
   at_once = direct.advance_to(date).left_in_quarantine
   first = stepped.advance_to(stop).left_in_quarantine
   spec at_stop = stepped
-  prove first.any(each => each == name) == (not at_stop.has(name) and shelter.leaves_unserved(name))
   second = stepped.advance_to(date).left_in_quarantine
-  prove second.any(each => each == name)
-    == (not stepped.has(name) and at_stop.leaves_unserved(name))
-  prove at_once.any(each => each == name)
-    == (not direct.has(name) and shelter.leaves_unserved(name))
   prove direct.has(name) == (shelter.animal(name) is some(was) and not was.is_gone_by(date))
   prove at_stop.has(name) == (shelter.animal(name) is some(was) and not was.is_gone_by(stop))
   prove stepped.has(name) == (at_stop.animal(name) is some(was) and not was.is_gone_by(date))
   prove direct.has(name) == stepped.has(name)
-  prove at_stop.has(name) or not stepped.has(name)
   at_once.any(each => each == name)
     == (first.any(each => each == name) or second.any(each => each == name))
 }

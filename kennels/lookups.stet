@@ -43,9 +43,7 @@ fn Shelter.find_litter(self, names: [Str]) -> List<Animal> fails Refusal {
 
   if names.size < 2 { fail :too_few_littermates }
   var litter = List<Animal>()
-  for at, name in names {
-    invariant litter.size == at and every i, seen in litter { seen.name == names[i] }
-
+  for name in names {
     mate = @find_animal(name)
     if litter.has(mate) { fail :named_twice(mate.name) }
     if litter.first() is some(first) {

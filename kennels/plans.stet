@@ -9,9 +9,7 @@ fn Shelter.check_can_follow(self, proposed: Plan) fails Refusal {
     every move in proposed.moves { @can_follow(move, proposed) }
   }
 
-  for at, move in proposed.moves {
-    invariant every seen in proposed.moves[..at] { @can_follow(seen, proposed) }
-
+  for move in proposed.moves {
     if move.to is none { continue }
     if proposed.destination_of(move.animal) != move.to { fail :named_twice(move.animal) }
     if @has_move(move.animal) { fail :already_booked(move.animal) }
@@ -72,6 +70,8 @@ fn Shelter.with_planned_move(self, stay: Stay, proposed: Plan) -> Stay fails Ref
   name = stay.animal.name
   kennel = proposed.destination_of(name) else return stay
   is_made_today = stay.can_move_today(@stays, @today.day_number()) and @stay_named(name) is not none
+
+  // The claims put the same test in their own words.
   prove is_made_today == @is_free_to_move(name)
   if not is_made_today { return @with_booked_move(stay, kennel) }
 

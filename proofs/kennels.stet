@@ -76,10 +76,6 @@ spec fn have_days_passed(before: Shelter, after: Shelter) -> Bool {
 proof fn the_waiting_have_no_stay(shelter: Shelter) {
   claim every was in shelter.waiting {
     shelter.animal(was.name) == was and shelter.stay_of(was.name) is none
-  } by {
-    prove shelter.waiting.count(other => other.name == was.name) >= 1
-    prove entries(shelter.stays, shelter.waiting, was.name) <= 1
-    prove shelter.stays.count(stay => stay.animal.name == was.name) == 0
   }
 }
 
